@@ -16,3 +16,10 @@ pub fn element_set(line1: Str, line2: Str, name: Str = "") -> ElementSet {
 }
 
 pub fn moment(text: Str) -> Moment { time.parse(text) else panic("a sample time is invalid") }
+
+// The ISS's elements, given to any satellite on any day of 2027.
+pub fn dated(satellite: Int, day: Int) -> ElementSet {
+  number = satellite.zero_pad(5)
+  line1 = patched(patched(iss_line1, 2, number), 18, "27{day.zero_pad(3)}.00000000")
+  element_set(line1, patched(iss_line2, 2, number))
+}

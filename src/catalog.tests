@@ -1,0 +1,43 @@
+import ./samples { dated, element_set, patched }
+
+test "only a later epoch replaces a set" {
+  var catalog = Catalog.new()
+  expect catalog.offer(dated(1, 5)) == :first
+  expect catalog.offer(dated(1, 4)) == :superseded(dated(1, 5).epoch)
+  expect catalog.offer(dated(2, 4)) == :first
+  expect catalog.offer(dated(1, 6)) == :improves(dated(1, 5).epoch)
+  expect catalog.entries[1].newest == dated(1, 6) and catalog.entries[2].newest == dated(2, 4)
+}
+
+test "of two sets with the same epoch, the first stays" {
+  var catalog = Catalog.new()
+  held = dated(1, 5)
+  _ = catalog.offer(held)
+  expect catalog.offer(held) == :duplicate
+  expect catalog.offer(element_set(held.line1, patched(held.line2, 43, "100"))) == :same_epoch
+  expect catalog.entries[1].newest == held
+}
+
+test "a satellite stays pending, against the same baseline, until it's reported" {
+  var catalog = Catalog.new()
+  _ = catalog.offer(dated(1, 5))
+  expect catalog.entries[1].is_pending()
+  catalog.mark_reported(1)
+  _ = catalog.offer(dated(1, 4))
+  expect not catalog.entries[1].is_pending()
+
+  for day in [6, 7] { _ = catalog.offer(dated(1, day)) }
+  expect catalog.entries[1].is_pending() and catalog.entries[1].reported == dated(1, 5)
+}
+
+type Satellite = Int where 1 <= it <= 3
+type Day = Int where 1 <= it <= 9
+
+test "in any order, each satellite ends with its latest set" (arrivals: List<(Satellite, Day)>) {
+  var catalog = Catalog.new()
+  for (satellite, day) in arrivals { _ = catalog.offer(dated(satellite, day)) }
+  for satellite in 1..=3 {
+    latest = arrivals.filter(arrival => arrival.0 == satellite).map(arrival => arrival.1).max()
+    expect catalog.entries.get(satellite)?.newest == latest.map(day => dated(satellite, day))
+  }
+}
