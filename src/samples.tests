@@ -23,3 +23,12 @@ pub fn dated(satellite: Int, day: Int) -> ElementSet {
   line1 = patched(patched(iss_line1, 2, number), 18, "27{day.zero_pad(3)}.00000000")
   element_set(line1, patched(iss_line2, 2, number))
 }
+
+// Test cases from "Revisiting Spacetrack Report #3", whose positions are published.
+pub table Published | line1: Str | line2: Str {
+  eccentric         | "1 00005U 58002B   00179.78495062  .00000023  00000-0  28098-4 0  4753" | "2 00005  34.2682 348.7242 1859667 331.7664  19.3264 10.82419157413667"
+  low               | "1 06251U 62025E   06176.82412014  .00008885  00000-0  12808-3 0  3985" | "2 06251  58.0579  54.0425 0030035 139.1568 221.1854 15.56387291  6774"
+  decaying          | "1 88888U          80275.98708465  .00073094  13844-3  66816-4 0    87" | "2 88888  72.8435 115.9689 0086731  52.6988 110.5714 16.05824518  1058"
+}
+
+pub fn Published.set(self) -> ElementSet { element_set(@line1, @line2) }
