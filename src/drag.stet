@@ -13,7 +13,7 @@ pub type Drag {
 // The terms that depend on where the satellite is in its orbit.
 data PerigeeTerms { eta: F64, turn_rate: F64, turn: F64, eccentricity: F64, start_anomaly: F64 }
 
-pub fn Drag.new(start: Orbit, b_star: F64) -> Drag {
+pub fn Drag.new(start: Orbit, b_star: F64, is_deep_space: Bool) -> Drag {
   e = start.eccentricity
   n = start.mean_motion
   a = semi_major_axis(n)
@@ -50,7 +50,7 @@ pub fn Drag.new(start: Orbit, b_star: F64) -> Drag {
     perigee_terms: none,
   }
 
-  if perigee_km < 220.0 { return simple }
+  if is_deep_space or perigee_km < 220.0 { return simple }
 
   d2 = 4.0 * a * xi * c1 * c1
   d3 = d2 * xi * c1 * (17.0 * a + s) / 3.0

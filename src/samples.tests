@@ -29,6 +29,7 @@ pub table Published | line1: Str | line2: Str {
   eccentric         | "1 00005U 58002B   00179.78495062  .00000023  00000-0  28098-4 0  4753" | "2 00005  34.2682 348.7242 1859667 331.7664  19.3264 10.82419157413667"
   low               | "1 06251U 62025E   06176.82412014  .00008885  00000-0  12808-3 0  3985" | "2 06251  58.0579  54.0425 0030035 139.1568 221.1854 15.56387291  6774"
   decaying          | "1 88888U          80275.98708465  .00073094  13844-3  66816-4 0    87" | "2 88888  72.8435 115.9689 0086731  52.6988 110.5714 16.05824518  1058"
+  transfer          | "1 11801U          80230.29629788  .01431103  00000-0  14311-1      13" | "2 11801  46.7916 230.4354 7318036  47.4722  10.4117  2.28537848    13"
 }
 
 pub fn Published.set(self) -> ElementSet { element_set(@line1, @line2) }

@@ -4,26 +4,39 @@ import math { tau }
 import vectors { vec3 }
 import ./drag { Drag }
 import ./orbit { Orbit, State, earth_radius_km, j2, j3, j4, polynomial, root_gm, semi_major_axis }
+import ./sun_moon { SunAndMoon }
 import ./tle { ElementSet, Elements }
 
-pub type Model { epoch: Moment, start: Orbit, rates: Orbit, drag: Drag }
+pub type Model { epoch: Moment, start: Orbit, rates: Orbit, drag: Drag, sun_and_moon: SunAndMoon? }
 
 pub fn Model.new(set: ElementSet) -> Model {
   start = starting_orbit(set.elements)
-  Model {
+  is_deep_space = tau / start.mean_motion >= 225.0
+  var model = Model {
     epoch: set.epoch,
     start,
     rates: secular_rates(start),
-    drag: Drag(start, set.elements.drag),
+    drag: Drag(start, set.elements.drag, is_deep_space),
+    sun_and_moon: none,
   }
+
+  if is_deep_space {
+    sun_and_moon = SunAndMoon(start, set.epoch)
+    model.rates += sun_and_moon.rates
+    model.sun_and_moon = sun_and_moon
+  }
+
+  model
 }
 
 // Returns the state in the model's own frame (true equator, mean equinox). Returns none if the
 // elements describe no orbit at that time, as when the satellite has come down.
 pub fn Model.state_at(self, time: Moment) -> State? {
   minutes = (time - @epoch).float_seconds() / 60.0
-  mean = @start + @rates * minutes
-  state_in(try @drag.apply(mean, @start.mean_motion, minutes))
+  var mean = @start + @rates * minutes
+  mean = try @drag.apply(mean, @start.mean_motion, minutes)
+  if @sun_and_moon is some(bodies) { mean = try bodies.add_wobble(mean, minutes) }
+  state_in(mean)
 }
 
 // An element set has Kozai's mean motion, and the model needs Brouwer's.

@@ -26,6 +26,13 @@ test "near-Earth orbits match the published positions and velocities" {
   expect_position(:decaying, 1440m, 2742.55398832, -6079.67009123, -326.39012649)
 }
 
+test "an orbit that the Sun and the Moon disturb matches the published positions" {
+  expect_position(:transfer, 0m, 7473.37102491, 428.94748312, 5828.74846783)
+  expect_position(:transfer, 360m, -3305.22148694, 32410.84323331, -24697.16974954)
+  expect_position(:transfer, 1440m, 9787.87836256, 33753.32249667, -15030.79874625)
+  expect_velocity(:transfer, 1440m, -1.094251553, 0.923589906, -1.522311008)
+}
+
 test "a satellite that has come down stays down" {
   expect state_after(Published.decaying.set(), 24h * each(500, 1000, 5000, 17_000)) is none
 }
