@@ -30,6 +30,9 @@ pub table Published | line1: Str | line2: Str {
   low               | "1 06251U 62025E   06176.82412014  .00008885  00000-0  12808-3 0  3985" | "2 06251  58.0579  54.0425 0030035 139.1568 221.1854 15.56387291  6774"
   decaying          | "1 88888U          80275.98708465  .00073094  13844-3  66816-4 0    87" | "2 88888  72.8435 115.9689 0086731  52.6988 110.5714 16.05824518  1058"
   transfer          | "1 11801U          80230.29629788  .01431103  00000-0  14311-1      13" | "2 11801  46.7916 230.4354 7318036  47.4722  10.4117  2.28537848    13"
+  molniya           | "1 08195U 75081A   06176.33215444  .00000099  00000-0  11873-3 0   813" | "2 08195  64.1586 279.0717 6877146 264.7651  20.2257  2.00491383225656"
+  thin_molniya      | "1 09880U 77021A   06176.56157475  .00000421  00000-0  10000-3 0  9814" | "2 09880  64.5968 349.3786 7069051 270.0229  16.3320  2.00813614112380"
+  geostationary     | "1 28626U 05008A   06176.46683397 -.00000205  00000-0  10000-3 0  2190" | "2 28626   0.0019 286.9433 0000335  13.7918  55.6504  1.00270176  4891"
 }
 
 pub fn Published.set(self) -> ElementSet { element_set(@line1, @line2) }

@@ -4,10 +4,18 @@ import math { tau }
 import vectors { vec3 }
 import ./drag { Drag }
 import ./orbit { Orbit, State, earth_radius_km, j2, j3, j4, polynomial, root_gm, semi_major_axis }
+import ./resonance { Resonance }
 import ./sun_moon { SunAndMoon }
 import ./tle { ElementSet, Elements }
 
-pub type Model { epoch: Moment, start: Orbit, rates: Orbit, drag: Drag, sun_and_moon: SunAndMoon? }
+pub type Model {
+  epoch: Moment,
+  start: Orbit,
+  rates: Orbit,
+  drag: Drag,
+  sun_and_moon: SunAndMoon? = none,
+  resonance: Resonance? = none,
+}
 
 pub fn Model.new(set: ElementSet) -> Model {
   start = starting_orbit(set.elements)
@@ -17,13 +25,14 @@ pub fn Model.new(set: ElementSet) -> Model {
     start,
     rates: secular_rates(start),
     drag: Drag(start, set.elements.drag, is_deep_space),
-    sun_and_moon: none,
   }
 
   if is_deep_space {
     sun_and_moon = SunAndMoon(start, set.epoch)
+    perigee_rate = model.rates.perigee
     model.rates += sun_and_moon.rates
     model.sun_and_moon = sun_and_moon
+    model.resonance = resonance.find(start, model.rates, perigee_rate, set.epoch)
   }
 
   model
@@ -31,9 +40,10 @@ pub fn Model.new(set: ElementSet) -> Model {
 
 // Returns the state in the model's own frame (true equator, mean equinox). Returns none if the
 // elements describe no orbit at that time, as when the satellite has come down.
-pub fn Model.state_at(self, time: Moment) -> State? {
+pub fn Model.state_at(edit self, time: Moment) -> State? {
   minutes = (time - @epoch).float_seconds() / 60.0
   var mean = @start + @rates * minutes
+  if edit @resonance is some(resonant) { mean = resonant.apply(mean, minutes) }
   mean = try @drag.apply(mean, @start.mean_motion, minutes)
   if @sun_and_moon is some(bodies) { mean = try bodies.add_wobble(mean, minutes) }
   state_in(mean)

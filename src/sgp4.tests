@@ -1,6 +1,9 @@
 import ./samples { Published, element_set, iss_line1, iss_line2, patched }
 
-fn state_after(set: ElementSet, time: Duration) -> State? { Model(set).state_at(set.epoch + time) }
+fn state_after(set: ElementSet, time: Duration) -> State? {
+  var model = Model(set)
+  model.state_at(set.epoch + time)
+}
 
 // The position has to be right to a centimeter.
 fn expect_position(sample: Published, time: Duration, x: F64, y: F64, z: F64) {
@@ -31,6 +34,28 @@ test "an orbit that the Sun and the Moon disturb matches the published positions
   expect_position(:transfer, 360m, -3305.22148694, 32410.84323331, -24697.16974954)
   expect_position(:transfer, 1440m, 9787.87836256, 33753.32249667, -15030.79874625)
   expect_velocity(:transfer, 1440m, -1.094251553, 0.923589906, -1.522311008)
+}
+
+test "resonant orbits match the published positions" {
+  expect_position(:molniya, 0m, 2349.89483350, -14785.93811562, 0.02119378)
+  expect_position(:molniya, 120m, 15223.91713658, -17852.95881713, 25280.39558224)
+  expect_position(:molniya, 2880m, 3417.20931586, -16038.79510665, 1894.74934058)
+  expect_position(:thin_molniya, 0m, 13020.06750784, -2449.07193500, 1.15896030)
+  expect_position(:thin_molniya, 1440m, 14369.90303735, -1903.85601062, 1722.15319852)
+  expect_position(:geostationary, 0m, 42080.71852213, -2646.86387436, 0.81851294)
+  expect_position(:geostationary, 120m, 37740.00085593, 18802.76872802, 3.45512584)
+  expect_position(:geostationary, 1440m, 42119.96263499, -1925.77567263, -0.19827433)
+}
+
+test "a state doesn't depend on the times that were asked for before" (
+  sample: Published,
+  offsets: List<i16>,
+) {
+  set = sample.set()
+  var model = Model(set)
+  for minutes in offsets {
+    expect model.state_at(set.epoch + 1m * minutes) == state_after(set, 1m * minutes)
+  }
 }
 
 test "a satellite that has come down stays down" {
