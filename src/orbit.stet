@@ -1,6 +1,7 @@
 // The quantities and constants that the parts of the orbit model share. Inside the model, lengths
 // are in Earth radii, times in minutes and angles in radians.
 import vectors { Vec3 }
+import extra/space { Mat3 }
 
 // These are WGS 72's values, since element sets are fitted with them.
 pub const earth_radius_km = 6378.135
@@ -12,6 +13,10 @@ pub const j4 = -0.00000165597
 // A position in km and a velocity in km/s.
 pub data State { position: Vec3<F64>, velocity: Vec3<F64> }
 pub State is vector
+
+pub fn State.rotated(self, rotation: Mat3<F64>) -> State {
+  State { position: rotation.apply(@position), velocity: rotation.apply(@velocity) }
+}
 
 // Mean elements, or how fast they change.
 pub data Orbit {
