@@ -1,0 +1,27 @@
+// A satellite's path over the turning Earth, by one element set.
+import ./earth
+import ./horizon { Horizon }
+import ./orbit { State }
+import ./passes { Lost, Sky, Span }
+import ./sgp4 { Model }
+import ./stations { Station }
+import ./tle { ElementSet }
+
+// Every station's search asks about much the same seconds, so the states are kept.
+pub type Track { model: Model, states: Map<Int, State> }
+
+pub fn Track.new(set: ElementSet) -> Track { Track { model: Model(set), states: Map() } }
+
+pub fn Track.sky_over(edit self, station: Station, span: Span) -> Sky {
+  local = Horizon(station)
+  passes.find(span, second => local.look_at(@state_at(second)))
+}
+
+fn Track.state_at(edit self, second: Int) -> State {
+  if @states.get(second) is some(known) { return known }
+
+  time = Moment.from_seconds(second)
+  state = earth.fix_to_earth(@model.state_at(time) else fail Lost { time: second }, time)
+  @states[second] = state
+  state
+}
