@@ -1,5 +1,7 @@
 // Element sets for tests.
 import time
+import ./horizon { Look }
+import ./passes { Pass, Span }
 import ./tle { ElementSet }
 
 pub const iss_line1 = "1 25544U 98067A   08264.51782528 -.00002182  00000-0 -11606-4 0  2927"
@@ -36,3 +38,13 @@ pub table Published | line1: Str | line2: Str {
 }
 
 pub fn Published.set(self) -> ElementSet { element_set(@line1, @line2) }
+
+// A pass with these times, which peaks halfway at 45 degrees. They have to be 2 s or more apart.
+pub fn pass(rise: Int, set: Int) -> Pass {
+  sky = passes.find(Span { from: rise, to: set }, time => Look {
+    elevation: 180.0 * F64((time - rise) * (set - time)) / F64(set - rise).powi(2),
+    is_climbing: 2 * time < rise + set,
+  })
+
+  sky.passes[0]
+}

@@ -1,0 +1,126 @@
+// Compares the passes that two element sets predict for one station. Times are in seconds.
+import ./passes { Pass, Span }
+
+pub type Change = shifted(before: Pass, after: Pass) | added(Pass) | dropped(Pass)
+
+pub data Criteria {
+  day: Span,  // Passes outside this are only there to be matched with ones inside it.
+  threshold: Int,
+  reach: Int,  // Two passes that are further apart than this are never the same one.
+}
+
+spec fn is_within(a: Pass, b: Pass, threshold: Int) -> Bool {
+  -threshold <= a.rise - b.rise <= threshold and -threshold <= a.set - b.set <= threshold
+}
+
+spec fn is_during(pass: Pass, day: Span) -> Bool { pass.rise < day.to and pass.set > day.from }
+
+// Returns what the operators need to hear of, in order of time.
+pub fn compare(before: [Pass], after: [Pass], criteria: Criteria) -> List<Change> {
+  // A shift is reported only when a rise or a set moves by more than the threshold.
+  claim every change in result {
+    if change is :shifted(was, now) { not is_within(was, now, criteria.threshold) }
+  }
+
+  claim every change in result { change.is_among(before, after) }
+
+  // Nobody is left waiting for a pass of the day that won't come within the threshold of its times.
+  claim every pass in before {
+    if is_during(pass, criteria.day) {
+      has_before(result, pass) or any other in after { is_within(pass, other, criteria.threshold) }
+    }
+  }
+
+  // And no pass of the day comes as a surprise.
+  claim every pass in after {
+    if is_during(pass, criteria.day) {
+      has_after(result, pass) or any other in before { is_within(other, pass, criteria.threshold) }
+    }
+  }
+
+  pair_up(before, after, criteria.reach)
+    .filter(change => change.is_news(criteria))
+    .sorted_by(change => change.rise())
+}
+
+fn Change.is_news(self, criteria: Criteria) -> Bool {
+  match self {
+    :added(pass) | :dropped(pass) => pass.span().overlaps(criteria.day)
+    :shifted(was, now) => {
+      movement = max((now.rise - was.rise).abs(), (now.set - was.set).abs())
+      is_due = was.span().overlaps(criteria.day) or now.span().overlaps(criteria.day)
+      is_due and movement > criteria.threshold
+    }
+  }
+}
+
+fn Change.rise(self) -> Int {
+  match self {
+    :shifted(_, pass) | :added(pass) | :dropped(pass) => pass.rise
+  }
+}
+
+spec fn has_before(changes: [Change], pass: Pass) -> Bool {
+  any change in changes {
+    change is :shifted(was, _) | :dropped(was) and was.span() == pass.span()
+  }
+}
+
+spec fn has_after(changes: [Change], pass: Pass) -> Bool {
+  any change in changes {
+    change is :shifted(_, now) | :added(now) and now.span() == pass.span()
+  }
+}
+
+spec fn Change.is_among(self, before: [Pass], after: [Pass]) -> Bool {
+  if self is :shifted(was, now) {
+    (any pass in before { pass.span() == was.span() })
+      and any pass in after { pass.span() == now.span() }
+  }
+}
+
+// Two passes are the same one if each is the other's nearest, and they're within reach.
+fn pair_up(before: [Pass], after: [Pass], reach: Int) -> List<Change> {
+  claim every pass in before { has_before(result, pass) }
+  claim every pass in after { has_after(result, pass) }
+  claim every change in result { change.is_among(before, after) }
+
+  var changes = List<Change>(), is_paired = List.filled(before.size, false)
+  for index, pass in after {
+    invariant every i in 0..index { has_after(changes, after[i]) }
+    invariant every i in 0..before.size {
+      if is_paired[i] { has_before(changes, before[i]) }
+    }
+
+    invariant every change in changes { change.is_among(before, after) }
+
+    if nearest(pass, before) is some(match_index)
+        and nearest(before[match_index], after) == index
+        and gap(pass, before[match_index]) <= reach {
+      is_paired[match_index] = true
+      changes.push(:shifted(before[match_index], pass))
+    } else {
+      changes.push(:added(pass))
+    }
+  }
+
+  for index, pass in before {
+    invariant every i in 0..after.size { has_after(changes, after[i]) }
+    invariant every i in 0..before.size {
+      if is_paired[i] or i < index { has_before(changes, before[i]) }
+    }
+
+    invariant every change in changes { change.is_among(before, after) }
+
+    if not is_paired[index] { changes.push(:dropped(pass)) }
+  }
+
+  changes
+}
+
+fn nearest(pass: Pass, others: [Pass]) -> Int? { others.find_min_by(other => gap(pass, other)) }
+
+// The time between two passes, which is negative if they overlap. Their peaks would be a poor
+// guide, since a long pass may have two humps, and a small change can make the other one the
+// higher.
+fn gap(a: Pass, b: Pass) -> Int { max(a.rise, b.rise) - min(a.set, b.set) }
