@@ -2,6 +2,7 @@
 import time
 import ./horizon { Look }
 import ./passes { Pass, Span }
+import ./stations { Station }
 import ./tle { ElementSet }
 
 pub const iss_line1 = "1 25544U 98067A   08264.51782528 -.00002182  00000-0 -11606-4 0  2927"
@@ -48,3 +49,20 @@ pub fn pass(rise: Int, set: Int) -> Pass {
 
   sky.passes[0]
 }
+
+// A made-up satellite in a 115-minute polar orbit, with no drag. Every set for it has the same
+// elements, so its epoch says how late it runs.
+pub fn oscar(epoch: Moment, number: Int = 7530) -> ElementSet {
+  date = time.date(epoch)
+  fraction = (epoch - date.start_of_day()) / 864us
+  stamp = "{(date.year % 100).zero_pad(2)}{date.day_of_year().zero_pad(3)}.{fraction.zero_pad(8)}"
+  line1 = "1 07530U 74089B   27007.00000000  .00000000  00000+0  00000+0 0  9990"
+  line2 = "2 07530 101.9900  20.0000 0012000 100.0000 260.0000 12.53690000100000"
+  digits = number.zero_pad(5)
+  element_set(patched(patched(line1, 2, digits), 18, stamp), patched(line2, 2, digits), "OSCAR")
+}
+
+pub const club: List<Station> = [
+  Station { name: "Hilltop", latitude: 51.5, longitude: -0.1, altitude_m: 35.0 },
+  Station { name: "Harbor", latitude: -33.9, longitude: 151.2, altitude_m: 5.0 },
+]
