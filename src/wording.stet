@@ -1,0 +1,69 @@
+// The text that the operators read.
+import time
+import ./forecast { Forecast }
+import ./passes { Pass }
+import ./shifts { Change }
+import ./tle { CatalogNumber }
+
+pub fn satellite_id(satellite: CatalogNumber) -> Text { satellite.zero_pad(5) }
+
+// One line for each change, which makes sense by itself in a mail or a journal.
+pub fn report(predicted: Forecast) -> Text {
+  var text = ""
+  for outlook in predicted.outlooks {
+    for change in outlook.changes {
+      (word, details) = describe_change(change)
+      text.add("{word}: {title(predicted)} at {outlook.station}: {details}\n")
+    }
+  }
+
+  text
+}
+
+// Every pass of the day, station by station.
+pub fn schedule(predicted: Forecast) -> Text {
+  var text = "{title(predicted)}, from the elements of {stamp(predicted.set.epoch.seconds())}\n"
+  text.add("Passes from {stamp(predicted.day.from)} to {stamp(predicted.day.to)}\n")
+  if predicted.lost_at is some(second) {
+    text.add("These elements give no position at {stamp(second)}. It may have come down.\n")
+  }
+
+  for outlook in predicted.outlooks {
+    text.add("\n{outlook.station}\n")
+    for pass in outlook.passes { text.add("  {describe(pass)}\n") }
+    for stay in outlook.long_stays {
+      text.add("  in view from {stamp(stay.from)} to {stamp(stay.to)}, and for longer still\n")
+    }
+
+    if outlook.passes.is_empty() and outlook.long_stays.is_empty() { text.add("  no passes\n") }
+  }
+
+  text
+}
+
+fn title(predicted: Forecast) -> Text {
+  id = satellite_id(predicted.set.satellite)
+  if predicted.set.name.is_empty() { id } else { "{predicted.set.name} ({id})" }
+}
+
+fn describe_change(change: Change) -> (Text, Text) {
+  match change {
+    :shifted(was, now) =>
+      ("shifted", describe(now, moved(now.rise - was.rise), moved(now.set - was.set)))
+    :added(pass) => ("added", describe(pass))
+    :dropped(pass) => ("dropped", describe(pass))
+  }
+}
+
+fn describe(pass: Pass, rise_note: Str = "", set_note: Str = "") -> Text {
+  peak = "peak {pass.peak_elevation.to_fixed(1)}° {stamp(pass.peak)}"
+  "rise {stamp(pass.rise)}{rise_note}, {peak}, set {stamp(pass.set)}{set_note}"
+}
+
+fn moved(seconds: Int) -> Text {
+  if seconds < 0 { " ({seconds}s)" } else { " (+{seconds}s)" }
+}
+
+fn stamp(second: Int) -> Text {
+  time.format_ms(Moment.from_seconds(second)).replace(".000Z", "Z")
+}

@@ -1,0 +1,58 @@
+import ./forecast { Outlook }
+import ./passes { Span }
+import ./samples { dated, moment, oscar, pass }
+
+const quiet = Outlook { station: "Harbor", passes: [], long_stays: [], changes: [] }
+
+fn sample() -> Forecast {
+  hilltop = Outlook {
+    station: "Hilltop",
+    passes: [pass(100, 700), pass(6000, 6002)],
+    long_stays: [],
+    changes: [
+      :shifted(pass(60, 705), pass(100, 700)),
+      :added(pass(6000, 6002)),
+      :dropped(pass(9000, 9060)),
+    ],
+  }
+
+  set = oscar(moment("1969-12-31T18:00:00Z"))
+  Forecast { set, day: Span { from: 0, to: 86_400 }, outlooks: [hilltop, quiet] }
+}
+
+test "a report has a line for each change" {
+  expect report(sample()).lines() == [
+    "shifted: OSCAR (07530) at Hilltop: rise 1970-01-01T00:01:40Z (+40s), peak 45.0° 1970-01-01T00:06:40Z, set 1970-01-01T00:11:40Z (-5s)",
+    "added: OSCAR (07530) at Hilltop: rise 1970-01-01T01:40:00Z, peak 45.0° 1970-01-01T01:40:01Z, set 1970-01-01T01:40:02Z",
+    "dropped: OSCAR (07530) at Hilltop: rise 1970-01-01T02:30:00Z, peak 45.0° 1970-01-01T02:30:30Z, set 1970-01-01T02:31:00Z",
+  ]
+}
+
+test "a schedule lists each station's passes" {
+  expect schedule(sample()) == """
+    OSCAR (07530), from the elements of 1969-12-31T18:00:00Z
+    Passes from 1970-01-01T00:00:00Z to 1970-01-02T00:00:00Z
+
+    Hilltop
+      rise 1970-01-01T00:01:40Z, peak 45.0° 1970-01-01T00:06:40Z, set 1970-01-01T00:11:40Z
+      rise 1970-01-01T01:40:00Z, peak 45.0° 1970-01-01T01:40:01Z, set 1970-01-01T01:40:02Z
+
+    Harbor
+      no passes
+
+    """
+}
+
+test "a schedule says if the satellite stays in view, or is lost" {
+  outlook = Outlook { ..quiet, long_stays: [Span { from: 0, to: 60 }] }
+  expect schedule(Forecast { ..sample(), set: dated(5, 1), outlooks: [outlook], lost_at: 120 })
+    == """
+      00005, from the elements of 2027-01-01T00:00:00Z
+      Passes from 1970-01-01T00:00:00Z to 1970-01-02T00:00:00Z
+      These elements give no position at 1970-01-01T00:02:00Z. It may have come down.
+
+      Harbor
+        in view from 1970-01-01T00:00:00Z to 1970-01-01T00:01:00Z, and for longer still
+
+      """
+}
