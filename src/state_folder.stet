@@ -1,0 +1,76 @@
+// The folder that the program keeps: the catalog, and each satellite's schedule.
+import io
+import json { Json }
+import ./catalog { Catalog }
+import ./tle { CatalogNumber, ElementSet }
+import ./wording
+
+// Sets are saved as their lines, so that they're checked again when they're loaded.
+data SavedCatalog { satellites: List<SavedEntry> }
+data SavedEntry { newest: SavedSet, reported: SavedSet? }
+data SavedSet { name: Text, line1: Text, line2: Text }
+SavedCatalog is Json { is_saved = true }
+
+pub data Damaged { file: Text, reason: Text }
+pub data InUse {}
+
+// Only one run at a time can have one of these, since two would overwrite each other's catalogs.
+pub type StateFolder { top: Path, lock: io.Lock }
+
+pub fn StateFolder.open(top: Path) -> StateFolder {
+  io.make_folders(top)
+  lock = io.lock("{top}/", 0s) catch io.Error { reason: :busy, .. } { fail InUse {} }
+  StateFolder { top, lock }
+}
+
+fn StateFolder.catalog_file(self) -> Path { "{@top}/catalog.json" }
+
+// A damaged file is a failure. Starting afresh would let an older set take a newer one's place.
+pub fn StateFolder.load(self) -> Catalog {
+  file = @catalog_file()
+  bytes = io.read(file) catch io.Error { reason: :missing, .. } { return Catalog.new() }
+  saved = json.decode_saved<SavedCatalog>(bytes) catch e {
+    fail Damaged { file: file.display(), reason: "{e}" }
+  }
+
+  restore(saved) catch defect {
+    fail Damaged { file: file.display(), reason: "in one of its sets, {defect.message()}" }
+  }
+}
+
+// Replays each satellite's history, so that the catalog's own rules apply.
+fn restore(saved: SavedCatalog) -> Catalog {
+  var restored = Catalog.new()
+  for entry in saved.satellites {
+    if entry.reported is some(lines) {
+      reported = lines.parse()
+      _ = restored.offer(reported)
+      restored.mark_reported(reported.satellite)
+    }
+
+    _ = restored.offer(entry.newest.parse())
+  }
+
+  restored
+}
+
+pub fn StateFolder.save(self, held: Catalog) {
+  satellites = held.entries.map((_, entry) => SavedEntry {
+    newest: SavedSet(entry.newest),
+    reported: entry.reported.map(set => SavedSet(set)),
+  })
+
+  io.save(@catalog_file(), json.pretty(json.encode(SavedCatalog { satellites })))
+}
+
+// A schedule needn't survive a power cut, since every start writes them all again.
+pub fn StateFolder.save_schedule(self, satellite: CatalogNumber, text: Str) {
+  io.make_folders("{@top}/passes", durable: false)
+  io.save("{@top}/passes/{wording.satellite_id(satellite)}.txt", text, durable: false)
+}
+
+fn SavedSet.new(set: ElementSet) -> SavedSet {
+  SavedSet { name: set.name, line1: set.line1, line2: set.line2 }
+}
+
+fn SavedSet.parse(self) -> ElementSet { tle.parse(@name, @line1, @line2) }
