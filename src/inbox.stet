@@ -1,0 +1,146 @@
+// The shared folder. It hands over a file's sets only once the copy seems to be over. Checksums
+// alone aren't enough: while a file is overwritten in place, a new line 1 can sit on an old line 2.
+import file_watch { TreeWatch }
+import io
+import logging
+import system
+import tasks
+import unix
+import ./tle_file { Contents }
+
+// How long a file has to stay the same before it's read.
+const settle_time = 1s
+
+// The kernel doesn't report what other machines write to a network share, so the folder is also
+// listed this often. A file that couldn't be read is tried again just as often.
+const sweep_interval = 1m
+
+// How long to wait for a writer's close, if the kernel won't say whether the file is still open.
+// Some writes, such as a truncation by name, are never followed by one.
+const close_timeout = 1m
+
+// Events are gathered for this long, so that a burst of them leads to one listing.
+const gather_time = 200ms
+
+// A file with a longer line isn't text. This keeps a stray disk image out of memory.
+const max_line_bytes = 1 << 20
+
+pub data FolderGone {}
+
+pub type Inbox {
+  path: Path,
+  watch: TreeWatch,
+  files: Map<Text, Sighting> = Map(),
+  unclosed: Set<Text> = Set(),  // The files that have been written to since they were last closed.
+}
+
+// A file as it has been since some time. `due` is when to try reading it, or none once that's done.
+data Sighting { stat: io.Stat, since: MonotonicTime, due: MonotonicTime? }
+
+// The watch begins before the first listing, so that no file can arrive unseen between the two.
+pub fn Inbox.open(path: Path) -> Inbox {
+  Inbox { path, watch: file_watch.watch_tree_filtered(path, [], is_ignored) }
+}
+
+// rsync and editors keep unfinished work under such names.
+fn is_ignored(name: [u8], is_folder: Bool) -> Bool {
+  is_folder or name.starts_with(".") or name.ends_with("~")
+}
+
+// Passes on the name and contents of each file that has settled since the last call.
+pub fn Inbox.collect(edit self, deliver: fn(Str, Contents)) {
+  @visit_all(deliver) catch e {
+    if tasks.is_canceled() or e.reason is :missing | :not_folder { fail e }
+
+    // A network share may come back, and then every file is read afresh.
+    logging.warn("can't list the folder", [("reason", "{e.reason}")])
+    @files.clear()
+  }
+}
+
+fn Inbox.visit_all(edit self, deliver: fn(Str, Contents)) {
+  folder = io.Folder.open_to_read(@path)
+  entries = folder.list().filter(entry => not is_ignored(entry.name, entry.stat.kind is :folder))
+  now = Clock.monotonic()
+  earlier = replace(edit @files, Map())
+  for entry in entries {
+    var sighting = Sighting { stat: entry.stat, since: now, due: now + settle_time }
+    if earlier.get(entry.name) is some(known) and known.stat == entry.stat { sighting = known }
+    if sighting.due is some(due) and due <= now {
+      sighting.due = @visit(folder, entry.name, sighting, deliver)
+    }
+
+    @files[entry.name] = sighting
+  }
+}
+
+// Tries to deliver one file. Returns when to try again, if there's a need to.
+fn Inbox.visit(
+  self,
+  folder: io.Folder,
+  name: Str,
+  sighting: Sighting,
+  deliver: fn(Str, Contents),
+) -> MonotonicTime? {
+  finished = @read_if_finished(folder, name, sighting) catch e {
+    if tasks.is_canceled() { fail e }
+    if e.reason is :missing { return Clock.monotonic() + settle_time }
+
+    reason: LogLine = if e.reason is :too_large { "it isn't a text file" } else { "{e.reason}" }
+    logging.warn("skipped", [("file", "{name}"), ("reason", reason)])
+    if e.reason is :too_large | :link | :not_file { return none }
+    return Clock.monotonic() + sweep_interval
+  }
+
+  contents = finished else return Clock.monotonic() + settle_time
+  deliver(name, contents)
+  none
+}
+
+// Returns none if the file is still being written, or changed while it was read.
+fn Inbox.read_if_finished(self, folder: io.Folder, name: Str, sighting: Sighting) -> Contents? {
+  file = folder.open(name)
+  awaits_close = @unclosed.has(name) and Clock.monotonic() - sighting.since < close_timeout
+  if folder.is_open_for_writing(name) else awaits_close { return none }
+
+  var parser = tle_file.Parser.new()
+  file.each_line(
+    max_line_bytes,
+    line => parser.add_line(line),
+  ) catch io.Error { reason: :busy, .. } {
+    return none
+  }
+
+  if file.stat() == sighting.stat { parser.finish() } else { none }
+}
+
+// Returns when it's time to collect again, or the task is canceled.
+pub fn Inbox.wait(edit self) {
+  var deadline = Clock.monotonic() + sweep_interval
+  for _, sighting in @files {
+    if sighting.due is some(due) { deadline = min(deadline, due) }
+  }
+
+  // Even when a file is overdue, the events that have queued up need to be heard first.
+  deadline = max(deadline, Clock.monotonic() + gather_time)
+  while tasks.limit_waits(deadline - Clock.monotonic(), () => @watch.next_skipping(is_ignored))
+      is some(changes) {
+    for change in changes { @notice(change) }
+    deadline = min(deadline, Clock.monotonic() + gather_time)
+    if Clock.monotonic() >= deadline { return }
+  }
+}
+
+fn Inbox.notice(edit self, change: unix.Change) {
+  // Its size and time may be what they were, as after `cp -p`, so the file counts as a new one.
+  name = system.decode_file_name(change.name)
+  @files.swap_remove(name)
+  match change.kind {
+    :written => @unclosed.add(name)
+    :closed_after_write | :created | :moved_here | :moved_away | :removed =>
+      _ = @unclosed.swap_remove(name)
+    :events_lost => @files.clear()
+    :watch_ended => fail FolderGone {}
+    :metadata_changed | :unreadable => {}
+  }
+}

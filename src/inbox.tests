@@ -1,0 +1,119 @@
+import file_details
+import system { Disks, FakeDisk, FakeLog }
+import unix { FakeWatch }
+import ./samples { iss_line1, iss_line2 }
+
+with Fs, Disk, Disks, FileInfo, FileControl = FakeDisk.new(),
+  Watch = FakeWatch.new(),
+  Log = FakeLog.new()
+
+fn titled(title: Str) -> Text { "{title}\n{iss_line1}\n{iss_line2}\n" }
+
+fn empty_inbox() -> Inbox {
+  io.make_folders("in")
+  Inbox.open("in")
+}
+
+// Runs the inbox for this long, and returns the titles of the sets that it delivers.
+fn Inbox.run_for(edit self, time: Duration) -> List<Text> {
+  var titles = List<Text>()
+  tasks.limit_waits(time, () => {
+    while not tasks.is_canceled() {
+      @collect((_, contents) => titles.append(contents.sets.map(set => set.name)))
+      @wait()
+    }
+  })
+
+  titles
+}
+
+test "a file is delivered once, and again each time it's rewritten" {
+  io.make_folders("in")
+  io.save("in/a", titled("before the start"))
+  var inbox = Inbox.open("in")
+  expect inbox.run_for(5m) == ["before the start"]
+  io.save("in/a", titled("again"))
+  io.save("in/b", titled("new"))
+  expect inbox.run_for(1.5s) == ["again", "new"]
+  expect inbox.run_for(5m).is_empty()
+}
+
+test "a file that keeps changing waits until it stops" {
+  var inbox = empty_inbox()
+  for version in 0..10 {
+    io.save("in/a", titled("version {version}"))
+    expect inbox.run_for(700ms).is_empty()
+  }
+
+  expect inbox.run_for(5m) == ["version 9"]
+}
+
+test "a file waits for as long as its writer has it open" {
+  var inbox = empty_inbox()
+  file = io.open_to_write("in/a")
+  file.add(titled("A"))
+  expect inbox.run_for(5m).is_empty()
+  _ = take file
+  expect inbox.run_for(1.5s) == ["A"]
+}
+
+test "if the kernel won't say who has a file open, it waits for a close, or for a minute" {
+  var inbox = empty_inbox()
+  for _ in 0..200 { FileInfo.has_writer_in.answer_next(:unknown) }
+  closed = io.open_to_write("in/a")
+  stalled = io.open_to_write("in/b")
+  closed.add(titled("closed"))
+  stalled.add(titled("stalled"))
+  expect inbox.run_for(30s).is_empty()
+  _ = take closed
+  expect inbox.run_for(29s) == ["closed"]
+  expect inbox.run_for(3s) == ["stalled"]
+}
+
+test "a change that raises no event is found within about a minute" {
+  var inbox = empty_inbox()
+  Fs.files["in/a"] = titled("A").bytes
+  expect inbox.run_for(62s) == ["A"]
+}
+
+test "after lost events, every file is read again" {
+  var inbox = empty_inbox()
+  io.save("in/a", titled("A"))
+  expect inbox.run_for(5s) == ["A"]
+  Watch.emit(-1, :events_lost, false, 0, [])
+  expect inbox.run_for(5s) == ["A"]
+}
+
+test "temporary names, subfolders and links aren't read" {
+  var inbox = empty_inbox()
+  io.make_folders("in/old")
+  for path in ["in/.a.x81b", "in/a~", "in/old/a", "elsewhere"] {
+    _ = Fs.write(system.any_path(path), titled("A"))
+  }
+
+  file_details.make_symlink("../elsewhere", "in/link")
+  expect inbox.run_for(5m).is_empty()
+  expect Log.lines.size == 1 and Log.lines[0].starts_with("warn: skipped file=\"link\"")
+}
+
+test "a file that can't be read holds up no other, and is tried again" {
+  var inbox = empty_inbox()
+  for name in ["a", "b"] { io.save("in/{name}", titled(name)) }
+  io.save("in/binary", List.filled(max_line_bytes + 1, u8(0)))
+  FileInfo.has_writer_in.answer_next(:failed(:other))
+  expect inbox.run_for(5s) == ["b"]
+  expect inbox.run_for(5m) == ["a"] and Log.lines.size == 2
+}
+
+test "a listing that fails is tried again" {
+  var inbox = empty_inbox()
+  io.save("in/a", titled("A"))
+  Disk.open.answer_next(:failed(:other))
+  expect inbox.run_for(5m) == ["A"] and Log.lines.size == 1
+}
+
+test "losing the folder is a failure" {
+  var inbox = empty_inbox()
+  io.remove("in")
+  expect inbox.wait() fails FolderGone {}
+}
