@@ -1,0 +1,115 @@
+// The main loop: take in new sets, save them, and then tell the operators what they change.
+import io
+import logging
+import tasks
+import ./catalog { Catalog }
+import ./forecast { Forecast, Threshold }
+import ./inbox { Inbox }
+import ./state_folder { StateFolder }
+import ./stations { Station }
+import ./tle { CatalogNumber, ElementSet }
+import ./tle_file { Contents }
+import ./wording { satellite_id }
+
+pub data Plan { sites: List<Station>, threshold: Threshold }
+
+pub data Stopped {}
+
+// Works until something fails, or the task is canceled.
+pub fn run(edit arrivals: Inbox, state: StateFolder, plan: Plan) {
+  var held = state.load()
+  logging.info("started", [
+    ("stations", "{plan.sites.size}"),
+    ("satellites", "{held.entries.size}"),
+  ])
+
+  keep_refreshing(edit held, edit arrivals, state, plan) catch e {
+    // Without this, the next run would repeat the reports that this one has just made.
+    as_cleanup(() => state.save(held))
+    fail e
+  }
+}
+
+fn keep_refreshing(edit held: Catalog, edit arrivals: Inbox, state: StateFolder, plan: Plan) {
+  // The stations may have changed since the last run, and that run may have left work undone.
+  refresh(edit held, held.entries.keys(), state, plan)
+
+  while not tasks.is_canceled() {
+    arrivals.collect((file, contents) => take_in(edit held, file, contents))
+    pending = held.entries.filter_map((satellite, entry) => if entry.is_pending() {
+      satellite
+    } else {
+      none
+    })
+
+    if not pending.is_empty() {
+      // This comes first, so that no crash can forget a set that the operators have heard of.
+      state.save(held)
+      refresh(edit held, pending, state, plan)
+    }
+
+    arrivals.wait()
+  }
+}
+
+fn take_in(edit held: Catalog, file: Str, contents: Contents) {
+  with Log = logging.ExtraFields { fields: [("file", "{file}")] } {
+    for rejection in contents.rejections {
+      reason = rejection.defect.message()
+      logging.warn("rejected", [("line", "{rejection.line_number}"), ("reason", "{reason}")])
+    }
+
+    for set in contents.sets { log_verdict(set, held.offer(set)) }
+    logging.info("read", [
+      ("sets", "{contents.sets.size}"),
+      ("rejected", "{contents.rejections.size}"),
+    ])
+  }
+}
+
+fn log_verdict(set: ElementSet, verdict: catalog.Verdict) {
+  satellite: (LogLine, LogLine) = ("satellite", "{satellite_id(set.satellite)}")
+  epoch: (LogLine, LogLine) = ("epoch", "{set.epoch}")
+  match verdict {
+    :first => logging.info("accepted", [satellite, epoch])
+    :improves(earlier) => {
+      logging.info("accepted", [satellite, epoch])
+      logging.info("superseded", [satellite, ("epoch", "{earlier}"), ("by", "{set.epoch}")])
+    }
+    :superseded(later) => logging.info("superseded", [satellite, epoch, ("by", "{later}")])
+    :same_epoch => logging.warn("ignored, since other elements have this epoch", [satellite, epoch])
+    :duplicate => {}  // A nightly copy has many of these.
+  }
+
+  if verdict is :first | :improves(_) and set.epoch > Clock.now() + forecast.length {
+    logging.warn("this epoch is in the future, and outranks all sets until then", [
+      satellite,
+      epoch,
+    ])
+  }
+}
+
+fn refresh(edit held: Catalog, satellites: [CatalogNumber], state: StateFolder, plan: Plan) {
+  // A satellite counts as reported only once its report has been written out.
+  claim before Catalog.mark_reported(_, _) { last publish returned _ }
+
+  for satellite in satellites {
+    if not tasks.yield_now() { fail Stopped {} }
+    publish(Forecast(held.entries[satellite], plan.sites, Clock.now(), plan.threshold), state)
+    held.mark_reported(satellite)
+  }
+
+  state.save(held)
+}
+
+fn publish(predicted: Forecast, state: StateFolder) {
+  claim if succeeds { io.write_stdout returned _ }
+
+  if predicted.lost_at is not none {
+    id = satellite_id(predicted.set.satellite)
+    logging.warn("the elements give no position, so it may have come down", [("satellite", "{id}")])
+  }
+
+  state.save_schedule(predicted.set.satellite, wording.schedule(predicted))
+  io.write_stdout(wording.report(predicted))
+}
