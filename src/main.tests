@@ -1,4 +1,5 @@
 // These tests run the real main on a simulated machine.
+import tasks
 import server/scenarios {
   CommandResult, HostProcess, checkpoint, read_file, run_command, start_command, wait, write_file,
 }
@@ -30,10 +31,12 @@ fn copy_in(name: Str, text: Str) {
   wait(2s)
 }
 
-fn schedule() -> Text { read_file("state/passes/07530.txt") else "" }
+fn schedule(satellite: Int = 7530) -> Text {
+  read_file("state/passes/{satellite.zero_pad(5)}.txt") else ""
+}
 
-fn is_scheduled_from(epoch: Moment) -> Bool {
-  schedule().contains("elements of {"{oscar(epoch).epoch}"[..19]}Z")
+fn is_scheduled_from(epoch: Moment, satellite: Int = 7530) -> Bool {
+  schedule(satellite).contains("elements of {"{oscar(epoch).epoch}"[..19]}Z")
 }
 
 fn stop(process: HostProcess) {
@@ -112,5 +115,115 @@ test "a mistake in the setup is named" with scenarios {
       exit_code: 2,
       stderr: "pass-refresher: stations.csv: Harbor is listed twice\n",
     }
+  })
+}
+
+test "a set that arrives while the program is stopped is reported at the next start"
+    with scenarios {
+  with_club(epoch => {
+    first = start_command(arguments)
+    copy_in("a", file_text(epoch))
+    stop(first)
+
+    // The satellite goes from the reported set straight to the newest.
+    for delay in [2m, 4m] { write_file("in/{delay}", file_text(epoch + delay)) }
+    second = start_command(arguments)
+    wait(2s)
+    expect is_scheduled_from(epoch + 4m)
+    expect second.stdout().count("shifted") == schedule().count("rise")
+    stop(second)
+
+    third = start_command(arguments)
+    wait(2s)
+    expect third.stdout() == ""
+  })
+}
+
+test "a report that couldn't be written is made by the next run" with scenarios {
+  with_club(epoch => {
+    first = start_command(arguments)
+    copy_in("a", file_text(epoch))
+    first.close_output()
+    copy_in("a", file_text(epoch + 2m))
+    expect first.wait_for_exit(5s) == 1
+
+    write_file("in/a", file_text(epoch - 1h))
+    second = start_command(arguments)
+    wait(2s)
+    expect is_scheduled_from(epoch + 2m) and second.stdout().contains("shifted")
+  })
+}
+
+test "whatever fails, no shift is lost, and no reported set gives way to an older one"
+    with scenarios {
+  with_club(epoch => {
+    first = start_command(arguments)
+    copy_in("a", file_text(epoch))
+    write_file("in/a", file_text(epoch + 2m))
+    simulate(() => wait(3s))
+    first.signal(:kill)
+    _ = first.wait_for_exit(5s)
+
+    // The newer set's file is gone now, so the program has only its own records to go by.
+    write_file("in/a", file_text(epoch + 1m))
+    second = start_command(arguments)
+    wait(5s)
+    expect is_scheduled_from(epoch + 2m) or (first.stdout() == "" and is_scheduled_from(epoch + 1m))
+    expect max(first.stdout().count("shifted"), second.stdout().count("shifted"))
+      == schedule().count("rise")
+  })
+}
+
+test "of two copies that start at once, one works and the other leaves" with scenarios {
+  with_club(epoch => {
+    copies = [start_command(arguments), start_command(arguments)]
+    copy_in("a", file_text(epoch))
+    refused = copies.filter(process => process.exit_code() is not none)
+    expect refused.size == 1 and refused[0].exit_code() == 1
+    expect refused[0].stderr() == "pass-refresher: another copy is using state\n"
+    expect is_scheduled_from(epoch)
+  })
+}
+
+type Satellite = Int where 1 <= it <= 2
+type Minutes = Int where 0 <= it <= 5
+
+test "when several people copy at once, each satellite ends with its latest set" (
+  copies: [(Satellite, Minutes); 5],
+) with scenarios {
+  with_club(epoch => {
+    process = start_command(arguments)
+    _ = tasks.map_index(copies.size, i => {
+      (satellite, minutes) = copies[i]
+      text = file_text(epoch + 1m * minutes, satellite)
+      write_file("in/{i}", text[..100])
+      _ = tasks.sleep(700ms * i)
+      write_file("in/{i}", text)
+    })
+
+    wait(2s)
+    stop(process)
+    for (satellite, _) in copies {
+      latest = copies.filter(each => each.0 == satellite).map(each => each.1).max()
+        else panic("it has one")
+      expect is_scheduled_from(epoch + 1m * latest, satellite)
+    }
+  })
+}
+
+test "a damaged catalog stops the program, and is left as it is" with scenarios {
+  with_club(_ => {
+    write_file("state/catalog.json", "[")
+    result = run_command(arguments)
+    expect result.exit_code == 1 and result.stderr.contains("state/catalog.json is damaged")
+    expect read_file("state/catalog.json") == "["
+  })
+}
+
+test "an epoch far in the future is accepted with a warning" with scenarios {
+  with_club(epoch => {
+    process = start_command(arguments)
+    copy_in("a", file_text(epoch + 24h * 365))
+    expect is_scheduled_from(epoch + 24h * 365) and process.stderr().contains("in the future")
   })
 }
