@@ -1,0 +1,60 @@
+#!/usr/bin/env python3
+"""Tests the built program with real files, file events and signals."""
+import os
+import signal
+import time
+from pathlib import Path
+
+from harness import element_set, is_reported, read, running, set_up, wait_for
+
+
+def deliver(path, text):
+    Path(path).write_text(text)
+    wait_for(lambda: is_reported(text))
+
+
+set_up(stations=2)
+with running() as process:
+    # Other things in the folder do no harm.
+    os.mkfifo("in/pipe")
+    os.symlink("/dev/zero", "in/link")
+    with open("in/disk.img", "wb") as image:
+        image.truncate(1 << 28)
+    with open(b"in/caf\xe9\n", "wb") as odd:
+        odd.write(b"\xff\xfe1 \n2 \x00")
+    for _ in range(3000):
+        Path("in/brief").touch()
+        os.remove("in/brief")
+
+    deliver("in/a", element_set(7530, 0))
+    deliver("in/a", element_set(7530, 5))
+    assert read("out") == "" and "rise" in read("state/passes/07530.txt")
+
+    # An overwrite in place stalls with its line 1 on the old line 2. Both pass their checksums.
+    better = element_set(7530, 125, node=20.01)
+    with open("in/a", "r+b", buffering=0) as file:
+        file.write(better[:74].encode())
+        time.sleep(3)
+        assert read("log").count("accepted") == 2
+        file.write(better[74:].encode())
+    wait_for(lambda: is_reported(better))
+    assert better.splitlines()[2] in read("state/catalog.json")
+    assert read("out").count("shifted: SAT (07530)") >= 10
+
+    # Files also arrive by a rename, as from rsync, and by a hard link.
+    for number, publish in [(1, os.rename), (2, os.link)]:
+        Path("in/.draft").write_text(element_set(number, 0))
+        publish("in/.draft", f"in/{number}")
+        wait_for(lambda: is_reported(element_set(number, 0)))
+
+    process.terminate()
+    assert process.wait(10) == -signal.SIGTERM
+    assert "can't list" not in read("log")
+
+Path("in/a").write_text(element_set(7530, 60))
+with running() as process:
+    wait_for(lambda: "superseded" in read("log"))
+    assert is_reported(better) and read("out") == ""
+
+    os.rename("in", "gone")
+    assert process.wait(10) == 1 and "removed or moved" in read("log")
