@@ -18,3 +18,27 @@
 4. Every pass of the next day that moves by more than the threshold is reported, even if the program
    is stopped before it gets there.
 5. Every reported pass rises before its peak, and peaks before it sets.
+
+## Other rules
+- Each set in a file is judged by itself, so a damaged one doesn't spoil the others. A title line is
+  optional, and other text is passed over.
+- A set is also rejected if a field is out of range, or if it was fitted to another model than SGP4.
+  Alpha-5 catalog numbers are accepted. Two-digit years run from 1957 to 2056.
+- A file is read once it has been unchanged for a second and nobody has it open for writing. If the
+  kernel won't say, as for another user's file, the program waits up to a minute for the close.
+- An overwrite in place that's abandoned exactly between a set's two lines leaves a well-formed set,
+  which can't be told from a real one.
+- Subfolders, symbolic links, names that begin with `.` or end with `~`, and files with a line of over
+  1 MiB aren't read. Nothing in the watched folder is changed, and removing a file removes no set.
+- The folder is also listed every minute, since other machines' writes to a share raise no events.
+- A satellite's first set gives a schedule and no report. Sets that arrive together give one report,
+  from the last reported set to the newest.
+- The next day includes passes that are under way at its start or its end. They're followed for at
+  least two days beyond it. A satellite that stays up for longer is listed as in view, with no pass.
+- An old and a new pass are the same one if each is the other's nearest, and they're at most half an
+  orbit apart (or 12 hours, if that's less).
+- A set that stops giving a position, as at reentry, is accepted with a warning, and has no passes
+  after that time.
+- After a crash, a report may be repeated. After SIGTERM, SIGINT or SIGHUP it isn't.
+- The exit code is 2 for a mistake in the options or the stations file. It's 1 if the watched folder
+  is missing, another copy has the state folder, the catalog is damaged, or something can't be written.

@@ -29,6 +29,8 @@ pub data Outlook {
 }
 
 pub fn Forecast.new(entry: Entry, sites: [Station], now: Moment, threshold: Threshold) -> Forecast {
+  claim result.set.satellite == entry.newest.satellite
+
   day = Span { from: now.seconds(), to: (now + length).seconds() }
   criteria = Criteria { day, threshold: threshold.seconds(), reach: reach(entry.newest) }
 

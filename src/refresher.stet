@@ -91,7 +91,9 @@ fn log_verdict(set: ElementSet, verdict: catalog.Verdict) {
 
 fn refresh(edit held: Catalog, satellites: [CatalogNumber], state: StateFolder, plan: Plan) {
   // A satellite counts as reported only once its report has been written out.
-  claim before Catalog.mark_reported(_, _) { last publish returned _ }
+  claim before Catalog.mark_reported(_, marked) {
+    any publish(predicted, _) returned _ { predicted.set.satellite == marked }
+  }
 
   for satellite in satellites {
     if not tasks.yield_now() { fail Stopped {} }
@@ -103,7 +105,9 @@ fn refresh(edit held: Catalog, satellites: [CatalogNumber], state: StateFolder, 
 }
 
 fn publish(predicted: Forecast, state: StateFolder) {
-  claim if succeeds { io.write_stdout returned _ }
+  claim if succeeds {
+    any io.write_stdout(written) returned _ { written == wording.report(predicted).bytes }
+  }
 
   if predicted.lost_at is not none {
     id = satellite_id(predicted.set.satellite)
