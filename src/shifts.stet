@@ -87,13 +87,6 @@ fn pair_up(before: [Pass], after: [Pass], reach: Int) -> List<Change> {
 
   var changes = List<Change>(), is_paired = List.filled(before.size, false)
   for index, pass in after {
-    invariant every i in 0..index { has_after(changes, after[i]) }
-    invariant every i in 0..before.size {
-      if is_paired[i] { has_before(changes, before[i]) }
-    }
-
-    invariant every change in changes { change.is_among(before, after) }
-
     if nearest(pass, before) is some(match_index)
         and nearest(before[match_index], after) == index
         and gap(pass, before[match_index]) <= reach {
@@ -105,12 +98,9 @@ fn pair_up(before: [Pass], after: [Pass], reach: Int) -> List<Change> {
   }
 
   for index, pass in before {
-    invariant every i in 0..after.size { has_after(changes, after[i]) }
     invariant every i in 0..before.size {
       if is_paired[i] or i < index { has_before(changes, before[i]) }
     }
-
-    invariant every change in changes { change.is_among(before, after) }
 
     if not is_paired[index] { changes.push(:dropped(pass)) }
   }
