@@ -3,7 +3,7 @@ import tasks
 import server/scenarios {
   CommandResult, HostProcess, checkpoint, read_file, run_command, start_command, wait, write_file,
 }
-import ./samples { oscar }
+import ./samples { moment, oscar }
 
 const arguments = "in --stations stations.csv --state state --threshold 30s"
 
@@ -63,6 +63,62 @@ test "a better set refreshes the schedule, and only a move beyond the threshold 
     wait(5m)
     stop(process)
     expect process.stdout() == report
+  })
+}
+
+// A line of a schedule, such as "rise TIME, peak 45.0° TIME, set TIME".
+data Listed { station: Text, rise: Moment, peak: Moment, set: Moment, elevation: Text }
+
+fn listed_passes() -> List<Listed> {
+  var found = List<Listed>(), station = ""
+  for line in schedule().lines() {
+    if line.replace(",", "").words().list() is ["rise", rise, "peak", elevation, peak, "set", set] {
+      found.push(Listed {
+        station,
+        rise: moment(rise),
+        peak: moment(peak),
+        set: moment(set),
+        elevation,
+      })
+    } else {
+      station = line
+    }
+  }
+
+  found
+}
+
+// The report as someone would work it out from two schedules that list the same passes.
+fn plain_report(before: [Listed], after: [Listed], threshold: Duration) -> Text {
+  expect before.size == after.size >= 12
+  var report = ""
+  for i, now in after {
+    expect now.rise < now.peak < now.set
+    moves = [now.rise - before[i].rise, now.set - before[i].set]
+    if moves.all(move => -threshold <= move <= threshold) { continue }
+
+    notes = moves.map(move => "({if move < 0s { "" } else { "+" }}{move.seconds()}s)")
+    rise = "rise {now.rise} {notes[0]}"
+    rest = "peak {now.elevation} {now.peak}, set {now.set} {notes[1]}"
+    report.add("shifted: OSCAR (07530) at {now.station}: {rise}, {rest}\n")
+  }
+
+  report.replace(".000Z", "Z")
+}
+
+test "the report has just the passes that moved by more than --threshold" with scenarios {
+  threshold = 1s * each(110..=150)
+  with_club(epoch => {
+    process = start_command(arguments.replace("30s", "{threshold}"))
+    copy_in("a", file_text(epoch))
+    before = listed_passes()
+    copy_in("a", file_text(epoch + 2m))
+    after = listed_passes()
+    expect process.stdout() == plain_report(before, after, threshold)
+
+    // The thresholds span all the moves, so each move meets one that it equals, and one just below.
+    expect plain_report(before, after, 110s).lines().size == after.size
+    expect plain_report(before, after, 150s) == ""
   })
 }
 
