@@ -13,30 +13,46 @@ spec fn is_within(a: Pass, b: Pass, threshold: Int) -> Bool {
   -threshold <= a.rise - b.rise <= threshold and -threshold <= a.set - b.set <= threshold
 }
 
-spec fn is_during(pass: Pass, day: Span) -> Bool { pass.rise < day.to and pass.set > day.from }
+pub spec fn is_during(pass: Pass, day: Span) -> Bool { pass.rise < day.to and pass.set > day.from }
+
+// A shift is reported only when a rise or a set moves by more than the threshold.
+pub spec fn has_no_false_shift(
+  changes: [Change],
+  before: [Pass],
+  after: [Pass],
+  threshold: Int,
+) -> Bool {
+  every change in changes {
+    change.is_among(before, after)
+      and if change is :shifted(was, now) { not is_within(was, now, threshold) }
+  }
+}
+
+// Nobody is left waiting for a pass of the day that won't come within the threshold of its times,
+// and no pass of the day comes as a surprise.
+pub spec fn misses_no_move(
+  changes: [Change],
+  before: [Pass],
+  after: [Pass],
+  day: Span,
+  threshold: Int,
+) -> Bool {
+  (every pass in before {
+    if is_during(pass, day) {
+      has_before(changes, pass) or any other in after { is_within(pass, other, threshold) }
+    }
+  })
+    and every pass in after {
+      if is_during(pass, day) {
+        has_after(changes, pass) or any other in before { is_within(other, pass, threshold) }
+      }
+    }
+}
 
 // Returns what the operators need to hear of, in order of time.
 pub fn compare(before: [Pass], after: [Pass], criteria: Criteria) -> List<Change> {
-  // A shift is reported only when a rise or a set moves by more than the threshold.
-  claim every change in result {
-    if change is :shifted(was, now) { not is_within(was, now, criteria.threshold) }
-  }
-
-  claim every change in result { change.is_among(before, after) }
-
-  // Nobody is left waiting for a pass of the day that won't come within the threshold of its times.
-  claim every pass in before {
-    if is_during(pass, criteria.day) {
-      has_before(result, pass) or any other in after { is_within(pass, other, criteria.threshold) }
-    }
-  }
-
-  // And no pass of the day comes as a surprise.
-  claim every pass in after {
-    if is_during(pass, criteria.day) {
-      has_after(result, pass) or any other in before { is_within(other, pass, criteria.threshold) }
-    }
-  }
+  claim has_no_false_shift(result, before, after, criteria.threshold)
+  claim misses_no_move(result, before, after, criteria.day, criteria.threshold)
 
   pair_up(before, after, criteria.reach)
     .filter(change => change.is_news(criteria))

@@ -8,11 +8,15 @@ import ./stations { Station }
 import ./tle { ElementSet }
 
 // Every station's search asks about much the same seconds, so the states are kept.
-pub type Track { model: Model, states: Map<Int, State> }
+pub type Track { pub readonly set: ProofOnly<ElementSet>, model: Model, states: Map<Int, State> }
 
-pub fn Track.new(set: ElementSet) -> Track { Track { model: Model(set), states: Map() } }
+pub fn Track.new(set: ElementSet) -> Track {
+  Track { set: proof_only(set), model: Model(set), states: Map() }
+}
 
 pub fn Track.sky_over(edit self, station: Station, span: Span) -> Sky {
+  claim identical(@set, old @set)
+
   local = Horizon(station)
   passes.find(span, second => local.look_at(@state_at(second)))
 }
