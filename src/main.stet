@@ -4,11 +4,12 @@ import io
 import sockets
 import system
 import tasks
-import ./forecast { Threshold }
+import ./forecast { Forecast, Threshold }
 import ./inbox { Inbox }
 import ./refresher { Plan }
 import ./state_folder { StateFolder }
 import ./stations
+import ./wording
 
 // Watches a folder for element sets, and reports the satellite passes that they move.
 data Options {
@@ -24,6 +25,21 @@ Options is cli.Cli {
   state as "--state FOLDER"
   threshold as "--threshold DURATION"
 }
+
+// Every forecast is by the operators' threshold and stations, and for the day that starts now.
+claim before Forecast.new(_, sites, now, threshold) {
+  (any cli.read<Options>(_, _, _, _, _) returned options { threshold == options.threshold })
+    and (any stations.parse(_) returned listed { identical(sites, listed) })
+    and last Clock.now returned time
+    and time == now
+}
+
+// Nothing is printed but the report of the latest forecast, and the help.
+claim before io.write_stdout(written) {
+  last Forecast.new returned predicted and written == wording.report(predicted).bytes
+}
+
+claim never uses Stdout except [io.write_stdout, cli.read, cli.report]
 
 // How long there is to save after a signal.
 const grace = 10s
