@@ -17,6 +17,18 @@ pub type Catalog { pub readonly entries: Map<CatalogNumber, Entry> }
     }
   }
   claim every satellite, entry in @entries { entry.newest.satellite == satellite }
+  claim every _, entry in @entries {
+    if entry.reported is some(set) {
+      identical(set, entry.newest) or set.epoch < entry.newest.epoch
+    }
+  }
+
+// The operators have the times of every satellite's newest set.
+pub spec fn Catalog.is_all_reported(self) -> Bool {
+  every _, entry in @entries { entry.is_reported() }
+}
+
+pub spec fn Entry.is_reported(self) -> Bool { @reported is some(set) and identical(set, @newest) }
 
 // What became of a set that was offered. Each Moment is the epoch of the set that was held before.
 pub type Verdict = first | improves(Moment) | superseded(Moment) | same_epoch | duplicate
@@ -36,6 +48,8 @@ pub fn Catalog.offer(edit self, set: ElementSet) -> Verdict {
   claim every satellite, before in old @entries {
     identical(@entries[satellite].reported, before.reported)
   }
+
+  claim if result is :first { @entries[set.satellite].reported is none }
 
   edit entry = @entries.get(set.satellite) else {
     @entries[set.satellite] = Entry { newest: set, reported: none }
@@ -57,6 +71,13 @@ pub fn Entry.is_pending(self) -> Bool { @reported?.epoch != @newest.epoch }
 
 pub fn Catalog.mark_reported(edit self, satellite: CatalogNumber) {
   require @entries.has(satellite)
+  claim @entries.keys() == (old @entries).keys()
+  claim every other, before in old @entries {
+    identical(
+      @entries[other],
+      if other == satellite { Entry { ..before, reported: before.newest } } else { before },
+    )
+  }
 
   edit entry = @entries[satellite]
   entry.reported = entry.newest

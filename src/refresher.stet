@@ -31,25 +31,40 @@ pub fn run(edit arrivals: Inbox, state: StateFolder, plan: Plan) {
 }
 
 fn keep_refreshing(edit held: Catalog, edit arrivals: Inbox, state: StateFolder, plan: Plan) {
+  // A satellite counts as reported only once the report on its sets has been written out.
+  claim before Catalog.mark_reported(current, marked) {
+    last Forecast.new(entry, _, _, _) returned predicted
+      and identical(entry, current.entries[marked])
+      and last io.write_stdout(written) returned _
+      and written == wording.report(predicted).bytes
+  }
+
+  // The program never goes idle with a report still to make.
+  claim before Inbox.wait(_) {
+    after Catalog.offer returned _ { refresh_pending returned _ }
+  }
+
   // The stations may have changed since the last run, and that run may have left work undone.
   refresh(edit held, held.entries.keys(), state, plan)
 
   while not tasks.is_canceled() {
     arrivals.collect((file, contents) => take_in(edit held, file, contents))
-    pending = held.entries.filter_map((satellite, entry) => if entry.is_pending() {
-      satellite
-    } else {
-      none
-    })
-
-    if not pending.is_empty() {
-      // This comes first, so that no crash can forget a set that the operators have heard of.
-      state.save(held)
-      refresh(edit held, pending, state, plan)
-    }
-
+    refresh_pending(edit held, state, plan)
     arrivals.wait()
   }
+}
+
+fn refresh_pending(edit held: Catalog, state: StateFolder, plan: Plan) {
+  claim if succeeds { held.is_all_reported() }
+
+  pending =
+    held.entries.filter_map((satellite, entry) => if entry.is_pending() { satellite } else { none })
+
+  if pending.is_empty() { return }
+
+  // This comes first, so that no crash can forget a set that the operators have heard of.
+  state.save(held)
+  refresh(edit held, pending, state, plan)
 }
 
 fn take_in(edit held: Catalog, file: Str, contents: Contents) {
@@ -90,12 +105,19 @@ fn log_verdict(set: ElementSet, verdict: catalog.Verdict) {
 }
 
 fn refresh(edit held: Catalog, satellites: [CatalogNumber], state: StateFolder, plan: Plan) {
-  // A satellite counts as reported only once its report has been written out.
-  claim before Catalog.mark_reported(_, marked) {
-    any publish(predicted, _) returned _ { predicted.set.satellite == marked }
+  claim if succeeds {
+    every satellite, entry in held.entries {
+      entry.is_reported()
+        or (not satellites.has(satellite) and identical((old held).entries.get(satellite), entry))
+    }
   }
 
-  for satellite in satellites {
+  for done, satellite in satellites {
+    invariant every other, entry in held.entries {
+      entry.is_reported()
+        or (not satellites[..done].has(other) and identical((old held).entries.get(other), entry))
+    }
+
     if not tasks.yield_now() { fail Stopped {} }
     publish(Forecast(held.entries[satellite], plan.sites, Clock.now(), plan.threshold), state)
     held.mark_reported(satellite)
@@ -106,7 +128,7 @@ fn refresh(edit held: Catalog, satellites: [CatalogNumber], state: StateFolder, 
 
 fn publish(predicted: Forecast, state: StateFolder) {
   claim if succeeds {
-    any io.write_stdout(written) returned _ { written == wording.report(predicted).bytes }
+    last io.write_stdout(written) returned _ and written == wording.report(predicted).bytes
   }
 
   if predicted.lost_at is not none {
