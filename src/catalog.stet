@@ -23,6 +23,15 @@ pub type Catalog { pub readonly entries: Map<CatalogNumber, Entry> }
     }
   }
 
+// It has each of the other catalog's sets, or a later one for that satellite.
+pub spec fn Catalog.is_no_older_than(self, other: Catalog) -> Bool {
+  every _, entry in other.entries { @has_caught_up_with(entry.newest) }
+}
+
+pub spec fn Catalog.has_caught_up_with(self, set: ElementSet) -> Bool {
+  @entries.get(set.satellite) is some(entry) and entry.newest.epoch >= set.epoch
+}
+
 // The operators have the times of every satellite's newest set.
 pub spec fn Catalog.is_all_reported(self) -> Bool {
   every _, entry in @entries { entry.is_reported() }

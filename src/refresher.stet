@@ -17,6 +17,17 @@ pub data Stopped {}
 
 // Works until something fails, or the task is canceled.
 pub fn run(edit arrivals: Inbox, state: StateFolder, plan: Plan) {
+  // What's saved is never behind what was loaded.
+  claim before StateFolder.save(_, saved) {
+    last StateFolder.load returned loaded and saved.is_no_older_than(loaded)
+  }
+
+  // A set is on the disk before any pass is worked out from it.
+  claim before Forecast.new(entry, _, _, _) {
+    (any StateFolder.load(_) returned loaded { loaded.has_caught_up_with(entry.newest) })
+      or any StateFolder.save(_, saved) returned _ { saved.has_caught_up_with(entry.newest) }
+  }
+
   var held = state.load()
   logging.info("started", [
     ("stations", "{plan.sites.size}"),
@@ -41,14 +52,24 @@ fn keep_refreshing(edit held: Catalog, edit arrivals: Inbox, state: StateFolder,
 
   // The program never goes idle with a report still to make.
   claim before Inbox.wait(_) {
-    after Catalog.offer returned _ { refresh_pending returned _ }
+    refresh_pending returned _ and after Catalog.offer returned _ { refresh_pending returned _ }
   }
+
+  // The catalog's own claims wouldn't stop it from being replaced as a whole.
+  claim held.is_no_older_than(old held)
 
   // The stations may have changed since the last run, and that run may have left work undone.
   refresh(edit held, held.entries.keys(), state, plan)
 
   while not tasks.is_canceled() {
-    arrivals.collect((file, contents) => take_in(edit held, file, contents))
+    invariant held.is_no_older_than(old held)
+
+    arrivals.collect((file, contents) => {
+      invariant held.is_no_older_than(old held)
+
+      take_in(edit held, file, contents)
+    })
+
     refresh_pending(edit held, state, plan)
     arrivals.wait()
   }
@@ -56,6 +77,7 @@ fn keep_refreshing(edit held: Catalog, edit arrivals: Inbox, state: StateFolder,
 
 fn refresh_pending(edit held: Catalog, state: StateFolder, plan: Plan) {
   claim if succeeds { held.is_all_reported() }
+  claim held.is_no_older_than(old held)
 
   pending =
     held.entries.filter_map((satellite, entry) => if entry.is_pending() { satellite } else { none })
@@ -68,6 +90,9 @@ fn refresh_pending(edit held: Catalog, state: StateFolder, plan: Plan) {
 }
 
 fn take_in(edit held: Catalog, file: Str, contents: Contents) {
+  claim held.is_no_older_than(old held)
+  claim every set in contents.sets { held.has_caught_up_with(set) }
+
   with Log = logging.ExtraFields { fields: [("file", "{file}")] } {
     for rejection in contents.rejections {
       reason = rejection.defect.message()
@@ -105,6 +130,7 @@ fn log_verdict(set: ElementSet, verdict: catalog.Verdict) {
 }
 
 fn refresh(edit held: Catalog, satellites: [CatalogNumber], state: StateFolder, plan: Plan) {
+  claim held.is_no_older_than(old held)
   claim if succeeds {
     every satellite, entry in held.entries {
       entry.is_reported()
@@ -113,6 +139,7 @@ fn refresh(edit held: Catalog, satellites: [CatalogNumber], state: StateFolder, 
   }
 
   for done, satellite in satellites {
+    invariant held.is_no_older_than(old held)
     invariant every other, entry in held.entries {
       entry.is_reported()
         or (not satellites[..done].has(other) and identical((old held).entries.get(other), entry))
