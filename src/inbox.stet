@@ -99,6 +99,20 @@ fn Inbox.visit(
 
 // Returns none if the file is still being written, or changed while it was read.
 fn Inbox.read_if_finished(self, folder: io.Folder, name: Str, sighting: Sighting) -> Contents? {
+  // Once the last line has been read, the file is found to be as it was when it was sighted.
+  claim if succeeds and result is not none {
+    after io.File.each_line returned _ {
+      any io.File.stat returned stat { stat == sighting.stat }
+    }
+  }
+
+  // The kernel is asked first, and doesn't say that the file has a writer.
+  claim before io.File.each_line {
+    last io.Folder.is_open_for_writing(_, asked) returned answer
+      and asked == name
+      and answer != true
+  }
+
   file = folder.open(name)
   awaits_close = @unclosed.has(name) and Clock.monotonic() - sighting.since < close_timeout
   if folder.is_open_for_writing(name) else awaits_close { return none }

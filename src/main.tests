@@ -1,9 +1,11 @@
 // These tests run the real main on a simulated machine.
+import sim
 import tasks
 import server/scenarios {
-  CommandResult, HostProcess, checkpoint, read_file, run_command, start_command, wait, write_file,
+  CommandResult, HostProcess, becomes_true, checkpoint, read_file, remove_file, run_command,
+  start_command, wait, write_file,
 }
-import ./samples { moment, oscar }
+import ./samples { moment, oscar, patched }
 
 const arguments = "in --stations stations.csv --state state --threshold 30s"
 
@@ -155,6 +157,44 @@ test "a half-copied or damaged set is rejected, and the whole one is then accept
 
     copy_in("a", better)
     expect is_scheduled_from(epoch + 2m) and process.stdout().contains("shifted")
+  })
+}
+
+type CopyStart = overwrite | truncate | remove
+
+// The writer doesn't hold the file open, so only the file's size and time can give it away.
+test "a copy that begins at any point of a read isn't used until it's whole" with scenarios {
+  operation = each(1..=25)
+  start = each(CopyStart.all)
+  with_club(epoch => {
+    process = start_command(arguments)
+    wait(1s)
+    older = file_text(epoch)
+    spliced = file_text(epoch + 2m)  // This has the newer line 1, on the older line 2.
+    line2 = patched(oscar(epoch).line2, 17, " 20.0100")
+    newer = spliced.replace(oscar(epoch).line2, line2)
+
+    write_file("in/a", older)
+    (_, was_read) = sim.pause_at_file_operation(
+      operation,
+      1m,
+      () => becomes_true(3s, () => read_file("in/a") != older),
+      _ => {
+        match start {
+          :overwrite => write_file("in/a", spliced)
+          :truncate => write_file("in/a", "")
+          :remove => remove_file("in/a")
+        }
+
+        process.stderr().contains("accepted")
+      },
+    )
+
+    if operation == 25 { expect was_read == true }  // So no point of the read was left out.
+    wait(500ms)
+    copy_in("a", newer)
+    expect is_scheduled_from(epoch + 2m) and read_file("state/catalog.json")?.count(line2) == 2
+    expect not process.stderr().contains("warn")
   })
 }
 
