@@ -7,17 +7,35 @@
   one. Someone may have planned for it, though, so it's reported as `added` or `dropped`, whatever
   the threshold.
 - **Which of two different sets with the same epoch wins?** The one that was seen first, since the
-  other isn't an improvement.
+  other isn't an improvement. But the first may be a mixture from an unfinished overwrite (see the
+  limit on rule 2), and then it keeps the real one out. Letting the last one win would mend that, but
+  two files that disagree would then take turns, each with a report.
 - **Should an epoch far in the future be refused?** The spec sets no limit, so it's accepted with a
   warning. It then outranks every real set until an operator removes it.
 
 ## Rules that always hold
 1. An element set never replaces one with a later epoch for the same satellite, even after a restart.
-2. A set that fails its line checksums, is missing lines or is half-written is never used.
+2. A set that fails its line checksums, is missing lines or is half-written is never used, apart from
+   the limit below.
 3. A shift is reported only when a rise or set time moves by more than the threshold.
 4. Every pass of the next day that moves by more than the threshold is reported, even if the program
    is stopped before it gets there.
 5. Every reported pass rises before its peak, and peaks before it sets.
+
+**The limit on rule 2.** An overwrite in place, which doesn't empty the file first, leaves new bytes
+followed by old ones if it stops early. That mixture is used as a real set whenever it's well-formed
+and both checksums hold, wherever the writer stopped.
+- They always hold from the end of line 1 up to the first byte in which the two line 2s differ.
+  Elsewhere in either line, they hold about one time in ten. Writing the first 77 to 96 bytes of
+  examples/newer.tle over examples/older.tle gives such a set.
+- The writer needn't have died. It's enough that it closes the file and pauses for a second. Where
+  the kernel won't say who has the file open, so is a stall of a minute, or of a second if the
+  program got no event for the write, as with another machine's write to a share.
+- The mixture gives a wrong schedule and report. It has the new epoch, so the whole set is then
+  ignored, with a warning. If the writer stopped inside the epoch, the mixture's may even be the
+  later one, and the whole set is only logged as superseded. The mixture stays until a later set
+  comes, or an operator removes it as README.md says.
+- One copy that empties the file first, as `cp` does, or renames it into place leaves no mixture.
 
 ## Other rules
 - Each set in a file is judged by itself, so a damaged one doesn't spoil the others. A title line is
@@ -26,8 +44,6 @@
   Alpha-5 catalog numbers are accepted. Two-digit years run from 1957 to 2056.
 - A file is read once it has been unchanged for a second and nobody has it open for writing. If the
   kernel won't say, as for another user's file, the program waits up to a minute for the close.
-- An overwrite in place that's abandoned exactly between a set's two lines leaves a well-formed set,
-  which can't be told from a real one.
 - Subfolders, symbolic links, names that begin with `.` or end with `~`, and files with a line of over
   1 MiB aren't read. Nothing in the watched folder is changed, and removing a file removes no set.
 - The folder is also listed every minute, since other machines' writes to a share raise no events.

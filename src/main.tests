@@ -5,7 +5,7 @@ import server/scenarios {
   CommandResult, HostProcess, becomes_true, checkpoint, read_file, remove_file, run_command,
   start_command, wait, write_file,
 }
-import ./samples { moment, oscar, patched }
+import ./samples { example_newer, example_older, moment, oscar, patched }
 
 const arguments = "in --stations stations.csv --state state --threshold 30s"
 
@@ -195,6 +195,26 @@ test "a copy that begins at any point of a read isn't used until it's whole" wit
     copy_in("a", newer)
     expect is_scheduled_from(epoch + 2m) and read_file("state/catalog.json")?.count(line2) == 2
     expect not process.stderr().contains("warn")
+  })
+}
+
+// This is the limit that NOTES.md gives for rule 2, and the README's way out.
+test "after an abandoned overwrite, the whole set gets a warning until the entry is removed"
+    with scenarios {
+  with_club(_ => {
+    first = start_command(arguments)
+    copy_in("a", example_older)
+    copy_in("a", "{example_newer[..96]}{example_older[96..]}")
+    copy_in("a", example_newer)
+    stop(first)
+    line2 = example_newer.lines()[2]
+    expect read_file("state/catalog.json")?.count(line2) == 0
+    expect first.stderr().contains("warn: ignored, since other elements have this epoch")
+
+    write_file("state/catalog.json", `{"satellites": []}`)
+    _second = start_command(arguments)
+    wait(2s)
+    expect read_file("state/catalog.json")?.count(line2) == 2
   })
 }
 

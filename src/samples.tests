@@ -8,6 +8,9 @@ import ./tle { ElementSet }
 pub const iss_line1 = "1 25544U 98067A   08264.51782528 -.00002182  00000-0 -11606-4 0  2927"
 pub const iss_line2 = "2 25544  51.6416 247.4627 0006703 130.5360 325.0288 15.72125391563537"
 
+pub const example_older: Str = embed "../examples/older.tle"
+pub const example_newer: Str = embed "../examples/newer.tle"
+
 // Overwrites part of a line, and corrects its checksum.
 pub fn patched(line: Str, column: Int, text: Str) -> Text {
   body = "{line[..column]}{text}{line[column + text.size..68]}"

@@ -1,4 +1,4 @@
-import ./samples { iss_line1, iss_line2, patched }
+import ./samples { example_newer, example_older, iss_line1, iss_line2, patched }
 
 fn read(text: Str) -> Contents {
   var parser = Parser.new()
@@ -45,6 +45,22 @@ test "a half-copied file gives only the sets that have fully arrived" {
   size = each(0..=284)
   expected: List<Text> = if size >= 283 { ["A", "B"] } else if size >= 141 { ["A"] } else { [] }
   expect names(whole[..size]) == expected
+}
+
+// The next two tests mark the limit that NOTES.md gives for rule 2. They aren't what anyone wants.
+fn overwritten(older: Str, newer: Str, size: Int) -> Text { "{newer[..size]}{older[size..]}" }
+
+test "an abandoned overwrite is taken for a set wherever both checksums hold" {
+  size = each(0..example_newer.size)
+  text = overwritten(example_older, example_newer, size)
+  if text == example_older or text == example_newer { return }
+  expect read(text).sets.size == if 77 <= size <= 96 { 1 } else { 0 }  // Line 2 starts at 78.
+}
+
+test "an overwrite that's abandoned inside line 1 can give a later epoch than either set's" {
+  older = "{patched(iss_line1, 18, "27006.59")}\n{iss_line2}"
+  newer = "{patched(iss_line1, 18, "27007.41")}\n{iss_line2}"
+  expect read(overwritten(older, newer, 25)).sets[0].epoch > read(newer).sets[0].epoch
 }
 
 test "arbitrary bytes hold no set" (lines: List<List<u8>>) {
