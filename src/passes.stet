@@ -22,7 +22,12 @@ pub type Pass {
 }
   claim @rise < @peak < @set
 
-pub fn Pass.span(self) -> Span { Span { from: @rise, to: @set } }
+pub fn Pass.span(self) -> Span {
+  // The claims in shifts.stet tell passes apart by this.
+  claim result.from == @rise and result.to == @set
+
+  Span { from: @rise, to: @set }
+}
 
 pub data Sky {
   passes: List<Pass> = [],

@@ -49,10 +49,38 @@ pub spec fn misses_no_move(
     }
 }
 
+// The time from the earlier set to the later rise. The claims don't use `gap`, which they check.
+spec fn time_between(a: Pass, b: Pass) -> Int { max(a.rise, b.rise) - min(a.set, b.set) }
+
+// Each of the two is nearer to the other than any other pass is, and they're within reach.
+spec fn is_same_pass(before: [Pass], i: Int, after: [Pass], j: Int, reach: Int) -> Bool {
+  0 <= i < before.size
+    and 0 <= j < after.size
+    and time_between(before[i], after[j]) <= reach
+    and (every k, other in before {
+      k == i or time_between(other, after[j]) > time_between(before[i], after[j])
+    })
+    and every k, other in after {
+      k == j or time_between(before[i], other) > time_between(before[i], after[j])
+    }
+}
+
 // Returns what the operators need to hear of, in order of time.
 pub fn compare(before: [Pass], after: [Pass], criteria: Criteria) -> List<Change> {
   claim has_no_false_shift(result, before, after, criteria.threshold)
   claim misses_no_move(result, before, after, criteria.day, criteria.threshold)
+
+  // A pass that both sets predict is reported exactly when it's due and has moved too far, and then
+  // as a shift between its own times. It's never called added or dropped.
+  claim every i, was in before {
+    every j, now in after {
+      if is_same_pass(before, i, after, j, criteria.reach) {
+        is_due = is_during(was, criteria.day) or is_during(now, criteria.day)
+        keeps_together(result, was, now)
+          and has_before(result, was) == (is_due and not is_within(was, now, criteria.threshold))
+      }
+    }
+  }
 
   pair_up(before, after, criteria.reach)
     .filter(change => change.is_news(criteria))
@@ -76,15 +104,31 @@ fn Change.rise(self) -> Int {
   }
 }
 
+spec fn Change.is_from(self, pass: Pass) -> Bool {
+  self is :shifted(was, _) | :dropped(was) and was.span() == pass.span()
+}
+
+spec fn Change.is_to(self, pass: Pass) -> Bool {
+  self is :shifted(_, now) | :added(now) and now.span() == pass.span()
+}
+
 spec fn has_before(changes: [Change], pass: Pass) -> Bool {
-  any change in changes {
-    change is :shifted(was, _) | :dropped(was) and was.span() == pass.span()
-  }
+  any change in changes { change.is_from(pass) }
 }
 
 spec fn has_after(changes: [Change], pass: Pass) -> Bool {
-  any change in changes {
-    change is :shifted(_, now) | :added(now) and now.span() == pass.span()
+  any change in changes { change.is_to(pass) }
+}
+
+spec fn keeps_together(changes: [Change], was: Pass, now: Pass) -> Bool {
+  every change in changes { change.is_from(was) == change.is_to(now) }
+}
+
+spec fn keeps_pairs(changes: [Change], before: [Pass], after: [Pass], reach: Int) -> Bool {
+  every i, was in before {
+    every j, now in after {
+      if is_same_pass(before, i, after, j, reach) { keeps_together(changes, was, now) }
+    }
   }
 }
 
@@ -100,9 +144,17 @@ fn pair_up(before: [Pass], after: [Pass], reach: Int) -> List<Change> {
   claim every pass in before { has_before(result, pass) }
   claim every pass in after { has_after(result, pass) }
   claim every change in result { change.is_among(before, after) }
+  claim keeps_pairs(result, before, after, reach)
 
   var changes = List<Change>(), is_paired = List.filled(before.size, false)
   for index, pass in after {
+    invariant keeps_pairs(changes, before, after, reach)
+    invariant every i in 0..before.size {
+      every j in 0..index {
+        if is_same_pass(before, i, after, j, reach) { is_paired[i] }
+      }
+    }
+
     if nearest(pass, before) is some(match_index)
         and nearest(before[match_index], after) == index
         and gap(pass, before[match_index]) <= reach {
@@ -114,6 +166,7 @@ fn pair_up(before: [Pass], after: [Pass], reach: Int) -> List<Change> {
   }
 
   for index, pass in before {
+    invariant keeps_pairs(changes, before, after, reach)
     invariant every i in 0..before.size {
       if is_paired[i] or i < index { has_before(changes, before[i]) }
     }
@@ -124,7 +177,16 @@ fn pair_up(before: [Pass], after: [Pass], reach: Int) -> List<Change> {
   changes
 }
 
-fn nearest(pass: Pass, others: [Pass]) -> Int? { others.find_min_by(other => gap(pass, other)) }
+fn nearest(pass: Pass, others: [Pass]) -> Int? {
+  claim (result is none) == others.is_empty()
+  claim if result is some(found) {
+    0 <= found < others.size and every other in others {
+      time_between(pass, others[found]) <= time_between(pass, other)
+    }
+  }
+
+  others.find_min_by(other => gap(pass, other))
+}
 
 // The time between two passes, which is negative if they overlap. Their peaks would be a poor
 // guide, since a long pass may have two humps, and a small change can make the other one the
