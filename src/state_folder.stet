@@ -27,6 +27,10 @@ fn StateFolder.catalog_file(self) -> Path { "{@top}/catalog.json" }
 
 // A damaged file is a failure. Starting afresh would let an older set take a newer one's place.
 pub fn StateFolder.load(self) -> Catalog {
+  claim if succeeds {
+    restore returned _ or io.read failed io.Error { reason: :missing, .. }
+  }
+
   file = @catalog_file()
   bytes = io.read(file) catch io.Error { reason: :missing, .. } { return Catalog.new() }
   saved = json.decode_saved<SavedCatalog>(bytes) catch e {

@@ -1,5 +1,5 @@
 import system { FakeDisk }
-import ./samples { dated }
+import ./samples { dated, element_set, iss_line1, iss_line2 }
 
 with Fs, Disk, FileInfo, FileControl = FakeDisk.new()
 
@@ -30,6 +30,32 @@ test "a damaged catalog isn't taken for an empty one" {
   saved = io.read_text("state/catalog.json")
   io.save("state/catalog.json", each("", saved[..50], saved.replace("51.6416", "51.6417")))
   expect folder.load() fails Damaged { .. }
+}
+
+test "a catalog that can't be read isn't taken for an empty one" {
+  folder = StateFolder.open("state")
+  folder.save(Catalog.new())
+  Fs.denied.push("state/catalog.json")
+  expect folder.load() fails io.Error { reason: :denied, .. }
+}
+
+test "no title can damage the catalog, and each is kept" (title: Text) {
+  var held = Catalog.new()
+  _ = held.offer(element_set(iss_line1, iss_line2, title))
+  folder = StateFolder.open("state")
+  folder.save(held)
+  expect folder.load().entries[25544].newest.name == title
+}
+
+test "a catalog that was edited by hand still gives the latest set, in any order" {
+  (first, second) = each((5, 6), (6, 5))
+  lines = [SavedSet(dated(1, first)), SavedSet(dated(1, second))]
+  satellites: List<SavedEntry> = each(
+    [SavedEntry { newest: lines[0], reported: lines[1] }],
+    lines.map(newest => SavedEntry { newest, reported: none }),
+  )
+
+  expect restore(SavedCatalog { satellites }).entries[1].newest == dated(1, 6)
 }
 
 test "the folder can't be opened twice" {
