@@ -101,7 +101,7 @@ fn Inbox.visit(
 fn Inbox.read_if_finished(self, folder: io.Folder, name: Str, sighting: Sighting) -> Contents? {
   // Once the last line has been read, the file is found to be as it was when it was sighted.
   claim if succeeds and result is not none {
-    after io.File.each_line returned _ {
+    io.File.each_line returned _ and after io.File.each_line returned _ {
       any io.File.stat returned stat { stat == sighting.stat }
     }
   }

@@ -48,6 +48,33 @@ test "a file that keeps changing waits until it stops" {
   expect inbox.run_for(5m) == ["version 9"]
 }
 
+test "a file waits for a full second" {
+  io.make_folders("in")
+  io.save("in/a", titled("A"))
+  var inbox = Inbox.open("in")
+  expect inbox.run_for(999ms).is_empty()
+  expect inbox.run_for(300ms) == ["A"]
+}
+
+test "a rewrite that keeps the size and the time, as by cp -p, is read too" {
+  var inbox = empty_inbox()
+  io.save("in/a", titled("A"))
+  expect inbox.run_for(5s) == ["A"]
+
+  before = io.stat("in/a") else panic("it was just saved")
+  io.open_to_write("in/a").write_at(0, "B")
+  file_details.set_times("in/a", before.modified, before.modified)
+  expect io.stat("in/a") == before
+  expect inbox.run_for(5s) == ["B"]
+}
+
+test "a file that never stops changing holds up no other" {
+  var inbox = empty_inbox()
+  for name in ["a", "busy"] { io.save("in/{name}", titled(name)) }
+  for tick in 1..=100 { Watch.after(50ms * tick, :written, "in/busy") }
+  expect inbox.run_for(2s) == ["a"]
+}
+
 test "a file waits for as long as its writer has it open" {
   var inbox = empty_inbox()
   file = io.open_to_write("in/a")
@@ -74,6 +101,18 @@ test "a change that raises no event is found within about a minute" {
   var inbox = empty_inbox()
   Fs.files["in/a"] = titled("A").bytes
   expect inbox.run_for(62s) == ["A"]
+}
+
+test "a file that grows with no events, as on a share, is read again once it stops" {
+  var inbox = empty_inbox()
+  io.save("in/a", titled("A"))
+  expect inbox.run_for(5s) == ["A"]
+  for size in 2..=200 {
+    Fs.files["in/a"] = titled("B".repeat(size)).bytes
+    expect inbox.run_for(700ms).is_empty()
+  }
+
+  expect inbox.run_for(62s) == ["B".repeat(200)]
 }
 
 test "after lost events, every file is read again" {
