@@ -7,17 +7,26 @@ import ./tle { CatalogNumber }
 
 pub fn satellite_id(satellite: CatalogNumber) -> Text { satellite.zero_pad(5) }
 
-// One line for each change, which makes sense by itself in a mail or a journal.
+// One line for each change, at every station, and nothing else.
 pub fn report(predicted: Forecast) -> Text {
+  claim result.bytes == predicted.outlooks.flat_map(
+    outlook => outlook.changes.flat_map(
+      change => report_line(predicted, outlook.station, change).bytes
+    )
+  )
+
   var text = ""
   for outlook in predicted.outlooks {
-    for change in outlook.changes {
-      (word, details) = describe_change(change)
-      text.add("{word}: {title(predicted)} at {outlook.station}: {details}\n")
-    }
+    for change in outlook.changes { text.add(report_line(predicted, outlook.station, change)) }
   }
 
   text
+}
+
+// Each line makes sense by itself in a mail or a journal.
+fn report_line(predicted: Forecast, station: Str, change: Change) -> Text {
+  (word, details) = describe_change(change)
+  "{word}: {title(predicted)} at {station}: {details}\n"
 }
 
 // Every pass of the day, station by station.

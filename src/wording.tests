@@ -28,6 +28,12 @@ test "a report has a line for each change" {
   ]
 }
 
+test "a station that has no passes left still hears of those it lost" {
+  outlook = Outlook { ..quiet, changes: [:dropped(pass(9000, 9060))] }
+  expect report(Forecast { ..sample(), outlooks: [outlook] })
+    .starts_with("dropped: OSCAR (07530) at Harbor: rise 1970-01-01T02:30:00Z")
+}
+
 test "a schedule lists each station's passes" {
   expect schedule(sample()) == """
     OSCAR (07530), from the elements of 1969-12-31T18:00:00Z
