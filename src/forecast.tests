@@ -44,6 +44,46 @@ test "a pass that slips out of the day has shifted, and isn't dropped" {
     and was == first
 }
 
+test "a pass that slips into the start of the day has shifted, and isn't added" {
+  first = delayed_by(0s, 0s).outlooks[0].passes[0]
+  now = Moment.from_seconds(first.set) + 20m
+  expect delayed_by(30m, 30s, now).outlooks[0].changes.first() is some(:shifted(was, _))
+    and was == first
+}
+
+test "passes are matched over half an orbit, or 12 hours if that's less" {
+  (motion, expected) = each(("16.00000000", 45m), (" 2.00000000", 6h), (" 0.25000000", 12h))
+  set = oscar(epoch)
+  expect reach(element_set(set.line1, patched(set.line2, 52, motion))) == expected.seconds()
+}
+
+test "a satellite that never sets is listed as in view" {
+  set = Published.geostationary.set()
+  below = Station { name: "Below", latitude: 40.0, longitude: -85.0, altitude_m: 0.0 }
+  forecast = Forecast(Entry { newest: set, reported: none }, [below], set.epoch, 0s)
+  expect forecast.outlooks[0].passes.is_empty() and forecast.outlooks[0].long_stays.size == 1
+}
+
+type Delay = Int where 1 <= it <= 600
+type Second = Int where 0 <= it < 86_400
+
+// Otherwise the old times in a report wouldn't be the ones that the operators were given.
+test "a shift is from the times in the earlier schedule, whenever that was made" (
+  delay: Delay,
+  start: Second,
+  later: Second,
+) {
+  made = epoch + 1s * start
+  given = Forecast(Entry { newest: oscar(epoch), reported: none }, club.reversed(), made, 0s)
+  for i, outlook in delayed_by(1s * delay, 0s, made + 1s * later).outlooks {
+    for change in outlook.changes {
+      if change is :shifted(was, _) | :dropped(was) and was.span().overlaps(given.day) {
+        expect given.outlooks[club.size - 1 - i].passes.has(was)
+      }
+    }
+  }
+}
+
 test "a satellite that has come down has its passes dropped" {
   was = oscar(epoch)
   fallen = element_set(oscar(epoch + 1h).line1, patched(was.line2, 52, "18"))
