@@ -1,6 +1,7 @@
 // These tests run the real main on a simulated machine.
 import sim
 import tasks
+import unix
 import server/scenarios {
   CommandResult, HostProcess, becomes_true, checkpoint, read_file, remove_file, run_command,
   start_command, wait, write_file,
@@ -160,6 +161,15 @@ test "a half-copied or damaged set is rejected, and the whole one is then accept
   })
 }
 
+test "a damaged set doesn't keep out the others in its file" with scenarios {
+  with_club(epoch => {
+    _process = start_command(arguments)
+    damaged = file_text(epoch, 2).replace("101.99", "101.98")
+    copy_in("a", file_text(epoch, 1) + damaged + file_text(epoch, 3))
+    expect is_scheduled_from(epoch, 1) and schedule(2) == "" and is_scheduled_from(epoch, 3)
+  })
+}
+
 type CopyStart = overwrite | truncate | remove
 
 // The writer doesn't hold the file open, so only the file's size and time can give it away.
@@ -221,6 +231,11 @@ test "after an abandoned overwrite, the whole set gets a warning until the entry
 test "a mistake in the setup is named" with scenarios {
   with_club(_ => {
     expect run_command(arguments.replace("30s", "1.5s")).exit_code == 2
+    expect run_command(arguments.replace("stations.csv", "none.csv")) == CommandResult {
+      exit_code: 2,
+      stderr: "pass-refresher: none.csv: no such file or folder\n",
+    }
+
     expect run_command(arguments.replace("in ", "out "))
       == CommandResult { exit_code: 1, stderr: "pass-refresher: out: no such file or folder\n" }
     expect run_command(arguments.replace("--state state", "--state in/")).stderr
@@ -287,6 +302,35 @@ test "whatever fails, no shift is lost, and no reported set gives way to an olde
     expect is_scheduled_from(epoch + 2m) or (first.stdout() == "" and is_scheduled_from(epoch + 1m))
     expect max(first.stdout().count("shifted"), second.stdout().count("shifted"))
       == schedule().count("rise")
+  })
+}
+
+const stop_signals: [unix.SignalKind; 3] = [:term, :int, :hup]
+
+test "after a signal at any point of a refresh, each shift is reported exactly once"
+    with scenarios {
+  set_time_limit(120s)
+  operation = each(1..=120)
+  with_club(epoch => {
+    satellites = [1, 2, 3]
+    first = start_command(arguments)
+    copy_in("a", satellites.map(satellite => file_text(epoch, satellite)).join(""))
+    write_file("in/a", satellites.map(satellite => file_text(epoch + 2m, satellite)).join(""))
+    (_, paused) = sim.pause_at_file_operation(
+      operation,
+      1m,
+      () => wait(3s),
+      _ => first.signal(stop_signals[operation % 3]),
+    )
+    if operation == 120 { expect paused is none }  // So no operation was left out.
+    if paused is none { stop(first) }
+    expect first.wait_for_exit(5s) is not none
+
+    second = start_command(arguments)
+    wait(2s)
+    lines = (first.stdout() + second.stdout()).lines()
+    expect lines.size == satellites.sum(satellite => schedule(satellite).count("rise")) >= 36
+    expect Set.of(lines.map(line => "{line}")).size == lines.size
   })
 }
 
