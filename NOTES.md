@@ -55,6 +55,8 @@ and both checksums hold, wherever the writer stopped.
   orbit apart (or 12 hours, if that's less).
 - A set that stops giving a position, as at reentry, is accepted with a warning, and has no passes
   after that time.
+- A set is logged as accepted just before it's saved. After a crash between the two, it's read again
+  from its file, if that's still there.
 - After a crash, a report may be repeated. After SIGTERM, SIGINT or SIGHUP it isn't.
 - The exit code is 2 for a mistake in the options or the stations file. It's 1 if the watched folder
   is missing, another copy has the state folder, the catalog is damaged, or something can't be written.

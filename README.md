@@ -24,26 +24,54 @@ The second copy prints a line like this for each pass that moved, with its new t
 | Standard output | A `shifted` line for each pass that moved, and an `added` or `dropped` line for each that appeared or disappeared |
 | Standard error | The log of sets that were accepted, superseded or rejected |
 | STATE/passes/NUMBER.txt | A satellite's passes at every station. It's rewritten when the elements improve, and at each start |
-| STATE/catalog.json | The newest set for each satellite. To take back a wrong one, stop the program, delete its file from the watched folder, and remove that satellite's entry here |
+| STATE/catalog.json | The newest set for each satellite. To take back a wrong one, stop the program, delete or mend its file in the watched folder, and remove that satellite's entry here |
 
 Orbits follow SGP4, with its deep-space terms. Rise and set are at the geometric horizon, to the
 second. A thousand satellites at ten stations take under ten seconds, and 30,000 at five take about
 two and a half minutes.
 
 ## What's proved
+**Which sets are used**
 - A set can only be used if both its lines are complete, pass their checksums and are for the same
-  satellite. Reading the numbers from those lines is only tested.
+  satellite. Reading the numbers from those lines, the epoch among them, is only tested.
+- A file isn't read if the kernel has just said that it has a writer. What was read is used only if
+  the file's size and time are then still what the folder's listing showed. The rest of the wait for
+  a copy is only tested. An overwrite in place that stops early can pass all of these checks, and
+  NOTES.md says when.
 - While the program runs, a satellite's set is replaced exactly when one with a later epoch is
-  offered. Keeping it across a restart is only tested.
+  offered.
+- A set is saved before any pass is worked out from it, and no save holds an older set than the one
+  that was loaded. A catalog that can't be read stops the program, unless it's missing. That the
+  file loads as it was saved, and so that a set lasts across a restart, is only tested.
+
+**What's reported**
 - Every pass rises before its peak, and peaks before it sets.
-- Given the old and new passes, a shift is picked for the report only if its rise or set moved by
-  more than the threshold. Every pass of the day, old or new, is either picked or is within the
-  threshold of one in the other forecast. Pairing a pass with the right counterpart is only tested.
-- The main loop marks a satellite as reported only after writing its report to standard output.
+- Every forecast is for the next 24 hours at each listed station, and compares the passes of the set
+  that was last reported with the newest set's, by the value of `--threshold`. Reading the options
+  and the stations file is only tested, and so is finding those passes.
+- A shift is reported only if its rise or set moved by more than that threshold, in whole seconds.
+  Every pass of the day, old or new, is either reported or is within the threshold of one in the
+  other forecast.
+- If an old and a new pass are each the other's nearest, with no tie, and are near enough to be
+  matched, they're reported exactly when one is in the day and they differ by more than the
+  threshold. That's as a shift, and never as added or dropped. That "near enough" is half an orbit
+  is only tested.
+- Apart from the help, standard output gets only reports, each with one line for each change. What a
+  line says is only tested.
+- The main loop marks a satellite as reported only after writing its report to standard output, and
+  doesn't wait for more files while any satellite is unreported. That the next run makes the reports
+  that a stopped one left is only tested.
 
 ## What's only tested
 - Positions, against SGP4's standard test cases. The model matches them to a centimeter, but the
   expected values were written from memory, and haven't been compared with the paper.
-- Finding passes, against a look at every second of a day, and the wording of the output.
-- Waiting for a copy to finish, and surviving kills, power cuts and a full disk, on a simulated
-  machine. The scripts in test/ add real files and signals, and need Python 3.
+- Finding passes, against a look at every second of a day.
+- The wording of the output. Whole reports are compared with ones worked out from the schedules, at
+  thresholds a second apart.
+- Waiting for a copy to finish, and surviving signals, kills, power cuts and a full disk, on a
+  simulated machine. A copy is started at each step of a read, and a signal is sent at each step of
+  a refresh. The scripts in test/ add real files and signals, and need Python 3.
+
+## What's checked as it runs
+The ranges of `--threshold` and of the stations' fields are checked at the start. Nothing is proved
+about panics: a bad index or an overflow would stop the program, as a crash does.
