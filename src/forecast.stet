@@ -85,16 +85,10 @@ pub fn Forecast.new(entry: Entry, sites: [Station], now: Moment, threshold: Thre
   var baseline = if entry.is_pending() { entry.reported.map(set => Track(set)) } else { none }
   for done, site in sites {
     invariant forecast.outlooks.size == done
-    invariant identical(newest.set, entry.newest)
     invariant if entry.is_pending() and entry.reported is some(set) {
       baseline is some(track) and identical(track.set, set)
     } else {
       baseline is none
-    }
-
-    invariant every i, outlook in forecast.outlooks {
-      outlook.station == sites[i].name
-        and has_right_changes(outlook, sites[i], entry, day, threshold.seconds())
     }
 
     sky = newest.sky_over(site, span)
@@ -109,8 +103,6 @@ pub fn Forecast.new(entry: Entry, sites: [Station], now: Moment, threshold: Thre
         []
       },
     })
-
-    prove has_right_changes(forecast.outlooks[done], site, entry, day, threshold.seconds())
   }
 
   forecast

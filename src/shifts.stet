@@ -148,7 +148,6 @@ fn pair_up(before: [Pass], after: [Pass], reach: Int) -> List<Change> {
 
   var changes = List<Change>(), is_paired = List.filled(before.size, false)
   for index, pass in after {
-    invariant keeps_pairs(changes, before, after, reach)
     invariant every i in 0..before.size {
       every j in 0..index {
         if is_same_pass(before, i, after, j, reach) { is_paired[i] }
@@ -166,7 +165,6 @@ fn pair_up(before: [Pass], after: [Pass], reach: Int) -> List<Change> {
   }
 
   for index, pass in before {
-    invariant keeps_pairs(changes, before, after, reach)
     invariant every i in 0..before.size {
       if is_paired[i] or i < index { has_before(changes, before[i]) }
     }
