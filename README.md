@@ -35,9 +35,9 @@ two and a half minutes.
 - A set can only be used if both its lines are complete, pass their checksums and are for the same
   satellite. Reading the numbers from those lines, the epoch among them, is only tested.
 - A file isn't read if the kernel has just said that it has a writer. What was read is used only if
-  the file's size and time are then still what the folder's listing showed. The rest of the wait for
-  a copy is only tested. An overwrite in place that stops early can pass all of these checks, and
-  NOTES.md says when.
+  the file's size and time are then still the ones that were noted. Noting them, and the rest of the
+  wait for a copy, is only tested. An overwrite in place that stops early can pass all of these
+  checks, and NOTES.md says when.
 - While the program runs, a satellite's set is replaced exactly when one with a later epoch is
   offered.
 - A set is saved before any pass is worked out from it, and no save holds an older set than the one
@@ -53,9 +53,9 @@ two and a half minutes.
   Every pass of the day, old or new, is either reported or is within the threshold of one in the
   other forecast.
 - If an old and a new pass are each the other's nearest, with no tie, and are near enough to be
-  matched, they're reported exactly when one is in the day and they differ by more than the
-  threshold. That's as a shift, and never as added or dropped. That "near enough" is half an orbit
-  is only tested.
+  matched, the comparison picks them exactly when one is in the day and they differ by more than the
+  threshold. That's as a shift, and never as added or dropped. That "near enough" is half an orbit,
+  and that the forecast keeps this pairing, is only tested.
 - Apart from the help, standard output gets only reports, each with one line for each change. What a
   line says is only tested.
 - The main loop marks a satellite as reported only after writing its report to standard output, and
