@@ -170,6 +170,16 @@ test "a damaged set doesn't keep out the others in its file" with scenarios {
   })
 }
 
+test "a set that's indented is logged as rejected, and doesn't name the next one" with scenarios {
+  with_club(epoch => {
+    process = start_command(arguments)
+    indented = file_text(epoch, 1).lines().map(line => "  {line}\n").join("")
+    copy_in("a", "{indented}{file_text(epoch, 2).trim_prefix("OSCAR\n")}")
+    expect process.stderr().contains("warn: rejected line=3 ")
+    expect schedule(1) == "" and schedule(2).starts_with("00002, from the elements")
+  })
+}
+
 type CopyStart = overwrite | truncate | remove
 
 // The writer doesn't hold the file open, so only the file's size and time can give it away.
