@@ -1,4 +1,4 @@
-import ./samples { example_newer, example_older, iss_line1, iss_line2, patched }
+import ./samples { Published, example_newer, example_older, iss_line1, iss_line2, patched }
 
 fn read(text: Str) -> Contents {
   var parser = Parser.new()
@@ -38,6 +38,35 @@ test "the halves of two sets don't make one" {
   expect names("A\n{iss_line1}\nB\n{iss_line2}\n").is_empty()
   expect read("{iss_line1}\n{patched(iss_line2, 2, "07530")}\n").rejections
     == [Rejection { line_number: 1, defect: :different_satellites }]
+}
+
+// What mail, web pages and other systems do to a text.
+table Mangling    | from: Str | to: Str {
+  indented        | "\n"      | "\n  "
+  tabbed          | "\n"      | "\n\t"
+  quoted          | "\n"      | "\n> "
+  marked          | "\n"      | "\n\u{feff}"
+  joined          | "\n"      | " "
+  returns_only    | "\n"      | "\r"
+  no_break_spaces | " "       | "\u{a0}"
+  html_spaces     | " "       | "&nbsp;"
+  tabs_for_spaces | " "       | "\t"
+}
+
+test "however a set was mangled, it's used or rejected, and doesn't name the next one" (
+  sample: Published,
+  manglings: List<Mangling>,
+  is_utf16: Bool,
+) {
+  var text = "\nA\n{sample.line1}\n{sample.line2}"
+  for mangling in manglings { text = text.replace(mangling.from, mangling.to) }
+  if is_utf16 {
+    text = text.char_list().map(character => "{character}\0").join("")
+  }
+
+  contents = read("{text}\n{iss}")
+  expect contents.sets.size == 2 or not contents.rejections.is_empty()
+  expect contents.sets.last()?.name == ""
 }
 
 test "a half-copied file gives only the sets that have fully arrived" {
