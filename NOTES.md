@@ -39,7 +39,9 @@ and both checksums hold, wherever the writer stopped.
 
 ## Other rules
 - Each set in a file is judged by itself, so a damaged one doesn't spoil the others. A title line is
-  optional, and other text is passed over.
+  optional. The last line of text before a set is taken for its title, and other text is passed over.
+- A set that's indented, quoted, in UTF-16 or otherwise not in the plain format is logged as rejected.
+  So is any other text with five numbers of four or more decimal places on a line.
 - A set is also rejected if a field is out of range, or if it was fitted to another model than SGP4.
   Alpha-5 catalog numbers are accepted. Two-digit years run from 1957 to 2056.
 - A file is read once it has been unchanged for a second and nobody has it open for writing. If the

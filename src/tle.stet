@@ -35,6 +35,7 @@ pub type Defect =
   | malformed_line(Int)
   | bad_checksum(Int)
   | different_satellites
+  | mangled
   | bad_field(Field)
 
 pub type Field =
@@ -55,6 +56,7 @@ pub fn Defect.message(self) -> Text {
     :malformed_line(number) => "line {number} is cut short or malformed"
     :bad_checksum(number) => "line {number} fails its checksum"
     :different_satellites => "its lines are for different satellites"
+    :mangled => "it's indented, quoted or otherwise not in the plain two-line format"
     :bad_field(field) => "its {field.name.replace("_", " ")} isn't valid"
   }
 }

@@ -3,6 +3,8 @@
 import printf
 import ./tle { Defect, ElementSet }
 
+const digits = ascii_set("0123456789")
+
 pub data Rejection { line_number: Int, defect: Defect }
 pub data Contents { sets: List<ElementSet> = [], rejections: List<Rejection> = [] }
 
@@ -29,6 +31,10 @@ pub fn Parser.add_line(edit self, bytes: [u8]) {
   } else if is_numbered(line, "1") {
     @reject_unclosed_set()
     @opening = Opening { line_number: @line_number, title: replace(edit @title, ""), line1: line }
+  } else if has_elements(line) {
+    @reject_unclosed_set()
+    @title.clear()
+    @reject(@line_number, :mangled)
   } else {
     @reject_unclosed_set()
     @title = printf.replace_control_chars(line.trim_prefix("0 ").trim())
@@ -41,6 +47,13 @@ pub fn Parser.finish(edit self) -> Contents {
 }
 
 fn is_numbered(line: Str, number: Str) -> Bool { line.cut(' ').0 == number }
+
+// A line 2 has five numbers with four or more decimal places, which no title or prose has. They're
+// still there if the line is indented, quoted or run together with others, or is in UTF-16.
+fn has_elements(line: Str) -> Bool {
+  digit_runs = line.replace("\0", "").split('.').map(part => part.bytes.skip(0, digits))
+  digit_runs[1..].count(places => places >= 4) >= 5
+}
 
 fn Parser.close_set(edit self, line2: Str) {
   @title.clear()

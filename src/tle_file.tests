@@ -20,6 +20,15 @@ test "prose, blank lines and carriage returns are passed over" {
   expect contents.sets.map(set => set.name) == ["ISS"] and contents.rejections.is_empty()
 }
 
+test "the program's own report and log aren't taken for mangled sets" {
+  line = each(
+    "added: A (07530) at B: rise 2027-01-07T16:20:59Z, peak 60.1° 2027-01-07T16:31:53Z, set 2027-01-07T16:42:48Z",
+    "info: superseded satellite=07530 epoch=2027-01-07T00:01:40.000224Z by=2027-01-07T01:00:00.000288Z",
+  )
+
+  expect read(line) == Contents {}
+}
+
 test "a title can't carry control characters" {
   expect not names("A\u{1b}[2JB\n{iss}")[0].contains("\u{1b}")
 }
