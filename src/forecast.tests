@@ -1,4 +1,4 @@
-import ./samples { Published, club, element_set, moment, oscar, patched }
+import ./samples { Published, club, element_set, moment, oscar, patched, plunging }
 
 const epoch = moment("2027-01-07T00:00:00Z")
 
@@ -90,6 +90,22 @@ test "a satellite that has come down has its passes dropped" {
   forecast = Forecast(Entry { newest: fallen, reported: was }, club, epoch, 30s)
   expect forecast.lost_at is not none
   expect changes(forecast).size >= 12 and changes(forecast).all(change => change is :dropped(_))
+}
+
+test "a satellite on its last orbit keeps the pass that's under way" {
+  was = plunging(epoch, "7550000", 60)
+  last = plunging(epoch + 2m, "7650000", 61)
+  forecast = Forecast(Entry { newest: last, reported: was }, club, last.epoch, 30s)
+  expect forecast.outlooks[0].passes is [pass] and pass.set > (epoch + 8h).seconds()
+  expect forecast.outlooks[0].changes.first() is some(:shifted(_, _))
+  expect forecast.lost_at is some(second) and second > (epoch + 9h).seconds()
+}
+
+test "a satellite that came down days ago has no passes" {
+  fallen = plunging(epoch, "7650000", 60)
+  forecast = Forecast(Entry { newest: fallen, reported: none }, club, epoch + 24h * 5 + 6h, 30s)
+  expect forecast.lost_at is not none
+  expect forecast.outlooks.flat_map(outlook => outlook.passes) == []
 }
 
 test "high orbits keep their passes matched" {
