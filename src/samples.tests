@@ -65,7 +65,7 @@ pub fn oscar(epoch: Moment, number: Int = 7530) -> ElementSet {
   element_set(patched(patched(line1, 2, digits), 18, stamp), patched(line2, 2, digits), "OSCAR")
 }
 
-// A 12-hour orbit whose perigee is underground if the eccentricity is over about 0.76, so that the
+// A 12-hour orbit whose perigee is underground if the eccentricity is over about 0.7604, so that the
 // satellite comes down at the end of this turn. The anomaly is in whole degrees.
 pub fn plunging(epoch: Moment, eccentricity: Str, anomaly: Int) -> ElementSet {
   set = oscar(epoch)

@@ -1,4 +1,4 @@
-import ./samples { Published, element_set, moment, patched }
+import ./samples { Published, element_set, moment, patched, plunging }
 
 fn station(latitude: F64, longitude: F64) -> Station {
   Station { name: "A", latitude, longitude, altitude_m: 0.0 }
@@ -72,6 +72,32 @@ test "the search finds what a look at every second finds" {
   expected = scan(set, site, day)
   expect found.map(pass => (pass.rise, pass.set)) == expected.map(pass => (pass.0, pass.1))
   for i, pass in found { expect pass.peak_elevation.is_near(expected[i].2, 0.001) }
+}
+
+// The first second after the epoch at which the set gives no position, or the limit.
+fn end_of_life(set: ElementSet, limit: Int) -> Int {
+  var model = Model(set), second = set.epoch.seconds()
+  while second < limit and model.state_at(Moment.from_seconds(second)) is not none { second += 1 }
+  second
+}
+
+test "whenever a search begins, it finds the passes from the epoch to the reentry, and no later" {
+  set_time_limit(120s)
+  epoch = moment("2027-01-07T00:00:00Z")
+
+  // The perigee is clear of the ground, grazes it for less than a minute, or is well below it.
+  set = plunging(epoch, each("7550000", "7604500", "7650000"), each(20, 180, 340))
+  site = each(station(51.5, -0.1), station(40.0, 180.0))
+  end = end_of_life(set, (epoch + 72h).seconds())
+  whole_life = scan(set, site, Span { from: epoch.seconds(), to: end - 1 })
+  for hours in -12..36 {
+    start = epoch + 1h * hours
+    day = Span { from: start.seconds(), to: (start + 24h).seconds() }
+    found = sky(set, site, start).passes
+      .filter(pass => pass.rise >= epoch.seconds() and pass.span().overlaps(day))
+    expected = whole_life.map(pass => Span { from: pass.0, to: pass.1 })
+    expect found.map(pass => pass.span()) == expected.filter(pass => pass.overlaps(day))
+  }
 }
 
 test "no well-formed set, however odd, breaks the search" {
