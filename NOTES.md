@@ -55,8 +55,8 @@ and both checksums hold, wherever the writer stopped.
   least two days beyond it. A satellite that stays up for longer is listed as in view, with no pass.
 - An old and a new pass are the same one if each is the other's nearest, and they're at most half an
   orbit apart (or 12 hours, if that's less).
-- A set that stops giving a position, as at reentry, is accepted with a warning, and has no passes
-  after that time.
+- A set that stops giving a position after its epoch, as at reentry, is accepted with a warning, and
+  has no passes after that time. Where it gives none before its epoch, the satellite is out of view.
 - A set is logged as accepted just before it's saved. After a crash between the two, it's read again
   from its file, if that's still there.
 - After a crash, a report may be repeated. After SIGTERM, SIGINT or SIGHUP it isn't.

@@ -65,12 +65,15 @@ pub fn oscar(epoch: Moment, number: Int = 7530) -> ElementSet {
   element_set(patched(patched(line1, 2, digits), 18, stamp), patched(line2, 2, digits), "OSCAR")
 }
 
-// A 12-hour orbit whose perigee is underground if the eccentricity is over about 0.7604, so that the
-// satellite comes down at the end of this turn. The anomaly is in whole degrees.
+// A 12-hour orbit whose perigee is underground if the eccentricity is over about 0.7604, so that
+// the satellite comes down at the end of this turn. The anomaly is in whole degrees.
 pub fn plunging(epoch: Moment, eccentricity: Str, anomaly: Int) -> ElementSet {
   set = oscar(epoch)
   angles = "270.0000 {anomaly.zero_pad(3)}.0000"
-  element_set(set.line1, patched(set.line2, 8, " 63.4000 170.0000 {eccentricity} {angles}  2.00600000"))
+  element_set(
+    set.line1,
+    patched(set.line2, 8, " 63.4000 170.0000 {eccentricity} {angles}  2.00600000"),
+  )
 }
 
 pub const club: List<Station> = [

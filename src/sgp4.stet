@@ -9,12 +9,14 @@ import ./sun_moon { SunAndMoon }
 import ./tle { ElementSet, Elements }
 
 pub type Model {
-  epoch: Moment,
+  pub readonly epoch: Moment,
   start: Orbit,
   rates: Orbit,
   drag: Drag,
   sun_and_moon: SunAndMoon? = none,
   resonance: Resonance? = none,
+  // The satellite is known to get through each perigee from the epoch up to this many minutes.
+  next_perigee: F64 = 0.0,
 }
 
 pub fn Model.new(set: ElementSet) -> Model {
@@ -39,14 +41,26 @@ pub fn Model.new(set: ElementSet) -> Model {
 }
 
 // Returns the state in the model's own frame (true equator, mean equinox). Returns none if the
-// elements describe no orbit at that time, as when the satellite has come down.
+// elements describe no orbit at that time, or the satellite has come down since the epoch.
 pub fn Model.state_at(edit self, time: Moment) -> State? {
   minutes = (time - @epoch).float_seconds() / 60.0
+
+  // SGP4 itself lets a satellite go through the ground at its perigee, and come out again.
+  while @next_perigee <= minutes {
+    mean = try @mean_at(@next_perigee)
+    if state_in(mean) is none { return none }
+    @next_perigee += max((tau - mean.anomaly.floor_mod(tau)) / mean.mean_motion, 1.0 / 60.0)
+  }
+
+  state_in(try @mean_at(minutes))
+}
+
+fn Model.mean_at(edit self, minutes: F64) -> Orbit? {
   var mean = @start + @rates * minutes
   if edit @resonance is some(resonant) { mean = resonant.apply(mean, minutes) }
   mean = try @drag.apply(mean, @start.mean_motion, minutes)
   if @sun_and_moon is some(bodies) { mean = try bodies.add_wobble(mean, minutes) }
-  state_in(mean)
+  mean
 }
 
 // An element set has Kozai's mean motion, and the model needs Brouwer's.

@@ -1,6 +1,6 @@
 // A satellite's path over the turning Earth, by one element set.
 import ./earth
-import ./horizon { Horizon }
+import ./horizon { Horizon, Look }
 import ./orbit { State }
 import ./passes { Lost, Sky, Span }
 import ./sgp4 { Model }
@@ -18,14 +18,22 @@ pub fn Track.sky_over(edit self, station: Station, span: Span) -> Sky {
   claim identical(@set, old @set)
 
   local = Horizon(station)
-  passes.find(span, second => local.look_at(@state_at(second)))
+  passes.find(span, second => @look_from(local, second))
 }
 
-fn Track.state_at(edit self, second: Int) -> State {
+fn Track.look_from(edit self, local: Horizon, second: Int) -> Look {
+  if @state_at(second) is some(state) { return local.look_at(state) }
+  if Moment.from_seconds(second) >= @model.epoch { fail Lost { time: second } }
+
+  // It was in orbit at the epoch, so it hasn't come down, even if the last perigee was underground.
+  Look { elevation: -90.0, is_climbing: false }
+}
+
+fn Track.state_at(edit self, second: Int) -> State? {
   if @states.get(second) is some(known) { return known }
 
   time = Moment.from_seconds(second)
-  state = earth.fix_to_earth(@model.state_at(time) else fail Lost { time: second }, time)
+  state = earth.fix_to_earth(try @model.state_at(time), time)
   @states[second] = state
   state
 }
