@@ -76,6 +76,13 @@ pub fn plunging(epoch: Moment, eccentricity: Str, anomaly: Int) -> ElementSet {
   )
 }
 
+// A satellite that's drifting along the geostationary belt, and so is in view for weeks on end.
+pub fn drifting(epoch: Moment, anomaly: Int, motion: Str = " 0.99000000") -> ElementSet {
+  set = oscar(epoch)
+  angles = "000.0000 {anomaly.zero_pad(3)}.0000"
+  element_set(set.line1, patched(set.line2, 8, "  0.0500   0.0000 0001000 {angles} {motion}"))
+}
+
 pub const club: List<Station> = [
   Station { name: "Hilltop", latitude: 51.5, longitude: -0.1, altitude_m: 35.0 },
   Station { name: "Harbor", latitude: -33.9, longitude: 151.2, altitude_m: 5.0 },

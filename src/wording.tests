@@ -1,6 +1,8 @@
+import ./catalog { Entry }
 import ./forecast { Outlook }
 import ./passes { Span }
-import ./samples { dated, moment, oscar, pass }
+import ./samples { club, dated, drifting, moment, oscar, pass }
+import ./tle { ElementSet }
 
 const quiet = Outlook { station: "Harbor", passes: [], long_stays: [], changes: [] }
 
@@ -61,4 +63,15 @@ test "a schedule says if the satellite stays in view, or is lost" {
         in view from 1970-01-01T00:00:00Z to 1970-01-01T00:01:00Z, and for longer still
 
       """
+}
+
+const epoch = moment("2027-01-07T00:00:00Z")
+
+fn hilltop_schedule(set: ElementSet) -> Text {
+  schedule(Forecast(Entry { newest: set, reported: none }, club[..1], epoch, 0s))
+}
+
+test "a satellite that sets today, after weeks in view, isn't said to stay for longer" {
+  text = hilltop_schedule(drifting(epoch, 34))
+  expect text.contains("set 2027-01-07T") and not text.contains("longer still")
 }
