@@ -1,7 +1,9 @@
 // Element sets for tests.
 import time
-import ./horizon { Look }
+import ./earth
+import ./horizon { Horizon, Look }
 import ./passes { Pass, Span }
+import ./sgp4 { Model }
 import ./stations { Station }
 import ./tle { ElementSet }
 
@@ -81,6 +83,12 @@ pub fn drifting(epoch: Moment, anomaly: Int, motion: Str = " 0.99000000") -> Ele
   set = oscar(epoch)
   angles = "000.0000 {anomaly.zero_pad(3)}.0000"
   element_set(set.line1, patched(set.line2, 8, "  0.0500   0.0000 0001000 {angles} {motion}"))
+}
+
+pub fn elevation(edit model: Model, local: Horizon, second: Int) -> F64 {
+  time = Moment.from_seconds(second)
+  state = model.state_at(time) else panic("there's no orbit")
+  local.look_at(earth.fix_to_earth(state, time)).elevation
 }
 
 pub const club: List<Station> = [

@@ -1,4 +1,4 @@
-import ./samples { Published, element_set, moment, patched, plunging }
+import ./samples { Published, element_set, elevation, moment, patched, plunging }
 
 fn station(latitude: F64, longitude: F64) -> Station {
   Station { name: "A", latitude, longitude, altitude_m: 0.0 }
@@ -7,12 +7,6 @@ fn station(latitude: F64, longitude: F64) -> Station {
 fn sky(set: ElementSet, site: Station, from: Moment) -> Sky {
   var track = Track(set)
   track.sky_over(site, Span { from: from.seconds(), to: (from + 24h).seconds() })
-}
-
-fn elevation(edit model: Model, local: Horizon, second: Int) -> F64 {
-  time = Moment.from_seconds(second)
-  state = model.state_at(time) else panic("there's no orbit")
-  local.look_at(earth.fix_to_earth(state, time)).elevation
 }
 
 test "the ISS over Bluffton matches the example in Skyfield's manual" {

@@ -1,7 +1,9 @@
 import ./catalog { Entry }
 import ./forecast { Outlook }
+import ./horizon { Horizon }
 import ./passes { Span }
-import ./samples { club, dated, drifting, moment, oscar, pass }
+import ./samples { club, dated, drifting, elevation, moment, oscar, pass }
+import ./sgp4 { Model }
 import ./tle { ElementSet }
 
 const quiet = Outlook { station: "Harbor", passes: [], long_stays: [], changes: [] }
@@ -74,4 +76,31 @@ fn hilltop_schedule(set: ElementSet) -> Text {
 test "a satellite that sets today, after weeks in view, isn't said to stay for longer" {
   text = hilltop_schedule(drifting(epoch, 34))
   expect text.contains("set 2027-01-07T") and not text.contains("longer still")
+}
+
+test "a schedule names each rise and set of the day, and no false one, however long the stay" {
+  set_time_limit(120s)
+  motion = each(" 0.50000000", " 0.90000000", " 0.99000000", " 1.03000000")
+  set = drifting(epoch, 2 * each(0..180), motion)
+  text = hilltop_schedule(set)
+  local = Horizon(club[0])
+  var model = Model(set)
+
+  for start in epoch.seconds()..(epoch + 24h).seconds() by 600 {
+    was_up = elevation(edit model, local, start) > 0.0
+    if (elevation(edit model, local, start + 600) > 0.0) == was_up { continue }
+
+    var second = start
+    while (elevation(edit model, local, second) > 0.0) == was_up { second += 1 }
+    expect text.contains(if was_up { "set {stamp(second)}" } else { "rise {stamp(second - 1)}" })
+  }
+
+  words = text.replace(",", "").words().list()
+  for i, word in words {
+    if word is not ("rise" | "set") { continue }
+
+    second = moment(words[i + 1]).seconds()
+    inside = if word == "rise" { second + 1 } else { second - 1 }
+    expect elevation(edit model, local, second) <= 0.0 < elevation(edit model, local, inside)
+  }
 }
