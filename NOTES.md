@@ -52,7 +52,8 @@ and both checksums hold, wherever the writer stopped.
 - A satellite's first set gives a schedule and no report. Sets that arrive together give one report,
   from the last reported set to the newest.
 - The next day includes passes that are under way at its start or its end. They're followed for at
-  least two days beyond it. A satellite that stays up for longer is listed as in view, with no pass.
+  least two days beyond it. A satellite that stays up for longer is listed as in view, with no pass,
+  and with its rise or its set if one of them is that near.
 - An old and a new pass are the same one if each is the other's nearest, and they're at most half an
   orbit apart (or 12 hours, if that's less).
 - A set that stops giving a position after its epoch, as at reentry, is accepted with a warning, and

@@ -1,6 +1,6 @@
 // One satellite's next day at every station, and how it differs from what the operators last heard.
 import ./catalog { Entry }
-import ./passes { Pass, Span }
+import ./passes { Pass, Span, Stay }
 import ./shifts { Change, Criteria }
 import ./stations { Station }
 import ./tle { ElementSet }
@@ -24,7 +24,7 @@ pub data Forecast {
 pub data Outlook {
   station: Text,
   passes: List<Pass>,
-  long_stays: List<Span>,
+  long_stays: List<Stay>,
   changes: List<Change>,
 }
 
@@ -96,7 +96,7 @@ pub fn Forecast.new(entry: Entry, sites: [Station], now: Moment, threshold: Thre
     forecast.outlooks.push(Outlook {
       station: site.name,
       passes: sky.passes.filter(pass => pass.span().overlaps(day)),
-      long_stays: sky.long_stays.filter(stay => stay.overlaps(day)),
+      long_stays: sky.long_stays.filter(stay => stay.span.overlaps(day)),
       changes: if edit baseline is some(previous) {
         shifts.compare(previous.sky_over(site, span).passes, sky.passes, criteria)
       } else {

@@ -29,10 +29,14 @@ pub fn Pass.span(self) -> Span {
   Span { from: @rise, to: @set }
 }
 
+// A time in view whose rise or set is too far off to find. The span begins with its rise or ends
+// with its set, if that was found, and otherwise where the search gave up.
+pub data Stay { span: Span, found: Crossing }
+pub type Crossing = rise | set | neither
+
 pub data Sky {
   passes: List<Pass> = [],
-  // Times in view whose rise or set is too far off to find.
-  long_stays: List<Span> = [],
+  long_stays: List<Stay> = [],
   // When the search ended because the satellite had no position, if it did.
   lost_at: Int? = none,
 }
@@ -63,7 +67,10 @@ pub fn find(span: Span, look: fn(Int) -> Look fails Lost) -> Sky {
   }
 
   if search.last.is_up() {
-    search.sky.long_stays.push(Span { from: search.rise else search.started, to: search.last.time })
+    search.sky.long_stays.push(Stay {
+      span: Span { from: search.rise else search.started, to: search.last.time },
+      found: if search.rise is none { :neither } else { :rise },
+    })
   }
 
   search.sky
@@ -108,7 +115,7 @@ fn Search.advance(edit self, next: Sample, look: fn(Int) -> Look fails Lost) {
       peak_elevation = @highest.look.elevation
       @sky.passes.push(Pass { rise, peak: @highest.time, set: after.time, peak_elevation })
     } else {
-      @sky.long_stays.push(Span { from: @started, to: after.time })
+      @sky.long_stays.push(Stay { span: Span { from: @started, to: after.time }, found: :set })
     }
   } else if next.look.elevation > @highest.look.elevation {
     @highest = next

@@ -34,8 +34,12 @@ test "a short dip below the horizon parts two passes" {
 }
 
 test "a stay with no rise or no set in reach isn't a pass" {
-  (rise, set) = each((-999_999, 999_999), (-999_999, 500), (500, 999_999))
-  stay = Span { from: max(rise, -172_800), to: min(set, 259_200) }
+  (rise, set, found) = each(
+    (-999_999, 999_999, Crossing.neither),
+    (-999_999, 500, Crossing.set),
+    (500, 999_999, Crossing.rise),
+  )
+  stay = Stay { span: Span { from: max(rise, -172_800), to: min(set, 259_200) }, found }
   expect find(day, time => hump(rise, set, time)) == Sky { long_stays: [stay] }
 }
 

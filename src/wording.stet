@@ -1,7 +1,7 @@
 // The text that the operators read.
 import time
 import ./forecast { Forecast }
-import ./passes { Pass }
+import ./passes { Pass, Stay }
 import ./shifts { Change }
 import ./tle { CatalogNumber }
 
@@ -40,9 +40,7 @@ pub fn schedule(predicted: Forecast) -> Text {
   for outlook in predicted.outlooks {
     text.add("\n{outlook.station}\n")
     for pass in outlook.passes { text.add("  {describe(pass)}\n") }
-    for stay in outlook.long_stays {
-      text.add("  in view from {stamp(stay.from)} to {stamp(stay.to)}, and for longer still\n")
-    }
+    for stay in outlook.long_stays { text.add("  {describe_stay(stay)}\n") }
 
     if outlook.passes.is_empty() and outlook.long_stays.is_empty() { text.add("  no passes\n") }
   }
@@ -67,6 +65,15 @@ fn describe_change(change: Change) -> (Text, Text) {
 fn describe(pass: Pass, rise_note: Str = "", set_note: Str = "") -> Text {
   peak = "peak {pass.peak_elevation.to_fixed(1)}° {stamp(pass.peak)}"
   "rise {stamp(pass.rise)}{rise_note}, {peak}, set {stamp(pass.set)}{set_note}"
+}
+
+fn describe_stay(stay: Stay) -> Text {
+  (from, to) = (stamp(stay.span.from), stamp(stay.span.to))
+  match stay.found {
+    :rise => "rise {from}, and still in view at {to}"
+    :set => "in view since before {from}, set {to}"
+    :neither => "in view from {from} to {to}, and for longer still"
+  }
 }
 
 fn moved(seconds: Int) -> Text {

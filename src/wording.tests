@@ -1,7 +1,7 @@
 import ./catalog { Entry }
 import ./forecast { Outlook }
 import ./horizon { Horizon }
-import ./passes { Span }
+import ./passes { Crossing, Span }
 import ./samples { club, dated, drifting, elevation, moment, oscar, pass }
 import ./sgp4 { Model }
 import ./tle { ElementSet }
@@ -54,7 +54,8 @@ test "a schedule lists each station's passes" {
 }
 
 test "a schedule says if the satellite stays in view, or is lost" {
-  outlook = Outlook { ..quiet, long_stays: [Span { from: 0, to: 60 }] }
+  long_stays = Crossing.all.map(found => Stay { span: Span { from: 0, to: 60 }, found })
+  outlook = Outlook { ..quiet, long_stays }
   expect schedule(Forecast { ..sample(), set: dated(5, 1), outlooks: [outlook], lost_at: 120 })
     == """
       00005, from the elements of 2027-01-01T00:00:00Z
@@ -62,6 +63,8 @@ test "a schedule says if the satellite stays in view, or is lost" {
       These elements give no position at 1970-01-01T00:02:00Z. It may have come down.
 
       Harbor
+        rise 1970-01-01T00:00:00Z, and still in view at 1970-01-01T00:01:00Z
+        in view since before 1970-01-01T00:00:00Z, set 1970-01-01T00:01:00Z
         in view from 1970-01-01T00:00:00Z to 1970-01-01T00:01:00Z, and for longer still
 
       """
