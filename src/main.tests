@@ -259,6 +259,15 @@ test "a mistake in the setup is named" with scenarios {
   })
 }
 
+test "a set's file isn't overwritten by its schedule" with scenarios {
+  with_club(epoch => {
+    write_file("passes/07530.txt", file_text(epoch))
+    process = start_command("passes --stations stations.csv --state . --threshold 30s")
+    wait(3s)
+    expect read_file("passes/07530.txt") == file_text(epoch) and process.exit_code() == 2
+  })
+}
+
 test "a set that arrives while the program is stopped is reported at the next start"
     with scenarios {
   with_club(epoch => {
