@@ -268,6 +268,25 @@ test "a set's file isn't overwritten by its schedule" with scenarios {
   })
 }
 
+test "however the two folders are nested, no file is written in the watched one" with scenarios {
+  watched = each("a", "passes", "a/passes", "a/passes/in")
+  state = each(".", "a", "a/passes", "passes")
+  with_club(epoch => {
+    write_file("{watched}/set", file_text(epoch))
+    process = start_command("{watched} --stations stations.csv --state {state} --threshold 30s")
+    wait(3s)
+
+    // The program logs each file that it finds there, so one of its own would show.
+    reads = process.stderr().lines().filter(line => line.starts_with("info: read"))
+    if process.exit_code() == 2 {
+      expect reads.is_empty()
+        and (watched == state or "{state}/passes".trim_prefix("./") == watched)
+    } else {
+      expect reads == [`info: read sets=1 rejected=0 file="set"`]
+    }
+  })
+}
+
 test "a set that arrives while the program is stopped is reported at the next start"
     with scenarios {
   with_club(epoch => {
