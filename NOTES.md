@@ -48,6 +48,7 @@ and both checksums hold, wherever the writer stopped.
   kernel won't say, as for another user's file, the program waits up to a minute for the close.
 - Subfolders, symbolic links, names that begin with `.` or end with `~`, and files with a line of over
   1 MiB aren't read. Nothing in the watched folder is changed, and removing a file removes no set.
+  So the watched folder can't be STATE or STATE/passes.
 - The folder is also listed every minute, since other machines' writes to a share raise no events.
 - A satellite's first set gives a schedule and no report. Sets that arrive together give one report,
   from the last reported set to the newest.

@@ -65,7 +65,7 @@ fn serve(options: Options) -> u8 {
         complain(1, failure.unquoted())
       }
       refresher.Stopped(_) => 0
-      SameFolder(_) => complain(2, "--state can't be the folder that's watched")
+      SameFolder(_) => complain(2, "--state would put files in the folder that's watched")
       inbox.FolderGone(_) => complain(1, "{options.folder} was removed or moved")
       state_folder.InUse(_) => complain(1, "another copy is using {options.state}")
       state_folder.Damaged(damage) => complain(1, "{damage.file} is damaged: {damage.reason}")
@@ -79,7 +79,7 @@ data SameFolder {}
 
 fn watch(options: Options, plan: Plan) {
   var arrivals = Inbox.open(options.folder.path())
-  if io.is_same_file(options.folder.path(), options.state.path()) { fail SameFolder {} }
+  if state_folder.writes_in(options.state.path(), options.folder.path()) { fail SameFolder {} }
   refresher.run(edit arrivals, StateFolder.open(options.state.path()), plan)
 }
 

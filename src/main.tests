@@ -249,7 +249,7 @@ test "a mistake in the setup is named" with scenarios {
     expect run_command(arguments.replace("in ", "out "))
       == CommandResult { exit_code: 1, stderr: "pass-refresher: out: no such file or folder\n" }
     expect run_command(arguments.replace("--state state", "--state in/")).stderr
-      == "pass-refresher: --state can't be the folder that's watched\n"
+      == "pass-refresher: --state would put files in the folder that's watched\n"
 
     write_file("stations.csv", "{stations_csv}Harbor,0,0,0\n")
     expect run_command(arguments) == CommandResult {

@@ -23,6 +23,13 @@ pub fn StateFolder.open(top: Path) -> StateFolder {
   StateFolder { top, lock }
 }
 
+// Whether a state folder at `top` would keep any of its files directly in this folder.
+pub fn writes_in(top: Path, folder: Path) -> Bool {
+  io.is_same_file(folder, top) or io.is_same_file(folder, schedule_folder(top))
+}
+
+fn schedule_folder(top: Path) -> Path { "{top}/passes" }
+
 fn StateFolder.catalog_file(self) -> Path { "{@top}/catalog.json" }
 
 // A damaged file is a failure. Starting afresh would let an older set take a newer one's place.
@@ -69,8 +76,9 @@ pub fn StateFolder.save(self, held: Catalog) {
 
 // A schedule needn't survive a power cut, since every start writes them all again.
 pub fn StateFolder.save_schedule(self, satellite: CatalogNumber, text: Str) {
-  io.make_folders("{@top}/passes", durable: false)
-  io.save("{@top}/passes/{wording.satellite_id(satellite)}.txt", text, durable: false)
+  folder = schedule_folder(@top)
+  io.make_folders(folder, durable: false)
+  io.save("{folder}/{wording.satellite_id(satellite)}.txt", text, durable: false)
 }
 
 fn SavedSet.new(set: ElementSet) -> SavedSet {
