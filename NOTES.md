@@ -12,6 +12,14 @@
   two files that disagree would then take turns, each with a report.
 - **Should an epoch far in the future be refused?** The spec sets no limit, so it's accepted with a
   warning. It then outranks every real set until an operator removes it.
+- **Should changes to a stay of several days be reported?** A reported pass needs a rise, a peak and
+  a set, so such a stay isn't one. If it rises today, and that moves by hours, only the schedule
+  changes. And daily passes that merge into such a stay are reported as `dropped`, though the
+  satellite is then in view throughout. The alternative is a new kind of line for stays.
+- **Should old elements get a warning?** A satellite's first set is used however old it is. And its
+  schedule runs out after a day, unless a better set comes or the program is restarted.
+- **Should a file that stays open for writing get a warning?** It's never read, and the log doesn't
+  mention it.
 
 ## Rules that always hold
 1. An element set never replaces one with a later epoch for the same satellite, even after a restart.
@@ -19,7 +27,7 @@
    the limit below.
 3. A shift is reported only when a rise or set time moves by more than the threshold.
 4. Every pass of the next day that moves by more than the threshold is reported, even if the program
-   is stopped before it gets there.
+   is stopped before it gets there. A stay of several days doesn't count as a pass (see below).
 5. Every reported pass rises before its peak, and peaks before it sets.
 
 **The limit on rule 2.** An overwrite in place, which doesn't empty the file first, leaves new bytes
@@ -42,8 +50,8 @@ and both checksums hold, wherever the writer stopped.
   optional. The last line of text before a set is taken for its title, and other text is passed over.
 - A set that's indented, quoted, in UTF-16 or otherwise not in the plain format is logged as rejected.
   So is any other text with five numbers of four or more decimal places on a line.
-- A set is also rejected if a field is out of range, or if it was fitted to another model than SGP4.
-  Alpha-5 catalog numbers are accepted. Two-digit years run from 1957 to 2056.
+- A set is also rejected if a field is out of range, or if its ephemeris type is above 3, as
+  SGP4-XP's is. Alpha-5 catalog numbers are accepted. Two-digit years run from 1957 to 2056.
 - A file is read once it has been unchanged for a second and nobody has it open for writing. If the
   kernel won't say, as for another user's file, the program waits up to a minute for the close.
 - Subfolders, symbolic links, names that begin with `.` or end with `~`, and files with a line of over
@@ -61,6 +69,8 @@ and both checksums hold, wherever the writer stopped.
   has no passes after that time. Where it gives none before its epoch, the satellite is out of view.
 - A set is logged as accepted just before it's saved. After a crash between the two, it's read again
   from its file, if that's still there.
-- After a crash, a report may be repeated. After SIGTERM, SIGINT or SIGHUP it isn't.
+- After a crash, a report may be repeated. After SIGTERM, SIGINT or SIGHUP it isn't, unless whatever
+  reads the output has stalled for two seconds partway through a satellite's report. That report is
+  then cut off, even within a line, and the next run makes all of it again.
 - The exit code is 2 for a mistake in the options or the stations file. It's 1 if the watched folder
   is missing, another copy has the state folder, the catalog is damaged, or something can't be written.

@@ -24,7 +24,7 @@ The second copy prints a line like this for each pass that moved, with its new t
 | Standard output | A `shifted` line for each pass that moved, and an `added` or `dropped` line for each that appeared or disappeared |
 | Standard error | The log of sets that were accepted, superseded or rejected |
 | STATE/passes/NUMBER.txt | A satellite's passes at every station. It's rewritten when the elements improve, and at each start |
-| STATE/catalog.json | The newest set for each satellite. To take back a wrong one, stop the program, delete or mend its file in the watched folder, and remove that satellite's entry here |
+| STATE/catalog.json | The newest set for each satellite. To take back a wrong one, stop the program, delete or mend its file in the watched folder, and remove that satellite's entry here and its schedule. Its next set counts as its first, so no report corrects the wrong one |
 
 Orbits follow SGP4, with its deep-space terms. Rise and set are at the geometric horizon, to the
 second. A thousand satellites at ten stations take under ten seconds, and 30,000 at five take about
@@ -51,7 +51,7 @@ two and a half minutes.
   and the stations file is only tested, and so is finding those passes.
 - A shift is reported only if its rise or set moved by more than that threshold, in whole seconds.
   Every pass of the day, old or new, is either reported or is within the threshold of one in the
-  other forecast.
+  other forecast. A stay in view of several days isn't a pass, so its rise or set can move unreported.
 - If an old and a new pass are each the other's nearest, with no tie, and are near enough to be
   matched, the comparison picks them exactly when one is in the day and they differ by more than the
   threshold. That's as a shift, and never as added or dropped. That "near enough" is half an orbit,
@@ -65,9 +65,10 @@ two and a half minutes.
 ## What's only tested
 - Positions, against SGP4's standard test cases. The model matches them to a centimeter, but the
   expected values were written from memory, and haven't been compared with the paper.
-- Finding passes, against a look at every second of a day.
-- The wording of the output. Whole reports are compared with ones worked out from the schedules, at
-  thresholds a second apart.
+- Finding the sets in a file, and logging the damaged ones as rejected.
+- Finding passes, against a look at every second of a day, and of the days around a reentry.
+- The schedules, and the wording of the output. Whole reports are compared with ones worked out from
+  the schedules, at thresholds a second apart.
 - Waiting for a copy to finish, and surviving signals, kills, power cuts and a full disk, on a
   simulated machine. A copy is started at each step of a read, and a signal is sent at each step of
   a refresh. The scripts in test/ add real files and signals, and need Python 3.
