@@ -3,8 +3,8 @@ import sim
 import tasks
 import unix
 import server/scenarios {
-  CommandResult, HostProcess, becomes_true, checkpoint, read_file, remove_file, run_command,
-  start_command, wait, write_file,
+  CommandResult, HostProcess, becomes_true, checkpoint, move_clock, read_file, remove_file,
+  run_command, start_command, wait, write_file,
 }
 import ./samples { example_newer, example_older, moment, oscar, patched }
 
@@ -423,5 +423,78 @@ test "an epoch far in the future is accepted with a warning" with scenarios {
     process = start_command(arguments)
     copy_in("a", file_text(epoch + 24h * 365))
     expect is_scheduled_from(epoch + 24h * 365) and process.stderr().contains("in the future")
+  })
+}
+
+// The tests below use the sets in examples/, with the clock starting at this time.
+const noon = moment("2027-01-07T12:00:00Z")
+
+fn at_noon(scene: fn()) {
+  with_club(_ => {
+    move_clock(noon - Moment.from_ms(checkpoint().at))
+    scene()
+  })
+}
+
+// Stops the program and starts it again, which has to print nothing.
+fn restart(edit process: HostProcess, options: Str = arguments) {
+  stop(process)
+  process = start_command(options)
+  wait(2s)
+  expect process.stdout() == ""
+}
+
+// Copies in a file, and returns the rise and the set in each line that this prints about the pass
+// that newer.tle has at Hilltop from 16:20:59 to 16:42:48.
+fn afternoon_lines(process: HostProcess, text: Str) -> List<Text> {
+  printed = process.stdout().size
+  copy_in("demo.tle", text)
+  process.stdout()[printed..]
+    .lines()
+    .filter(line => line.contains("at Hilltop: rise 2027-01-07T16:"))
+    .map(line => {
+      parts = line.replace("2027-01-07T", "").split(',').list()
+      "{parts[0].replace(" DEMOSAT (99001) at Hilltop:", "")},{parts[2]}"
+    })
+}
+
+fn is_scheduled_from_newer() -> Bool {
+  schedule(99001).contains("elements of 2027-01-07T00:00:00Z")
+    and schedule(99001).contains("rise 2027-01-07T16:20:59Z")
+}
+
+// What's left by writing the first 90 bytes of newer.tle over older.tle.
+const mixture: Text = "{example_newer[..90]}{example_older[90..]}"
+
+test "a finished copy repairs an interrupted one" with scenarios {
+  has_restart = each(false, true)
+  at_noon(() => {
+    var process = start_command(arguments)
+    copy_in("demo.tle", example_older)
+    copy_in("demo.tle", mixture)
+    expect schedule(99001).contains("rise 2027-01-07T15:28:19Z")
+
+    if has_restart { restart(edit process) }
+    logged = process.stderr().size
+    expect afternoon_lines(process, example_newer)
+      == ["shifted: rise 16:20:59Z (+3160s), set 16:42:48Z (+3231s)"]
+    expect is_scheduled_from_newer() and process.stderr()[logged..].starts_with("info: accepted")
+  })
+}
+
+test "a set with the same epoch is ignored while the held set's file still has it" with scenarios {
+  at_noon(() => {
+    var process = start_command(arguments)
+    for _ in 0..2 {
+      copy_in("b.tle", example_newer)
+      copy_in("a.tle", mixture)
+    }
+
+    expect process.stderr().count("warn: ignored, since other elements have this epoch") == 2
+    expect process.stdout() == ""
+
+    restart(edit process)
+    copy_in("b.tle", mixture + example_newer)
+    expect process.stdout() == "" and is_scheduled_from_newer()
   })
 }
