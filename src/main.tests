@@ -1,4 +1,5 @@
 // These tests run the real main on a simulated machine.
+import json
 import sim
 import tasks
 import unix
@@ -496,5 +497,67 @@ test "a set with the same epoch is ignored while the held set's file still has i
     restart(edit process)
     copy_in("b.tle", mixture + example_newer)
     expect process.stdout() == "" and is_scheduled_from_newer()
+  })
+}
+
+// The two lines of the catalog's set, if it has one.
+fn held_lines() -> Text {
+  saved = json.parse(read_file("state/catalog.json") else return "")
+  newest = saved.at("satellites").item(0).at("newest")
+  line1 = newest.at("line1").as_text() else return ""
+  "{line1}\n{newest.at("line2").text()}\n"
+}
+
+test "wherever an overwrite stops, the finished copy's set is the one that's used" with scenarios {
+  set_time_limit(120s)
+  written = each(0..example_newer.size)
+  at_noon(() => {
+    _process = start_command(arguments)
+    copy_in("a", example_older)
+    copy_in("a", "{example_newer[..written]}{example_older[written..]}")
+    copy_in("a", example_newer)
+    expect is_scheduled_from_newer() and example_newer.ends_with(held_lines())
+  })
+}
+
+// One of three different sets for each of two epochs.
+data Version { is_later: Bool, anomaly: Anomaly }
+type Anomaly = Int where 1 <= it <= 3
+type FileName = a | b
+type FileStep = write(FileName, [Version?; 3]) | restart
+
+fn Version.lines(self) -> Text {
+  set = oscar(if @is_later { noon } else { noon - 1h })
+  "{set.line1}\n{patched(set.line2, 43, "{@anomaly}")}\n"
+}
+
+test "only a later epoch or a correction in its own file replaces a set" (steps: [FileStep; 8])
+    with scenarios {
+  set_time_limit(120s)
+  at_noon(() => {
+    var process = start_command(arguments), held: (FileName, Version)? = none
+    for step in steps {
+      match step {
+        :restart => restart(edit process)
+        :write(file, drawn) => {
+          versions = drawn.filter_map(version => version)
+          copy_in(file.name, versions.map(version => version.lines()).join(""))
+          if versions.min_by(version => not version.is_later) is some(best) {
+            if held is not some((source, set))
+                or best.is_later > set.is_later
+                or (best.is_later == set.is_later and file == source and not versions.has(set)) {
+              held = (file, best)
+            }
+          }
+        }
+      }
+
+      expect held_lines() == (held.map(((_, set)) => set.lines()) else "")
+    }
+
+    // However the files now disagree, reading them again changes nothing.
+    before = (held_lines(), process.stdout())
+    for name in ["a", "b", "a"] { copy_in(name, read_file("in/{name}") else "") }
+    expect (held_lines(), process.stdout()) == before
   })
 }
