@@ -6,10 +6,6 @@
 - **Is a pass that appears or disappears a shift?** It has no old or no new times, so it isn't called
   one. Someone may have planned for it, though, so it's reported as `added` or `dropped`, whatever
   the threshold.
-- **Which of two different sets with the same epoch wins?** The one that was seen first, since the
-  other isn't an improvement. But the first may be a mixture from an unfinished overwrite (see the
-  limit on rule 2), and then it keeps the real one out. Letting the last one win would mend that, but
-  two files that disagree would then take turns, each with a report.
 - **Should an epoch far in the future be refused?** The spec sets no limit, so it's accepted with a
   warning. It then outranks every real set until an operator removes it.
 - **Should changes to a stay of several days be reported?** A reported pass needs a rise, a peak and
@@ -23,6 +19,7 @@
 
 ## Rules that always hold
 1. An element set never replaces one with a later epoch for the same satellite, even after a restart.
+   Unchanged files that disagree never take turns.
 2. A set that fails its line checksums, is missing lines or is half-written is never used, apart from
    the limit below.
 3. A shift is reported only when a rise or set time moves by more than the threshold.
@@ -39,13 +36,17 @@ and both checksums hold, wherever the writer stopped.
 - The writer needn't have died. It's enough that it closes the file and pauses for a second. Where
   the kernel won't say who has the file open, so is a stall of a minute, or of a second if the
   program got no event for the write, as with another machine's write to a share.
-- The mixture gives a wrong schedule and report. It has the new epoch, so the whole set is then
-  ignored, with a warning. If the writer stopped inside the epoch, the mixture's may even be the
-  later one, and the whole set is only logged as superseded. The mixture stays until a later set
-  comes, or an operator removes it as README.md says.
+- The mixture gives a wrong schedule and report, until its file is corrected. If the writer stopped
+  inside the epoch, the mixture's may be the later one, and the whole set is then only logged as
+  superseded. That mixture stays until a later set comes, or an operator removes it.
 - One copy that empties the file first, as `cp` does, or renames it into place leaves no mixture.
 
 ## Other rules
+- When the file that gave the held set no longer has it, the first good set in that file with the same
+  satellite and epoch replaces it, like any improvement. From any other file, an equal epoch is
+  ignored with a warning. Files go by name, also across a restart.
+- Two sets are the same if their epochs and orbits are. A new title or element number corrects nothing.
+- If the catalog doesn't name a set's file, it's the first one that the set is next read from.
 - Each set in a file is judged by itself, so a damaged one doesn't spoil the others. A title line is
   optional. The last line of text before a set is taken for its title, and other text is passed over.
 - A set that's indented, quoted, in UTF-16 or otherwise not in the plain format is logged as rejected.

@@ -26,6 +26,10 @@ The second copy prints a line like this for each pass that moved, with its new t
 | STATE/passes/NUMBER.txt | A satellite's passes at every station. It's rewritten when the elements improve, and at each start |
 | STATE/catalog.json | The newest set for each satellite. To take back a wrong one, stop the program, delete or mend its file in the watched folder, and remove that satellite's entry here and its schedule. Its next set counts as its first, so no report corrects the wrong one |
 
+An overwrite in place that stops early can leave a mixture of two sets that passes both checksums.
+Copy the whole file to the same name, and its set replaces the mixture. The mixture is still used
+until it's corrected, and one with a later epoch stays.
+
 Orbits follow SGP4, with its deep-space terms. Rise and set are at the geometric horizon, to the
 second. A thousand satellites at ten stations take under ten seconds, and 30,000 at five take about
 two and a half minutes.
@@ -39,7 +43,8 @@ two and a half minutes.
   wait for a copy, is only tested. An overwrite in place that stops early can pass all of these
   checks, and NOTES.md says when.
 - While the program runs, a satellite's set is replaced exactly when one with a later epoch is
-  offered.
+  offered, or one with the same epoch from the file that gave it and no longer has it. Passing on the
+  file's name and its sets, and remembering the name across a restart, is only tested.
 - A set is saved before any pass is worked out from it, and no save holds an older set than the one
   that was loaded. A catalog that can't be read stops the program, unless it's missing. That the
   file loads as it was saved, and so that a set lasts across a restart, is only tested.

@@ -6,21 +6,26 @@ pub data Entry {
   // The set behind the times that the operators have, which new passes are compared with. It's none
   // until the satellite's first forecast is out.
   reported: ElementSet?,
+  // The name of the file that gave the newest set. An older catalog doesn't have it.
+  source: Text? = none,
 }
 
+// Where a set was read: the file's name, and all of its sets for that satellite.
+pub data Origin { file: Str, sets: [ElementSet] }
+
 pub type Catalog { pub readonly entries: Map<CatalogNumber, Entry> }
-  // No satellite is forgotten, and its set only ever gives way to one with a later epoch.
+  // No satellite is forgotten, and its set never gives way to one with an earlier epoch.
   claim every method {
     every satellite, before in (old self).entries {
       @entries.get(satellite) is some(after)
-        and (identical(after.newest, before.newest) or after.newest.epoch > before.newest.epoch)
+        and (identical(after.newest, before.newest)
+          or after.newest.epoch > before.newest.epoch
+          or (after.newest.epoch == before.newest.epoch and before.source is not none))
     }
   }
   claim every satellite, entry in @entries { entry.newest.satellite == satellite }
   claim every _, entry in @entries {
-    if entry.reported is some(set) {
-      identical(set, entry.newest) or set.epoch < entry.newest.epoch
-    }
+    if entry.reported is some(set) { set.epoch <= entry.newest.epoch }
   }
 
 // It has each of the other catalog's sets, or a later one for that satellite.
@@ -37,19 +42,37 @@ pub spec fn Catalog.is_all_reported(self) -> Bool {
   every _, entry in @entries { entry.is_reported() }
 }
 
-pub spec fn Entry.is_reported(self) -> Bool { @reported is some(set) and identical(set, @newest) }
+pub spec fn Entry.is_reported(self) -> Bool {
+  @reported is some(set) and set.line1 == @newest.line1 and set.line2 == @newest.line2
+}
+
+// The file that gave the held set no longer has it, and has this other one with the same epoch.
+spec fn is_correction(held: Entry, set: ElementSet, origin: Origin?) -> Bool {
+  origin is some(read)
+    and held.source is some(source)
+    and source == read.file
+    and set.epoch == held.newest.epoch
+    and set.elements != held.newest.elements
+    and every other in read.sets {
+      other.epoch != held.newest.epoch or other.elements != held.newest.elements
+    }
+}
 
 // What became of a set that was offered. Each Moment is the epoch of the set that was held before.
 pub type Verdict = first | improves(Moment) | superseded(Moment) | same_epoch | duplicate
 
 pub fn Catalog.new() -> Catalog { Catalog { entries: Map() } }
 
-pub fn Catalog.offer(edit self, set: ElementSet) -> Verdict {
-  // A set is taken exactly when it's the satellite's first, or is later than the one that's held.
+pub fn Catalog.offer(edit self, set: ElementSet, origin: Origin? = none) -> Verdict {
+  // A set is taken exactly when it's the satellite's first, is later than the one that's held, or
+  // corrects it.
   claim (result is :first | :improves(_))
-    == ((old @entries).get(set.satellite) is not some(held) or set.epoch > held.newest.epoch)
+    == ((old @entries).get(set.satellite) is not some(held)
+      or set.epoch > held.newest.epoch
+      or is_correction(held, set, origin))
   claim if result is :first | :improves(_) {
     identical(@entries[set.satellite].newest, set)
+      and if origin is some(read) { @entries[set.satellite].source == read.file }
   } else {
     identical(self, old self)
   }
@@ -60,23 +83,50 @@ pub fn Catalog.offer(edit self, set: ElementSet) -> Verdict {
 
   claim if result is :first { @entries[set.satellite].reported is none }
 
+  source: Text? = origin?.file
   edit entry = @entries.get(set.satellite) else {
-    @entries[set.satellite] = Entry { newest: set, reported: none }
+    @entries[set.satellite] = Entry { newest: set, reported: none, source }
     return :first
   }
 
   held_epoch = entry.newest.epoch
   if set.epoch < held_epoch { return :superseded(held_epoch) }
-  if set.epoch == held_epoch {
-    return if set.elements == entry.newest.elements { :duplicate } else { :same_epoch }
-  }
+  if entry.is_repeated_by(set) { return :duplicate }
+  if set.epoch == held_epoch and not entry.is_withdrawn(origin) { return :same_epoch }
 
   entry.newest = set
+  entry.source = source
   :improves(held_epoch)
 }
 
+fn Entry.is_repeated_by(self, set: ElementSet) -> Bool {
+  set.epoch == @newest.epoch and set.elements == @newest.elements
+}
+
+// Only the file that gave a set can take it back, so files that disagree don't take turns.
+fn Entry.is_withdrawn(self, origin: Origin?) -> Bool {
+  origin is some(read) and @source == read.file and not read.sets.any(set => @is_repeated_by(set))
+}
+
+// Credits this file with each held set that it has and whose source isn't known. Returns whether
+// there were any.
+pub fn Catalog.learn_sources(edit self, file: Str, sets: [ElementSet]) -> Bool {
+  var has_learned = false
+  for set in sets {
+    edit entry = @entries.get(set.satellite) else continue
+    if entry.source is none and entry.is_repeated_by(set) {
+      entry.source = file
+      has_learned = true
+    }
+  }
+
+  has_learned
+}
+
 // Whether the satellite's elements have improved since the operators were last told about it.
-pub fn Entry.is_pending(self) -> Bool { @reported?.epoch != @newest.epoch }
+pub fn Entry.is_pending(self) -> Bool {
+  @reported is not some(set) or set.line1 != @newest.line1 or set.line2 != @newest.line2
+}
 
 pub fn Catalog.mark_reported(edit self, satellite: CatalogNumber) {
   require @entries.has(satellite)

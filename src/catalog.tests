@@ -18,6 +18,19 @@ test "of two sets with the same epoch, the first stays" {
   expect catalog.entries[1].newest == held
 }
 
+test "a file's first other set corrects the one that it gave, and that's still to report" {
+  var catalog = Catalog.new()
+  held = dated(1, 5)
+  _ = catalog.offer(held, Origin { file: "a", sets: [held] })
+  catalog.mark_reported(1)
+
+  sets = ["100", "200"].map(anomaly => element_set(held.line1, patched(held.line2, 43, anomaly)))
+  expect catalog.offer(sets[0], Origin { file: "b", sets }) == :same_epoch
+  expect catalog.offer(sets[0], Origin { file: "a", sets }) == :improves(held.epoch)
+  expect catalog.offer(sets[1], Origin { file: "a", sets }) == :same_epoch
+  expect catalog.entries[1].newest == sets[0] and catalog.entries[1].is_pending()
+}
+
 test "a satellite stays pending, against the same baseline, until it's reported" {
   var catalog = Catalog.new()
   _ = catalog.offer(dated(1, 5))

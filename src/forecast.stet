@@ -52,7 +52,7 @@ spec fn has_right_changes(
   day: Span,
   threshold: Int,
 ) -> Bool {
-  if entry.reported is some(reported) and reported.epoch != entry.newest.epoch {
+  if entry.reported is some(reported) and not entry.is_reported() {
     any Track.sky_over(old_track, old_site, old_span) returned before {
       is_search(old_track, old_site, old_span, reported, site, day)
         and any Track.sky_over(new_track, new_site, new_span) returned after {

@@ -216,22 +216,27 @@ test "a copy that begins at any point of a read isn't used until it's whole" wit
     copy_in("a", newer)
     expect is_scheduled_from(epoch + 2m) and read_file("state/catalog.json")?.count(line2) == 2
     expect not process.stderr().contains("warn")
+
+    // The whole set would have corrected the spliced one, which would only show in the log.
+    expect process.stderr().count("accepted satellite=\"07530\" epoch={oscar(epoch + 2m).epoch}")
+      == 1
   })
 }
 
-// This is the limit that NOTES.md gives for rule 2, and the README's way out.
-test "after an abandoned overwrite, the whole set gets a warning until the entry is removed"
+// This is the limit that README.md gives, and its way out.
+test "after an abandoned overwrite, another file's whole set gets a warning until the entry is removed"
     with scenarios {
   with_club(_ => {
     first = start_command(arguments)
     copy_in("a", example_older)
     copy_in("a", "{example_newer[..96]}{example_older[96..]}")
-    copy_in("a", example_newer)
+    copy_in("b", example_newer)
     stop(first)
     line2 = example_newer.lines()[2]
     expect read_file("state/catalog.json")?.count(line2) == 0
     expect first.stderr().contains("warn: ignored, since other elements have this epoch")
 
+    remove_file("in/a")
     write_file("state/catalog.json", `{"satellites": []}`)
     _second = start_command(arguments)
     wait(2s)
@@ -497,6 +502,37 @@ test "a set with the same epoch is ignored while the held set's file still has i
     restart(edit process)
     copy_in("b.tle", mixture + example_newer)
     expect process.stdout() == "" and is_scheduled_from_newer()
+  })
+}
+
+// Writes a catalog of one satellite, as it was saved before it had anything but the sets.
+fn write_older_catalog(newest: Str, reported: Str) {
+  sets = [newest, reported].map(text => {
+    lines = text.lines()
+    json.object().put("name", lines[0]).put("line1", lines[1]).put("line2", lines[2]).finish()
+  })
+
+  write_file(
+    "state/catalog.json",
+    "\{\"satellites\":[\{\"newest\":{sets[0]},\"reported\":{sets[1]}}]}",
+  )
+}
+
+test "a set in an older catalog counts as given by the first file that it's read from"
+    with scenarios {
+  at_noon(() => {
+    write_older_catalog(mixture, mixture)
+    first = start_command(arguments)
+    copy_in("a", example_newer)
+    for name in ["b", "c"] { copy_in(name, mixture) }
+    first.signal(:kill)
+    _ = first.wait_for_exit(5s)
+
+    second = start_command(arguments)
+    copy_in("c", example_newer)
+    expect mixture.ends_with(held_lines()) and first.stdout() + second.stdout() == ""
+    copy_in("b", example_newer)
+    expect is_scheduled_from_newer()
   })
 }
 

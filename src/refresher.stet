@@ -2,7 +2,7 @@
 import io
 import logging
 import tasks
-import ./catalog { Catalog }
+import ./catalog { Catalog, Origin }
 import ./forecast { Forecast, Threshold }
 import ./inbox { Inbox }
 import ./state_folder { StateFolder }
@@ -64,12 +64,15 @@ fn keep_refreshing(edit held: Catalog, edit arrivals: Inbox, state: StateFolder,
   while not tasks.is_canceled() {
     invariant held.is_no_older_than(old held)
 
+    var has_new_sources = false
     arrivals.collect((file, contents) => {
       invariant held.is_no_older_than(old held)
 
+      if held.learn_sources(file, contents.sets) { has_new_sources = true }
       take_in(edit held, file, contents)
     })
 
+    if has_new_sources { state.save(held) }
     refresh_pending(edit held, state, plan)
     arrivals.wait()
   }
@@ -99,7 +102,11 @@ fn take_in(edit held: Catalog, file: Str, contents: Contents) {
       logging.warn("rejected", [("line", "{rejection.line_number}"), ("reason", "{reason}")])
     }
 
-    for set in contents.sets { log_verdict(set, held.offer(set)) }
+    by_satellite = contents.sets.group_by(set => set.satellite)
+    for set in contents.sets {
+      log_verdict(set, held.offer(set, Origin { file, sets: by_satellite[set.satellite] }))
+    }
+
     logging.info("read", [
       ("sets", "{contents.sets.size}"),
       ("rejected", "{contents.rejections.size}"),

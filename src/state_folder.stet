@@ -1,13 +1,13 @@
 // The folder that the program keeps: the catalog, and each satellite's schedule.
 import io
 import json { Json }
-import ./catalog { Catalog }
+import ./catalog { Catalog, Origin }
 import ./tle { CatalogNumber, ElementSet }
 import ./wording
 
 // Sets are saved as their lines, so that they're checked again when they're loaded.
 data SavedCatalog { satellites: List<SavedEntry> }
-data SavedEntry { newest: SavedSet, reported: SavedSet? }
+data SavedEntry { newest: SavedSet, reported: SavedSet?, source: Text? = none }
 data SavedSet { name: Text, line1: Text, line2: Text }
 SavedCatalog is Json { is_saved = true }
 
@@ -53,13 +53,14 @@ pub fn StateFolder.load(self) -> Catalog {
 fn restore(saved: SavedCatalog) -> Catalog {
   var restored = Catalog.new()
   for entry in saved.satellites {
+    origin: Origin? = if entry.source is some(file) { Origin { file, sets: [] } } else { none }
     if entry.reported is some(lines) {
       reported = lines.parse()
-      _ = restored.offer(reported)
+      _ = restored.offer(reported, origin)
       restored.mark_reported(reported.satellite)
     }
 
-    _ = restored.offer(entry.newest.parse())
+    _ = restored.offer(entry.newest.parse(), origin)
   }
 
   restored
@@ -69,6 +70,7 @@ pub fn StateFolder.save(self, held: Catalog) {
   satellites = held.entries.map((_, entry) => SavedEntry {
     newest: SavedSet(entry.newest),
     reported: entry.reported.map(set => SavedSet(set)),
+    source: entry.source,
   })
 
   io.save(@catalog_file(), json.pretty(json.encode(SavedCatalog { satellites })))

@@ -1,11 +1,16 @@
 import system { FakeDisk }
-import ./samples { dated, element_set, iss_line1, iss_line2 }
+import ./samples { dated, element_set, iss_line1, iss_line2, patched }
 
 with Fs, Disk, FileInfo, FileControl = FakeDisk.new()
 
 type Satellite = Int where 1 <= it <= 3
 type Day = Int where 1 <= it <= 9
-type Step = offer(Satellite, Day) | report(Satellite)
+
+type Step =
+  | offer(Satellite, Day)
+  | read(Satellite, Day, file: Text)
+  | correct(Satellite)
+  | report(Satellite)
 
 test "a catalog loads as it was saved, with what's still to report" (steps: List<Step>) {
   folder = StateFolder.open("state")
@@ -13,6 +18,14 @@ test "a catalog loads as it was saved, with what's still to report" (steps: List
   for step in steps {
     match step {
       :offer(satellite, day) => _ = held.offer(dated(satellite, day))
+      :read(satellite, day, file) =>
+        _ = held.offer(dated(satellite, day), Origin { file, sets: [] })
+      :correct(satellite) => if held.entries.get(satellite) is some(entry)
+          and entry.source is some(file) {
+        set = element_set(entry.newest.line1, patched(entry.newest.line2, 43, "100"))
+        name: Text = copy file
+        _ = held.offer(set, Origin { file: name, sets: [set] })
+      }
       :report(satellite) => if held.entries.has(satellite) { held.mark_reported(satellite) }
     }
   }
