@@ -597,3 +597,51 @@ test "only a later epoch or a correction in its own file replaces a set" (steps:
     expect (held_lines(), process.stdout()) == before
   })
 }
+
+// newer.tle with another epoch, and maybe another mean anomaly.
+fn redated(epoch: Str, anomaly: Str = " 88.5000") -> Text {
+  lines = example_newer.lines()
+  "{lines[0]}\n{patched(lines[1], 18, epoch)}\n{patched(lines[2], 43, anomaly)}\n"
+}
+
+// Each of these runs 20 s later than the last.
+const creeping: List<Text> = [
+  "27007.00023148", "27007.00046296", "27007.00069444", "27007.00092593",
+].map(epoch => redated(epoch))
+
+test "small moves are reported once they add up to more than the threshold" with scenarios {
+  has_restarts = each(false, true)
+  at_noon(() => {
+    var process = start_command(arguments), lines = List<List<Text>>()
+    copy_in("demo.tle", example_newer)
+    for text in creeping {
+      if has_restarts { restart(edit process) }
+      lines.push(afternoon_lines(process, text))
+    }
+
+    expect lines == [
+      [],
+      ["shifted: rise 16:21:38Z (+39s), set 16:43:27Z (+39s)"],
+      [],
+      ["shifted: rise 16:22:17Z (+39s), set 16:44:07Z (+40s)"],
+    ]
+  })
+}
+
+test "small moves that add up to exactly the threshold aren't reported" with scenarios {
+  at_noon(() => {
+    process = start_command(arguments.replace("30s", "39s"))
+    copy_in("demo.tle", example_newer)
+    expect creeping[..3].map(text => afternoon_lines(process, text))
+      == [[], [], ["shifted: rise 16:21:58Z (+59s), set 16:43:47Z (+59s)"]]
+  })
+}
+
+test "a pass that's near its told times is still compared with the previous set" with scenarios {
+  at_noon(() => {
+    process = start_command(arguments)
+    for text in [example_newer, creeping[0]] { copy_in("demo.tle", text) }
+    expect afternoon_lines(process, redated("27007.00050000", " 92.0000"))
+      == ["shifted: rise 16:20:36Z (-43s), set 16:42:25Z (-43s)"]
+  })
+}
