@@ -645,3 +645,96 @@ test "a pass that's near its told times is still compared with the previous set"
       == ["shifted: rise 16:20:36Z (-43s), set 16:42:25Z (-43s)"]
   })
 }
+
+// What someone knows who reads every line and every schedule, and nothing else.
+data Operator { told: List<Listed> = [], last_schedule: List<Listed> = [] }
+
+// No pass moves nearly this far in these tests, and they're almost two hours apart.
+fn Listed.is_same_pass(self, other: Listed) -> Bool {
+  @station == other.station and -30m < @rise - other.rise < 30m
+}
+
+fn Listed.is_within_30s(self, other: Listed) -> Bool {
+  -30s <= @rise - other.rise <= 30s and -30s <= @set - other.set <= 30s
+}
+
+fn Operator.read_report(edit self, report: Str) {
+  var mentioned = List<Listed>()
+  for line in report.lines() {
+    words = line.replace(",", "").words().list()
+    moves = words.filter_map(word => word.strip_prefix("(")?.strip_suffix("s)")?.to_int())
+    [kind, _, _, _, station, _, rise, _, elevation, peak, _, set] =
+      words.filter(word => not word.ends_with("s)")) else panic("a line has another form")
+    now = Listed {
+      station: station.trim_suffix(":"),
+      rise: moment(rise),
+      peak: moment(peak),
+      set: moment(set),
+      elevation,
+    }
+
+    expect not mentioned.any(other => other.is_same_pass(now))
+    mentioned.push(now)
+
+    if kind == "shifted:" {
+      from = Listed { ..now, rise: now.rise - 1s * moves[0], set: now.set - 1s * moves[1] }
+      expect not from.is_within_30s(now)
+      known = @told.first_where(pass => pass.is_same_pass(now) and not pass.is_within_30s(now))
+        else @last_schedule.first_where(pass => pass.is_same_pass(now))
+      if known is some(was) { expect (from.rise, from.set) == (was.rise, was.set) }
+    }
+
+    @told.retain(pass => not pass.is_same_pass(now))
+    if kind != "dropped:" { @told.push(now) }
+  }
+}
+
+fn Operator.read_schedule(edit self) {
+  @last_schedule = listed_passes()
+  for now in @last_schedule {
+    if @told.first_where(pass => pass.is_same_pass(now)) is some(told) {
+      expect told.is_within_30s(now)
+    } else {
+      @told.push(now)
+    }
+  }
+}
+
+// A degree of anomaly moves OSCAR's passes by about 19 s.
+type Degrees = Int where -3 <= it <= 3
+type Hours = Int where 1 <= it <= 30
+type DayStep = update(Degrees) | nudge | pause(Hours) | restart | crash
+
+test "whatever the updates and restarts, no pass is far from the times that were told" (
+  steps: [DayStep; 10],
+) with scenarios {
+  set_time_limit(120s)
+  at_noon(() => {
+    var process = start_command(arguments), operator = Operator {}, anomaly = 260
+    for i, step in [DayStep.update(0)] + copy steps[..] {
+      var printed = process.stdout().size
+      match step {
+        :update(degrees) => anomaly += degrees
+        :nudge => anomaly -= 1
+        :pause(hours) => move_clock(1h * hours)
+        :restart | :crash => {
+          process.signal(if step is :crash { :kill } else { :term })
+          _ = process.wait_for_exit(5s)
+          process = start_command(arguments)
+          printed = 0
+        }
+      }
+
+      if step is :update(_) | :nudge {
+        set = oscar(noon + 1s * i)
+        copy_in("a", "OSCAR\n{set.line1}\n{patched(set.line2, 43, "{anomaly}")}\n")
+      } else {
+        wait(2s)
+        expect process.stdout().size == printed
+      }
+
+      operator.read_report(process.stdout()[printed..])
+      operator.read_schedule()
+    }
+  })
+}
