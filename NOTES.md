@@ -1,8 +1,6 @@
 # Notes
 
 ## Open questions
-- **Moved since when?** A pass is compared with what the previous element set predicted. So several
-  small moves, each within the threshold, aren't reported even if they add up to more than it.
 - **Is a pass that appears or disappears a shift?** It has no old or no new times, so it isn't called
   one. Someone may have planned for it, though, so it's reported as `added` or `dropped`, whatever
   the threshold.
@@ -22,10 +20,13 @@
    Unchanged files that disagree never take turns.
 2. A set that fails its line checksums, is missing lines or is half-written is never used, apart from
    the limit below.
-3. A shift is reported only when a rise or set time moves by more than the threshold.
+3. A shift is reported only when a rise or set time moves by more than the threshold, from the told
+   times or from the previous set's.
 4. Every pass of the next day that moves by more than the threshold is reported, even if the program
    is stopped before it gets there. A stay of several days doesn't count as a pass (see below).
 5. Every reported pass rises before its peak, and peaks before it sets.
+6. After a satellite's report, none of its next day's passes is more than the threshold from its told
+   times, even after a stop or a crash.
 
 **The limit on rule 2.** An overwrite in place, which doesn't empty the file first, leaves new bytes
 followed by old ones if it stops early. That mixture is used as a real set whenever it's well-formed
@@ -61,6 +62,12 @@ and both checksums hold, wherever the writer stopped.
 - The folder is also listed every minute, since other machines' writes to a share raise no events.
 - A satellite's first set gives a schedule and no report. Sets that arrive together give one report,
   from the last reported set to the newest.
+- Told times survive a stop or a crash. A start neither resets them nor prints anything new, even with
+  a lower threshold. If the catalog has none, they start from the set that was last reported.
+- A station is known by its name. If it's new, or its latitude, longitude or altitude changed, its told
+  times start from its next schedule.
+- A pass with told times gets its `shifted` lines until it's over, even if it has moved beyond the next
+  day, by up to a week. Only passes of the next day get `added` or `dropped` lines.
 - The next day includes passes that are under way at its start or its end. They're followed for at
   least two days beyond it. A satellite that stays up for longer is listed as in view, with no pass,
   and with its rise or its set if one of them is that near.

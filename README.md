@@ -17,6 +17,11 @@ The second copy prints a line like this for each pass that moved, with its new t
 
     shifted: DEMOSAT (99001) at Hilltop: rise 2027-01-07T16:20:59Z (+48s), peak 60.1° 2027-01-07T16:31:53Z, set 2027-01-07T16:42:48Z (+52s)
 
+A pass's *told times* are those in the last line about it or, before any line, in the first schedule
+that listed it. At an update, a pass that's more than the threshold from them gets a line with both
+moves counted from them, so small moves can't add up unnoticed. Any other pass is compared with the
+previous set. A pass has one line at most for each update.
+
 | Where | What |
 |-|-|
 | `--stations` | A CSV file of `name,latitude,longitude,altitude_m`, in degrees north and east. It's read at the start |
@@ -24,7 +29,7 @@ The second copy prints a line like this for each pass that moved, with its new t
 | Standard output | A `shifted` line for each pass that moved, and an `added` or `dropped` line for each that appeared or disappeared |
 | Standard error | The log of sets that were accepted, superseded or rejected |
 | STATE/passes/NUMBER.txt | A satellite's passes at every station. It's rewritten when the elements improve, and at each start |
-| STATE/catalog.json | The newest set for each satellite. To take back a wrong one, stop the program, delete or mend its file in the watched folder, and remove that satellite's entry here and its schedule. Its next set counts as its first, so no report corrects the wrong one |
+| STATE/catalog.json | The newest set for each satellite, with its file's name and its told times. To take back a wrong one, stop the program, delete or mend its file in the watched folder, and remove that satellite's entry here and its schedule. Its next set counts as its first, so no report corrects the wrong one |
 
 An overwrite in place that stops early can leave a mixture of two sets that passes both checksums.
 Copy the whole file to the same name, and its set replaces the mixture. The mixture is still used

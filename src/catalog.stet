@@ -1,13 +1,16 @@
 // The newest element set for each satellite, and how far the operators have been told about it.
 import ./tle { CatalogNumber, ElementSet }
+import ./told_times { Told }
 
 pub data Entry {
   newest: ElementSet,
-  // The set behind the times that the operators have, which new passes are compared with. It's none
-  // until the satellite's first forecast is out.
+  // The set behind the latest schedule, which new passes are compared with. It's none until the
+  // satellite's first forecast is out.
   reported: ElementSet?,
   // The name of the file that gave the newest set. An older catalog doesn't have it.
   source: Text? = none,
+  // The told times at each station, by its name. An older catalog doesn't have these either.
+  told: Map<Text, List<Told>>? = none,
 }
 
 // Where a set was read: the file's name, and all of its sets for that satellite.
@@ -79,6 +82,7 @@ pub fn Catalog.offer(edit self, set: ElementSet, origin: Origin? = none) -> Verd
 
   claim every satellite, before in old @entries {
     identical(@entries[satellite].reported, before.reported)
+      and identical(@entries[satellite].told, before.told)
   }
 
   claim if result is :first { @entries[set.satellite].reported is none }
@@ -128,16 +132,25 @@ pub fn Entry.is_pending(self) -> Bool {
   @reported is not some(set) or set.line1 != @newest.line1 or set.line2 != @newest.line2
 }
 
-pub fn Catalog.mark_reported(edit self, satellite: CatalogNumber) {
+pub fn Catalog.mark_reported(
+  edit self,
+  satellite: CatalogNumber,
+  take told: Map<Text, List<Told>>?,
+) {
   require @entries.has(satellite)
   claim @entries.keys() == (old @entries).keys()
   claim every other, before in old @entries {
     identical(
       @entries[other],
-      if other == satellite { Entry { ..before, reported: before.newest } } else { before },
+      if other == satellite {
+        Entry { ..before, reported: before.newest, told: old told }
+      } else {
+        before
+      },
     )
   }
 
   edit entry = @entries[satellite]
   entry.reported = entry.newest
+  entry.told = told
 }

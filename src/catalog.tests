@@ -22,7 +22,7 @@ test "a file's first other set corrects the one that it gave, and that's still t
   var catalog = Catalog.new()
   held = dated(1, 5)
   _ = catalog.offer(held, Origin { file: "a", sets: [held] })
-  catalog.mark_reported(1)
+  catalog.mark_reported(1, Map())
 
   sets = ["100", "200"].map(anomaly => element_set(held.line1, patched(held.line2, 43, anomaly)))
   expect catalog.offer(sets[0], Origin { file: "b", sets }) == :same_epoch
@@ -35,7 +35,7 @@ test "a satellite stays pending, against the same baseline, until it's reported"
   var catalog = Catalog.new()
   _ = catalog.offer(dated(1, 5))
   expect catalog.entries[1].is_pending()
-  catalog.mark_reported(1)
+  catalog.mark_reported(1, Map())
   _ = catalog.offer(dated(1, 4))
   expect not catalog.entries[1].is_pending()
 

@@ -4,9 +4,14 @@ import ./passes { Pass, Span, Stay }
 import ./shifts { Change, Criteria }
 import ./stations { Station }
 import ./tle { ElementSet }
+import ./told_times { Told }
 import ./track { Track }
 
 pub const length = 24h
+
+// How far beyond the day a pass with told times is followed. Without a limit, setting the clock
+// back by a year would have each update search that whole year.
+const max_lead = 7 * 86_400
 
 // Rise and set times are whole seconds. A threshold with a fraction could therefore be crossed by
 // rounding alone, where a whole one can't.
@@ -26,6 +31,11 @@ pub data Outlook {
   passes: List<Pass>,
   long_stays: List<Stay>,
   changes: List<Change>,
+  told: List<Told> = [],  // The told times, once the changes and the schedule are out.
+}
+
+pub fn Forecast.told(self) -> Map<Text, List<Told>> {
+  Map.of(@outlooks, outlook => (outlook.station, outlook.told))
 }
 
 // Whether a search was by this set, at this station, and covered the day.
@@ -57,8 +67,15 @@ spec fn has_right_changes(
       is_search(old_track, old_site, old_span, reported, site, day)
         and any Track.sky_over(new_track, new_site, new_span) returned after {
           is_search(new_track, new_site, new_span, entry.newest, site, day)
-            and shifts.has_no_false_shift(outlook.changes, before.passes, after.passes, threshold)
+            and shifts.has_no_false_shift(
+              outlook.changes,
+              before.passes,
+              after.passes,
+              told_at(entry, site),
+              threshold,
+            )
             and shifts.misses_no_move(outlook.changes, before.passes, after.passes, day, threshold)
+            and shifts.is_current(outlook.told, day, threshold)
         }
     }
   } else {
@@ -77,9 +94,6 @@ pub fn Forecast.new(entry: Entry, sites: [Station], now: Moment, threshold: Thre
 
   day = Span { from: now.seconds(), to: (now + length).seconds() }
   criteria = Criteria { day, threshold: threshold.seconds(), reach: reach(entry.newest) }
-
-  // A pass may have moved into the day or out of it, so the search goes further on each side.
-  span = Span { from: day.from - criteria.reach, to: day.to + criteria.reach }
   var forecast = Forecast { set: entry.newest, day }
   var newest = Track(entry.newest)
   var baseline = if entry.is_pending() { entry.reported.map(set => Track(set)) } else { none }
@@ -91,21 +105,52 @@ pub fn Forecast.new(entry: Entry, sites: [Station], now: Moment, threshold: Thre
       baseline is none
     }
 
+    var told = told_at(entry, site), changes = List<Change>()
+    span = search_span(told, criteria)
     sky = newest.sky_over(site, span)
     if sky.lost_at is some(time) and time < day.to { forecast.lost_at = time }
+    if edit baseline is some(previous) {
+      before = previous.sky_over(site, span).passes
+
+      // In an older catalog, the told times start from the set that was last reported.
+      if entry.told is none { told_times.add_listed(edit told, during(before, day)) }
+      comparison = shifts.compare(before, sky.passes, told, criteria)
+      changes = comparison.changes
+      told = comparison.told
+    } else {
+      told.retain(known => known.pass.to > span.from)
+    }
+
+    listed = during(sky.passes, day)
+    told_times.add_listed(edit told, listed)
     forecast.outlooks.push(Outlook {
       station: site.name,
-      passes: sky.passes.filter(pass => pass.span().overlaps(day)),
+      passes: listed,
       long_stays: sky.long_stays.filter(stay => stay.span.overlaps(day)),
-      changes: if edit baseline is some(previous) {
-        shifts.compare(previous.sky_over(site, span).passes, sky.passes, criteria)
-      } else {
-        []
-      },
+      changes,
+      told,
     })
   }
 
   forecast
+}
+
+fn told_at(entry: Entry, site: Station) -> List<Told> { entry.told?.get(site.name) else [] }
+
+fn during(found: [Pass], day: Span) -> List<Pass> {
+  found.filter(pass => pass.span().overlaps(day))
+}
+
+// A pass may have moved into the day or out of it, so the search goes further on each side. It also
+// takes in the passes that have told times, and that earlier updates moved beyond the day.
+fn search_span(told: [Told], criteria: Criteria) -> Span {
+  day = criteria.day
+  var end = day.to
+  for known in told {
+    if day.to <= known.pass.from < day.to + max_lead { end = max(end, known.pass.to) }
+  }
+
+  Span { from: day.from - criteria.reach, to: end + criteria.reach }
 }
 
 // Half the usual time between passes, in seconds. That's half an orbit, or half a day for a

@@ -26,7 +26,7 @@ test "a satellite that runs two minutes late shifts every pass by about that muc
   for outlook in delayed_by(2m, 30s).outlooks {
     expect outlook.changes.size == outlook.passes.size
     for i, change in outlook.changes {
-      expect change is :shifted(was, now)
+      expect change is :shifted(was, now, _)
         and now == outlook.passes[i]
         and 110 <= now.peak - was.peak <= 130
     }
@@ -40,14 +40,14 @@ test "a delay within the threshold is never reported, wherever the day's ends fa
 test "a pass that slips out of the day has shifted, and isn't dropped" {
   first = delayed_by(0s, 0s).outlooks[0].passes[0]
   now = Moment.from_seconds(first.rise + 1) - 24h
-  expect delayed_by(30m, 30s, now).outlooks[0].changes.last() is some(:shifted(was, _))
+  expect delayed_by(30m, 30s, now).outlooks[0].changes.last() is some(:shifted(was, _, _))
     and was == first
 }
 
 test "a pass that slips into the start of the day has shifted, and isn't added" {
   first = delayed_by(0s, 0s).outlooks[0].passes[0]
   now = Moment.from_seconds(first.set) + 20m
-  expect delayed_by(30m, 30s, now).outlooks[0].changes.first() is some(:shifted(was, _))
+  expect delayed_by(30m, 30s, now).outlooks[0].changes.first() is some(:shifted(was, _, _))
     and was == first
 }
 
@@ -77,7 +77,7 @@ test "a shift is from the times in the earlier schedule, whenever that was made"
   given = Forecast(Entry { newest: oscar(epoch), reported: none }, club.reversed(), made, 0s)
   for i, outlook in delayed_by(1s * delay, 0s, made + 1s * later).outlooks {
     for change in outlook.changes {
-      if change is :shifted(was, _) | :dropped(was) and was.span().overlaps(given.day) {
+      if change is :shifted(was, _, _) | :dropped(was) and was.span().overlaps(given.day) {
         expect given.outlooks[club.size - 1 - i].passes.has(was)
       }
     }
@@ -97,7 +97,7 @@ test "a satellite on its last orbit keeps the pass that's under way" {
   last = plunging(epoch + 2m, "7650000", 61)
   forecast = Forecast(Entry { newest: last, reported: was }, club, last.epoch, 30s)
   expect forecast.outlooks[0].passes is [pass] and pass.set > (epoch + 8h).seconds()
-  expect forecast.outlooks[0].changes.first() is some(:shifted(_, _))
+  expect forecast.outlooks[0].changes.first() is some(:shifted(_, _, _))
   expect forecast.lost_at is some(second) and second > (epoch + 9h).seconds()
 }
 
@@ -112,5 +112,51 @@ test "high orbits keep their passes matched" {
   was = each(Published.molniya, Published.transfer).set()
   now = element_set(patched(was.line1, 27, "99999"), was.line2)
   found = changes(Forecast(Entry { newest: now, reported: was }, club, was.epoch, 0s))
-  expect found.size > 0 and found.all(change => change is :shifted(_, _))
+  expect found.size > 0 and found.all(change => change is :shifted(_, _, _))
+}
+
+// Reports each of these delays in turn at Hilltop, and returns the last forecast.
+fn after_updates(delays: [Duration], threshold: Threshold, now: Moment) -> Forecast {
+  var last = Forecast(Entry { newest: oscar(epoch), reported: none }, club[..1], now, threshold)
+  for delay in delays {
+    entry = Entry { newest: oscar(epoch + delay), reported: last.set, told: last.told() }
+    last = Forecast(entry, club[..1], now, threshold)
+  }
+
+  last
+}
+
+test "a pass keeps its own told times, even when it has crept nearer to the next pass's" {
+  first = after_updates([], 90m, epoch).outlooks[0].passes[1]
+  expect changes(after_updates([25m, 50m, 75m], 90m, epoch))
+    .all(change => change is not :shifted(..))
+  expect changes(after_updates([25m, 50m, 75m, 100m], 90m, epoch)).any(
+    change => change is :shifted(_, now, since)
+      and since == first.span()
+      and now.rise - first.rise > 5400
+  )
+}
+
+test "a pass is still followed after updates have moved it far beyond the day" {
+  first = delayed_by(0s, 0s).outlooks[0].passes[1]
+  now = Moment.from_seconds(first.rise + 1) - 24h
+  expect changes(after_updates([30m, 60m, 90m, 92m], 30s, now)).last()
+      is some(:shifted(_, moved, _))
+    and moved.rise > first.rise + 5000
+}
+
+test "in an older catalog, the told times start from the set that was last reported" {
+  first = delayed_by(20s, 30s)
+  entry = Entry { newest: oscar(epoch + 40s), reported: first.set, told: first.told() }
+  expect changes(first).is_empty()
+  expect changes(Forecast(entry, club, epoch + 12h, 30s)).size >= 12
+}
+
+test "told times don't pile up from one start to the next" {
+  var entry = Entry { newest: oscar(epoch), reported: oscar(epoch) }
+  for day in 0..10 {
+    entry.told = Forecast(entry, club, epoch + 24h * day, 30s).told()
+  }
+
+  expect told_at(entry, club[0]).size <= 12
 }

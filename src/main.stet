@@ -80,7 +80,7 @@ data SameFolder {}
 fn watch(options: Options, plan: Plan) {
   var arrivals = Inbox.open(options.folder.path())
   if state_folder.writes_in(options.state.path(), options.folder.path()) { fail SameFolder {} }
-  refresher.run(edit arrivals, StateFolder.open(options.state.path()), plan)
+  refresher.run(edit arrivals, StateFolder.open(options.state.path(), plan.sites), plan)
 }
 
 fn main() -> u8 {

@@ -42,10 +42,13 @@ pub fn run(edit arrivals: Inbox, state: StateFolder, plan: Plan) {
 }
 
 fn keep_refreshing(edit held: Catalog, edit arrivals: Inbox, state: StateFolder, plan: Plan) {
-  // A satellite counts as reported only once the report on its sets has been written out.
-  claim before Catalog.mark_reported(current, marked) {
+  // A satellite counts as reported, and its told times change, only once the report on its sets has
+  // been written out.
+  claim before Catalog.mark_reported(current, marked, told) {
     last Forecast.new(entry, _, _, _) returned predicted
       and identical(entry, current.entries[marked])
+      and told is some(times)
+      and identical(times, predicted.told())
       and last io.write_stdout(written) returned _
       and written == wording.report(predicted).bytes
   }
@@ -153,8 +156,9 @@ fn refresh(edit held: Catalog, satellites: [CatalogNumber], state: StateFolder, 
     }
 
     if not tasks.yield_now() { fail Stopped {} }
-    publish(Forecast(held.entries[satellite], plan.sites, Clock.now(), plan.threshold), state)
-    held.mark_reported(satellite)
+    predicted = Forecast(held.entries[satellite], plan.sites, Clock.now(), plan.threshold)
+    publish(predicted, state)
+    held.mark_reported(satellite, predicted.told())
   }
 
   state.save(held)

@@ -1,7 +1,13 @@
-// Compares the passes that two element sets predict for one station. Times are in seconds.
+// Compares the passes that a new element set predicts for one station with the previous set's, and
+// with the times that the operators were told. Times are in seconds.
 import ./passes { Pass, Span }
+import ./told_times { Told, times_of }
 
-pub type Change = shifted(before: Pass, after: Pass) | added(Pass) | dropped(Pass)
+// A shift's moves are counted from `since`, which is the pass's told times, or else `before`'s.
+pub type Change = shifted(before: Pass, after: Pass, since: Span) | added(Pass) | dropped(Pass)
+
+// What the operators need to hear of, in order of time, and the told times once they have.
+pub data Comparison { changes: List<Change>, told: List<Told> }
 
 pub data Criteria {
   day: Span,  // Passes outside this are only there to be matched with ones inside it.
@@ -9,22 +15,36 @@ pub data Criteria {
   reach: Int,  // Two passes that are further apart than this are never the same one.
 }
 
-spec fn is_within(a: Pass, b: Pass, threshold: Int) -> Bool {
-  -threshold <= a.rise - b.rise <= threshold and -threshold <= a.set - b.set <= threshold
+pub spec fn is_within(a: Span, b: Span, threshold: Int) -> Bool {
+  -threshold <= a.from - b.from <= threshold and -threshold <= a.to - b.to <= threshold
 }
 
 pub spec fn is_during(pass: Pass, day: Span) -> Bool { pass.rise < day.to and pass.set > day.from }
 
-// A shift is reported only when a rise or a set moves by more than the threshold.
+// A shift is reported only when a rise or a set moves by more than the threshold, from the told
+// times or from the previous set's.
 pub spec fn has_no_false_shift(
   changes: [Change],
   before: [Pass],
   after: [Pass],
+  told: [Told],
   threshold: Int,
 ) -> Bool {
   every change in changes {
     change.is_among(before, after)
-      and if change is :shifted(was, now) { not is_within(was, now, threshold) }
+      and if change is :shifted(was, now, since) {
+        (since == was.span() or told.has(Told { pass: was.span(), times: since }))
+          and not is_within(since, now.span(), threshold)
+      }
+  }
+}
+
+// No pass of the day is more than the threshold from its told times.
+pub spec fn is_current(told: [Told], day: Span, threshold: Int) -> Bool {
+  every known in told {
+    if known.pass.from < day.to and known.pass.to > day.from {
+      is_within(known.times, known.pass, threshold)
+    }
   }
 }
 
@@ -39,12 +59,14 @@ pub spec fn misses_no_move(
 ) -> Bool {
   (every pass in before {
     if is_during(pass, day) {
-      has_before(changes, pass) or any other in after { is_within(pass, other, threshold) }
+      has_before(changes, pass)
+        or any other in after { is_within(pass.span(), other.span(), threshold) }
     }
   })
     and every pass in after {
       if is_during(pass, day) {
-        has_after(changes, pass) or any other in before { is_within(other, pass, threshold) }
+        has_after(changes, pass)
+          or any other in before { is_within(other.span(), pass.span(), threshold) }
       }
     }
 }
@@ -65,51 +87,82 @@ spec fn is_same_pass(before: [Pass], i: Int, after: [Pass], j: Int, reach: Int) 
     }
 }
 
-// Returns what the operators need to hear of, in order of time.
-pub fn compare(before: [Pass], after: [Pass], criteria: Criteria) -> List<Change> {
-  claim has_no_false_shift(result, before, after, criteria.threshold)
-  claim misses_no_move(result, before, after, criteria.day, criteria.threshold)
+pub fn compare(before: [Pass], after: [Pass], told: [Told], criteria: Criteria) -> Comparison {
+  claim has_no_false_shift(result.changes, before, after, told, criteria.threshold)
+  claim misses_no_move(result.changes, before, after, criteria.day, criteria.threshold)
+  claim if criteria.threshold >= 0 { is_current(result.told, criteria.day, criteria.threshold) }
 
-  // A pass that both sets predict is reported exactly when it's due and has moved too far, and then
-  // as a shift between its own times. It's never called added or dropped.
+  // A pass that both sets predict is reported exactly when it has strayed from its told times, or
+  // is due and has moved too far, and then as a shift. It's never called added or dropped.
   claim every i, was in before {
     every j, now in after {
       if is_same_pass(before, i, after, j, criteria.reach) {
         is_due = is_during(was, criteria.day) or is_during(now, criteria.day)
-        keeps_together(result, was, now)
-          and has_before(result, was) == (is_due and not is_within(was, now, criteria.threshold))
+        has_moved = is_due and not is_within(was.span(), now.span(), criteria.threshold)
+        has_strayed = times_of(told, was) is some(times)
+          and max(times.to, max(was.set, now.set)) > criteria.day.from
+          and not is_within(times, now.span(), criteria.threshold)
+        keeps_together(result.changes, was, now)
+          and has_before(result.changes, was) == (has_moved or has_strayed)
       }
     }
   }
 
-  pair_up(before, after, criteria.reach)
-    .filter(change => change.is_news(criteria))
-    .sorted_by(change => change.rise())
+  pairs = pair_up(before, after, criteria.reach)
+  Comparison {
+    changes: pairs.filter_map(pair => pair.line(told, criteria)).sorted_by(change => change.rise()),
+    told: pairs.filter_map(pair => pair.told_after(told, criteria)),
+  }
+}
+
+// What to report of a change from the previous set, if anything. A pass that has told times is
+// followed until it's over, even beyond the day's end.
+fn Change.line(self, told: [Told], criteria: Criteria) -> Change? {
+  if self is :shifted(was, now, _) and times_of(told, was) is some(times) {
+    is_over = [times.to, was.set, now.set].all(set => set <= criteria.day.from)
+    if not is_over and movement(times, now) > criteria.threshold {
+      return :shifted(was, now, times)
+    }
+  }
+
+  if @is_news(criteria) { self } else { none }
+}
+
+fn Change.told_after(self, told: [Told], criteria: Criteria) -> Told? {
+  has_line = @line(told, criteria) is not none
+  match self {
+    :shifted(_, now, _) | :added(now) if has_line => Told(now)
+    :shifted(was, now, _) => Told { pass: now.span(), times: try times_of(told, was) }
+    :added(_) | :dropped(_) => none
+  }
 }
 
 fn Change.is_news(self, criteria: Criteria) -> Bool {
   match self {
     :added(pass) | :dropped(pass) => pass.span().overlaps(criteria.day)
-    :shifted(was, now) => {
-      movement = max((now.rise - was.rise).abs(), (now.set - was.set).abs())
+    :shifted(was, now, _) => {
       is_due = was.span().overlaps(criteria.day) or now.span().overlaps(criteria.day)
-      is_due and movement > criteria.threshold
+      is_due and movement(was.span(), now) > criteria.threshold
     }
   }
 }
 
+fn movement(since: Span, now: Pass) -> Int {
+  max((now.rise - since.from).abs(), (now.set - since.to).abs())
+}
+
 fn Change.rise(self) -> Int {
   match self {
-    :shifted(_, pass) | :added(pass) | :dropped(pass) => pass.rise
+    :shifted(_, pass, _) | :added(pass) | :dropped(pass) => pass.rise
   }
 }
 
 spec fn Change.is_from(self, pass: Pass) -> Bool {
-  self is :shifted(was, _) | :dropped(was) and was.span() == pass.span()
+  self is :shifted(was, _, _) | :dropped(was) and was.span() == pass.span()
 }
 
 spec fn Change.is_to(self, pass: Pass) -> Bool {
-  self is :shifted(_, now) | :added(now) and now.span() == pass.span()
+  self is :shifted(_, now, _) | :added(now) and now.span() == pass.span()
 }
 
 spec fn has_before(changes: [Change], pass: Pass) -> Bool {
@@ -133,7 +186,7 @@ spec fn keeps_pairs(changes: [Change], before: [Pass], after: [Pass], reach: Int
 }
 
 spec fn Change.is_among(self, before: [Pass], after: [Pass]) -> Bool {
-  if self is :shifted(was, now) {
+  if self is :shifted(was, now, _) {
     (any pass in before { pass.span() == was.span() })
       and any pass in after { pass.span() == now.span() }
   }
@@ -144,6 +197,10 @@ fn pair_up(before: [Pass], after: [Pass], reach: Int) -> List<Change> {
   claim every pass in before { has_before(result, pass) }
   claim every pass in after { has_after(result, pass) }
   claim every change in result { change.is_among(before, after) }
+  claim every change in result {
+    if change is :shifted(was, _, since) { since == was.span() }
+  }
+
   claim keeps_pairs(result, before, after, reach)
 
   var changes = List<Change>(), is_paired = List.filled(before.size, false)
@@ -158,7 +215,7 @@ fn pair_up(before: [Pass], after: [Pass], reach: Int) -> List<Change> {
         and nearest(before[match_index], after) == index
         and gap(pass, before[match_index]) <= reach {
       is_paired[match_index] = true
-      changes.push(:shifted(before[match_index], pass))
+      changes.push(:shifted(before[match_index], pass, before[match_index].span()))
     } else {
       changes.push(:added(pass))
     }

@@ -2,46 +2,52 @@ import ./samples { pass }
 
 const criteria = Criteria { day: Span { from: 0, to: 86_400 }, threshold: 30, reach: 2700 }
 
+fn changes(before: [Pass], after: [Pass], by: Criteria) -> List<Change> {
+  compare(before, after, [], by).changes
+}
+
+fn shift(was: Pass, now: Pass) -> Change { :shifted(was, now, was.span()) }
+
 test "a move of exactly the threshold isn't a shift, and one more second is" {
   was = pass(1000, 1600)
   (rise, set) = each((1, 0), (-1, 0), (0, 1), (0, -1), (1, 1))
-  expect compare([was], [pass(1000 + 30 * rise, 1600 + 30 * set)], criteria).is_empty()
+  expect changes([was], [pass(1000 + 30 * rise, 1600 + 30 * set)], criteria).is_empty()
 
   now = pass(1000 + 31 * rise, 1600 + 31 * set)
-  expect compare([was], [now], criteria) == [:shifted(was, now)]
+  expect changes([was], [now], criteria) == [shift(was, now)]
 }
 
 test "a pass that comes or goes doesn't upset the matching of the others" {
   before = [pass(1000, 1040), pass(6500, 7100), pass(12_000, 12_600)]
   after = [pass(6505, 7105), pass(12_100, 12_700), pass(17_700, 17_730)]
-  expect compare(before, after, criteria)
-    == [:dropped(before[0]), :shifted(before[2], after[1]), :added(after[2])]
+  expect changes(before, after, criteria)
+    == [:dropped(before[0]), shift(before[2], after[1]), :added(after[2])]
 }
 
 test "a pass a whole orbit later is another pass" {
-  expect compare([pass(1000, 1040)], [pass(6500, 6540)], criteria)
+  expect changes([pass(1000, 1040)], [pass(6500, 6540)], criteria)
     == [:dropped(pass(1000, 1040)), :added(pass(6500, 6540))]
 }
 
 test "a pass that splits in two goes on as the longer part" {
   after = [pass(1000, 5000), pass(5100, 30_000)]
-  expect compare([pass(1000, 30_000)], after, criteria)
-    == [:added(after[0]), :shifted(pass(1000, 30_000), after[1])]
+  expect changes([pass(1000, 30_000)], after, criteria)
+    == [:added(after[0]), shift(pass(1000, 30_000), after[1])]
 }
 
 test "a pass that crosses either end of the day is matched like any other" {
   (outside, inside) =
     each((pass(-600, 0), pass(-590, 10)), (pass(86_400, 87_000), pass(86_390, 86_990)))
-  expect compare([outside], [inside], criteria).is_empty()
-  expect compare([inside], [outside], criteria).is_empty()
+  expect changes([outside], [inside], criteria).is_empty()
+  expect changes([inside], [outside], criteria).is_empty()
 
   strict = Criteria { ..criteria, threshold: 0 }
-  expect compare([outside], [inside], strict) == [:shifted(outside, inside)]
-  expect compare([inside], [outside], strict) == [:shifted(inside, outside)]
+  expect changes([outside], [inside], strict) == [shift(outside, inside)]
+  expect changes([inside], [outside], strict) == [shift(inside, outside)]
 }
 
 test "passes outside the day aren't reported" {
-  expect compare([pass(-900, -300)], [pass(-800, -200), pass(90_000, 90_600)], criteria).is_empty()
+  expect changes([pass(-900, -300)], [pass(-800, -200), pass(90_000, 90_600)], criteria).is_empty()
 }
 
 type Delay = Int where -1500 <= it <= 1500
@@ -53,8 +59,40 @@ test "when every orbit has a pass, just the ones that moved too far are reported
   after = List.filled_by(12, i => pass(before[i].rise + delays[i], before[i].set + delays[i]))
   var expected = List<Change>()
   for i, delay in delays {
-    if delay.abs() > 30 { expected.push(:shifted(before[i], after[i])) }
+    if delay.abs() > 30 { expected.push(shift(before[i], after[i])) }
   }
 
-  expect compare(before, after, criteria) == expected
+  expect changes(before, after, criteria) == expected
+}
+
+// The previous set has the pass at `was`, and the operators have it at `times`.
+fn compare_told(times: Pass, was: Pass, now: Pass) -> Comparison {
+  compare([was], [now], [Told { pass: was.span(), times: times.span() }], criteria)
+}
+
+test "a rise or a set that strays from its told times is a shift from them" {
+  (times, was) = (pass(1000, 1600), pass(1020, 1620))
+  near = pass(1030, 1630)
+  expect compare_told(times, was, near)
+    == Comparison { changes: [], told: [Told { pass: near.span(), times: times.span() }] }
+
+  // The last of these is far from the previous set's times too, and still gets one line.
+  far = each(pass(1031, 1620), pass(1020, 1631), pass(1100, 1700))
+  expect compare_told(times, was, far)
+    == Comparison { changes: [:shifted(was, far, times.span())], told: [Told(far)] }
+}
+
+test "a pass with told times is followed beyond the day's end, and until it's over" {
+  (start, is_reported) = each((86_390, true), (90_000, true), (-599, true), (-600, false))
+  times = pass(start, start + 600)
+  step = if start > 0 { 20 } else { -20 }
+  was = pass(times.rise + step, times.set + step)
+  now = pass(was.rise + step, was.set + step)
+  expect compare_told(times, was, now).changes.size == if is_reported { 1 } else { 0 }
+}
+
+test "a pass that's dropped has no told times, and one that's added has its line's" {
+  added = pass(6500, 6540)
+  expect compare_told(pass(990, 1030), pass(1000, 1040), added)
+    == Comparison { changes: [:dropped(pass(1000, 1040)), :added(added)], told: [Told(added)] }
 }

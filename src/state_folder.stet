@@ -1,26 +1,46 @@
 // The folder that the program keeps: the catalog, and each satellite's schedule.
+import bytes { Bytes }
 import io
 import json { Json }
 import ./catalog { Catalog, Origin }
+import ./stations { Station }
 import ./tle { CatalogNumber, ElementSet }
+import ./told_times { Told }
 import ./wording
 
 // Sets are saved as their lines, so that they're checked again when they're loaded.
-data SavedCatalog { satellites: List<SavedEntry> }
-data SavedEntry { newest: SavedSet, reported: SavedSet?, source: Text? = none }
+data SavedCatalog { satellites: List<SavedEntry>, stations: List<SavedStation> = [] }
+
+data SavedEntry {
+  newest: SavedSet,
+  reported: SavedSet?,
+  source: Text? = none,
+  told: List<u8>? = none,
+}
+
 data SavedSet { name: Text, line1: Text, line2: Text }
+data SavedStation { name: Text, latitude: F64, longitude: F64, altitude_m: F64 }
 SavedCatalog is Json { is_saved = true }
+
+// An entry's told times are saved as bytes, since a large catalog has a million of them.
+data SavedTold { by_station: Map<Text, List<Told>> }
+SavedTold is Bytes { is_saved = true }
 
 pub data Damaged { file: Text, reason: Text }
 pub data InUse {}
+data UnreadableTimes {}
 
 // Only one run at a time can have one of these, since two would overwrite each other's catalogs.
-pub type StateFolder { top: Path, lock: io.Lock }
+pub type StateFolder {
+  top: Path,
+  lock: io.Lock,
+  stations: List<SavedStation>,  // This run's stations, which its told times are for.
+}
 
-pub fn StateFolder.open(top: Path) -> StateFolder {
+pub fn StateFolder.open(top: Path, sites: [Station]) -> StateFolder {
   io.make_folders(top)
   lock = io.lock("{top}/", 0s) catch io.Error { reason: :busy, .. } { fail InUse {} }
-  StateFolder { top, lock }
+  StateFolder { top, lock, stations: sites.map(site => SavedStation(site)) }
 }
 
 // Whether a state folder at `top` would keep any of its files directly in this folder.
@@ -39,25 +59,35 @@ pub fn StateFolder.load(self) -> Catalog {
   }
 
   file = @catalog_file()
-  bytes = io.read(file) catch io.Error { reason: :missing, .. } { return Catalog.new() }
-  saved = json.decode_saved<SavedCatalog>(bytes) catch e {
+  contents = io.read(file) catch io.Error { reason: :missing, .. } { return Catalog.new() }
+  saved = json.decode_saved<SavedCatalog>(contents) catch e {
     fail Damaged { file: file.display(), reason: "{e}" }
   }
 
-  restore(saved) catch defect {
-    fail Damaged { file: file.display(), reason: "in one of its sets, {defect.message()}" }
+  restore(saved, @stations) catch e {
+    reason: Text = match e {
+      tle.Defect(defect) => "in one of its sets, {defect.message()}"
+      UnreadableTimes(_) => "a satellite's told times can't be read"
+    }
+
+    fail Damaged { file: file.display(), reason }
   }
 }
 
 // Replays each satellite's history, so that the catalog's own rules apply.
-fn restore(saved: SavedCatalog) -> Catalog {
+fn restore(saved: SavedCatalog, current: [SavedStation]) -> Catalog {
+  // A station that's new, or has moved, starts with no told times.
+  unchanged = Set.of(saved.stations.filter(site => current.has(site)).map(site => site.name))
   var restored = Catalog.new()
   for entry in saved.satellites {
     origin: Origin? = if entry.source is some(file) { Origin { file, sets: [] } } else { none }
     if entry.reported is some(lines) {
       reported = lines.parse()
       _ = restored.offer(reported, origin)
-      restored.mark_reported(reported.satellite)
+      restored.mark_reported(
+        reported.satellite,
+        entry.told.map(packed => unpack(packed, unchanged)),
+      )
     }
 
     _ = restored.offer(entry.newest.parse(), origin)
@@ -66,14 +96,24 @@ fn restore(saved: SavedCatalog) -> Catalog {
   restored
 }
 
+fn unpack(packed: [u8], station_names: Set<Text>) -> Map<Text, List<Told>> {
+  var saved = bytes.try_decode<SavedTold>(packed) else fail UnreadableTimes {}
+  saved.by_station.retain((name, _) => station_names.has(name))
+  saved.by_station
+}
+
 pub fn StateFolder.save(self, held: Catalog) {
   satellites = held.entries.map((_, entry) => SavedEntry {
     newest: SavedSet(entry.newest),
     reported: entry.reported.map(set => SavedSet(set)),
     source: entry.source,
+    told: entry.told.map(by_station => bytes.encode(SavedTold { by_station })),
   })
 
-  io.save(@catalog_file(), json.pretty(json.encode(SavedCatalog { satellites })))
+  io.save(
+    @catalog_file(),
+    json.pretty(json.encode(SavedCatalog { satellites, stations: @stations })),
+  )
 }
 
 // A schedule needn't survive a power cut, since every start writes them all again.
@@ -81,6 +121,15 @@ pub fn StateFolder.save_schedule(self, satellite: CatalogNumber, text: Str) {
   folder = schedule_folder(@top)
   io.make_folders(folder, durable: false)
   io.save("{folder}/{wording.satellite_id(satellite)}.txt", text, durable: false)
+}
+
+fn SavedStation.new(site: Station) -> SavedStation {
+  SavedStation {
+    name: site.name,
+    latitude: site.latitude,
+    longitude: site.longitude,
+    altitude_m: site.altitude_m,
+  }
 }
 
 fn SavedSet.new(set: ElementSet) -> SavedSet {

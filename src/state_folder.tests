@@ -1,5 +1,5 @@
 import system { FakeDisk }
-import ./samples { dated, element_set, iss_line1, iss_line2, patched }
+import ./samples { pass, club, dated, element_set, iss_line1, iss_line2, patched }
 
 with Fs, Disk, FileInfo, FileControl = FakeDisk.new()
 
@@ -10,10 +10,10 @@ type Step =
   | offer(Satellite, Day)
   | read(Satellite, Day, file: Text)
   | correct(Satellite)
-  | report(Satellite)
+  | report(Satellite, List<Told>?)
 
 test "a catalog loads as it was saved, with what's still to report" (steps: List<Step>) {
-  folder = StateFolder.open("state")
+  folder = StateFolder.open("state", club)
   var held = folder.load()
   for step in steps {
     match step {
@@ -26,7 +26,12 @@ test "a catalog loads as it was saved, with what's still to report" (steps: List
         name: Text = copy file
         _ = held.offer(set, Origin { file: name, sets: [set] })
       }
-      :report(satellite) => if held.entries.has(satellite) { held.mark_reported(satellite) }
+      :report(satellite, told) => if held.entries.has(satellite) {
+        held.mark_reported(
+          satellite,
+          told.map(known => Map.of(club, site => ("{site.name}", known))),
+        )
+      }
     }
   }
 
@@ -35,7 +40,7 @@ test "a catalog loads as it was saved, with what's still to report" (steps: List
 }
 
 test "a damaged catalog isn't taken for an empty one" {
-  folder = StateFolder.open("state")
+  folder = StateFolder.open("state", club)
   var held = Catalog.new()
   _ = held.offer(dated(1, 5))
   folder.save(held)
@@ -45,8 +50,35 @@ test "a damaged catalog isn't taken for an empty one" {
   expect folder.load() fails Damaged { .. }
 }
 
+fn save_told_times(sites: [Station]) {
+  var held = Catalog.new()
+  _ = held.offer(dated(1, 5))
+  held.mark_reported(1, Map.of(sites, site => (site.name, [Told(pass(100, 700))])))
+  StateFolder.open("state", sites).save(held)
+}
+
+test "told times are kept only for a station with the same name and position" {
+  save_told_times(club)
+  changed = each(
+    Station { ..club[0], name: "Summit" },
+    Station { ..club[0], latitude: 51.5001 },
+    Station { ..club[0], longitude: -0.1001 },
+    Station { ..club[0], altitude_m: 36.0 },
+  )
+
+  loaded = StateFolder.open("state", [club[1], changed]).load()
+  expect loaded.entries[1].told?.keys() == ["Harbor"]
+}
+
+test "damaged told times aren't taken for none" {
+  save_told_times(club)
+  saved = io.read_text("state/catalog.json")
+  io.save("state/catalog.json", saved.replace(`"told": "`, `"told": "////`))
+  expect StateFolder.open("state", club).load() fails Damaged { .. }
+}
+
 test "a catalog that can't be read isn't taken for an empty one" {
-  folder = StateFolder.open("state")
+  folder = StateFolder.open("state", club)
   folder.save(Catalog.new())
   Fs.denied.push("state/catalog.json")
   expect folder.load() fails io.Error { reason: :denied, .. }
@@ -55,7 +87,7 @@ test "a catalog that can't be read isn't taken for an empty one" {
 test "no title can damage the catalog, and each is kept" (title: Text) {
   var held = Catalog.new()
   _ = held.offer(element_set(iss_line1, iss_line2, title))
-  folder = StateFolder.open("state")
+  folder = StateFolder.open("state", club)
   folder.save(held)
   expect folder.load().entries[25544].newest.name == title
 }
@@ -68,15 +100,15 @@ test "a catalog that was edited by hand still gives the latest set, in any order
     lines.map(newest => SavedEntry { newest, reported: none }),
   )
 
-  expect restore(SavedCatalog { satellites }).entries[1].newest == dated(1, 6)
+  expect restore(SavedCatalog { satellites }, []).entries[1].newest == dated(1, 6)
 }
 
 test "the folder can't be opened twice" {
-  _first = StateFolder.open("state")
-  expect StateFolder.open("state") fails InUse {}
+  _first = StateFolder.open("state", club)
+  expect StateFolder.open("state", club) fails InUse {}
 }
 
 test "a schedule is named for its satellite" {
-  StateFolder.open("state").save_schedule(7530, "text")
+  StateFolder.open("state", club).save_schedule(7530, "text")
   expect io.read_text("state/passes/07530.txt") == "text"
 }

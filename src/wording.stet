@@ -55,8 +55,8 @@ fn title(predicted: Forecast) -> Text {
 
 fn describe_change(change: Change) -> (Text, Text) {
   match change {
-    :shifted(was, now) =>
-      ("shifted", describe(now, moved(now.rise - was.rise), moved(now.set - was.set)))
+    :shifted(_, now, since) =>
+      ("shifted", describe(now, moved(now.rise - since.from), moved(now.set - since.to)))
     :added(pass) => ("added", describe(pass))
     :dropped(pass) => ("dropped", describe(pass))
   }

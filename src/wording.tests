@@ -14,7 +14,7 @@ fn sample() -> Forecast {
     passes: [pass(100, 700), pass(6000, 6002)],
     long_stays: [],
     changes: [
-      :shifted(pass(60, 705), pass(100, 700)),
+      :shifted(pass(50, 710), pass(100, 700), Span { from: 60, to: 705 }),
       :added(pass(6000, 6002)),
       :dropped(pass(9000, 9060)),
     ],

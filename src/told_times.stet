@@ -1,0 +1,24 @@
+// The times that the operators have for one satellite's passes at one station.
+import ./passes { Pass, Span }
+
+pub data Told {
+  // The rise and set by the set that was last reported, which say what pass this is. The told times
+  // couldn't, since a large threshold lets a pass get nearer to another's than to its own.
+  pass: Span,
+  // Those in the last line about it or, before any line, in the first schedule that listed it.
+  times: Span,
+}
+
+pub fn Told.new(pass: Pass) -> Told { Told { pass: pass.span(), times: pass.span() } }
+
+// This is none for a pass that the operators haven't heard of.
+pub fn times_of(told: [Told], pass: Pass) -> Span? {
+  told.first_where(known => known.pass == pass.span())?.times
+}
+
+// Adds a schedule's passes, apart from those that have told times already.
+pub fn add_listed(edit told: List<Told>, listed: [Pass]) {
+  for pass in listed {
+    if times_of(told, pass) is none { told.push(Told(pass)) }
+  }
+}
