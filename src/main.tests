@@ -450,18 +450,20 @@ fn restart(edit process: HostProcess, options: Str = arguments) {
   expect process.stdout() == ""
 }
 
-// Copies in a file, and returns the rise and the set in each line that this prints about the pass
-// that newer.tle has at Hilltop from 16:20:59 to 16:42:48.
+// Copies in a file, and returns what this prints about the afternoon's pass.
 fn afternoon_lines(process: HostProcess, text: Str) -> List<Text> {
   printed = process.stdout().size
   copy_in("demo.tle", text)
-  process.stdout()[printed..]
-    .lines()
-    .filter(line => line.contains("at Hilltop: rise 2027-01-07T16:"))
-    .map(line => {
-      parts = line.replace("2027-01-07T", "").split(',').list()
-      "{parts[0].replace(" DEMOSAT (99001) at Hilltop:", "")},{parts[2]}"
-    })
+  afternoon_times(process.stdout()[printed..])
+}
+
+// The rise and the set in each line about the pass that newer.tle has at Hilltop from 16:20:59 to
+// 16:42:48.
+fn afternoon_times(report: Str) -> List<Text> {
+  report.lines().filter(line => line.contains("at Hilltop: rise 2027-01-07T16:")).map(line => {
+    parts = line.replace("2027-01-07T", "").split(',').list()
+    "{parts[0].replace(" DEMOSAT (99001) at Hilltop:", "")},{parts[2]}"
+  })
 }
 
 fn is_scheduled_from_newer() -> Bool {
@@ -643,6 +645,71 @@ test "a pass that's near its told times is still compared with the previous set"
     for text in [example_newer, creeping[0]] { copy_in("demo.tle", text) }
     expect afternoon_lines(process, redated("27007.00050000", " 92.0000"))
       == ["shifted: rise 16:20:36Z (-43s), set 16:42:25Z (-43s)"]
+  })
+}
+
+test "a start prints nothing with a lower threshold, and the next update does" with scenarios {
+  at_noon(() => {
+    var process = start_command(arguments.replace("30s", "2m"))
+    for text in [example_newer, creeping[2]] { copy_in("demo.tle", text) }
+    restart(edit process)
+    expect afternoon_lines(process, creeping[3])
+      == ["shifted: rise 16:22:17Z (+78s), set 16:44:07Z (+79s)"]
+  })
+}
+
+test "a station that has moved starts from its next schedule, and the others go on" with scenarios {
+  at_noon(() => {
+    var process = start_command(arguments)
+    for text in [example_newer, creeping[0]] { copy_in("demo.tle", text) }
+    write_file("stations.csv", stations_csv.replace("-0.1,35", "-0.1,36"))
+    restart(edit process)
+    expect afternoon_lines(process, creeping[1]) == [] and process.stdout().contains("at Harbor")
+    expect afternoon_lines(process, creeping[2])
+      == ["shifted: rise 16:21:58Z (+39s), set 16:43:47Z (+39s)"]
+  })
+}
+
+test "an older catalog's told times are its reported set's, even if a report was still to come"
+    with scenarios {
+  newest = each(copy example_newer, creeping[0])
+  at_noon(() => {
+    write_older_catalog(newest, example_newer)
+    process = start_command(arguments)
+    wait(2s)
+    expect process.stdout() == ""
+    expect afternoon_lines(process, creeping[1])
+      == ["shifted: rise 16:21:38Z (+39s), set 16:43:27Z (+39s)"]
+  })
+}
+
+test "whatever fails during an update, the told times survive" with scenarios {
+  set_time_limit(120s)
+  interrupted = each(0, 1)  // The first of these updates has no line, and the second has one.
+  at_noon(() => {
+    var process = start_command(arguments), printed = ""
+    copy_in("demo.tle", example_newer)
+    for i, text in creeping {
+      write_file("in/demo.tle", text)
+      if i == interrupted {
+        simulate(() => wait(3s))
+        process.signal(:kill)
+        _ = process.wait_for_exit(5s)
+        printed = process.stdout()
+        write_file("in/demo.tle", text)
+        process = start_command(arguments)
+      }
+
+      wait(3s)
+    }
+
+    // A crash may repeat a line.
+    var lines = afternoon_times(printed + process.stdout())
+    lines.dedup()
+    expect lines == [
+      "shifted: rise 16:21:38Z (+39s), set 16:43:27Z (+39s)",
+      "shifted: rise 16:22:17Z (+39s), set 16:44:07Z (+40s)",
+    ]
   })
 }
 
