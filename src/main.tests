@@ -805,3 +805,26 @@ test "whatever the updates and restarts, no pass is far from the times that were
     }
   })
 }
+
+test "an epoch more than seven days ahead is rejected, and keeps no real set out" with scenarios {
+  at_noon(() => {
+    process = start_command(arguments)
+    for text in [example_newer, redated("28007.00000000"), redated("27014.60000000")] {
+      copy_in("demo.tle", text)
+    }
+
+    expect process.stdout() == "" and is_scheduled_from_newer()
+    reason = `reason="its epoch is more than seven days after the clock" file="demo.tle"`
+    expect process.stderr().lines().filter(line => line.starts_with("warn")) == [
+      `warn: rejected satellite="99001" epoch=2028-01-07T00:00:00.000Z ` + reason,
+      `warn: rejected satellite="99001" epoch=2027-01-14T14:24:00.000Z ` + reason,
+    ]
+
+    expect afternoon_lines(process, creeping[1])
+      == ["shifted: rise 16:21:38Z (+39s), set 16:43:27Z (+39s)"]
+
+    copy_in("demo.tle", redated("27014.50000000"))
+    expect schedule(99001).contains("elements of 2027-01-14T12:00:00Z")
+    expect process.stderr().count("warn: this epoch is in the future") == 1
+  })
+}
