@@ -115,8 +115,18 @@ fn Entry.is_withdrawn(self, origin: Origin?) -> Bool {
 // Credits this file with each held set that it has and whose source isn't known. Returns whether
 // there were any.
 pub fn Catalog.learn_sources(edit self, file: Str, sets: [ElementSet]) -> Bool {
+  claim every satellite, before in old @entries {
+    @entries.get(satellite) is some(after)
+      and identical(after, Entry { ..before, source: before.source else after.source })
+  }
+
   var has_learned = false
   for set in sets {
+    invariant every satellite, before in old @entries {
+      @entries.get(satellite) is some(after)
+        and identical(after, Entry { ..before, source: before.source else after.source })
+    }
+
     edit entry = @entries.get(set.satellite) else continue
     if entry.source is none and entry.is_repeated_by(set) {
       entry.source = file

@@ -92,6 +92,13 @@ pub fn Forecast.new(entry: Entry, sites: [Station], now: Moment, threshold: Thre
       and has_right_changes(outlook, sites[i], entry, result.day, threshold.seconds())
   }
 
+  // Every pass in a schedule has told times from then on.
+  claim every outlook in result.outlooks {
+    every pass in outlook.passes {
+      any known in outlook.told { known.pass == pass.span() }
+    }
+  }
+
   day = Span { from: now.seconds(), to: (now + length).seconds() }
   criteria = Criteria { day, threshold: threshold.seconds(), reach: reach(entry.newest) }
   var forecast = Forecast { set: entry.newest, day }
@@ -144,6 +151,9 @@ fn during(found: [Pass], day: Span) -> List<Pass> {
 // A pass may have moved into the day or out of it, so the search goes further on each side. It also
 // takes in the passes that have told times, and that earlier updates moved beyond the day.
 fn search_span(told: [Told], criteria: Criteria) -> Span {
+  claim result.from == criteria.day.from - criteria.reach
+  claim result.to >= criteria.day.to + criteria.reach
+
   day = criteria.day
   var end = day.to
   for known in told {

@@ -108,6 +108,19 @@ pub fn compare(before: [Pass], after: [Pass], told: [Told], criteria: Criteria) 
     }
   }
 
+  // That pass's told times become its new times if it gets a line, and otherwise stay as they were.
+  claim every i, was in before {
+    every j, now in after {
+      if is_same_pass(before, i, after, j, criteria.reach) {
+        if has_before(result.changes, was) {
+          result.told.has(Told { pass: now.span(), times: now.span() })
+        } else if times_of(told, was) is some(times) {
+          result.told.has(Told { pass: now.span(), times })
+        }
+      }
+    }
+  }
+
   pairs = pair_up(before, after, criteria.reach)
   Comparison {
     changes: pairs.filter_map(pair => pair.line(told, criteria)).sorted_by(change => change.rise()),

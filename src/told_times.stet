@@ -18,6 +18,12 @@ pub fn times_of(told: [Told], pass: Pass) -> Span? {
 
 // Adds a schedule's passes, apart from those that have told times already.
 pub fn add_listed(edit told: List<Told>, listed: [Pass]) {
+  claim every known in old told { told.has(known) }
+  claim every known in told { (old told).has(known) or known.times == known.pass }
+  claim every pass in listed {
+    any known in told { known.pass == pass.span() }
+  }
+
   for pass in listed {
     if times_of(told, pass) is none { told.push(Told(pass)) }
   }
