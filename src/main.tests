@@ -828,3 +828,18 @@ test "an epoch more than seven days ahead is rejected, and keeps no real set out
     expect process.stderr().count("warn: this epoch is in the future") == 1
   })
 }
+
+test "whatever epoch is typed, a real set is used again within seven days" with scenarios {
+  lead = each(1m, 25h, 167h, 169h, 24h * 31, 24h * 365, 24h * 365 * 29)
+  is_first = each(false, true)
+  at_noon(() => {
+    _process = start_command(arguments)
+    if not is_first { copy_in("a", file_text(noon)) }
+    copy_in("a", file_text(noon + lead) + file_text(noon, 1))
+    expect is_scheduled_from(noon + lead) == (lead <= 168h) and is_scheduled_from(noon, 1)
+
+    move_clock(168h)
+    copy_in("a", file_text(noon + 168h))
+    expect is_scheduled_from(noon + 168h)
+  })
+}

@@ -53,6 +53,9 @@ fn keep_refreshing(edit held: Catalog, edit arrivals: Inbox, state: StateFolder,
       and written == wording.report(predicted).bytes
   }
 
+  // No set is taken that could keep the real ones out for more than seven days.
+  claim before Catalog.offer(_, set, _) { last Clock.now returned now and set.epoch <= now + 168h }
+
   // The program never goes idle with a report still to make.
   claim before Inbox.wait(_) {
     refresh_pending returned _ and after Catalog.offer returned _ { refresh_pending returned _ }
