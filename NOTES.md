@@ -4,8 +4,6 @@
 - **Is a pass that appears or disappears a shift?** It has no old or no new times, so it isn't called
   one. Someone may have planned for it, though, so it's reported as `added` or `dropped`, whatever
   the threshold.
-- **Should an epoch far in the future be refused?** The spec sets no limit, so it's accepted with a
-  warning. It then outranks every real set until an operator removes it.
 - **Should changes to a stay of several days be reported?** A reported pass needs a rise, a peak and
   a set, so such a stay isn't one. If it rises today, and that moves by hours, only the schedule
   changes. And daily passes that merge into such a stay are reported as `dropped`, though the
@@ -52,6 +50,9 @@ and both checksums hold, wherever the writer stopped.
   optional. The last line of text before a set is taken for its title, and other text is passed over.
 - A set that's indented, quoted, in UTF-16 or otherwise not in the plain format is logged as rejected.
   So is any other text with five numbers of four or more decimal places on a line.
+- A set whose epoch is more than seven days after the clock is rejected, even as a satellite's first.
+  It's judged again when its file is next read, after a change or a start. One that's already in the
+  catalog stays, and each start warns about it. A set that's accepted over a day early gets a warning.
 - A set is also rejected if a field is out of range, or if its ephemeris type is above 3, as
   SGP4-XP's is. Alpha-5 catalog numbers are accepted. Two-digit years run from 1957 to 2056.
 - A file is read once it has been unchanged for a second and nobody has it open for writing. If the

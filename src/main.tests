@@ -226,7 +226,7 @@ test "a copy that begins at any point of a read isn't used until it's whole" wit
 // This is the limit that README.md gives, and its way out.
 test "after an abandoned overwrite, another file's whole set gets a warning until the entry is removed"
     with scenarios {
-  with_club(_ => {
+  at_noon(() => {
     first = start_command(arguments)
     copy_in("a", example_older)
     copy_in("a", "{example_newer[..96]}{example_older[96..]}")
@@ -424,11 +424,11 @@ test "a damaged catalog stops the program, and is left as it is" with scenarios 
   })
 }
 
-test "an epoch far in the future is accepted with a warning" with scenarios {
+test "an epoch a few days in the future is accepted with a warning" with scenarios {
   with_club(epoch => {
     process = start_command(arguments)
-    copy_in("a", file_text(epoch + 24h * 365))
-    expect is_scheduled_from(epoch + 24h * 365) and process.stderr().contains("in the future")
+    copy_in("a", file_text(epoch + 24h * 6))
+    expect is_scheduled_from(epoch + 24h * 6) and process.stderr().contains("in the future")
   })
 }
 
@@ -841,5 +841,38 @@ test "whatever epoch is typed, a real set is used again within seven days" with 
     move_clock(168h)
     copy_in("a", file_text(noon + 168h))
     expect is_scheduled_from(noon + 168h)
+  })
+}
+
+test "a set that was too far ahead is judged again after a change or a start" with scenarios {
+  has_restart = each(false, true)
+  at_noon(() => {
+    var process = start_command(arguments)
+    copy_in("a", file_text(noon + 192h))
+    expect process.stderr().contains("info: read sets=0 rejected=1")
+    move_clock(24h)
+    wait(5m)
+    expect schedule() == ""
+
+    if has_restart { restart(edit process) } else { copy_in("a", file_text(noon + 192h)) }
+    expect is_scheduled_from(noon + 192h)
+  })
+}
+
+test "a far-future set that's in the catalog stays, and each start warns about it" with scenarios {
+  at_noon(() => {
+    mistyped = redated("28007.00000000")
+    write_older_catalog(mistyped, mistyped)
+    write_file("in/a", example_newer)
+    for _ in 0..2 {
+      process = start_command(arguments)
+      wait(2s)
+      stop(process)
+      expect process.stderr().lines().filter(line => line.starts_with("warn")) == [
+        `warn: this epoch is in the future, and outranks all sets until then satellite="99001" epoch=2028-01-07T00:00:00.000Z`,
+      ]
+
+      expect mistyped.ends_with(held_lines()) and schedule(99001).contains("elements of 2028")
+    }
   })
 }

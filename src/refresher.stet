@@ -15,6 +15,9 @@ pub data Plan { sites: List<Station>, threshold: Threshold }
 
 pub data Stopped {}
 
+// Such an epoch is probably mistyped, and would outrank every real set until then.
+fn is_too_far_ahead(set: ElementSet, now: Moment) -> Bool { set.epoch > now + 24h * 7 }
+
 // Works until something fails, or the task is canceled.
 pub fn run(edit arrivals: Inbox, state: StateFolder, plan: Plan) {
   // What's saved is never behind what was loaded.
@@ -33,6 +36,11 @@ pub fn run(edit arrivals: Inbox, state: StateFolder, plan: Plan) {
     ("stations", "{plan.sites.size}"),
     ("satellites", "{held.entries.size}"),
   ])
+
+  now = Clock.now()
+  for _, entry in held.entries {
+    if is_too_far_ahead(entry.newest, now) { warn_of_future(entry.newest) }
+  }
 
   keep_refreshing(edit held, edit arrivals, state, plan) catch e {
     // Without this, the next run would repeat the reports that this one has just made.
@@ -100,8 +108,10 @@ fn refresh_pending(edit held: Catalog, state: StateFolder, plan: Plan) {
 
 fn take_in(edit held: Catalog, file: Str, contents: Contents) {
   claim held.is_no_older_than(old held)
-  claim every set in contents.sets { held.has_caught_up_with(set) }
+  claim last Clock.now returned now
+    and every set in contents.sets { set.epoch > now + 168h or held.has_caught_up_with(set) }
 
+  now = Clock.now()
   with Log = logging.ExtraFields { fields: [("file", "{file}")] } {
     for rejection in contents.rejections {
       reason = rejection.defect.message()
@@ -109,20 +119,31 @@ fn take_in(edit held: Catalog, file: Str, contents: Contents) {
     }
 
     by_satellite = contents.sets.group_by(set => set.satellite)
+    var too_far_ahead = 0
     for set in contents.sets {
-      log_verdict(set, held.offer(set, Origin { file, sets: by_satellite[set.satellite] }))
+      if is_too_far_ahead(set, now) {
+        (satellite, epoch) = log_fields(set)
+        reason = "its epoch is more than seven days after the clock"
+        logging.warn("rejected", [satellite, epoch, ("reason", "{reason}")])
+        too_far_ahead += 1
+      } else {
+        log_verdict(set, held.offer(set, Origin { file, sets: by_satellite[set.satellite] }), now)
+      }
     }
 
     logging.info("read", [
-      ("sets", "{contents.sets.size}"),
-      ("rejected", "{contents.rejections.size}"),
+      ("sets", "{contents.sets.size - too_far_ahead}"),
+      ("rejected", "{contents.rejections.size + too_far_ahead}"),
     ])
   }
 }
 
-fn log_verdict(set: ElementSet, verdict: catalog.Verdict) {
-  satellite: (LogLine, LogLine) = ("satellite", "{satellite_id(set.satellite)}")
-  epoch: (LogLine, LogLine) = ("epoch", "{set.epoch}")
+fn log_fields(set: ElementSet) -> ((LogLine, LogLine), (LogLine, LogLine)) {
+  (("satellite", "{satellite_id(set.satellite)}"), ("epoch", "{set.epoch}"))
+}
+
+fn log_verdict(set: ElementSet, verdict: catalog.Verdict, now: Moment) {
+  (satellite, epoch) = log_fields(set)
   match verdict {
     :first => logging.info("accepted", [satellite, epoch])
     :improves(earlier) => {
@@ -134,12 +155,12 @@ fn log_verdict(set: ElementSet, verdict: catalog.Verdict) {
     :duplicate => {}  // A nightly copy has many of these.
   }
 
-  if verdict is :first | :improves(_) and set.epoch > Clock.now() + forecast.length {
-    logging.warn("this epoch is in the future, and outranks all sets until then", [
-      satellite,
-      epoch,
-    ])
-  }
+  if verdict is :first | :improves(_) and set.epoch > now + forecast.length { warn_of_future(set) }
+}
+
+fn warn_of_future(set: ElementSet) {
+  (satellite, epoch) = log_fields(set)
+  logging.warn("this epoch is in the future, and outranks all sets until then", [satellite, epoch])
 }
 
 fn refresh(edit held: Catalog, satellites: [CatalogNumber], state: StateFolder, plan: Plan) {
