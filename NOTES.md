@@ -8,8 +8,6 @@
   a set, so such a stay isn't one. If it rises today, and that moves by hours, only the schedule
   changes. And daily passes that merge into such a stay are reported as `dropped`, though the
   satellite is then in view throughout. The alternative is a new kind of line for stays.
-- **Should old elements get a warning?** A satellite's first set is used however old it is. And its
-  schedule runs out after a day, unless a better set comes or the program is restarted.
 - **Should a file that stays open for writing get a warning?** It's never read, and the log doesn't
   mention it.
 
@@ -53,6 +51,7 @@ and both checksums hold, wherever the writer stopped.
 - A set whose epoch is more than seven days after the clock is rejected, even as a satellite's first.
   It's judged again when its file is next read, after a change or a start. One that's already in the
   catalog stays, and each start warns about it. A set that's accepted over a day early gets a warning.
+- An accepted set whose epoch is more than 30 days before the clock gets a warning, and is still used.
 - A set is also rejected if a field is out of range, or if its ephemeris type is above 3, as
   SGP4-XP's is. Alpha-5 catalog numbers are accepted. Two-digit years run from 1957 to 2056.
 - A file is read once it has been unchanged for a second and nobody has it open for writing. If the

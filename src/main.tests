@@ -876,3 +876,14 @@ test "a far-future set that's in the catalog stays, and each start warns about i
     }
   })
 }
+
+test "a set that's over 30 days old is used, with a warning as it's accepted" with scenarios {
+  (epoch, warnings) = each(("26341.00000000", 1), ("26343.00000000", 0))
+  at_noon(() => {
+    process = start_command(arguments)
+    for text in [redated(epoch), redated(epoch), redated("26300.00000000")] { copy_in("a", text) }
+    warning = `warn: this epoch is more than 30 days old satellite="99001" epoch=2026-12-07T00:00`
+    expect process.stderr().count("warn") == process.stderr().count(warning) == warnings
+    expect schedule(99001).contains("rise")
+  })
+}

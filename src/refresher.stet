@@ -18,6 +18,8 @@ pub data Stopped {}
 // Such an epoch is probably mistyped, and would outrank every real set until then.
 fn is_too_far_ahead(set: ElementSet, now: Moment) -> Bool { set.epoch > now + 24h * 7 }
 
+fn is_stale(set: ElementSet, now: Moment) -> Bool { set.epoch < now - 24h * 30 }
+
 // Works until something fails, or the task is canceled.
 pub fn run(edit arrivals: Inbox, state: StateFolder, plan: Plan) {
   // What's saved is never behind what was loaded.
@@ -155,7 +157,12 @@ fn log_verdict(set: ElementSet, verdict: catalog.Verdict, now: Moment) {
     :duplicate => {}  // A nightly copy has many of these.
   }
 
-  if verdict is :first | :improves(_) and set.epoch > now + forecast.length { warn_of_future(set) }
+  if verdict is :first | :improves(_) {
+    if set.epoch > now + forecast.length { warn_of_future(set) }
+    if is_stale(set, now) {
+      logging.warn("this epoch is more than 30 days old", [satellite, epoch])
+    }
+  }
 }
 
 fn warn_of_future(set: ElementSet) {
