@@ -8,8 +8,6 @@
   a set, so such a stay isn't one. If it rises today, and that moves by hours, only the schedule
   changes. And daily passes that merge into such a stay are reported as `dropped`, though the
   satellite is then in view throughout. The alternative is a new kind of line for stays.
-- **Should a file that stays open for writing get a warning?** It's never read, and the log doesn't
-  mention it.
 
 ## Rules that always hold
 1. An element set never replaces one with a later epoch for the same satellite, even after a restart.
@@ -56,6 +54,9 @@ and both checksums hold, wherever the writer stopped.
   SGP4-XP's is. Alpha-5 catalog numbers are accepted. Two-digit years run from 1957 to 2056.
 - A file is read once it has been unchanged for a second and nobody has it open for writing. If the
   kernel won't say, as for another user's file, the program waits up to a minute for the close.
+- A file that has waited ten minutes because it's open for writing gets one warning for that wait,
+  whether or not it's still being written to. The wait ends when the file is found to have no writer, or
+  is removed or replaced. A start begins it again.
 - Subfolders, symbolic links, names that begin with `.` or end with `~`, and files with a line of over
   1 MiB aren't read. Nothing in the watched folder is changed, and removing a file removes no set.
   So the watched folder can't be STATE or STATE/passes.

@@ -19,6 +19,9 @@ const sweep_interval = 1m
 // Some writes, such as a truncation by name, are never followed by one.
 const close_timeout = 1m
 
+// How long a file waits for its writer before the log says so.
+const patience = 10m
+
 // Events are gathered for this long, so that a burst of them leads to one listing.
 const gather_time = 200ms
 
@@ -32,10 +35,14 @@ pub type Inbox {
   watch: TreeWatch,
   files: Map<Text, Sighting> = Map(),
   unclosed: Set<Text> = Set(),  // The files that have been written to since they were last closed.
+  held_open: Map<Text, Holdup> = Map(),
 }
 
 // A file as it has been since some time. `due` is when to try reading it, or none once that's done.
 data Sighting { stat: io.Stat, since: MonotonicTime, due: MonotonicTime? }
+
+// A file's wait for its writer. Unlike a Sighting, it goes on when the file changes.
+data Holdup { since: MonotonicTime, is_logged: Bool = false }
 
 // The watch begins before the first listing, so that no file can arrive unseen between the two.
 pub fn Inbox.open(path: Path) -> Inbox {
@@ -66,11 +73,34 @@ fn Inbox.visit_all(edit self, deliver: fn(Str, Contents)) {
   for entry in entries {
     var sighting = Sighting { stat: entry.stat, since: now, due: now + settle_time }
     if earlier.get(entry.name) is some(known) and known.stat == entry.stat { sighting = known }
-    if sighting.due is some(due) and due <= now {
-      sighting.due = @visit(folder, entry.name, sighting, deliver)
-    }
-
+    is_due = sighting.due is some(due) and due <= now
+    if is_due { sighting.due = @visit(folder, entry.name, sighting, deliver) }
     @files[entry.name] = sighting
+
+    // A file that's written to all the time is never due, so it has to be asked about too.
+    may_be_open = is_due or @unclosed.has(entry.name) or @held_open.has(entry.name)
+    if sighting.due is not none and may_be_open and @has_writer(folder, entry.name) {
+      @note_holdup(entry.name)
+    } else {
+      @held_open.swap_remove(entry.name)
+    }
+  }
+
+  @held_open.retain((name, _) => @files.has(name))
+}
+
+// If the file can't be opened, that's for `visit` to report.
+fn Inbox.has_writer(self, folder: io.Folder, name: Str) -> Bool {
+  answer = folder.is_open_for_writing(name) catch _ { none }
+  answer else @unclosed.has(name)
+}
+
+fn Inbox.note_holdup(edit self, name: Str) {
+  now = Clock.monotonic()
+  edit holdup = @held_open.get_or_insert(name, Holdup { since: now })
+  if not holdup.is_logged and now - holdup.since >= patience {
+    logging.warn("not read for ten minutes, since it's open for writing", [("file", "{name}")])
+    holdup.is_logged = true
   }
 }
 
@@ -151,8 +181,11 @@ fn Inbox.notice(edit self, change: unix.Change) {
   @files.swap_remove(name)
   match change.kind {
     :written => @unclosed.add(name)
-    :closed_after_write | :created | :moved_here | :moved_away | :removed =>
-      _ = @unclosed.swap_remove(name)
+    :closed_after_write => _ = @unclosed.swap_remove(name)  // It may have another writer.
+    :created | :moved_here | :moved_away | :removed => {
+      @unclosed.swap_remove(name)
+      @held_open.swap_remove(name)
+    }
     :events_lost => @files.clear()
     :watch_ended => fail FolderGone {}
     :metadata_changed | :unreadable => {}

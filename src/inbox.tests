@@ -84,9 +84,72 @@ test "a file waits for as long as its writer has it open" {
   expect inbox.run_for(1.5s) == ["A"]
 }
 
+const holdup_warning = `warn: not read for ten minutes, since it's open for writing file="slow.tle"`
+
+test "a file that's open for ten minutes gets one warning for each such wait" {
+  var inbox = empty_inbox()
+  for waits in 0..2 {
+    file = io.open_to_write("in/slow.tle")
+    file.write_at(0, titled("A"))
+    expect inbox.run_for(9m + 59s).is_empty() and Log.lines.size == waits
+    expect inbox.run_for(3s).is_empty() and Log.lines.size == waits + 1
+    expect inbox.run_for(15m).is_empty()
+    _ = take file
+    expect inbox.run_for(1.5s) == ["A"]
+  }
+
+  expect Log.lines == [holdup_warning, holdup_warning]
+}
+
+test "a writer that keeps writing gets that warning too, and just once" {
+  set_time_limit(120s)
+  pause = each(500ms, 30s)
+  is_kernel_silent = each(false, true)
+  var inbox = empty_inbox()
+  if is_kernel_silent {
+    for _ in 0..10_000 { FileInfo.has_writer_in.answer_next(:unknown) }
+  }
+
+  file = io.open_to_write("in/slow.tle")
+  for (time, warnings) in [(9m, 0), (2m, 1), (14m, 1)] {
+    for _ in 0..time / pause {
+      file.add("\n")
+      _ = inbox.run_for(pause)
+    }
+
+    expect Log.lines.size == warnings
+  }
+
+  expect Log.lines == [holdup_warning]
+}
+
+test "a file that's open but has been read, or that's closed between writes, gets no warning" {
+  set_time_limit(120s)
+  var inbox = empty_inbox()
+  io.save("in/read", titled("A"))
+  expect inbox.run_for(5s) == ["A"]
+  _writer = io.open_to_write("in/read")
+  for _ in 0..1000 {
+    io.open_to_write("in/growing").add("\n")
+    _ = inbox.run_for(700ms)
+  }
+
+  expect Log.lines.is_empty()
+}
+
+test "a file that takes another's name has its own ten minutes" {
+  var inbox = empty_inbox()
+  _first = io.open_to_write("in/slow.tle")
+  _ = inbox.run_for(6m)
+  io.remove("in/slow.tle")
+  _second = io.open_to_write("in/slow.tle")
+  expect inbox.run_for(9m).is_empty() and Log.lines.is_empty()
+  expect inbox.run_for(2m).is_empty() and Log.lines == [holdup_warning]
+}
+
 test "if the kernel won't say who has a file open, it waits for a close, or for a minute" {
   var inbox = empty_inbox()
-  for _ in 0..200 { FileInfo.has_writer_in.answer_next(:unknown) }
+  for _ in 0..400 { FileInfo.has_writer_in.answer_next(:unknown) }
   closed = io.open_to_write("in/a")
   stalled = io.open_to_write("in/b")
   closed.add(titled("closed"))

@@ -4,8 +4,8 @@ import sim
 import tasks
 import unix
 import server/scenarios {
-  CommandResult, HostProcess, becomes_true, checkpoint, move_clock, read_file, remove_file,
-  run_command, start_command, wait, write_file,
+  CommandResult, HostProcess, becomes_true, checkpoint, main_host, move_clock, read_file,
+  remove_file, run_command, start_command, wait, write_file,
 }
 import ./samples { example_newer, example_older, moment, oscar, patched }
 
@@ -885,5 +885,25 @@ test "a set that's over 30 days old is used, with a warning as it's accepted" wi
     warning = `warn: this epoch is more than 30 days old satellite="99001" epoch=2026-12-07T00:00`
     expect process.stderr().count("warn") == process.stderr().count(warning) == warnings
     expect schedule(99001).contains("rise")
+  })
+}
+
+test "a file that's kept open gets one warning, and its set is accepted once it's closed"
+    with scenarios {
+  at_noon(() => {
+    process = start_command(arguments)
+    main_host().run_function(() => {
+      file = io.open_to_write("in/slow.tle")
+      file.add(example_newer)
+      wait(9m)
+      expect not process.stderr().contains("warn")
+      wait(16m)
+      expect process.stderr().count("warn") == process.stderr().count("slow.tle") == 1
+      expect schedule(99001) == ""
+      _ = take file
+    })
+
+    wait(2s)
+    expect is_scheduled_from_newer()
   })
 }
