@@ -41,6 +41,14 @@ with running() as process:
     assert better.splitlines()[2] in read("state/catalog.json")
     assert read("out").count("shifted: SAT (07530)") >= 10
 
+    # A file corrects its own set, whatever its name.
+    for node in [20.0, 21.0]:
+        corrected = element_set(3, 0, node=node)
+        with open(b"in/caf\xe9\n", "w") as odd:
+            odd.write(corrected)
+        wait_for(lambda: read("state/catalog.json").count(corrected.splitlines()[2]) == 2)
+    assert "shifted: SAT (00003)" in read("out")
+
     # Files also arrive by a rename, as from rsync, and by a hard link.
     for number, publish in [(1, os.rename), (2, os.link)]:
         Path("in/.draft").write_text(element_set(number, 0))
@@ -55,6 +63,11 @@ Path("in/a").write_text(element_set(7530, 60))
 with running() as process:
     wait_for(lambda: "superseded" in read("log"))
     assert is_reported(better) and read("out") == ""
+
+    # The catalog still knows which file gave the set.
+    with open(b"in/caf\xe9\n", "w") as odd:
+        odd.write(element_set(3, 0, node=22.0))
+    wait_for(lambda: "shifted: SAT (00003)" in read("out"))
 
     os.rename("in", "gone")
     assert process.wait(10) == 1 and "removed or moved" in read("log")
