@@ -1,13 +1,11 @@
 # Notes
 
 ## Open questions
-- **Is a pass that appears or disappears a shift?** It has no old or no new times, so it isn't called
-  one. Someone may have planned for it, though, so it's reported as `added` or `dropped`, whatever
-  the threshold.
-- **Should changes to a stay of several days be reported?** A reported pass needs a rise, a peak and
-  a set, so such a stay isn't one. If it rises today, and that moves by hours, only the schedule
-  changes. And daily passes that merge into such a stay are reported as `dropped`, though the
-  satellite is then in view throughout. The alternative is a new kind of line for stays.
+- **Should a told pass beyond the next day get a `dropped` line?** An update can move a pass just past
+  the day's end. If the next one removes it, there's no line, since those lines stay as they were.
+- **Which threshold applies to a report that a crash interrupted?** The next run makes it again, by its
+  own threshold. If that was raised meanwhile, a line that was printed may not be repeated, and its
+  pass keeps the told times from before that line. Rules 3 and 6 then go by those.
 
 ## Rules that always hold
 1. An element set never replaces one with a later epoch for the same satellite, even after a restart.
@@ -63,6 +61,8 @@ and both checksums hold, wherever the writer stopped.
 - The folder is also listed every minute, since other machines' writes to a share raise no events.
 - A satellite's first set gives a schedule and no report. Sets that arrive together give one report,
   from the last reported set to the newest.
+- A pass that appears or disappears isn't a shift. It's reported as `added` or `dropped`, whatever the
+  threshold.
 - Told times survive a stop or a crash. A start neither resets them nor prints anything new, even with
   a lower threshold. If the catalog has none, they start from the set that was last reported.
 - A station is known by its name. If it's new, or its latitude, longitude or altitude changed, its told
@@ -71,7 +71,8 @@ and both checksums hold, wherever the writer stopped.
   day, by up to a week. Only passes of the next day get `added` or `dropped` lines.
 - The next day includes passes that are under way at its start or its end. They're followed for at
   least two days beyond it. A satellite that stays up for longer is listed as in view, with no pass,
-  and with its rise or its set if one of them is that near.
+  and with its rise or its set if one of them is that near. Such a stay gets no line, however it
+  moves, and daily passes that merge into one are reported as `dropped`.
 - An old and a new pass are the same one if each is the other's nearest, and they're at most half an
   orbit apart (or 12 hours, if that's less).
 - A set that stops giving a position after its epoch, as at reentry, is accepted with a warning, and

@@ -27,7 +27,7 @@ previous set. A pass has one line at most for each update.
 | `--stations` | A CSV file of `name,latitude,longitude,altitude_m`, in degrees north and east. It's read at the start |
 | `--threshold` | A whole number of seconds, written as `30s` or `2m` |
 | Standard output | A `shifted` line for each pass that moved, and an `added` or `dropped` line for each that appeared or disappeared |
-| Standard error | The log of sets that were accepted, superseded or rejected |
+| Standard error | The log of sets that were accepted, superseded or rejected. It also warns of an epoch that's in the future or over 30 days old, and of a file that's kept open for ten minutes |
 | STATE/passes/NUMBER.txt | A satellite's passes at every station. It's rewritten when the elements improve, and at each start |
 | STATE/catalog.json | The newest set for each satellite, with its file's name and its told times. To take back a wrong one, stop the program, delete or mend its file in the watched folder, and remove that satellite's entry here and its schedule. Its next set counts as its first, so no report corrects the wrong one |
 
@@ -37,7 +37,7 @@ until it's corrected, and one with a later epoch stays.
 
 Orbits follow SGP4, with its deep-space terms. Rise and set are at the geometric horizon, to the
 second. A thousand satellites at ten stations take under ten seconds, and 30,000 at five take about
-two and a half minutes.
+two and a half minutes, with 250 MB of memory and a catalog of 55 MB.
 
 ## What's proved
 **Which sets are used**
@@ -50,6 +50,8 @@ two and a half minutes.
 - While the program runs, a satellite's set is replaced exactly when one with a later epoch is
   offered, or one with the same epoch from the file that gave it and no longer has it. Passing on the
   file's name and its sets, and remembering the name across a restart, is only tested.
+- No set is taken from a file if its epoch is more than seven days after the clock. Any other good set
+  that's read leaves its satellite with that epoch or a later one.
 - A set is saved before any pass is worked out from it, and no save holds an older set than the one
   that was loaded. A catalog that can't be read stops the program, unless it's missing. That the
   file loads as it was saved, and so that a set lasts across a restart, is only tested.
@@ -59,13 +61,19 @@ two and a half minutes.
 - Every forecast is for the next 24 hours at each listed station, and compares the passes of the set
   that was last reported with the newest set's, by the value of `--threshold`. Reading the options
   and the stations file is only tested, and so is finding those passes.
-- A shift is reported only if its rise or set moved by more than that threshold, in whole seconds.
-  Every pass of the day, old or new, is either reported or is within the threshold of one in the
-  other forecast. A stay in view of several days isn't a pass, so its rise or set can move unreported.
+- A shift is reported only if its rise or set moved by more than that threshold, in whole seconds,
+  from the told times that the program holds or from the previous set's. Every pass of the day, old or
+  new, is either reported or is within the threshold of one in the other forecast. A stay in view of
+  several days isn't a pass, so its rise or set can move unreported.
+- Every pass in a schedule gets told times, and after an update none of the day's is more than the
+  threshold from them. That these are the times that were really printed or first listed, from one
+  update to the next and across restarts, is only tested.
 - If an old and a new pass are each the other's nearest, with no tie, and are near enough to be
   matched, the comparison picks them exactly when one is in the day and they differ by more than the
-  threshold. That's as a shift, and never as added or dropped. That "near enough" is half an orbit,
-  and that the forecast keeps this pairing, is only tested.
+  threshold, or the pass isn't over and is more than the threshold from its told times. That's as a
+  shift, and never as added or dropped. Its told times then become the new ones, and otherwise stay.
+  That "near enough" is half an orbit, that the told times come first in counting the moves, and that
+  the forecast keeps this pairing and these told times, is only tested.
 - Apart from the help, standard output gets only reports, each with one line for each change. What a
   line says is only tested.
 - The main loop marks a satellite as reported only after writing its report to standard output, and
@@ -79,6 +87,9 @@ two and a half minutes.
 - Finding passes, against a look at every second of a day, and of the days around a reentry.
 - The schedules, and the wording of the output. Whole reports are compared with ones worked out from
   the schedules, at thresholds a second apart.
+- Told times, against a reader who sees only the lines and the schedules, through drawn updates, pauses,
+  restarts and crashes.
+- Opening a catalog that has no file names or told times, and the log's warnings.
 - Waiting for a copy to finish, and surviving signals, kills, power cuts and a full disk, on a
   simulated machine. A copy is started at each step of a read, and a signal is sent at each step of
   a refresh. The scripts in test/ add real files and signals, and need Python 3.
