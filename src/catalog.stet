@@ -115,6 +115,7 @@ fn Entry.is_withdrawn(self, origin: Origin?) -> Bool {
 // Credits this file with each held set that it has and whose source isn't known. Returns whether
 // there were any.
 pub fn Catalog.learn_sources(edit self, file: Str, sets: [ElementSet]) -> Bool {
+  claim @is_no_older_than(old self)
   claim every satellite, before in old @entries {
     @entries.get(satellite) is some(after)
       and identical(after, Entry { ..before, source: before.source else after.source })

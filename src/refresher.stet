@@ -84,8 +84,7 @@ fn keep_refreshing(edit held: Catalog, edit arrivals: Inbox, state: StateFolder,
     arrivals.collect((file, contents) => {
       invariant held.is_no_older_than(old held)
 
-      if held.learn_sources(file, contents.sets) { has_new_sources = true }
-      take_in(edit held, file, contents)
+      if take_in(edit held, file, contents) { has_new_sources = true }
     })
 
     if has_new_sources { state.save(held) }
@@ -108,11 +107,13 @@ fn refresh_pending(edit held: Catalog, state: StateFolder, plan: Plan) {
   refresh(edit held, pending, state, plan)
 }
 
-fn take_in(edit held: Catalog, file: Str, contents: Contents) {
+// Returns whether this file has become the source of a held set that had none.
+fn take_in(edit held: Catalog, file: Str, contents: Contents) -> Bool {
   claim held.is_no_older_than(old held)
   claim last Clock.now returned now
     and every set in contents.sets { set.epoch > now + 168h or held.has_caught_up_with(set) }
 
+  has_new_sources = held.learn_sources(file, contents.sets)
   now = Clock.now()
   with Log = logging.ExtraFields { fields: [("file", "{file}")] } {
     for rejection in contents.rejections {
@@ -138,6 +139,8 @@ fn take_in(edit held: Catalog, file: Str, contents: Contents) {
       ("rejected", "{contents.rejections.size + too_far_ahead}"),
     ])
   }
+
+  has_new_sources
 }
 
 fn log_fields(set: ElementSet) -> ((LogLine, LogLine), (LogLine, LogLine)) {
