@@ -160,3 +160,12 @@ test "told times don't pile up from one start to the next" {
 
   expect told_at(entry, club[0]).size <= 12
 }
+
+test "a clock that's set back neither loses told times at a start nor lengthens the search" {
+  first = after_updates([], 30s, epoch)
+  entry = Entry { newest: first.set, reported: first.set, told: first.told() }
+  early = Forecast(entry, club[..1], epoch - 24h * 365, 30s)
+  expect first.outlooks[0].told.all(known => early.outlooks[0].told.has(known))
+  expect search_span(early.outlooks[0].told, Criteria { day: early.day, threshold: 30, reach: 0 })
+    == early.day
+}
