@@ -1,11 +1,11 @@
 # Notes
 
 ## Open questions
-- **Should a told pass beyond the next day get a `dropped` line?** An update can move a pass just past
-  the day's end. If the next one removes it, there's no line, since those lines stay as they were.
-- **Which threshold applies to a report that a crash interrupted?** The next run makes it again, by its
-  own threshold. If that was raised meanwhile, a line that was printed may not be repeated, and its
-  pass keeps the told times from before that line. Rules 3 and 6 then go by those.
+- **How long is "a stay of several days"?** A schedule calls a stay a pass when it can find both ends,
+  which for one of three or four days depends on the hour. Time alone mustn't change a booking, so
+  nothing that lasts over 48 hours is wanted, even where a schedule lists it as a pass.
+- **Should a told pass beyond the next day get `booked` and `unbooked` lines?** They're given only if
+  its previous or its new times are in the day. Otherwise the agenda that next lists it shows the change.
 
 ## Rules that always hold
 1. An element set never replaces one with a later epoch for the same satellite, even after a restart.
@@ -19,6 +19,11 @@
 5. Every reported pass rises before its peak, and peaks before it sets.
 6. After a satellite's report, none of its next day's passes is more than the threshold from its told
    times, even after a stop or a crash.
+7. No two booked passes at a station clash, and a wanted pass is skipped only for a booked one that
+   outranks it.
+8. When an update changes a booking of the next day, its line is printed, even after a stop or a crash.
+   A satellite's first set gives no lines for its own passes.
+9. Renewal alone prints nothing, and changes no told times.
 
 **The limit on rule 2.** An overwrite in place, which doesn't empty the file first, leaves new bytes
 followed by old ones if it stops early. That mixture is used as a real set whenever it's well-formed
@@ -59,16 +64,23 @@ and both checksums hold, wherever the writer stopped.
   1 MiB aren't read. Nothing in the watched folder is changed, and removing a file removes no set.
   So the watched folder can't be STATE or STATE/passes.
 - The folder is also listed every minute, since other machines' writes to a share raise no events.
-- A satellite's first set gives a schedule and no report. Sets that arrive together give one report,
-  from the last reported set to the newest.
+- A satellite's first set gives a schedule, and no line about its own passes. Sets that arrive together
+  give one report, from the last reported sets to the newest.
 - A pass that appears or disappears isn't a shift. It's reported as `added` or `dropped`, whatever the
   threshold.
 - Told times survive a stop or a crash. A start neither resets them nor prints anything new, even with
   a lower threshold. If the catalog has none, they start from the set that was last reported.
 - A station is known by its name. If it's new, or its latitude, longitude or altitude changed, its told
   times start from its next schedule.
-- A pass with told times gets its `shifted` lines until it's over, even if it has moved beyond the next
-  day, by up to a week. Only passes of the next day get `added` or `dropped` lines.
+- A pass with told times gets its `shifted` and `dropped` lines until it's over, even if it has moved
+  beyond the next day, by up to a week. Only passes of the next day get `added` lines.
+- A schedule or the agenda is renewed when the clock is an hour from its start, in either direction.
+  Renewal logs nothing, so a reentry that it brings into the day shows only in the schedule. It waits
+  for an update that's under way, and a long one pauses for new sets.
+- In the wanted file, a satellite may also have its Alpha-5 number. A file with no rows is allowed.
+  `--turnaround` is checked even without `--wanted`.
+- Passes more than 24 hours from the day take no part in booking. So time alone can still change a
+  booking at the end of an unbroken chain of clashes that's longer than that.
 - The next day includes passes that are under way at its start or its end. They're followed for at
   least two days beyond it. A satellite that stays up for longer is listed as in view, with no pass,
   and with its rise or its set if one of them is that near. Such a stay gets no line, however it
@@ -81,6 +93,11 @@ and both checksums hold, wherever the writer stopped.
   from its file, if that's still there.
 - After a crash, a report may be repeated. After SIGTERM, SIGINT or SIGHUP it isn't, unless whatever
   reads the output has stalled for two seconds partway through a satellite's report. That report is
-  then cut off, even within a line, and the next run makes all of it again.
-- The exit code is 2 for a mistake in the options or the stations file. It's 1 if the watched folder
-  is missing, another copy has the state folder, the catalog is damaged, or something can't be written.
+  then cut off, even within a line, and the next run makes all of it again. An update's `booked` and
+  `unbooked` lines count as one more such report.
+- A report that a stop or a crash interrupted goes by the next run's options and wanted file. So a line
+  that was printed may not be repeated, and its pass then keeps the told times from before that line.
+  Rules 3, 6 and 8 go by those options and times.
+- The exit code is 2 for a mistake in the options, the stations file or the wanted file. It's 1 if the
+  watched folder is missing, another copy has the state folder, the catalog is damaged, or something
+  can't be written.
