@@ -4,14 +4,10 @@ import ./passes { Pass, Span, Stay }
 import ./shifts { Change, Criteria }
 import ./stations { Station }
 import ./tle { ElementSet }
-import ./told_times { Told }
+import ./told_times { Told, max_lead }
 import ./track { Track }
 
 pub const length = 24h
-
-// How far beyond the day a pass with told times is followed. Without a limit, setting the clock
-// back by a year would have each update search that whole year.
-const max_lead = 7 * 86_400
 
 // Rise and set times are whole seconds. A threshold with a fraction could therefore be crossed by
 // rounding alone, where a whole one can't.

@@ -7,7 +7,7 @@ import server/scenarios {
   CommandResult, HostProcess, becomes_true, checkpoint, main_host, move_clock, read_file,
   remove_file, run_command, start_command, wait, write_file,
 }
-import ./samples { example_newer, example_older, moment, oscar, patched }
+import ./samples { beta, example_newer, example_older, gamma, moment, oscar, patched }
 
 const arguments = "in --stations stations.csv --state state --threshold 30s"
 
@@ -435,9 +435,11 @@ test "an epoch a few days in the future is accepted with a warning" with scenari
 // The tests below use the sets in examples/, with the clock starting at this time.
 const noon = moment("2027-01-07T12:00:00Z")
 
-fn at_noon(scene: fn()) {
+fn at_noon(scene: fn()) { starting_at(noon, scene) }
+
+fn starting_at(time: Moment, scene: fn()) {
   with_club(_ => {
-    move_clock(noon - Moment.from_ms(checkpoint().at))
+    move_clock(time - Moment.from_ms(checkpoint().at))
     scene()
   })
 }
@@ -600,9 +602,9 @@ test "only a later epoch or a correction in its own file replaces a set" (steps:
   })
 }
 
-// newer.tle with another epoch, and maybe another mean anomaly.
-fn redated(epoch: Str, anomaly: Str = " 88.5000") -> Text {
-  lines = example_newer.lines()
+// newer.tle, or the given set, with another epoch and maybe another mean anomaly.
+fn redated(epoch: Str, anomaly: Str = " 88.5000", set: Str = example_newer) -> Text {
+  lines = set.lines()
   "{lines[0]}\n{patched(lines[1], 18, epoch)}\n{patched(lines[2], 43, anomaly)}\n"
 }
 
@@ -905,5 +907,39 @@ test "a file that's kept open gets one warning, and its set is accepted once it'
 
     wait(2s)
     expect is_scheduled_from_newer()
+  })
+}
+
+const trio: Text = "{example_newer}{beta}{gamma}"
+
+// Starts the program with these sets in the watched folder.
+fn start_with(sets: Str, options: Str) -> HostProcess {
+  write_file("in/all.tle", sets)
+  process = start_command(options)
+  wait(2s)
+  expect process.stdout() == ""
+  process
+}
+
+// Copies in a file, and returns the lines that this prints.
+fn lines_after(process: HostProcess, text: Str) -> List<Text> {
+  printed = process.stdout().size
+  copy_in("update.tle", text)
+  process.stdout()[printed..].lines().map(line => "{line}")
+}
+
+test "a told pass that has moved beyond the day is dropped when it disappears" with scenarios {
+  starting_at(moment("2027-01-06T20:50:00Z"), () => {
+    process = start_with(trio, arguments)
+    expect schedule(99003).contains("rise 2027-01-07T20:48:33Z")
+    expect lines_after(process, redated("27007.00350000", "348.5000", gamma)).any(
+      line => line.starts_with(
+        "shifted: GAMMA (99003) at Hilltop: rise 2027-01-07T20:54:28Z (+355s)"
+      ) and line.ends_with("set 2027-01-07T21:01:21Z (+264s)")
+    )
+
+    expect lines_after(process, redated("27007.00360000", "288.5000", gamma)).has(
+      "dropped: GAMMA (99003) at Hilltop: rise 2027-01-07T20:54:28Z, peak 1.4° 2027-01-07T20:57:54Z, set 2027-01-07T21:01:21Z"
+    )
   })
 }

@@ -13,6 +13,21 @@ pub const iss_line2 = "2 25544  51.6416 247.4627 0006703 130.5360 325.0288 15.72
 pub const example_older: Str = embed "../examples/older.tle"
 pub const example_newer: Str = embed "../examples/newer.tle"
 
+// These follow newer.tle's DEMOSAT by about 16 and 31 minutes.
+pub const beta = """
+  BETA
+  1 99002U 27001A   27007.00000000  .00000000  00000+0  00000+0 0  9994
+  2 99002 101.9900  20.0000 0012000 100.0000  38.5000 12.53690000100001
+
+  """
+
+pub const gamma = """
+  GAMMA
+  1 99003U 27001A   27007.00000000  .00000000  00000+0  00000+0 0  9995
+  2 99003 101.9900  20.0000 0012000 100.0000 348.5000 12.53690000100006
+
+  """
+
 // Overwrites part of a line, and corrects its checksum.
 pub fn patched(line: Str, column: Int, text: Str) -> Text {
   body = "{line[..column]}{text}{line[column + text.size..68]}"

@@ -1,7 +1,7 @@
 // Compares the passes that a new element set predicts for one station with the previous set's, and
 // with the times that the operators were told. Times are in seconds.
 import ./passes { Pass, Span }
-import ./told_times { Told, times_of }
+import ./told_times { Told, max_lead, times_of }
 
 // A shift's moves are counted from `since`, which is the pass's told times, or else `before`'s.
 pub type Change = shifted(before: Pass, after: Pass, since: Span) | added(Pass) | dropped(Pass)
@@ -121,6 +121,16 @@ pub fn compare(before: [Pass], after: [Pass], told: [Told], criteria: Criteria) 
     }
   }
 
+  // Nobody is left waiting for a pass that they were told of, up to a week beyond the day.
+  claim every was in before {
+    if times_of(told, was) is some(times)
+        and max(times.to, was.set) > criteria.day.from
+        and was.rise < criteria.day.to + 7 * 86_400 {
+      has_before(result.changes, was)
+        or any now in after { is_within(times, now.span(), criteria.threshold) }
+    }
+  }
+
   pairs = pair_up(before, after, criteria.reach)
   Comparison {
     changes: pairs.filter_map(pair => pair.line(told, criteria)).sorted_by(change => change.rise()),
@@ -136,6 +146,12 @@ fn Change.line(self, told: [Told], criteria: Criteria) -> Change? {
     if not is_over and movement(times, now) > criteria.threshold {
       return :shifted(was, now, times)
     }
+  }
+
+  // A pass that's any further off may only have moved out of the search.
+  if self is :dropped(was) and times_of(told, was) is some(times) {
+    is_over = max(times.to, was.set) <= criteria.day.from
+    if not is_over and was.rise < criteria.day.to + max_lead { return self }
   }
 
   if @is_news(criteria) { self } else { none }

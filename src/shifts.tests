@@ -96,3 +96,14 @@ test "a pass that's dropped has no told times, and one that's added has its line
   expect compare_told(pass(990, 1030), pass(1000, 1040), added)
     == Comparison { changes: [:dropped(pass(1000, 1040)), :added(added)], told: [Told(added)] }
 }
+
+test "a told pass that disappears is dropped until it's over, up to a week beyond the day" {
+  (rise, is_dropped) =
+    each((-600, false), (-599, true), (86_400, true), (691_199, true), (691_200, false))
+  was = pass(rise, rise + 600)
+  expect compare([was], [], [Told(was)], criteria).changes.size == if is_dropped { 1 } else { 0 }
+}
+
+test "a pass beyond the day that nobody was told of disappears without a line" {
+  expect changes([pass(86_400, 87_000)], [], criteria).is_empty()
+}

@@ -1,6 +1,10 @@
 // The times that the operators have for one satellite's passes at one station.
 import ./passes { Pass, Span }
 
+// How far beyond the day a pass with told times is followed. Without a limit, setting the clock
+// back by a year would have each update search that whole year.
+pub const max_lead = 7 * 86_400
+
 pub data Told {
   // The rise and set by the set that was last reported, which say what pass this is. The told times
   // couldn't, since a large threshold lets a pass get nearer to another's than to its own.
