@@ -165,3 +165,17 @@ pub fn Catalog.mark_reported(
   entry.reported = entry.newest
   entry.told = told
 }
+
+// For when the operators hear of a pass in some other way than by its satellite's report.
+pub fn Catalog.set_told(edit self, satellite: CatalogNumber, take told: Map<Text, List<Told>>) {
+  require @entries.has(satellite)
+  claim @entries.keys() == (old @entries).keys()
+  claim every other, before in old @entries {
+    identical(
+      @entries[other],
+      if other == satellite { Entry { ..before, told: old told } } else { before },
+    )
+  }
+
+  @entries[satellite].told = told
+}

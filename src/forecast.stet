@@ -95,6 +95,12 @@ pub fn Forecast.new(entry: Entry, sites: [Station], now: Moment, threshold: Thre
     }
   }
 
+  claim if entry.is_reported() {
+    every i, outlook in result.outlooks {
+      told_times.keeps_times(told_at(entry, sites[i]), outlook.told, result.day.from)
+    }
+  }
+
   day = Span { from: now.seconds(), to: (now + length).seconds() }
   criteria = Criteria { day, threshold: threshold.seconds(), reach: reach(entry.newest) }
   var forecast = Forecast { set: entry.newest, day }
@@ -121,7 +127,9 @@ pub fn Forecast.new(entry: Entry, sites: [Station], now: Moment, threshold: Thre
       changes = comparison.changes
       told = comparison.told
     } else {
-      told.retain(known => known.pass.to > span.from)
+      // If the clock turns out to have jumped ahead, a later schedule gives the same times to the
+      // passes that are forgotten here.
+      told.retain(known => known.pass.to > span.from or known.times != known.pass)
     }
 
     listed = during(sky.passes, day)

@@ -158,9 +158,10 @@ fn Inbox.read_if_finished(self, folder: io.Folder, name: Str, sighting: Sighting
   if file.stat() == sighting.stat { parser.finish() } else { none }
 }
 
-// Returns when it's time to collect again, or the task is canceled.
-pub fn Inbox.wait(edit self) {
-  var deadline = Clock.monotonic() + sweep_interval
+// Returns when it's time to collect again, or the task is canceled. A caller that's busy with other
+// work only waits to hear of the latest events.
+pub fn Inbox.wait(edit self, is_busy: Bool = false) {
+  var deadline = Clock.monotonic() + if is_busy { 0s } else { sweep_interval }
   for _, sighting in @files {
     if sighting.due is some(due) { deadline = min(deadline, due) }
   }

@@ -7,7 +7,7 @@ import server/scenarios {
   CommandResult, HostProcess, becomes_true, checkpoint, main_host, move_clock, read_file,
   remove_file, run_command, start_command, wait, write_file,
 }
-import ./samples { beta, example_newer, example_older, gamma, moment, oscar, patched }
+import ./samples { beta, example_newer, example_older, gamma, moment, oscar, patched, plunging }
 
 const arguments = "in --stations stations.csv --state state --threshold 30s"
 
@@ -785,7 +785,12 @@ test "whatever the updates and restarts, no pass is far from the times that were
       match step {
         :update(degrees) => anomaly += degrees
         :nudge => anomaly -= 1
-        :pause(hours) => move_clock(1h * hours)
+        :pause(hours) => {
+          move_clock(1h * hours)
+
+          // The operator has to see the renewed schedule before the next step replaces it.
+          wait(2m)
+        }
         :restart | :crash => {
           process.signal(if step is :crash { :kill } else { :term })
           _ = process.wait_for_exit(5s)
@@ -941,5 +946,116 @@ test "a told pass that has moved beyond the day is dropped when it disappears" w
     expect lines_after(process, redated("27007.00360000", "288.5000", gamma)).has(
       "dropped: GAMMA (99003) at Hilltop: rise 2027-01-07T20:54:28Z, peak 1.4° 2027-01-07T20:57:54Z, set 2027-01-07T21:01:21Z"
     )
+  })
+}
+
+fn clock() -> Moment { Moment.from_ms(checkpoint().at) }
+
+// The start of the day that a schedule is for.
+fn day_start(text: Str) -> Moment {
+  line = text.lines().first_where(line => line.contains(" to ")) else panic("it names no day")
+  moment(line.words().list()[2])
+}
+
+// Copies in newer.tle with this epoch, and returns the lines about its pass at Hilltop that rises
+// on the second evening.
+fn second_evening_lines(process: HostProcess, text: Str) -> List<Text> {
+  lines_after(process, text).filter(line => line.contains("at Hilltop: rise 2027-01-08T17:"))
+}
+
+test "schedules are renewed in silence, and the passes that they add have told times"
+    with scenarios {
+  set_time_limit(120s)
+  has_crash = each(false, true)
+  at_noon(() => {
+    var process = start_with(trio, arguments)
+    logged = process.stderr()
+    while clock() < noon + 25h {
+      wait(1m)
+      for satellite in 99001..=99003 { expect clock() - day_start(schedule(satellite)) <= 62m }
+    }
+
+    expect process.stdout() == "" and process.stderr() == logged
+    expect schedule(99001)
+      .lines()
+      .any(line => line.starts_with("  rise 2027-01-08T17:13:31Z") and line.ends_with("17:35:45Z"))
+
+    if has_crash {
+      process.signal(:kill)
+      _ = process.wait_for_exit(5s)
+      process = start_with(trio, arguments)
+    }
+
+    expect second_evening_lines(process, creeping[0]) == []
+    expect second_evening_lines(process, creeping[1]) is [line]
+      and line.starts_with("shifted: DEMOSAT (99001) at Hilltop: rise 2027-01-08T17:14:10Z (+39s)")
+      and line.ends_with("set 2027-01-08T17:36:24Z (+39s)")
+  })
+}
+
+test "a schedule is left alone for its first hour" with scenarios {
+  at_noon(() => {
+    _process = start_with(trio, arguments)
+    first = schedule(99001)
+    wait(59m)
+    expect schedule(99001) == first
+  })
+}
+
+test "renewal follows a clock that jumps away and back, and the told times stay" with scenarios {
+  jump = each(2h, -2h, 72h, -72h)
+  at_noon(() => {
+    process = start_with(example_newer, arguments)
+    expect lines_after(process, creeping[0]) == []
+    for step in [jump, -jump] {
+      move_clock(step)
+      wait(2m)
+      expect 0s <= clock() - day_start(schedule(99001)) <= 2m and process.stdout() == ""
+    }
+
+    expect afternoon_lines(process, creeping[1])
+      == ["shifted: rise 16:21:38Z (+39s), set 16:43:27Z (+39s)"]
+  })
+}
+
+test "renewal doesn't repeat the warning about a satellite that has come down" with scenarios {
+  at_noon(() => {
+    set = plunging(noon, "7650000", 60)
+    process = start_with("{set.line1}\n{set.line2}\n", arguments)
+    wait(3h)
+    expect process.stderr().count("warn") == 1 and clock() - day_start(schedule()) <= 62m
+  })
+}
+
+// The pause makes the renewal outlast its slice.
+test "a slow renewal goes on to its end, and a set that arrives at any point of it is reported"
+    with scenarios {
+  set_time_limit(120s)
+  operation = each(1..=60)
+  has_update = each(false, true)
+  at_noon(() => {
+    process = start_with(trio, arguments)
+    expect lines_after(process, creeping[0]) == []
+    move_clock(1h)
+    (_, paused) = sim.pause_at_file_operation(
+      operation,
+      1m,
+      () => becomes_true(70s, () => read_file("paused") is not none),
+      _ => {
+        write_file("paused", "")
+        if has_update { write_file("in/update.tle", creeping[1]) }
+        wait(2s)
+      },
+    )
+
+    if operation == 60 { expect paused is none }  // So no operation was left out.
+    wait(2s)
+    for satellite in 99001..=99003 { expect day_start(schedule(satellite)) > noon + 1h }
+    expect afternoon_times(process.stdout())
+      == if has_update and paused is not none {
+        ["shifted: rise 16:21:38Z (+39s), set 16:43:27Z (+39s)"]
+      } else {
+        []
+      }
   })
 }

@@ -5,6 +5,7 @@ import tasks
 import ./catalog { Catalog, Origin }
 import ./forecast { Forecast, Threshold }
 import ./inbox { Inbox }
+import ./renewal { Starts }
 import ./state_folder { StateFolder }
 import ./stations { Station }
 import ./tle { CatalogNumber, ElementSet }
@@ -14,6 +15,9 @@ import ./wording { satellite_id }
 pub data Plan { sites: List<Station>, threshold: Threshold }
 
 pub data Stopped {}
+
+// Renewing a large catalog takes a minute or more, so it stops this often to look for new sets.
+const renewal_slice = 1s
 
 // Such an epoch is probably mistyped, and would outrank every real set until then.
 fn is_too_far_ahead(set: ElementSet, now: Moment) -> Bool { set.epoch > now + 24h * 7 }
@@ -67,7 +71,7 @@ fn keep_refreshing(edit held: Catalog, edit arrivals: Inbox, state: StateFolder,
   claim before Catalog.offer(_, set, _) { last Clock.now returned now and set.epoch <= now + 168h }
 
   // The program never goes idle with a report still to make.
-  claim before Inbox.wait(_) {
+  claim before Inbox.wait(_, _) {
     refresh_pending returned _ and after Catalog.offer returned _ { refresh_pending returned _ }
   }
 
@@ -75,7 +79,8 @@ fn keep_refreshing(edit held: Catalog, edit arrivals: Inbox, state: StateFolder,
   claim held.is_no_older_than(old held)
 
   // The stations may have changed since the last run, and that run may have left work undone.
-  refresh(edit held, held.entries.keys(), state, plan)
+  var starts = Starts {}
+  refresh(edit held, edit starts, held.entries.keys(), state, plan)
 
   while not tasks.is_canceled() {
     invariant held.is_no_older_than(old held)
@@ -88,12 +93,13 @@ fn keep_refreshing(edit held: Catalog, edit arrivals: Inbox, state: StateFolder,
     })
 
     if has_new_sources { state.save(held) }
-    refresh_pending(edit held, state, plan)
-    arrivals.wait()
+    refresh_pending(edit held, edit starts, state, plan)
+    is_renewed = renew(edit held, edit starts, state, plan)
+    arrivals.wait(is_busy: not is_renewed)
   }
 }
 
-fn refresh_pending(edit held: Catalog, state: StateFolder, plan: Plan) {
+fn refresh_pending(edit held: Catalog, edit starts: Starts, state: StateFolder, plan: Plan) {
   claim if succeeds { held.is_all_reported() }
   claim held.is_no_older_than(old held)
 
@@ -104,7 +110,7 @@ fn refresh_pending(edit held: Catalog, state: StateFolder, plan: Plan) {
 
   // This comes first, so that no crash can forget a set that the operators have heard of.
   state.save(held)
-  refresh(edit held, pending, state, plan)
+  refresh(edit held, edit starts, pending, state, plan)
 }
 
 // Returns whether this file has become the source of a held set that had none.
@@ -173,7 +179,13 @@ fn warn_of_future(set: ElementSet) {
   logging.warn("this epoch is in the future, and outranks all sets until then", [satellite, epoch])
 }
 
-fn refresh(edit held: Catalog, satellites: [CatalogNumber], state: StateFolder, plan: Plan) {
+fn refresh(
+  edit held: Catalog,
+  edit starts: Starts,
+  satellites: [CatalogNumber],
+  state: StateFolder,
+  plan: Plan,
+) {
   claim held.is_no_older_than(old held)
   claim if succeeds {
     every satellite, entry in held.entries {
@@ -193,6 +205,7 @@ fn refresh(edit held: Catalog, satellites: [CatalogNumber], state: StateFolder, 
     predicted = Forecast(held.entries[satellite], plan.sites, Clock.now(), plan.threshold)
     publish(predicted, state)
     held.mark_reported(satellite, predicted.told())
+    starts.schedules[satellite] = predicted.day.from
   }
 
   state.save(held)
@@ -210,4 +223,26 @@ fn publish(predicted: Forecast, state: StateFolder) {
 
   state.save_schedule(predicted.set.satellite, wording.schedule(predicted))
   io.write_stdout(wording.report(predicted))
+}
+
+// Rewrites the schedules that are due. Returns false if it had to leave some for the next call.
+fn renew(edit held: Catalog, edit starts: Starts, state: StateFolder, plan: Plan) -> Bool {
+  claim never uses Stdout
+  claim held.is_no_older_than(old held)
+
+  due = starts.due_schedules(Clock.now())
+  deadline = Clock.monotonic() + renewal_slice
+  for satellite in due {
+    invariant held.is_no_older_than(old held)
+
+    if not tasks.yield_now() { fail Stopped {} }
+    if Clock.monotonic() > deadline { return false }
+    predicted = Forecast(held.entries[satellite], plan.sites, Clock.now(), plan.threshold)
+    state.save_schedule(satellite, wording.schedule(predicted))
+    held.set_told(satellite, predicted.told())
+    starts.schedules[satellite] = predicted.day.from
+  }
+
+  if not due.is_empty() { state.save(held) }
+  true
 }

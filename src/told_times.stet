@@ -20,10 +20,26 @@ pub fn times_of(told: [Told], pass: Pass) -> Span? {
   told.first_where(known => known.pass == pass.span())?.times
 }
 
+// No pass has other told times than it had. One only loses them if it's over, and they're its own.
+pub spec fn keeps_times(before: [Told], after: [Told], now: Int) -> Bool {
+  (every known in before {
+    after.has(known) or (known.pass.to <= now and known.times == known.pass)
+  })
+    and every known in after {
+      before.has(known)
+        or (known.times == known.pass
+          and every other in before { other.pass != known.pass or other.times == known.times })
+    }
+}
+
 // Adds a schedule's passes, apart from those that have told times already.
 pub fn add_listed(edit told: List<Told>, listed: [Pass]) {
   claim every known in old told { told.has(known) }
-  claim every known in told { (old told).has(known) or known.times == known.pass }
+  claim every known in told {
+    (old told).has(known)
+      or (known.times == known.pass and every other in old told { other.pass != known.pass })
+  }
+
   claim every pass in listed {
     any known in told { known.pass == pass.span() }
   }
