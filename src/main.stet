@@ -1,4 +1,5 @@
 // pass-refresher FOLDER --stations FILE --state FOLDER --threshold DURATION
+//   [--wanted FILE] [--turnaround DURATION]
 import cli
 import io
 import sockets
@@ -9,14 +10,17 @@ import ./inbox { Inbox }
 import ./refresher { Plan }
 import ./state_folder { StateFolder }
 import ./stations
+import ./wanted { Turnaround, Wanted }
 import ./wording
 
 // Watches a folder for element sets, and reports the satellite passes that they move.
 data Options {
-  folder: cli.File,      // where the element sets land
-  stations: cli.File,    // a CSV file with the columns name, latitude, longitude and altitude_m
-  state: cli.File,       // where to keep the newest sets, and each satellite's passes
+  folder: cli.File,  // where the element sets land
+  stations: cli.File,  // a CSV file with the columns name, latitude, longitude and altitude_m
+  state: cli.File,  // where to keep the newest sets, and each satellite's passes
   threshold: Threshold,  // report a rise or set that moves by more than this, such as 30s
+  wanted: cli.File?,  // a CSV file with the columns station, satellite and least_peak
+  turnaround: Turnaround = 0s,  // the time that an antenna needs between passes, up to 30m
 }
 
 Options is cli.Cli {
@@ -24,6 +28,8 @@ Options is cli.Cli {
   stations as "--stations FILE"
   state as "--state FOLDER"
   threshold as "--threshold DURATION"
+  wanted as "--wanted FILE"
+  turnaround as "--turnaround DURATION"
 }
 
 // Every forecast is by the operators' threshold and stations, and for the day that starts now.
@@ -56,7 +62,19 @@ fn serve(options: Options) -> u8 {
     }
   }
 
-  watch(options, Plan { sites, threshold: options.threshold }) catch e {
+  var plan = Plan { sites, threshold: options.threshold, wanted: none }
+  if options.wanted is some(file) {
+    rows = wanted.parse(io.read_text(file.path()), sites) catch e {
+      return match e {
+        io.Error(failure) => complain(2, failure.unquoted())
+        wanted.InvalidRows(invalid) => complain(2, "{file}: {invalid.reason}")
+      }
+    }
+
+    plan.wanted = Wanted { rows, turnaround: options.turnaround }
+  }
+
+  watch(options, plan) catch e {
     return match e {
       // A signal makes file calls fail too, which isn't worth reporting.
       io.Error(failure) => if failure.reason is :canceled {

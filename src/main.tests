@@ -1059,3 +1059,45 @@ test "a slow renewal goes on to its end, and a set that arrives at any point of 
       }
   })
 }
+
+const with_wanted: Text = "{arguments} --wanted wanted.csv --turnaround 2m"
+
+const wanted_csv = """
+  station,satellite,least_peak
+  Hilltop,99001,60.1
+  Hilltop,99002,60.1
+  Hilltop,99003,60.1
+  Hilltop,7,0
+
+  """
+
+test "a mistake in the wanted file is named" with scenarios {
+  (row, reason) = each(
+    ("Hilltop,99002,10", "99002 is listed twice for Hilltop"),
+    ("Moor,99001,10", `"Moor" isn't in the stations file`),
+    ("Harbor,99001,91", "least_peak: must be from 0 to 90, on line 6"),
+  )
+
+  at_noon(() => {
+    expect run_command(with_wanted) == CommandResult {
+      exit_code: 2,
+      stderr: "pass-refresher: wanted.csv: no such file or folder\n",
+    }
+
+    write_file("wanted.csv", "{wanted_csv}{row}\n")
+    expect run_command(with_wanted)
+      == CommandResult { exit_code: 2, stderr: "pass-refresher: wanted.csv: {reason}\n" }
+  })
+}
+
+test "the turnaround is a whole number of seconds, up to 30 minutes" with scenarios {
+  at_noon(() => {
+    write_file("wanted.csv", wanted_csv)
+    for turnaround in ["31m", "1801s", "1.5s", "-1s", "soon"] {
+      result = run_command(with_wanted.replace("2m", turnaround))
+      expect result.exit_code == 2 and result.stderr.contains("--turnaround")
+    }
+
+    for turnaround in ["0s", "30m"] { stop(start_with("", with_wanted.replace("2m", turnaround))) }
+  })
+}

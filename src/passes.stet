@@ -7,7 +7,7 @@ const step = 60
 
 // How far a pass that's under way at either end of the span is followed. Some limit is needed,
 // since a geostationary satellite never sets.
-const max_overrun = 2 * 86_400
+pub const max_overrun = 2 * 86_400
 
 pub data Span { from: Int, to: Int }
 
@@ -28,6 +28,8 @@ pub fn Pass.span(self) -> Span {
 
   Span { from: @rise, to: @set }
 }
+
+pub fn Pass.printed_peak(self) -> Text { @peak_elevation.to_fixed(1) }
 
 // A time in view whose rise or set is too far off to find. The span begins with its rise or ends
 // with its set, if that was found, and otherwise where the search gave up.

@@ -10,9 +10,10 @@ import ./state_folder { StateFolder }
 import ./stations { Station }
 import ./tle { CatalogNumber, ElementSet }
 import ./tle_file { Contents }
+import ./wanted { Wanted }
 import ./wording { satellite_id }
 
-pub data Plan { sites: List<Station>, threshold: Threshold }
+pub data Plan { sites: List<Station>, threshold: Threshold, wanted: Wanted? }
 
 pub data Stopped {}
 

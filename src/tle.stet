@@ -126,6 +126,12 @@ pub fn checksum(characters: [u8]) -> u8 {
   '0' + u8(total % 10)
 }
 
+// Reads a number as the program prints it, or as an element set has it.
+pub fn read_catalog_number(text: Str) -> CatalogNumber? {
+  if text.size == 5 { return parse_catalog_number(text.bytes) }
+  CatalogNumber.of(try text.parse_digits(10))
+}
+
 // From 100,000 up, a letter other than I or O stands for the first two digits ("Alpha-5").
 fn parse_catalog_number(field: [u8]) -> CatalogNumber? {
   if "ABCDEFGHJKLMNPQRSTUVWXYZ".find(field[0]) is some(letter) {

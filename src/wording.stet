@@ -63,7 +63,7 @@ fn describe_change(change: Change) -> (Text, Text) {
 }
 
 fn describe(pass: Pass, rise_note: Str = "", set_note: Str = "") -> Text {
-  peak = "peak {pass.peak_elevation.to_fixed(1)}° {stamp(pass.peak)}"
+  peak = "peak {pass.printed_peak()}° {stamp(pass.peak)}"
   "rise {stamp(pass.rise)}{rise_note}, {peak}, set {stamp(pass.set)}{set_note}"
 }
 
