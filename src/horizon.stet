@@ -14,6 +14,9 @@ pub type Horizon { site: State, to_local: Mat3<F64> }
 // The elevation is geometric, in degrees above the horizon.
 pub data Look { elevation: F64, is_climbing: Bool }
 
+// Whole degrees, clockwise from north.
+pub type Azimuth = Int where 0 <= it <= 359
+
 pub fn Horizon.new(station: Station) -> Horizon {
   latitude = space.direction_from_degrees(station.latitude)
   longitude = space.direction_from_degrees(station.longitude)
@@ -39,4 +42,11 @@ pub fn Horizon.look_at(self, satellite: State) -> Look {
     elevation: position.z.atan2(position.xy().length()).to_degrees(),
     is_climbing: velocity.z * position.length_squared() > position.z * position.dot(velocity),
   }
+}
+
+pub fn Horizon.azimuth_of(self, satellite: State) -> Azimuth {
+  position = (satellite - @site).rotated(@to_local).position
+  degrees = position.x.atan2(position.y).to_degrees().round().to_int(-180, 180)
+    else panic("a position is finite")
+  degrees.floor_mod(360)
 }

@@ -26,3 +26,12 @@ test "a satellite climbs as it comes nearer to overhead" {
   expect look(0.0, 0.0, position, vec3(0.0, 0.0, -7.0)).is_climbing
   expect not look(0.0, 0.0, position, vec3(0.0, 0.0, 7.0)).is_climbing
 }
+
+test "an azimuth is clockwise from north, to the nearest degree, and never 360" {
+  (degrees, expected) =
+    each((0.4, 0), (0.6, 1), (90.0, 90), (180.0, 180), (270.0, 270), (359.4, 359), (359.6, 0))
+  (east, north) = (degrees.to_radians().sin(), degrees.to_radians().cos())
+  local = Horizon(Station { name: "A", latitude: 0.0, longitude: 0.0, altitude_m: 0.0 })
+  position = vec3(6400.0, 900.0 * east, 900.0 * north)
+  expect local.azimuth_of(State { position, velocity: Vec3.zero() }) == expected
+}

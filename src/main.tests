@@ -951,7 +951,7 @@ test "a told pass that has moved beyond the day is dropped when it disappears" w
 
 fn clock() -> Moment { Moment.from_ms(checkpoint().at) }
 
-// The start of the day that a schedule is for.
+// The start of the day that a schedule or an agenda is for.
 fn day_start(text: Str) -> Moment {
   line = text.lines().first_where(line => line.contains(" to ")) else panic("it names no day")
   moment(line.words().list()[2])
@@ -1099,5 +1099,102 @@ test "the turnaround is a whole number of seconds, up to 30 minutes" with scenar
     }
 
     for turnaround in ["0s", "30m"] { stop(start_with("", with_wanted.replace("2m", turnaround))) }
+  })
+}
+
+fn agenda() -> Text { read_file("state/agenda.txt") else "" }
+
+// Starts the program with these sets, and the wanted file above.
+fn start_booking(sets: Str = trio, rows: Str = wanted_csv) -> HostProcess {
+  write_file("wanted.csv", rows)
+  start_with(sets, with_wanted)
+}
+
+// The agenda's lines, with no times but the hour and minute of each rise.
+fn bookings() -> List<Text> {
+  agenda().lines().filter(line => line.starts_with("  ")).map(line => {
+    match line.words().list() {
+      ["booked", name, _, _, rise, ..] => "{name} {rise[11..16]}"
+      ["skipped", name, _, _, rise, .., rival, _] => "{name} {rise[11..16]} for {rival}"
+      else => "{line.trim()}"
+    }
+  })
+}
+
+const first_agenda = """
+  Hilltop
+    booked DEMOSAT (99001): rise 2027-01-07T16:20:59Z, peak 60.1° 2027-01-07T16:31:53Z, set 2027-01-07T16:42:48Z, azimuth 139° to 341°
+    skipped BETA (99002): rise 2027-01-07T16:36:29Z, peak 70.3° 2027-01-07T16:47:29Z, set 2027-01-07T16:58:30Z, azimuth 146° to 341°, for DEMOSAT (99001)
+    booked GAMMA (99003): rise 2027-01-07T16:52:02Z, peak 81.8° 2027-01-07T17:03:06Z, set 2027-01-07T17:14:12Z, azimuth 152° to 341°
+    booked GAMMA (99003): rise 2027-01-08T06:40:07Z, peak 70.0° 2027-01-08T06:51:14Z, set 2027-01-08T07:02:18Z, azimuth 20° to 194°
+    no elements for 00007
+
+  Harbor
+    no passes
+
+  """
+
+test "the agenda has each station's wanted passes, booked by rank" with scenarios {
+  at_noon(() => {
+    _process = start_booking()
+    start = day_start(agenda())
+    expect noon <= start <= noon + 2s
+    expect agenda()
+      == "Agenda from {start} to {start + 24h}\n\n".replace(".000Z", "Z") + first_agenda
+  })
+}
+
+test "a start writes the agenda by its own options, or removes it, and prints nothing"
+    with scenarios {
+  at_noon(() => {
+    var process = start_booking()
+    restart(edit process, with_wanted.replace("2m", "554s"))
+    expect bookings()[2] == "GAMMA 16:52"
+    restart(edit process, with_wanted.replace("2m", "555s"))
+    expect bookings()[2] == "GAMMA 16:52 for DEMOSAT"
+
+    write_file("wanted.csv", wanted_csv.replace("Hilltop,99001,60.1\n", ""))
+    restart(edit process, with_wanted)
+    expect bookings()[..2] == ["BETA 16:36", "GAMMA 16:52 for BETA"]
+
+    // A copy that's refused leaves the working one's agenda alone.
+    expect run_command(arguments).exit_code == 1 and agenda() != ""
+    restart(edit process)
+    expect read_file("state/agenda.txt") is none
+  })
+}
+
+test "a start with no sets has an agenda too" with scenarios {
+  at_noon(() => {
+    _process = start_booking("", "{wanted_csv}Harbor,7,0\n")
+    expect bookings()
+      == ["99001", "99002", "99003", "00007", "00007"].map(number => "no elements for {number}")
+  })
+}
+
+test "a pass that's over still takes part in booking" with scenarios {
+  starting_at(moment("2027-01-07T16:50:00Z"), () => {
+    _process = start_booking()
+    expect bookings()[..2] == ["BETA 16:36 for DEMOSAT", "GAMMA 16:52"]
+  })
+}
+
+test "a pass beyond the day takes part in booking" with scenarios {
+  starting_at(moment("2027-01-06T16:40:00Z"), () => {
+    rows = wanted_csv.lines()
+    _process = start_booking(trio, [0, 3, 2, 1, 4].map(i => rows[i]).join("\n"))
+    expect bookings().last_items(4)
+      == ["DEMOSAT 16:20", "BETA 16:36 for GAMMA", "no elements for 00007", "no passes"]
+  })
+}
+
+test "only a wanted satellite's update rewrites the agenda" with scenarios {
+  at_noon(() => {
+    _process = start_booking()
+    first = agenda()
+    copy_in("other.tle", file_text(noon))
+    expect agenda() == first
+    copy_in("other.tle", file_text(noon, 7))
+    expect agenda().contains("booked OSCAR (00007)") and not agenda().contains("no elements")
   })
 }

@@ -13,6 +13,8 @@ pub data Span { from: Int, to: Int }
 
 pub fn Span.overlaps(self, other: Span) -> Bool { @from < other.to and other.from < @to }
 
+pub fn Span.widened(self, by: Int) -> Span { Span { from: @from - by, to: @to + by } }
+
 // `rise` is the last second before the satellite is above the horizon, and `set` the first after.
 pub type Pass {
   pub readonly rise: Int,

@@ -2,12 +2,14 @@
 import io
 import logging
 import tasks
+import ./agenda { Agenda }
 import ./catalog { Catalog, Origin }
 import ./forecast { Forecast, Threshold }
 import ./inbox { Inbox }
 import ./renewal { Starts }
 import ./state_folder { StateFolder }
 import ./stations { Station }
+import ./survey { Survey }
 import ./tle { CatalogNumber, ElementSet }
 import ./tle_file { Contents }
 import ./wanted { Wanted }
@@ -38,6 +40,7 @@ pub fn run(edit arrivals: Inbox, state: StateFolder, plan: Plan) {
       or any StateFolder.save(_, saved) returned _ { saved.has_caught_up_with(entry.newest) }
   }
 
+  if plan.wanted is none { state.remove_agenda() }
   var held = state.load()
   logging.info("started", [
     ("stations", "{plan.sites.size}"),
@@ -209,7 +212,26 @@ fn refresh(
     starts.schedules[satellite] = predicted.day.from
   }
 
+  if plan.wanted is some(wishes) and (starts.agenda is none or wishes.has_any(satellites)) {
+    publish_agenda(edit starts, take_survey(held, wishes, plan.sites), state, plan)
+  }
+
   state.save(held)
+}
+
+fn take_survey(held: Catalog, wishes: Wanted, sites: [Station]) -> Survey {
+  var found = Survey(wishes, Clock.now())
+  for satellite, rows in wishes.rows_by_satellite() {
+    if not tasks.yield_now() { fail Stopped {} }
+    if held.entries.get(satellite) is some(entry) { found.add(entry, rows, sites) }
+  }
+
+  found
+}
+
+fn publish_agenda(edit starts: Starts, found: Survey, state: StateFolder, plan: Plan) {
+  state.save_agenda(wording.agenda_text(Agenda(found, plan.sites)))
+  starts.agenda = found.day.from
 }
 
 fn publish(predicted: Forecast, state: StateFolder) {

@@ -1,4 +1,4 @@
-// The folder that the program keeps: the catalog, and each satellite's schedule.
+// The folder that the program keeps: the catalog, each satellite's schedule, and the agenda.
 import bytes { Bytes }
 import io
 import json { Json }
@@ -51,6 +51,8 @@ pub fn writes_in(top: Path, folder: Path) -> Bool {
 fn schedule_folder(top: Path) -> Path { "{top}/passes" }
 
 fn StateFolder.catalog_file(self) -> Path { "{@top}/catalog.json" }
+
+fn StateFolder.agenda_file(self) -> Path { "{@top}/agenda.txt" }
 
 // A damaged file is a failure. Starting afresh would let an older set take a newer one's place.
 pub fn StateFolder.load(self) -> Catalog {
@@ -122,6 +124,11 @@ pub fn StateFolder.save_schedule(self, satellite: CatalogNumber, text: Str) {
   io.make_folders(folder, durable: false)
   io.save("{folder}/{wording.satellite_id(satellite)}.txt", text, durable: false)
 }
+
+// Unlike a schedule, it's synced, so that not even a power cut leaves a part of one.
+pub fn StateFolder.save_agenda(self, text: Str) { io.save(@agenda_file(), text) }
+
+pub fn StateFolder.remove_agenda(self) { io.remove(@agenda_file()) }
 
 fn SavedStation.new(site: Station) -> SavedStation {
   SavedStation {

@@ -30,6 +30,13 @@ pub type ElementSet {
   claim is_intact(@line1.bytes, '1') and is_intact(@line2.bytes, '2')
   claim @line1.bytes[2..7] == @line2.bytes[2..7]
 
+// What the operators know a satellite by.
+pub data Satellite { number: CatalogNumber, name: Text }
+
+pub fn Satellite.new(set: ElementSet) -> Satellite {
+  Satellite { number: set.satellite, name: set.name }
+}
+
 pub type Defect =
   | missing_line(Int)
   | malformed_line(Int)

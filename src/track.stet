@@ -1,8 +1,8 @@
 // A satellite's path over the turning Earth, by one element set.
 import ./earth
-import ./horizon { Horizon, Look }
+import ./horizon { Azimuth, Horizon, Look }
 import ./orbit { State }
-import ./passes { Lost, Sky, Span }
+import ./passes { Lost, Pass, Sky, Span }
 import ./sgp4 { Model }
 import ./stations { Station }
 import ./tle { ElementSet }
@@ -19,6 +19,15 @@ pub fn Track.sky_over(edit self, station: Station, span: Span) -> Sky {
 
   local = Horizon(station)
   passes.find(span, second => @look_from(local, second))
+}
+
+// Where one of this track's passes rises and sets.
+pub fn Track.azimuths(edit self, station: Station, pass: Pass) -> (Azimuth, Azimuth) {
+  // Before its epoch a set may give no position, but it has one whenever the satellite is up.
+  rising = @state_at(pass.rise) else @state_at(pass.rise + 1) else panic("it was up")
+  setting = @state_at(pass.set) else @state_at(pass.set - 1) else panic("it was up")
+  local = Horizon(station)
+  (local.azimuth_of(rising), local.azimuth_of(setting))
 }
 
 fn Track.look_from(edit self, local: Horizon, second: Int) -> Look {

@@ -102,7 +102,9 @@ test "no well-formed set, however odd, breaks the search" {
   stretched = patched(tilted, 26, each("0000000", "7200000", "9999999"))
   line2 = patched(stretched, 52, each(" 0.00000001", " 1.00000000", " 2.00000000", "99.99999999"))
   set = element_set(line1, line2)
+  var track = Track(set)
   for pass in sky(set, station(10.0, 20.0), set.epoch + 24h * each(-3000, 0, 3000)).passes {
     expect 0.0 < pass.peak_elevation <= 90.0
+    _ = track.azimuths(station(10.0, 20.0), pass)
   }
 }

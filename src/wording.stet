@@ -1,9 +1,10 @@
 // The text that the operators read.
 import time
+import ./agenda { Agenda, Slot }
 import ./forecast { Forecast }
 import ./passes { Pass, Stay }
 import ./shifts { Change }
-import ./tle { CatalogNumber }
+import ./tle { CatalogNumber, Satellite }
 
 pub fn satellite_id(satellite: CatalogNumber) -> Text { satellite.zero_pad(5) }
 
@@ -26,12 +27,13 @@ pub fn report(predicted: Forecast) -> Text {
 // Each line makes sense by itself in a mail or a journal.
 fn report_line(predicted: Forecast, station: Str, change: Change) -> Text {
   (word, details) = describe_change(change)
-  "{word}: {title(predicted)} at {station}: {details}\n"
+  "{word}: {title(Satellite(predicted.set))} at {station}: {details}\n"
 }
 
 // Every pass of the day, station by station.
 pub fn schedule(predicted: Forecast) -> Text {
-  var text = "{title(predicted)}, from the elements of {stamp(predicted.set.epoch.seconds())}\n"
+  name = title(Satellite(predicted.set))
+  var text = "{name}, from the elements of {stamp(predicted.set.epoch.seconds())}\n"
   text.add("Passes from {stamp(predicted.day.from)} to {stamp(predicted.day.to)}\n")
   if predicted.lost_at is some(second) {
     text.add("These elements give no position at {stamp(second)}. It may have come down.\n")
@@ -48,9 +50,32 @@ pub fn schedule(predicted: Forecast) -> Text {
   text
 }
 
-fn title(predicted: Forecast) -> Text {
-  id = satellite_id(predicted.set.satellite)
-  if predicted.set.name.is_empty() { id } else { "{predicted.set.name} ({id})" }
+pub fn agenda_text(agenda: Agenda) -> Text {
+  var text = "Agenda from {stamp(agenda.day.from)} to {stamp(agenda.day.to)}\n"
+  for page in agenda.pages {
+    text.add("\n{page.station}\n")
+    for slot in page.slots { text.add("  {describe_slot(slot)}\n") }
+    for number in page.without_elements { text.add("  no elements for {satellite_id(number)}\n") }
+
+    if page.slots.is_empty() and page.without_elements.is_empty() { text.add("  no passes\n") }
+  }
+
+  text
+}
+
+fn title(satellite: Satellite) -> Text {
+  id = satellite_id(satellite.number)
+  if satellite.name.is_empty() { id } else { "{satellite.name} ({id})" }
+}
+
+fn describe_slot(slot: Slot) -> Text {
+  (rising, setting) = slot.azimuths
+  details = "{title(slot.satellite)}: {describe(slot.pass)}, azimuth {rising}° to {setting}°"
+  if slot.skipped_for is some(rival) {
+    "skipped {details}, for {title(rival)}"
+  } else {
+    "booked {details}"
+  }
 }
 
 fn describe_change(change: Change) -> (Text, Text) {
