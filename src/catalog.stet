@@ -1,4 +1,5 @@
 // The newest element set for each satellite, and how far the operators have been told about it.
+import ./passes { Pass }
 import ./tle { CatalogNumber, ElementSet }
 import ./told_times { Told }
 
@@ -38,6 +39,14 @@ pub spec fn Catalog.is_no_older_than(self, other: Catalog) -> Bool {
 
 pub spec fn Catalog.has_caught_up_with(self, set: ElementSet) -> Bool {
   @entries.get(set.satellite) is some(entry) and entry.newest.epoch >= set.epoch
+}
+
+// Only told times differ.
+pub spec fn Catalog.has_same_sets(self, other: Catalog) -> Bool {
+  @entries.keys() == other.entries.keys() and every satellite, before in other.entries {
+    @entries.get(satellite) is some(after)
+      and identical(after, Entry { ..before, told: after.told })
+  }
 }
 
 // The operators have the times of every satellite's newest set.
@@ -166,7 +175,7 @@ pub fn Catalog.mark_reported(
   entry.told = told
 }
 
-// For when the operators hear of a pass in some other way than by its satellite's report.
+// For a schedule that's been renewed.
 pub fn Catalog.set_told(edit self, satellite: CatalogNumber, take told: Map<Text, List<Told>>) {
   require @entries.has(satellite)
   claim @entries.keys() == (old @entries).keys()
@@ -178,4 +187,12 @@ pub fn Catalog.set_told(edit self, satellite: CatalogNumber, take told: Map<Text
   }
 
   @entries[satellite].told = told
+}
+
+// For a pass that the agenda lists, which keeps any told times that it has.
+pub fn Catalog.add_listed(edit self, satellite: CatalogNumber, station: Str, pass: Pass) {
+  claim @has_same_sets(old self)
+
+  edit told = @entries[satellite].told else panic("the satellite has a schedule")
+  told_times.add_listed(edit told[station], [pass])
 }

@@ -957,22 +957,29 @@ fn day_start(text: Str) -> Moment {
   moment(line.words().list()[2])
 }
 
-// Copies in newer.tle with this epoch, and returns the lines about its pass at Hilltop that rises
-// on the second evening.
+// Copies in a file, and returns what this prints about DEMOSAT's pass on the second evening.
 fn second_evening_lines(process: HostProcess, text: Str) -> List<Text> {
   lines_after(process, text).filter(line => line.contains("at Hilltop: rise 2027-01-08T17:"))
 }
 
-test "schedules are renewed in silence, and the passes that they add have told times"
+test "the files are renewed in silence, and the passes that they add have told times"
     with scenarios {
   set_time_limit(120s)
   has_crash = each(false, true)
+  has_agenda = each(false, true)
+  options = if has_agenda { with_wanted } else { arguments }
   at_noon(() => {
-    var process = start_with(trio, arguments)
+    write_file("wanted.csv", wanted_csv)
+    var process = start_with(trio, options)
     logged = process.stderr()
     while clock() < noon + 25h {
       wait(1m)
       for satellite in 99001..=99003 { expect clock() - day_start(schedule(satellite)) <= 62m }
+      if has_agenda { expect clock() - day_start(agenda()) <= 62m }
+    }
+
+    if has_agenda {
+      expect agenda().contains("DEMOSAT (99001): rise 2027-01-08T17:13:31Z")
     }
 
     expect process.stdout() == "" and process.stderr() == logged
@@ -983,7 +990,7 @@ test "schedules are renewed in silence, and the passes that they add have told t
     if has_crash {
       process.signal(:kill)
       _ = process.wait_for_exit(5s)
-      process = start_with(trio, arguments)
+      process = start_with(trio, options)
     }
 
     expect second_evening_lines(process, creeping[0]) == []
@@ -1196,5 +1203,34 @@ test "only a wanted satellite's update rewrites the agenda" with scenarios {
     expect agenda() == first
     copy_in("other.tle", file_text(noon, 7))
     expect agenda().contains("booked OSCAR (00007)") and not agenda().contains("no elements")
+  })
+}
+
+test "an agenda that's the first to list a pass sets its told times" with scenarios {
+  has_crash = each(false, true)
+  starting_at(moment("2027-01-06T16:25:00Z"), () => {
+    var process = start_booking()
+    wait(15m)
+    expect lines_after(process, creeping[0]) == []
+    expect agenda().contains("T16:36:29Z") and not schedule(99002).contains("T16:36:29Z")
+    if has_crash {
+      process.signal(:kill)
+      _ = process.wait_for_exit(5s)
+      process = start_booking()
+    }
+
+    expect afternoon_lines(process, redated("27007.00023148", " 38.5000", beta)) == []
+    expect afternoon_lines(process, redated("27007.00046296", " 38.5000", beta))
+      == ["shifted: BETA (99002) at Hilltop: rise 16:37:07Z (+38s), set 16:59:09Z (+39s)"]
+  })
+}
+
+test "an agenda leaves the told times that a pass has" with scenarios {
+  at_noon(() => {
+    process = start_booking()
+    expect lines_after(process, creeping[0]) == []
+    wait(2h)
+    expect afternoon_lines(process, creeping[1])
+      == ["shifted: rise 16:21:38Z (+39s), set 16:43:27Z (+39s)"]
   })
 }

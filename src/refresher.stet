@@ -213,7 +213,8 @@ fn refresh(
   }
 
   if plan.wanted is some(wishes) and (starts.agenda is none or wishes.has_any(satellites)) {
-    publish_agenda(edit starts, take_survey(held, wishes, plan.sites), state, plan)
+    found = take_survey(held, wishes, plan.sites)
+    publish_agenda(edit held, edit starts, found, state, plan)
   }
 
   state.save(held)
@@ -229,9 +230,21 @@ fn take_survey(held: Catalog, wishes: Wanted, sites: [Station]) -> Survey {
   found
 }
 
-fn publish_agenda(edit starts: Starts, found: Survey, state: StateFolder, plan: Plan) {
-  state.save_agenda(wording.agenda_text(Agenda(found, plan.sites)))
+fn publish_agenda(
+  edit held: Catalog,
+  edit starts: Starts,
+  found: Survey,
+  state: StateFolder,
+  plan: Plan,
+) {
+  listed = Agenda(found, plan.sites)
+  state.save_agenda(wording.agenda_text(listed))
   starts.agenda = found.day.from
+  for page in listed.pages {
+    for slot in page.slots {
+      held.add_listed(slot.satellite.number, page.station, slot.pass)
+    }
+  }
 }
 
 fn publish(predicted: Forecast, state: StateFolder) {
@@ -248,10 +261,16 @@ fn publish(predicted: Forecast, state: StateFolder) {
   io.write_stdout(wording.report(predicted))
 }
 
-// Rewrites the schedules that are due. Returns false if it had to leave some for the next call.
+// Rewrites the files that are due. Returns false if it had to leave some for the next call.
 fn renew(edit held: Catalog, edit starts: Starts, state: StateFolder, plan: Plan) -> Bool {
   claim never uses Stdout
   claim held.is_no_older_than(old held)
+
+  is_agenda_due = starts.is_agenda_due(Clock.now())
+  if is_agenda_due and plan.wanted is some(wishes) {
+    found = take_survey(held, wishes, plan.sites)
+    publish_agenda(edit held, edit starts, found, state, plan)
+  }
 
   due = starts.due_schedules(Clock.now())
   deadline = Clock.monotonic() + renewal_slice
@@ -266,6 +285,6 @@ fn renew(edit held: Catalog, edit starts: Starts, state: StateFolder, plan: Plan
     starts.schedules[satellite] = predicted.day.from
   }
 
-  if not due.is_empty() { state.save(held) }
+  if is_agenda_due or not due.is_empty() { state.save(held) }
   true
 }
