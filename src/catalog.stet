@@ -12,6 +12,9 @@ pub data Entry {
   source: Text? = none,
   // The told times at each station, by its name. An older catalog doesn't have these either.
   told: Map<Text, List<Told>>? = none,
+  // The set that changes of booking are counted from. Their lines come after the reports on all the
+  // sets that arrived together, so a stop can leave this behind `reported`.
+  booked: ElementSet? = none,
 }
 
 // Where a set was read: the file's name, and all of its sets for that satellite.
@@ -92,9 +95,12 @@ pub fn Catalog.offer(edit self, set: ElementSet, origin: Origin? = none) -> Verd
   claim every satellite, before in old @entries {
     identical(@entries[satellite].reported, before.reported)
       and identical(@entries[satellite].told, before.told)
+      and identical(@entries[satellite].booked, before.booked)
   }
 
-  claim if result is :first { @entries[set.satellite].reported is none }
+  claim if result is :first {
+    @entries[set.satellite].reported is none and @entries[set.satellite].booked is none
+  }
 
   source: Text? = origin?.file
   edit entry = @entries.get(set.satellite) else {
@@ -173,6 +179,16 @@ pub fn Catalog.mark_reported(
   edit entry = @entries[satellite]
   entry.reported = entry.newest
   entry.told = told
+}
+
+// From now on, changes of booking are counted from each satellite's newest set.
+pub fn Catalog.mark_booked(edit self) {
+  claim @entries.keys() == (old @entries).keys()
+  claim every satellite, before in old @entries {
+    identical(@entries[satellite], Entry { ..before, booked: before.newest })
+  }
+
+  for _, edit entry in @entries { entry.booked = entry.newest }
 }
 
 // For a schedule that's been renewed.

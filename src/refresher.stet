@@ -217,6 +217,7 @@ fn refresh(
     publish_agenda(edit held, edit starts, found, state, plan)
   }
 
+  held.mark_booked()
   state.save(held)
 }
 

@@ -16,7 +16,11 @@ data SavedEntry {
   reported: SavedSet?,
   source: Text? = none,
   told: List<u8>? = none,
+  booked: SavedBooked = :as_reported,
 }
+
+// Only a stop in the middle of an update leaves this different from the set that was reported.
+type SavedBooked = as_reported | earlier(SavedSet?)
 
 data SavedSet { name: Text, line1: Text, line2: Text }
 data SavedStation { name: Text, latitude: F64, longitude: F64, altitude_m: F64 }
@@ -82,7 +86,12 @@ fn restore(saved: SavedCatalog, current: [SavedStation]) -> Catalog {
   unchanged = Set.of(saved.stations.filter(site => current.has(site)).map(site => site.name))
   var restored = Catalog.new()
   for entry in saved.satellites {
-    origin: Origin? = if entry.source is some(file) { Origin { file, sets: [] } } else { none }
+    if entry.booked_set() is some(lines) { _ = restored.offer(lines.parse(), entry.origin()) }
+  }
+
+  restored.mark_booked()
+  for entry in saved.satellites {
+    origin = entry.origin()
     if entry.reported is some(lines) {
       reported = lines.parse()
       _ = restored.offer(reported, origin)
@@ -98,6 +107,17 @@ fn restore(saved: SavedCatalog, current: [SavedStation]) -> Catalog {
   restored
 }
 
+fn SavedEntry.origin(self) -> Origin? {
+  if @source is some(file) { Origin { file, sets: [] } } else { none }
+}
+
+fn SavedEntry.booked_set(self) -> SavedSet? {
+  match @booked {
+    :as_reported => @reported
+    :earlier(set) => set
+  }
+}
+
 fn unpack(packed: [u8], station_names: Set<Text>) -> Map<Text, List<Told>> {
   var saved = bytes.try_decode<SavedTold>(packed) else fail UnreadableTimes {}
   saved.by_station.retain((name, _) => station_names.has(name))
@@ -110,6 +130,11 @@ pub fn StateFolder.save(self, held: Catalog) {
     reported: entry.reported.map(set => SavedSet(set)),
     source: entry.source,
     told: entry.told.map(by_station => bytes.encode(SavedTold { by_station })),
+    booked: if entry.booked == entry.reported {
+      :as_reported
+    } else {
+      :earlier(entry.booked.map(set => SavedSet(set)))
+    },
   })
 
   io.save(

@@ -11,6 +11,7 @@ type Step =
   | read(Satellite, Day, file: Text)
   | correct(Satellite)
   | report(Satellite, List<Told>?)
+  | book
 
 test "a catalog loads as it was saved, with what's still to report" (steps: List<Step>) {
   folder = StateFolder.open("state", club)
@@ -32,11 +33,27 @@ test "a catalog loads as it was saved, with what's still to report" (steps: List
           told.map(known => Map.of(club, site => ("{site.name}", known))),
         )
       }
+      :book => if not held.entries.any((_, entry) => entry.is_pending()) { held.mark_booked() }
     }
   }
 
   folder.save(held)
   expect folder.load().entries == held.entries
+}
+
+test "the set that bookings are counted from is kept, even if it has since been corrected" {
+  folder = StateFolder.open("state", club)
+  var held = Catalog.new()
+  booked = dated(1, 5)
+  _ = held.offer(booked, Origin { file: "a", sets: [booked] })
+  held.mark_reported(1, Map())
+  held.mark_booked()
+
+  next = each(dated(1, 6), element_set(booked.line1, patched(booked.line2, 43, "100")))
+  _ = held.offer(next, Origin { file: "a", sets: [next] })
+  if each(false, true) { held.mark_reported(1, Map()) }
+  folder.save(held)
+  expect folder.load().entries == held.entries and held.entries[1].booked == booked
 }
 
 test "a damaged catalog isn't taken for an empty one" {
