@@ -21,7 +21,7 @@ pub fn Agenda.new(found: Survey, sites: [Station]) -> Agenda {
 }
 
 fn Page.new(found: Survey, station: Str) -> Page {
-  var listed = found.book_at(station)
+  var listed = found.book_at(station, :newest)
   listed.retain(decision => decision.request.pass.span().overlaps(found.day))
   listed.sort_by(decision => (decision.request.pass.rise, decision.request.row))
   slots = listed.map(decision => {

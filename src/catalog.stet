@@ -212,3 +212,11 @@ pub fn Catalog.add_listed(edit self, satellite: CatalogNumber, station: Str, pas
   edit told = @entries[satellite].told else panic("the satellite has a schedule")
   told_times.add_listed(edit told[station], [pass])
 }
+
+// For a pass that has had a line about its booking.
+pub fn Catalog.retell(edit self, satellite: CatalogNumber, station: Str, pass: Pass) {
+  claim @has_same_sets(old self)
+
+  edit told = @entries[satellite].told else panic("the satellite has a schedule")
+  told_times.retell(edit told[station], pass)
+}

@@ -148,7 +148,7 @@ pub fn Forecast.new(entry: Entry, sites: [Station], now: Moment, threshold: Thre
 
 fn told_at(entry: Entry, site: Station) -> List<Told> { entry.told?.get(site.name) else [] }
 
-fn during(found: [Pass], day: Span) -> List<Pass> {
+pub fn during(found: [Pass], day: Span) -> List<Pass> {
   found.filter(pass => pass.span().overlaps(day))
 }
 
@@ -169,7 +169,7 @@ fn search_span(told: [Told], criteria: Criteria) -> Span {
 
 // Half the usual time between passes, in seconds. That's half an orbit, or half a day for a
 // satellite so slow that it's the Earth's turning that makes it rise.
-fn reach(set: ElementSet) -> Size {
+pub fn reach(set: ElementSet) -> Size {
   (43_200.0 / max(set.elements.revolutions_per_day, 1.0)).round().to_int(0, 43_200)
     else panic("a mean motion is finite")
 }

@@ -7,6 +7,7 @@ import system
 import tasks
 import ./forecast { Forecast, Threshold }
 import ./inbox { Inbox }
+import ./rebooking
 import ./refresher { Plan }
 import ./state_folder { StateFolder }
 import ./stations
@@ -40,9 +41,11 @@ claim before Forecast.new(_, sites, now, threshold) {
     and time == now
 }
 
-// Nothing is printed but the report of the latest forecast, and the help.
+// Nothing is printed but the report of the latest forecast, the latest changes of booking, and the
+// help.
 claim before io.write_stdout(written) {
-  last Forecast.new returned predicted and written == wording.report(predicted).bytes
+  (last Forecast.new returned predicted and written == wording.report(predicted).bytes)
+    or (last rebooking.find returned changes and written == wording.booking_report(changes).bytes)
 }
 
 claim never uses Stdout except [io.write_stdout, cli.read, cli.report]

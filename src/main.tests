@@ -1234,3 +1234,73 @@ test "an agenda leaves the told times that a pass has" with scenarios {
       == ["shifted: rise 16:21:38Z (+39s), set 16:43:27Z (+39s)"]
   })
 }
+
+// With this set, DEMOSAT's afternoon pass is too low.
+const lowered: Text = redated("27007.00050000", " 92.0000")
+
+const lowered_lines: List<Text> = [
+  "unbooked: DEMOSAT (99001) at Hilltop: rise 2027-01-07T16:20:36Z, peak 59.8° 2027-01-07T16:31:30Z, set 2027-01-07T16:42:25Z",
+  "booked: BETA (99002) at Hilltop: rise 2027-01-07T16:36:29Z, peak 70.3° 2027-01-07T16:47:29Z, set 2027-01-07T16:58:30Z",
+  "unbooked: GAMMA (99003) at Hilltop: rise 2027-01-07T16:52:02Z, peak 81.8° 2027-01-07T17:03:06Z, set 2027-01-07T17:14:12Z",
+]
+
+test "changes of booking are reported whatever the threshold, and set told times" with scenarios {
+  has_restart = each(false, true)
+  at_noon(() => {
+    var process = start_booking()
+    expect lines_after(process, lowered) == lowered_lines
+    expect bookings()[..2] == ["BETA 16:36", "GAMMA 16:52 for BETA"]
+
+    if has_restart { restart(edit process, with_wanted) }
+    lines = lines_after(process, redated("27007.00060000", " 93.4000"))
+    expect schedule(99001).contains("rise 2027-01-07T16:20:19Z")
+    expect lines.size > 0 and afternoon_times(lines.join("\n")) == []
+  })
+}
+
+test "a first set gives lines for the passes that it affects, and not for its own" with scenarios {
+  at_noon(() => {
+    process = start_booking("{beta}{gamma}")
+    expect bookings()[..5] == [
+      "BETA 16:36",
+      "GAMMA 16:52 for BETA",
+      "GAMMA 06:40",
+      "no elements for 99001",
+      "no elements for 00007",
+    ]
+
+    expect lines_after(process, example_newer)
+      == ["un{lowered_lines[1]}", "{lowered_lines[2].trim_prefix("un")}"]
+    expect agenda().ends_with("Z\n\n{first_agenda}")
+  })
+}
+
+test "sets that arrive together are compared together, after all their other lines" with scenarios {
+  at_noon(() => {
+    process = start_booking(trio + file_text(noon))
+
+    // DEMOSAT's set alone would give BETA the antenna, but BETA's takes its pass away.
+    lines = lines_after(
+      process,
+      lowered + redated("27007.00050000", "120.0000", beta) + file_text(noon + 2m),
+    )
+
+    expect lines.filter(line => line.contains("booked: ") and line.contains("rise 2027-01-07T16:"))
+      == lowered_lines[..1]
+    expect lines.find_last_where(line => line.starts_with("shifted: OSCAR")) is some(last)
+      and lines.find_where(line => line.contains("booked: ")) == last + 1
+  })
+}
+
+test "a booked pass that's gone is dropped, and then unbooked with its previous times"
+    with scenarios {
+  at_noon(() => {
+    process = start_booking()
+    lines = example_newer.lines()
+    fallen = "{lines[0]}\n{patched(lines[1], 27, "1")}\n{patched(lines[2], 52, "18")}\n"
+    gone = "DEMOSAT (99001) at Hilltop: rise 2027-01-07T16:20:59Z, peak 60.1° 2027-01-07T16:31:53Z, set 2027-01-07T16:42:48Z"
+    printed = lines_after(process, fallen)
+    expect printed.has("dropped: {gone}")
+    expect printed.last_items(3) == ["unbooked: {gone}", lowered_lines[1], lowered_lines[2]]
+  })
+}

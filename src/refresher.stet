@@ -6,6 +6,7 @@ import ./agenda { Agenda }
 import ./catalog { Catalog, Origin }
 import ./forecast { Forecast, Threshold }
 import ./inbox { Inbox }
+import ./rebooking
 import ./renewal { Starts }
 import ./state_folder { StateFolder }
 import ./stations { Station }
@@ -215,6 +216,7 @@ fn refresh(
   if plan.wanted is some(wishes) and (starts.agenda is none or wishes.has_any(satellites)) {
     found = take_survey(held, wishes, plan.sites)
     publish_agenda(edit held, edit starts, found, state, plan)
+    report_bookings(edit held, found, plan.sites)
   }
 
   held.mark_booked()
@@ -244,6 +246,16 @@ fn publish_agenda(
   for page in listed.pages {
     for slot in page.slots {
       held.add_listed(slot.satellite.number, page.station, slot.pass)
+    }
+  }
+}
+
+fn report_bookings(edit held: Catalog, found: Survey, sites: [Station]) {
+  rebookings = rebooking.find(found, sites)
+  io.write_stdout(wording.booking_report(rebookings))
+  for line in rebookings {
+    if line.change is :shifted(_, pass, _) | :added(pass) {
+      held.retell(line.satellite.number, line.station, pass)
     }
   }
 }

@@ -72,10 +72,10 @@ pub spec fn misses_no_move(
 }
 
 // The time from the earlier set to the later rise. The claims don't use `gap`, which they check.
-spec fn time_between(a: Pass, b: Pass) -> Int { max(a.rise, b.rise) - min(a.set, b.set) }
+pub spec fn time_between(a: Pass, b: Pass) -> Int { max(a.rise, b.rise) - min(a.set, b.set) }
 
 // Each of the two is nearer to the other than any other pass is, and they're within reach.
-spec fn is_same_pass(before: [Pass], i: Int, after: [Pass], j: Int, reach: Int) -> Bool {
+pub spec fn is_same_pass(before: [Pass], i: Int, after: [Pass], j: Int, reach: Int) -> Bool {
   0 <= i < before.size
     and 0 <= j < after.size
     and time_between(before[i], after[j]) <= reach
@@ -133,7 +133,9 @@ pub fn compare(before: [Pass], after: [Pass], told: [Told], criteria: Criteria) 
 
   pairs = pair_up(before, after, criteria.reach)
   Comparison {
-    changes: pairs.filter_map(pair => pair.line(told, criteria)).sorted_by(change => change.rise()),
+    changes: pairs
+      .filter_map(pair => pair.line(told, criteria))
+      .sorted_by(change => change.pass().rise),
     told: pairs.filter_map(pair => pair.told_after(told, criteria)),
   }
 }
@@ -167,12 +169,15 @@ fn Change.told_after(self, told: [Told], criteria: Criteria) -> Told? {
 }
 
 fn Change.is_news(self, criteria: Criteria) -> Bool {
+  @is_due(criteria.day)
+    and (self is not :shifted(was, now, _) or movement(was.span(), now) > criteria.threshold)
+}
+
+// A pass is the day's if either set has it there.
+pub fn Change.is_due(self, day: Span) -> Bool {
   match self {
-    :added(pass) | :dropped(pass) => pass.span().overlaps(criteria.day)
-    :shifted(was, now, _) => {
-      is_due = was.span().overlaps(criteria.day) or now.span().overlaps(criteria.day)
-      is_due and movement(was.span(), now) > criteria.threshold
-    }
+    :added(pass) | :dropped(pass) => pass.span().overlaps(day)
+    :shifted(was, now, _) => was.span().overlaps(day) or now.span().overlaps(day)
   }
 }
 
@@ -180,9 +185,10 @@ fn movement(since: Span, now: Pass) -> Int {
   max((now.rise - since.from).abs(), (now.set - since.to).abs())
 }
 
-fn Change.rise(self) -> Int {
+// The pass with its newest times, or its previous ones if it's gone.
+pub fn Change.pass(self) -> Pass {
   match self {
-    :shifted(_, pass, _) | :added(pass) | :dropped(pass) => pass.rise
+    :shifted(_, pass, _) | :added(pass) | :dropped(pass) => pass
   }
 }
 
@@ -194,11 +200,11 @@ spec fn Change.is_to(self, pass: Pass) -> Bool {
   self is :shifted(_, now, _) | :added(now) and now.span() == pass.span()
 }
 
-spec fn has_before(changes: [Change], pass: Pass) -> Bool {
+pub spec fn has_before(changes: [Change], pass: Pass) -> Bool {
   any change in changes { change.is_from(pass) }
 }
 
-spec fn has_after(changes: [Change], pass: Pass) -> Bool {
+pub spec fn has_after(changes: [Change], pass: Pass) -> Bool {
   any change in changes { change.is_to(pass) }
 }
 
@@ -222,12 +228,14 @@ spec fn Change.is_among(self, before: [Pass], after: [Pass]) -> Bool {
 }
 
 // Two passes are the same one if each is the other's nearest, and they're within reach.
-fn pair_up(before: [Pass], after: [Pass], reach: Int) -> List<Change> {
+pub fn pair_up(before: [Pass], after: [Pass], reach: Int) -> List<Change> {
   claim every pass in before { has_before(result, pass) }
   claim every pass in after { has_after(result, pass) }
   claim every change in result { change.is_among(before, after) }
   claim every change in result {
-    if change is :shifted(was, _, since) { since == was.span() }
+    if change is :shifted(was, now, since) {
+      since == was.span() and time_between(was, now) <= reach
+    }
   }
 
   claim keeps_pairs(result, before, after, reach)

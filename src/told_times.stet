@@ -48,3 +48,12 @@ pub fn add_listed(edit told: List<Told>, listed: [Pass]) {
     if times_of(told, pass) is none { told.push(Told(pass)) }
   }
 }
+
+// Takes the times in a line about the pass.
+pub fn retell(edit told: List<Told>, pass: Pass) {
+  claim times_of(told, pass) == pass.span()
+  claim every known in old told { known.pass == pass.span() or told.has(known) }
+
+  told.retain(known => known.pass != pass.span())
+  told.push(Told(pass))
+}

@@ -3,6 +3,7 @@ import time
 import ./agenda { Agenda, Slot }
 import ./forecast { Forecast }
 import ./passes { Pass, Stay }
+import ./rebooking { Rebooking }
 import ./shifts { Change }
 import ./tle { CatalogNumber, Satellite }
 
@@ -28,6 +29,21 @@ pub fn report(predicted: Forecast) -> Text {
 fn report_line(predicted: Forecast, station: Str, change: Change) -> Text {
   (word, details) = describe_change(change)
   "{word}: {title(Satellite(predicted.set))} at {station}: {details}\n"
+}
+
+// One line for each change of booking, and nothing else.
+pub fn booking_report(rebookings: [Rebooking]) -> Text {
+  claim result.bytes == rebookings.flat_map(rebooking => booking_line(rebooking).bytes)
+
+  var text = ""
+  for rebooking in rebookings { text.add(booking_line(rebooking)) }
+  text
+}
+
+fn booking_line(rebooking: Rebooking) -> Text {
+  word = if rebooking.is_booked { "booked" } else { "unbooked" }
+  details = describe(rebooking.change.pass())
+  "{word}: {title(rebooking.satellite)} at {rebooking.station}: {details}\n"
 }
 
 // Every pass of the day, station by station.
