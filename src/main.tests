@@ -1258,6 +1258,8 @@ test "changes of booking are reported whatever the threshold, and set told times
   })
 }
 
+const first_set_lines: List<Text> = ["un{lowered_lines[1]}", "{lowered_lines[2].trim_prefix("un")}"]
+
 test "a first set gives lines for the passes that it affects, and not for its own" with scenarios {
   at_noon(() => {
     process = start_booking("{beta}{gamma}")
@@ -1269,8 +1271,7 @@ test "a first set gives lines for the passes that it affects, and not for its ow
       "no elements for 00007",
     ]
 
-    expect lines_after(process, example_newer)
-      == ["un{lowered_lines[1]}", "{lowered_lines[2].trim_prefix("un")}"]
+    expect lines_after(process, example_newer) == first_set_lines
     expect agenda().ends_with("Z\n\n{first_agenda}")
   })
 }
@@ -1302,5 +1303,73 @@ test "a booked pass that's gone is dropped, and then unbooked with its previous 
     printed = lines_after(process, fallen)
     expect printed.has("dropped: {gone}")
     expect printed.last_items(3) == ["unbooked: {gone}", lowered_lines[1], lowered_lines[2]]
+  })
+}
+
+test "after a signal at any point of an update, each line is printed once, or again after a kill"
+    with scenarios {
+  set_time_limit(120s)
+  operation = each(1..=110)
+  is_kill = each(false, true)
+  is_first_set = each(false, true)
+  at_noon(() => {
+    first = start_booking(if is_first_set { "{beta}{gamma}" } else { trio })
+    write_file("in/update.tle", if is_first_set { example_newer } else { lowered })
+    signal: unix.SignalKind = if is_kill { :kill } else { stop_signals[operation % 3] }
+    (_, paused) =
+      sim.pause_at_file_operation(operation, 1m, () => wait(3s), _ => first.signal(signal))
+    if operation == 110 { expect paused is none }  // So no operation was left out.
+    if paused is none { first.signal(signal) }
+    expect first.wait_for_exit(5s) is not none
+
+    second = start_command(with_wanted)
+    wait(2s)
+    report = (if is_first_set { first_set_lines } else { lowered_lines }).join("\n") + "\n"
+    printed = first.stdout() + second.stdout()
+    expect printed == report or (is_kill and printed == report + report)
+  })
+}
+
+test "whatever fails, no change of booking is lost, and the agenda is whole" with scenarios {
+  set_time_limit(120s)
+  at_noon(() => {
+    first = start_booking()
+    write_file("in/update.tle", lowered)
+    simulate(() => wait(3s))
+    first.signal(:kill)
+    _ = first.wait_for_exit(5s)
+    expect agenda().starts_with("Agenda from") and agenda().ends_with("Harbor\n  no passes\n")
+
+    write_file("in/update.tle", lowered)
+    second = start_command(with_wanted)
+    wait(3s)
+    expect [first, second].any(process => process.stdout() == lowered_lines.join("\n") + "\n")
+    expect afternoon_lines(second, redated("27007.00060000", " 93.4000")) == []
+  })
+}
+
+test "changes of booking that couldn't be written go by the next run's options" with scenarios {
+  has_agenda = each(false, true)
+  at_noon(() => {
+    first = start_booking()
+    first.close_output()
+    copy_in("update.tle", lowered)
+    expect first.wait_for_exit(5s) == 1
+
+    var process = start_command(if has_agenda { with_wanted } else { arguments })
+    wait(2s)
+    expect process.stdout() == if has_agenda { lowered_lines.join("\n") + "\n" } else { "" }
+    restart(edit process, with_wanted)
+  })
+}
+
+test "an older catalog's bookings are counted from its reported set" with scenarios {
+  is_pending = each(false, true)
+  at_noon(() => {
+    write_older_catalog(if is_pending { lowered } else { example_newer }, example_newer)
+    write_file("wanted.csv", wanted_csv)
+    process = start_command(with_wanted)
+    wait(2s)
+    expect process.stdout() == if is_pending { "{lowered_lines[0]}\n" } else { "" }
   })
 }
