@@ -31,11 +31,11 @@ def set_up(stations):
 
 
 @contextlib.contextmanager
-def running():
+def running(*options):
     """Runs the program, with its output in the files `out` and `log`."""
     arguments = "in --stations stations.csv --state state --threshold 30s".split()
     with open("out", "w") as out, open("log", "w") as log:
-        process = subprocess.Popen([os.environ["PROGRAM"], *arguments], stdout=out, stderr=log)
+        process = subprocess.Popen([os.environ["PROGRAM"], *arguments, *options], stdout=out, stderr=log)
     try:
         wait_for(lambda: "started" in read("log"))
         yield process
