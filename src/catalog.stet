@@ -158,6 +158,11 @@ pub fn Entry.is_pending(self) -> Bool {
   @reported is not some(set) or set.line1 != @newest.line1 or set.line2 != @newest.line2
 }
 
+// Whether they've improved since the last changes of booking were reported.
+pub fn Entry.may_change_bookings(self) -> Bool {
+  @booked is not some(set) or set.line1 != @newest.line1 or set.line2 != @newest.line2
+}
+
 pub fn Catalog.mark_reported(
   edit self,
   satellite: CatalogNumber,

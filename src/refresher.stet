@@ -213,7 +213,7 @@ fn refresh(
     starts.schedules[satellite] = predicted.day.from
   }
 
-  if plan.wanted is some(wishes) and (starts.agenda is none or wishes.has_any(satellites)) {
+  if plan.wanted is some(wishes) and (starts.agenda is none or has_update(wishes, held)) {
     found = take_survey(held, wishes, plan.sites)
     publish_agenda(edit held, edit starts, found, state, plan)
     report_bookings(edit held, found, plan.sites)
@@ -221,6 +221,12 @@ fn refresh(
 
   held.mark_booked()
   state.save(held)
+}
+
+fn has_update(wishes: Wanted, held: Catalog) -> Bool {
+  wishes.rows.any(
+    row => held.entries.get(row.satellite) is some(entry) and entry.may_change_bookings()
+  )
 }
 
 fn take_survey(held: Catalog, wishes: Wanted, sites: [Station]) -> Survey {

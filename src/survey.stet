@@ -44,11 +44,7 @@ pub fn Survey.new(take wanted: Wanted, now: Moment) -> Survey {
 pub fn Survey.add(edit self, entry: Entry, rows: [Int], sites: [Station]) {
   span = @day.widened(margin)
   var newest = Track(entry.newest)
-  var earlier = if entry.booked == entry.newest {
-    none
-  } else {
-    entry.booked.map(set => Track(set))
-  }
+  var earlier = if entry.may_change_bookings() { entry.booked.map(set => Track(set)) } else { none }
 
   for index in rows {
     row = @wanted.rows[index]

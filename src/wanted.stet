@@ -32,10 +32,6 @@ pub fn Wanted.rows_by_satellite(self) -> Map<CatalogNumber, List<Int>> {
   List.filled_by(@rows.size, index => index).group_by(index => @rows[index].satellite)
 }
 
-pub fn Wanted.has_any(self, satellites: [CatalogNumber]) -> Bool {
-  Set.of(@rows.map(row => row.satellite)).has_any(Set.of(satellites))
-}
-
 pub fn parse(text: Str, sites: [Station]) -> List<Row> {
   listed = csv.decode<Cells>(text, ',', csv.RecordOptions { trim_cells: true }) catch e {
     fail InvalidRows { reason: "{e}" }
