@@ -1,4 +1,5 @@
 // Each station's wanted passes of the next day, and which of them get its antenna.
+import ./booking { is_clash }
 import ./horizon { Azimuth }
 import ./passes { Pass, Span }
 import ./stations { Station }
@@ -21,6 +22,15 @@ pub fn Agenda.new(found: Survey, sites: [Station]) -> Agenda {
 }
 
 fn Page.new(found: Survey, station: Str) -> Page {
+  // The antenna is never needed for two passes at once.
+  claim every i, later in result.slots {
+    every earlier in result.slots[..i] {
+      if earlier.skipped_for is none and later.skipped_for is none {
+        not is_clash(earlier.pass, later.pass, found.wanted.turnaround.seconds())
+      }
+    }
+  }
+
   var listed = found.book_at(station, :newest)
   listed.retain(decision => decision.request.pass.span().overlaps(found.day))
   listed.sort_by(decision => (decision.request.pass.rise, decision.request.row))

@@ -51,7 +51,27 @@ pub fn book(requests: [Request], turnaround: Size) -> List<Decision> {
 
   // However many requests there are, only so many passes fit in a few days, so `booked` is short.
   var decisions = List<Decision>(), booked = List<Request>()
-  for request in requests.sorted_by(request => (request.row, request.pass.rise)) {
+  ranked = requests.sorted_by(request => (request.row, request.pass.rise))
+  for done, request in ranked {
+    invariant identical(decisions.map(decision => decision.request), ranked[..done])
+    invariant every i, later in booked {
+      every earlier in booked[..i] { not outranks(later, earlier) }
+    }
+
+    invariant every other in booked {
+      every next in ranked[done..] { not outranks(next, other) }
+    }
+
+    invariant every other in booked {
+      any decision in decisions { decision.is_booked() and identical(decision.request, other) }
+    }
+
+    invariant every decision in decisions {
+      if decision.is_booked() {
+        any other in booked { identical(decision.request, other) }
+      }
+    }
+
     skipped_for: Request? =
       booked.first_where(other => clashes(other.pass, request.pass, turnaround))
     if skipped_for is none { booked.push(request) }

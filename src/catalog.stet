@@ -40,16 +40,32 @@ pub spec fn Catalog.is_no_older_than(self, other: Catalog) -> Bool {
   every _, entry in other.entries { @has_caught_up_with(entry.newest) }
 }
 
+pub proof fn no_older_in_turn(latest: Catalog, middle: Catalog, first: Catalog) {
+  claim if latest.is_no_older_than(middle) and middle.is_no_older_than(first) {
+    latest.is_no_older_than(first)
+  }
+}
+
 pub spec fn Catalog.has_caught_up_with(self, set: ElementSet) -> Bool {
   @entries.get(set.satellite) is some(entry) and entry.newest.epoch >= set.epoch
 }
 
+pub spec fn Catalog.has_reported_sets_of(self, other: Catalog) -> Bool {
+  every _, entry in other.entries {
+    if entry.reported is some(set) {
+      @entries.get(entry.newest.satellite) is some(own) and own.newest.epoch >= set.epoch
+    }
+  }
+}
+
 // Only told times differ.
 pub spec fn Catalog.has_same_sets(self, other: Catalog) -> Bool {
-  @entries.keys() == other.entries.keys() and every satellite, before in other.entries {
-    @entries.get(satellite) is some(after)
-      and identical(after, Entry { ..before, told: after.told })
-  }
+  @is_no_older_than(other)
+    and other.is_no_older_than(self)
+    and every satellite, before in other.entries {
+      @entries.get(satellite) is some(after)
+        and identical(after, Entry { ..before, told: after.told })
+    }
 }
 
 // The operators have the times of every satellite's newest set.
@@ -57,8 +73,16 @@ pub spec fn Catalog.is_all_reported(self) -> Bool {
   every _, entry in @entries { entry.is_reported() }
 }
 
+// They've also had every change of booking that those sets make.
+pub spec fn Catalog.is_all_booked(self) -> Bool {
+  every _, entry in @entries { entry.booked is some(set) and identical(set, entry.newest) }
+}
+
 pub spec fn Entry.is_reported(self) -> Bool {
-  @reported is some(set) and set.line1 == @newest.line1 and set.line2 == @newest.line2
+  @reported is some(set)
+    and set.epoch == @newest.epoch
+    and set.line1 == @newest.line1
+    and set.line2 == @newest.line2
 }
 
 // The file that gave the held set no longer has it, and has this other one with the same epoch.
@@ -154,13 +178,16 @@ pub fn Catalog.learn_sources(edit self, file: Str, sets: [ElementSet]) -> Bool {
 }
 
 // Whether the satellite's elements have improved since the operators were last told about it.
-pub fn Entry.is_pending(self) -> Bool {
-  @reported is not some(set) or set.line1 != @newest.line1 or set.line2 != @newest.line2
-}
+pub fn Entry.is_pending(self) -> Bool { @reported is not some(set) or not @has_lines_of(set) }
 
 // Whether they've improved since the last changes of booking were reported.
 pub fn Entry.may_change_bookings(self) -> Bool {
-  @booked is not some(set) or set.line1 != @newest.line1 or set.line2 != @newest.line2
+  @booked is not some(set) or not @has_lines_of(set)
+}
+
+// The lines settle the epoch too, but the proofs don't know that.
+fn Entry.has_lines_of(self, set: ElementSet) -> Bool {
+  set.epoch == @newest.epoch and set.line1 == @newest.line1 and set.line2 == @newest.line2
 }
 
 pub fn Catalog.mark_reported(

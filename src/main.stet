@@ -5,6 +5,7 @@ import io
 import sockets
 import system
 import tasks
+import ./booking
 import ./forecast { Forecast, Threshold }
 import ./inbox { Inbox }
 import ./rebooking
@@ -39,6 +40,13 @@ claim before Forecast.new(_, sites, now, threshold) {
     and (any stations.parse(_) returned listed { identical(sites, listed) })
     and last Clock.now returned time
     and time == now
+}
+
+// Every booking is by the operators' turnaround.
+claim before booking.book(_, turnaround) {
+  any cli.read<Options>(_, _, _, _, _) returned options {
+    turnaround == options.turnaround.seconds()
+  }
 }
 
 // Nothing is printed but the report of the latest forecast, the latest changes of booking, and the

@@ -3,6 +3,7 @@ import io
 import logging
 import tasks
 import ./agenda { Agenda }
+import ./booking
 import ./catalog { Catalog, Origin }
 import ./forecast { Forecast, Threshold }
 import ./inbox { Inbox }
@@ -41,6 +42,23 @@ pub fn run(edit arrivals: Inbox, state: StateFolder, plan: Plan) {
       or any StateFolder.save(_, saved) returned _ { saved.has_caught_up_with(entry.newest) }
   }
 
+  claim before Survey.add(_, entry, _, _) {
+    (any StateFolder.load(_) returned loaded { loaded.has_caught_up_with(entry.newest) })
+      or any StateFolder.save(_, saved) returned _ { saved.has_caught_up_with(entry.newest) }
+  }
+
+  // Everything is worked out by the plan.
+  claim before Forecast.new(_, sites, start, threshold) {
+    identical(sites, plan.sites)
+      and threshold == plan.threshold
+      and last Clock.now returned time
+      and time == start
+  }
+
+  claim before booking.book(_, turnaround) {
+    plan.wanted is some(wishes) and turnaround == wishes.turnaround.seconds()
+  }
+
   if plan.wanted is none { state.remove_agenda() }
   var held = state.load()
   logging.info("started", [
@@ -61,7 +79,7 @@ pub fn run(edit arrivals: Inbox, state: StateFolder, plan: Plan) {
 }
 
 fn keep_refreshing(edit held: Catalog, edit arrivals: Inbox, state: StateFolder, plan: Plan) {
-  // A satellite counts as reported, and its told times change, only once the report on its sets has
+  // A satellite counts as reported, and gets the told times from its report, only once that has
   // been written out.
   claim before Catalog.mark_reported(current, marked, told) {
     last Forecast.new(entry, _, _, _) returned predicted
@@ -89,24 +107,50 @@ fn keep_refreshing(edit held: Catalog, edit arrivals: Inbox, state: StateFolder,
 
   while not tasks.is_canceled() {
     invariant held.is_no_older_than(old held)
+    invariant any StateFolder.save(_, saved) returned _ { saved.is_no_older_than(held) }
 
-    var has_new_sources = false
-    arrivals.collect((file, contents) => {
-      invariant held.is_no_older_than(old held)
+    spec before = held
+    take_in_arrivals(edit held, edit arrivals, state)
+    proof catalog.no_older_in_turn(held, before, old held)
 
-      if take_in(edit held, file, contents) { has_new_sources = true }
-    })
-
-    if has_new_sources { state.save(held) }
+    spec arrived = held
     refresh_pending(edit held, edit starts, state, plan)
+    proof catalog.no_older_in_turn(held, arrived, old held)
+    prove if identical(held, arrived) { before.is_no_older_than(held) }
+    prove any StateFolder.save(_, saved) returned _ { saved.is_no_older_than(held) }
+
+    spec refreshed = held
     is_renewed = renew(edit held, edit starts, state, plan)
+    prove held.is_no_older_than(refreshed) and refreshed.is_no_older_than(held)
+    proof catalog.no_older_in_turn(held, refreshed, old held)
     arrivals.wait(is_busy: not is_renewed)
   }
+}
+
+fn take_in_arrivals(edit held: Catalog, edit arrivals: Inbox, state: StateFolder) {
+  claim held.is_no_older_than(old held) and (old held).has_reported_sets_of(held)
+  claim before StateFolder.save(_, saved) { saved.is_no_older_than(old held) }
+
+  var has_new_sources = false
+  arrivals.collect((file, contents) => {
+    invariant held.is_no_older_than(old held)
+    invariant (old held).has_reported_sets_of(held)
+
+    if take_in(edit held, file, contents) { has_new_sources = true }
+  })
+
+  if has_new_sources { state.save(held) }
 }
 
 fn refresh_pending(edit held: Catalog, edit starts: Starts, state: StateFolder, plan: Plan) {
   claim if succeeds { held.is_all_reported() }
   claim held.is_no_older_than(old held)
+  claim if succeeds {
+    identical(held, old held)
+      or any StateFolder.save(_, saved) returned _ { saved.is_no_older_than(held) }
+  }
+
+  claim before StateFolder.save(_, saved) { saved.is_no_older_than(old held) }
 
   pending =
     held.entries.filter_map((satellite, entry) => if entry.is_pending() { satellite } else { none })
@@ -121,6 +165,12 @@ fn refresh_pending(edit held: Catalog, edit starts: Starts, state: StateFolder, 
 // Returns whether this file has become the source of a held set that had none.
 fn take_in(edit held: Catalog, file: Str, contents: Contents) -> Bool {
   claim held.is_no_older_than(old held)
+  claim every satellite, entry in held.entries {
+    entry.reported is none
+      or ((old held).entries.get(satellite) is some(before)
+        and identical(entry.reported, before.reported))
+  }
+
   claim last Clock.now returned now
     and every set in contents.sets { set.epoch > now + 168h or held.has_caught_up_with(set) }
 
@@ -191,11 +241,24 @@ fn refresh(
   state: StateFolder,
   plan: Plan,
 ) {
+  proved require every satellite, entry in held.entries {
+    entry.is_reported() or satellites.has(satellite)
+  }
+
   claim held.is_no_older_than(old held)
+  claim if succeeds { held.is_all_reported() and held.is_all_booked() }
+  claim before StateFolder.save(_, saved) { saved.is_no_older_than(old held) }
   claim if succeeds {
-    every satellite, entry in held.entries {
-      entry.is_reported()
-        or (not satellites.has(satellite) and identical((old held).entries.get(satellite), entry))
+    last StateFolder.save(_, saved) returned _ and identical(saved, held)
+  }
+
+  // No wanted satellite's bookings are counted from its new set until their changes are written
+  // out.
+  claim before Catalog.mark_booked(current) {
+    if plan.wanted is some(wishes) and has_update(wishes, current) {
+      last rebooking.find returned changes
+        and last io.write_stdout(written) returned _
+        and written == wording.booking_report(changes).bytes
     }
   }
 
@@ -246,6 +309,8 @@ fn publish_agenda(
   state: StateFolder,
   plan: Plan,
 ) {
+  claim held.has_same_sets(old held)
+
   listed = Agenda(found, plan.sites)
   state.save_agenda(wording.agenda_text(listed))
   starts.agenda = found.day.from
@@ -257,6 +322,8 @@ fn publish_agenda(
 }
 
 fn report_bookings(edit held: Catalog, found: Survey, sites: [Station]) {
+  claim held.has_same_sets(old held)
+
   rebookings = rebooking.find(found, sites)
   io.write_stdout(wording.booking_report(rebookings))
   for line in rebookings {
@@ -283,7 +350,15 @@ fn publish(predicted: Forecast, state: StateFolder) {
 // Rewrites the files that are due. Returns false if it had to leave some for the next call.
 fn renew(edit held: Catalog, edit starts: Starts, state: StateFolder, plan: Plan) -> Bool {
   claim never uses Stdout
-  claim held.is_no_older_than(old held)
+  claim held.has_same_sets(old held)
+  claim before StateFolder.save(_, saved) { saved.is_no_older_than(old held) }
+  claim before Catalog.set_told(current, renewed, told) {
+    last Forecast.new(entry, _, _, _) returned predicted
+      and identical(entry, current.entries[renewed])
+      and identical(told, predicted.told())
+  }
+
+  claim Catalog.retell never called
 
   is_agenda_due = starts.is_agenda_due(Clock.now())
   if is_agenda_due and plan.wanted is some(wishes) {
@@ -294,7 +369,7 @@ fn renew(edit held: Catalog, edit starts: Starts, state: StateFolder, plan: Plan
   due = starts.due_schedules(Clock.now())
   deadline = Clock.monotonic() + renewal_slice
   for satellite in due {
-    invariant held.is_no_older_than(old held)
+    invariant held.has_same_sets(old held)
 
     if not tasks.yield_now() { fail Stopped {} }
     if Clock.monotonic() > deadline { return false }
