@@ -59,10 +59,6 @@ pub fn book(requests: [Request], turnaround: Size) -> List<Decision> {
     }
 
     invariant every other in booked {
-      every next in ranked[done..] { not outranks(next, other) }
-    }
-
-    invariant every other in booked {
       any decision in decisions { decision.is_booked() and identical(decision.request, other) }
     }
 

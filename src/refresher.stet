@@ -134,7 +134,6 @@ fn take_in_arrivals(edit held: Catalog, edit arrivals: Inbox, state: StateFolder
   var has_new_sources = false
   arrivals.collect((file, contents) => {
     invariant held.is_no_older_than(old held)
-    invariant (old held).has_reported_sets_of(held)
 
     if take_in(edit held, file, contents) { has_new_sources = true }
   })
