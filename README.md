@@ -1,16 +1,18 @@
 # Pass Forecast Refresher
 Watches a folder where two-line element sets (TLEs) land. When a satellite's elements improve, it
 recomputes the next 24 hours of passes for each ground station, and prints the passes whose rise or
-set moved by more than your threshold. It runs on Linux until it's stopped.
+set moved by more than your threshold. It can also keep an agenda that books each station's antenna.
+It runs on Linux until it's stopped.
 
 ## Try it
 `stet build` writes the program to tmp/main. The satellite in examples/ is made up.
 
     mkdir -p tmp/incoming
-    tmp/main tmp/incoming --stations examples/stations.csv --state tmp/state --threshold 30s &
+    tmp/main tmp/incoming --stations examples/stations.csv --state tmp/state --threshold 30s \
+      --wanted examples/wanted.csv --turnaround 2m &
     cp examples/older.tle tmp/incoming; sleep 3
     cp examples/newer.tle tmp/incoming; sleep 3
-    cat tmp/state/passes/99001.txt
+    cat tmp/state/passes/99001.txt tmp/state/agenda.txt
     kill $!
 
 The second copy prints a line like this for each pass that moved, with its new times in UTC:
@@ -18,17 +20,20 @@ The second copy prints a line like this for each pass that moved, with its new t
     shifted: DEMOSAT (99001) at Hilltop: rise 2027-01-07T16:20:59Z (+48s), peak 60.1° 2027-01-07T16:31:53Z, set 2027-01-07T16:42:48Z (+52s)
 
 A pass's *told times* are those in the last line about it or, before any line, in the first schedule
-that listed it. At an update, a pass that's more than the threshold from them gets a line with both
-moves counted from them, so small moves can't add up unnoticed. Any other pass is compared with the
-previous set. A pass has one line at most for each update.
+or agenda that listed it. At an update, a pass that's more than the threshold from them gets a line with
+both moves counted from them, so small moves can't add up unnoticed. Any other pass is compared with the
+previous set. A pass has one such line at most for each update, and may have one about its booking too.
 
 | Where | What |
 |-|-|
 | `--stations` | A CSV file of `name,latitude,longitude,altitude_m`, in degrees north and east. It's read at the start |
 | `--threshold` | A whole number of seconds, written as `30s` or `2m` |
-| Standard output | A `shifted` line for each pass that moved, and an `added` or `dropped` line for each that appeared or disappeared |
+| `--wanted` | An optional CSV file of `station,satellite,least_peak`: a listed station, a catalog number, and degrees from 0 to 90. It's read at the start |
+| `--turnaround` | The time that an antenna needs between passes, written like the threshold, from `0s` (the default) to `30m` |
+| Standard output | A `shifted` line for each pass that moved, and an `added` or `dropped` line for each that appeared or disappeared. Then a `booked` or `unbooked` line for each whose booking changed |
 | Standard error | The log of sets that were accepted, superseded or rejected. It also warns of an epoch that's in the future or over 30 days old, and of a file that's kept open for ten minutes |
-| STATE/passes/NUMBER.txt | A satellite's passes at every station. It's rewritten when the elements improve, and at each start |
+| STATE/passes/NUMBER.txt | A satellite's passes at every station. It's rewritten when the elements improve, at each start, and when it's an hour old |
+| STATE/agenda.txt | Each station's wanted passes. It's rewritten when a wanted satellite's elements improve, at each start, and when it's an hour old. A start without `--wanted` removes it |
 | STATE/catalog.json | The newest set for each satellite, with its file's name and its told times. To take back a wrong one, stop the program, delete or mend its file in the watched folder, and remove that satellite's entry here and its schedule. Its next set counts as its first, so no report corrects the wrong one |
 
 An overwrite in place that stops early can leave a mixture of two sets that passes both checksums.
@@ -37,7 +42,28 @@ until it's corrected, and one with a later epoch stays.
 
 Orbits follow SGP4, with its deep-space terms. Rise and set are at the geometric horizon, to the
 second. A thousand satellites at ten stations take under ten seconds, and 30,000 at five take about
-two and a half minutes, with 250 MB of memory and a catalog of 55 MB.
+two and a half minutes, with 250 MB of memory and a catalog of 57 MB.
+
+## The agenda
+A pass is wanted if its peak, as printed, is at least its row's `least_peak`. Two passes at a station
+clash if the later rise minus the earlier set is less than the turnaround. Wanted passes rank by row, and
+then by rise. In that order, each is booked unless it clashes with one that's booked already, and it's
+then skipped for the highest-ranking such one. Passes within 24 hours of the day take part too.
+
+    Hilltop
+      booked DEMOSAT (99001): rise 2027-01-07T16:20:59Z, peak 60.1° 2027-01-07T16:31:53Z, set 2027-01-07T16:42:48Z, azimuth 139° to 341°
+      skipped BETA (99002): rise 2027-01-07T16:36:29Z, peak 70.3° 2027-01-07T16:47:29Z, set 2027-01-07T16:58:30Z, azimuth 146° to 341°, for DEMOSAT (99001)
+      no elements for 00007
+
+Azimuths are at the rise and the set, clockwise from north. One satellite's update can take the antenna
+from another, so whatever the threshold, its output ends with a line for each pass of the day that's newly
+booked, or was booked and is now skipped, too low or gone:
+
+    unbooked: DEMOSAT (99001) at Hilltop: rise 2027-01-07T16:20:36Z, peak 59.8° 2027-01-07T16:31:30Z, set 2027-01-07T16:42:25Z
+    booked: BETA (99002) at Hilltop: rise 2027-01-07T16:36:29Z, peak 70.3° 2027-01-07T16:47:29Z, set 2027-01-07T16:58:30Z
+
+Each agenda is worked out afresh, which takes about 2 ms for each row of the wanted file. New sets wait
+meanwhile.
 
 ## What's proved
 **Which sets are used**
@@ -74,11 +100,28 @@ two and a half minutes, with 250 MB of memory and a catalog of 55 MB.
   shift, and never as added or dropped. Its told times then become the new ones, and otherwise stay.
   That "near enough" is half an orbit, that the told times come first in counting the moves, and that
   the forecast keeps this pairing and these told times, is only tested.
+- A pass with told times that isn't over, and is less than a week beyond the day, gets a line unless the
+  new set has one within the threshold of those times.
 - Apart from the help, standard output gets only reports, each with one line for each change. What a
   line says is only tested.
 - The main loop marks a satellite as reported only after writing its report to standard output, and
   doesn't wait for more files while any satellite is unreported. That the next run makes the reports
   that a stopped one left is only tested.
+
+**Booking and renewal**
+- No two passes that an agenda shows as booked at a station clash, by the value of `--turnaround`.
+- Each pass that's put up for booking is either booked, or skipped for the highest-ranking booked one that
+  it clashes with, which doesn't rank below it. Choosing the wanted passes, and naming the right satellite
+  in the agenda, is only tested.
+- If an old and a new pass are matched as for a shift, they're picked for a line exactly when one is in the
+  day and just one is booked. A booked pass of the day isn't picked only if the other sets have a booked
+  one near it. Telling this comparison which passes are booked, and turning its picks into lines, is only
+  tested.
+- A wanted satellite's bookings are counted from its new set only after the changes of booking have been
+  written to standard output. That the next run prints those that a stopped one left is only tested.
+- Renewal writes nothing to standard output, and changes no set. The forecast behind a renewed schedule
+  keeps the told times of every pass that isn't over. That a renewed agenda keeps them too, and when
+  renewal happens, is only tested.
 
 ## What's only tested
 - Positions, against SGP4's standard test cases. The model matches them to a centimeter, but the
@@ -89,11 +132,13 @@ two and a half minutes, with 250 MB of memory and a catalog of 55 MB.
   the schedules, at thresholds a second apart.
 - Told times, against a reader who sees only the lines and the schedules, through drawn updates, pauses,
   restarts and crashes.
-- Opening a catalog that has no file names or told times, and the log's warnings.
+- The agenda and the changes of booking, against a plain model, with drawn rows, updates and times. That
+  time alone doesn't change a booking, and the azimuths.
+- Opening an older catalog, and the log's warnings.
 - Waiting for a copy to finish, and surviving signals, kills, power cuts and a full disk, on a
   simulated machine. A copy is started at each step of a read, and a signal is sent at each step of
-  a refresh. The scripts in test/ add real files and signals, and need Python 3.
+  a refresh and of a change of booking. The scripts in test/ add real files and signals, and need Python 3.
 
 ## What's checked as it runs
-The ranges of `--threshold` and of the stations' fields are checked at the start. Nothing is proved
-about panics: a bad index or an overflow would stop the program, as a crash does.
+The ranges of `--threshold`, `--turnaround` and the two CSV files' fields are checked at the start.
+Nothing is proved about panics: a bad index or an overflow would stop the program, as a crash does.
