@@ -223,6 +223,11 @@ pub fn Catalog.mark_booked(edit self) {
   for _, edit entry in @entries { entry.booked = entry.newest }
 }
 
+// For a catalog that's being loaded.
+pub fn Catalog.restore_booked(edit self, satellite: CatalogNumber, take set: ElementSet?) {
+  @entries[satellite].booked = set
+}
+
 // For a schedule that's been renewed.
 pub fn Catalog.set_told(edit self, satellite: CatalogNumber, take told: Map<Text, List<Told>>) {
   require @entries.has(satellite)

@@ -86,12 +86,7 @@ fn restore(saved: SavedCatalog, current: [SavedStation]) -> Catalog {
   unchanged = Set.of(saved.stations.filter(site => current.has(site)).map(site => site.name))
   var restored = Catalog.new()
   for entry in saved.satellites {
-    if entry.booked_set() is some(lines) { _ = restored.offer(lines.parse(), entry.origin()) }
-  }
-
-  restored.mark_booked()
-  for entry in saved.satellites {
-    origin = entry.origin()
+    origin: Origin? = if entry.source is some(file) { Origin { file, sets: [] } } else { none }
     if entry.reported is some(lines) {
       reported = lines.parse()
       _ = restored.offer(reported, origin)
@@ -101,21 +96,18 @@ fn restore(saved: SavedCatalog, current: [SavedStation]) -> Catalog {
       )
     }
 
-    _ = restored.offer(entry.newest.parse(), origin)
+    newest = entry.newest.parse()
+    _ = restored.offer(newest, origin)
+    booked: ElementSet? = match entry.booked {
+      :as_reported => restored.entries[newest.satellite].reported
+      :earlier(some(lines)) => lines.parse()
+      :earlier(none) => none
+    }
+
+    restored.restore_booked(newest.satellite, booked)
   }
 
   restored
-}
-
-fn SavedEntry.origin(self) -> Origin? {
-  if @source is some(file) { Origin { file, sets: [] } } else { none }
-}
-
-fn SavedEntry.booked_set(self) -> SavedSet? {
-  match @booked {
-    :as_reported => @reported
-    :earlier(set) => set
-  }
 }
 
 fn unpack(packed: [u8], station_names: Set<Text>) -> Map<Text, List<Told>> {

@@ -52,6 +52,7 @@ test "the set that bookings are counted from is kept, even if it has since been 
   next = each(dated(1, 6), element_set(booked.line1, patched(booked.line2, 43, "100")))
   _ = held.offer(next, Origin { file: "a", sets: [next] })
   if each(false, true) { held.mark_reported(1, Map()) }
+  if each(false, true) { _ = held.offer(dated(1, 7)) }  // This leaves the entry with no source.
   folder.save(held)
   expect folder.load().entries == held.entries and held.entries[1].booked == booked
 }
