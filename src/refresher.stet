@@ -105,9 +105,10 @@ fn keep_refreshing(edit held: Catalog, edit arrivals: Inbox, state: StateFolder,
   var starts = Starts {}
   refresh(edit held, edit starts, held.entries.keys(), state, plan)
 
+  spec var on_disk = held
   while not tasks.is_canceled() {
-    invariant held.is_no_older_than(old held)
-    invariant any StateFolder.save(_, saved) returned _ { saved.is_no_older_than(held) }
+    invariant held.is_no_older_than(old held) and on_disk.is_no_older_than(held)
+    invariant any StateFolder.save(_, saved) returned _ { identical(saved, on_disk) }
 
     spec before = held
     take_in_arrivals(edit held, edit arrivals, state)
@@ -116,13 +117,21 @@ fn keep_refreshing(edit held: Catalog, edit arrivals: Inbox, state: StateFolder,
     spec arrived = held
     refresh_pending(edit held, edit starts, state, plan)
     proof catalog.no_older_in_turn(held, arrived, old held)
+
+    // Either no set was pending, or they've all just been saved.
     prove if identical(held, arrived) { before.is_no_older_than(held) }
-    prove any StateFolder.save(_, saved) returned _ { saved.is_no_older_than(held) }
+    proof catalog.no_older_in_turn(on_disk, before, held)
+    spec on_disk = if identical(held, arrived) { on_disk } else { held }
+    prove any StateFolder.save(_, saved) returned _ { identical(saved, on_disk) }
+    prove on_disk.is_no_older_than(held)
+    prove every set: ElementSet {
+      if held.has_caught_up_with(set) { on_disk.has_caught_up_with(set) }
+    }
 
     spec refreshed = held
     is_renewed = renew(edit held, edit starts, state, plan)
-    prove held.is_no_older_than(refreshed) and refreshed.is_no_older_than(held)
     proof catalog.no_older_in_turn(held, refreshed, old held)
+    proof catalog.no_older_in_turn(on_disk, refreshed, held)
     arrivals.wait(is_busy: not is_renewed)
   }
 }
@@ -146,7 +155,7 @@ fn refresh_pending(edit held: Catalog, edit starts: Starts, state: StateFolder, 
   claim held.is_no_older_than(old held)
   claim if succeeds {
     identical(held, old held)
-      or any StateFolder.save(_, saved) returned _ { saved.is_no_older_than(held) }
+      or any StateFolder.save(_, saved) returned _ { identical(saved, held) }
   }
 
   claim before StateFolder.save(_, saved) { saved.is_no_older_than(old held) }
@@ -246,6 +255,7 @@ fn refresh(
 
   claim held.is_no_older_than(old held)
   claim if succeeds { held.is_all_reported() and held.is_all_booked() }
+  claim before Survey.add(_, entry, _, _) { (old held).has_caught_up_with(entry.newest) }
   claim before StateFolder.save(_, saved) { saved.is_no_older_than(old held) }
   claim if succeeds {
     last StateFolder.save(_, saved) returned _ and identical(saved, held)
@@ -262,7 +272,7 @@ fn refresh(
   }
 
   for done, satellite in satellites {
-    invariant held.is_no_older_than(old held)
+    invariant held.is_no_older_than(old held) and (old held).is_no_older_than(held)
     invariant every other, entry in held.entries {
       entry.is_reported()
         or (not satellites[..done].has(other) and identical((old held).entries.get(other), entry))
@@ -292,6 +302,8 @@ fn has_update(wishes: Wanted, held: Catalog) -> Bool {
 }
 
 fn take_survey(held: Catalog, wishes: Wanted, sites: [Station]) -> Survey {
+  claim before Survey.add(_, entry, _, _) { held.has_caught_up_with(entry.newest) }
+
   var found = Survey(wishes, Clock.now())
   for satellite, rows in wishes.rows_by_satellite() {
     if not tasks.yield_now() { fail Stopped {} }
@@ -351,6 +363,15 @@ fn renew(edit held: Catalog, edit starts: Starts, state: StateFolder, plan: Plan
   claim never uses Stdout
   claim held.has_same_sets(old held)
   claim before StateFolder.save(_, saved) { saved.is_no_older_than(old held) }
+  claim before Forecast.new(entry, sites, start, threshold) {
+    (old held).has_caught_up_with(entry.newest)
+      and identical(sites, plan.sites)
+      and threshold == plan.threshold
+      and last Clock.now returned time
+      and time == start
+  }
+
+  claim before Survey.add(_, entry, _, _) { (old held).has_caught_up_with(entry.newest) }
   claim before Catalog.set_told(current, renewed, told) {
     last Forecast.new(entry, _, _, _) returned predicted
       and identical(entry, current.entries[renewed])
