@@ -1,21 +1,20 @@
 # Notes
 
 ## Open questions
-- **How long is "a stay of several days"?** A schedule calls a stay a pass when it can find both ends,
-  which for one of three or four days depends on the hour. Time alone mustn't change a booking, so
-  nothing that lasts over 48 hours is wanted, even where a schedule lists it as a pass.
-- **Should a told pass beyond the next day get `booked` and `unbooked` lines?** They're given only if
-  its previous or its new times are in the day. Otherwise the agenda that next lists it shows the change.
+- **Is a set that was copied in while the program was stopped part of "meanwhile"?** It's taken not to
+  be. A satellite that's no longer left out gets its schedule at the start, from the catalog's set. A
+  newer one that's waiting in the folder is then an update, with lines counted from that schedule.
 
 ## Rules that always hold
-1. An element set never replaces one with a later epoch for the same satellite, even after a restart.
-   Unchanged files that disagree never take turns.
+1. An element set never replaces one with a later epoch for the same satellite, even after a restart,
+   or while the satellite is left out. Unchanged files that disagree never take turns.
 2. A set that fails its line checksums, is missing lines or is half-written is never used, apart from
    the limit below.
 3. A shift is reported only when a rise or set time moves by more than the threshold, from the told
    times or from the previous set's.
 4. Every pass of the next day that moves by more than the threshold is reported, even if the program
-   is stopped before it gets there. A stay of several days doesn't count as a pass (see below).
+   is stopped before it gets there. A stay of several days doesn't count as a pass (see below), and
+   rule 10 comes first.
 5. Every reported pass rises before its peak, and peaks before it sets.
 6. After a satellite's report, none of its next day's passes is more than the threshold from its told
    times, even after a stop or a crash.
@@ -24,6 +23,10 @@
 8. When an update changes a booking of the next day, its line is printed, even after a stop or a crash.
    A satellite's first set gives no lines for its own passes.
 9. Renewal alone prints nothing, and changes no told times.
+10. A satellite that's left out by `--only-wanted` has no schedule, and no line is printed about it. A
+    later run that doesn't leave it out prints nothing about how it moved meanwhile, even after a crash.
+11. For a satellite that's never left out, the schedule and the lines are the same with `--only-wanted`
+    as without it.
 
 **The limit on rule 2.** An overwrite in place, which doesn't empty the file first, leaves new bytes
 followed by old ones if it stops early. That mixture is used as a real set whenever it's well-formed
@@ -68,8 +71,9 @@ and both checksums hold, wherever the writer stopped.
   give one report, from the last reported sets to the newest.
 - A pass that appears or disappears isn't a shift. It's reported as `added` or `dropped`, whatever the
   threshold.
-- Told times survive a stop or a crash. A start neither resets them nor prints anything new, even with
-  a lower threshold. If the catalog has none, they start from the set that was last reported.
+- Told times survive a stop or a crash. A start prints nothing new, even with a lower threshold, and
+  resets only those of the satellites that it leaves out. If an older catalog has none, they start from
+  the set that was last reported.
 - A station is known by its name. If it's new, or its latitude, longitude or altitude changed, its told
   times start from its next schedule.
 - A pass with told times gets its `shifted` and `dropped` lines until it's over, even if it has moved
@@ -79,6 +83,15 @@ and both checksums hold, wherever the writer stopped.
   for an update that's under way, and a long one pauses for new sets.
 - In the wanted file, a satellite may also have its Alpha-5 number. A file with no rows is allowed.
   `--turnaround` is checked even without `--wanted`.
+- A stay of over 48 hours is never wanted, even where a schedule lists it as a pass.
+- A pass whose previous and new times are both beyond the day gets no line about its booking. The
+  agenda that next lists it shows the change.
+- A left-out satellite's sets are still judged and kept in the catalog, and the `started` line counts
+  it. It gets none of the warnings above about a set that's accepted, ignored or already in the catalog.
+- A satellite that's no longer left out doesn't count as having a first set, so the start prints nothing
+  about the bookings that it takes from others, as with any other new row.
+- A file in STATE/passes is removed as a left-out satellite's schedule only if it has exactly that
+  schedule's name, and either the satellite is in the catalog or the file begins as a schedule does.
 - Passes more than 24 hours from the day take no part in booking. So time alone can still change a
   booking at the end of an unbroken chain of clashes that's longer than that.
 - The next day includes passes that are under way at its start or its end. They're followed for at
@@ -97,7 +110,7 @@ and both checksums hold, wherever the writer stopped.
   `unbooked` lines count as one more such report.
 - A report that a stop or a crash interrupted goes by the next run's options and wanted file. So a line
   that was printed may not be repeated, and its pass then keeps the told times from before that line.
-  Rules 3, 6 and 8 go by those options and times.
+  Rules 3, 4, 6 and 8 go by those options and times.
 - The exit code is 2 for a mistake in the options, the stations file or the wanted file. It's 1 if the
   watched folder is missing, another copy has the state folder, the catalog is damaged, or something
   can't be written.
