@@ -6,7 +6,7 @@ import ./told_times { Told }
 pub data Entry {
   newest: ElementSet,
   // The set behind the latest schedule, which new passes are compared with. It's none until the
-  // satellite's first forecast is out.
+  // satellite's first forecast is out. While the satellite is left out, it's the newest set.
   reported: ElementSet?,
   // The name of the file that gave the newest set. An older catalog doesn't have it.
   source: Text? = none,
@@ -68,7 +68,7 @@ pub spec fn Catalog.has_same_sets(self, other: Catalog) -> Bool {
     }
 }
 
-// The operators have the times of every satellite's newest set.
+// The operators have the times of every satellite's newest set, unless it's left out.
 pub spec fn Catalog.is_all_reported(self) -> Bool {
   every _, entry in @entries { entry.is_reported() }
 }
@@ -221,6 +221,14 @@ pub fn Catalog.mark_booked(edit self) {
   }
 
   for _, edit entry in @entries { entry.booked = entry.newest }
+}
+
+// Leaves nothing to report about the satellite, and no told times, so that it can start afresh.
+pub fn Catalog.leave_out(edit self, satellite: CatalogNumber) {
+  edit entry = @entries[satellite]
+  entry.reported = entry.newest
+  entry.booked = entry.newest
+  entry.told = Map()
 }
 
 // For a catalog that's being loaded.

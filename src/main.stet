@@ -1,5 +1,5 @@
 // pass-refresher FOLDER --stations FILE --state FOLDER --threshold DURATION
-//   [--wanted FILE] [--turnaround DURATION]
+//   [--wanted FILE [--only-wanted]] [--turnaround DURATION]
 import cli
 import io
 import sockets
@@ -23,7 +23,8 @@ data Options {
   threshold: Threshold,  // report a rise or set that moves by more than this, such as 30s
   wanted: cli.File?,  // a CSV file with the columns station, satellite and least_peak
   turnaround: Turnaround = 0s,  // the time that an antenna needs between passes, up to 30m
-}
+  only_wanted: Bool,  // leave out the satellites that have no row in the wanted file
+} where not only_wanted or wanted is not none, "--only-wanted needs --wanted"
 
 Options is cli.Cli {
   folder as "FOLDER"
@@ -82,6 +83,7 @@ fn serve(options: Options) -> u8 {
       }
     }
 
+    if options.only_wanted { plan.only = Set.of(rows.map(row => row.satellite)) }
     plan.wanted = Wanted { rows, turnaround: options.turnaround }
   }
 

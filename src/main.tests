@@ -1373,3 +1373,135 @@ test "an older catalog's bookings are counted from its reported set" with scenar
     expect process.stdout() == if is_pending { "{lowered_lines[0]}\n" } else { "" }
   })
 }
+
+const with_rows: Text = "{arguments} --wanted wanted.csv"
+const only_wanted: Text = "{with_rows} --only-wanted"
+const pair: Text = "{example_older}{beta}"
+const demosat_row = "Hilltop,99001,30\n"
+
+fn write_rows(rows: Str) {
+  write_file("wanted.csv", "station,satellite,least_peak\n{rows}")
+}
+
+// Starts the program with DEMOSAT and BETA, and a row for DEMOSAT alone.
+fn start_pair(options: Str = only_wanted) -> HostProcess {
+  write_rows(demosat_row)
+  start_with(pair, options)
+}
+
+fn beta_at(epoch: Str) -> Text { redated(epoch, " 38.5000", beta) }
+
+fn schedule_names() -> List<Text> {
+  main_host().run_function(() => {
+    io.list_names("state/passes") catch io.Error { reason: :missing, .. } { [] }
+  })
+}
+
+// A schedule or an agenda, without the second at which it was written.
+fn undated(text: Str) -> List<Text> {
+  text.lines()
+    .filter(line => not line.starts_with("Passes from") and not line.starts_with("Agenda from"))
+    .map(line => "{line}")
+}
+
+test "a satellite with no row gets no schedule, and isn't named in the log" with scenarios {
+  at_noon(() => {
+    process = start_pair()
+    expect schedule_names() == ["99001.txt"]
+    expect schedule(99001).contains("\nHilltop\n  rise")
+      and schedule(99001).contains("\nHarbor\n  rise")
+    expect process.stderr().contains(`accepted satellite="99001"`)
+    expect process.stderr().contains("read sets=2 rejected=0")
+    expect not process.stderr().contains("99002")
+
+    _plain = start_with(pair, with_rows.replace("--state state", "--state plain"))
+    expect undated(schedule(99001)) == undated(read_file("plain/passes/99001.txt") else "")
+    expect undated(agenda()) == undated(read_file("plain/agenda.txt") else "")
+  })
+}
+
+test "an update has lines for a wanted satellite at every station, and none for another"
+    with scenarios {
+  at_noon(() => {
+    process = start_pair()
+    lines = lines_after(process, example_newer + beta_at("27007.00100000"))
+    expect lines.size == 17 and schedule_names() == ["99001.txt"]
+    expect lines.count(line => line.starts_with("shifted: DEMOSAT (99001) at Hilltop: ")) == 10
+    expect lines.count(line => line.starts_with("shifted: DEMOSAT (99001) at Harbor: ")) == 7
+    expect lines[2]
+      == "shifted: DEMOSAT (99001) at Hilltop: rise 2027-01-07T16:20:59Z (+48s), peak 60.1° 2027-01-07T16:31:53Z, set 2027-01-07T16:42:48Z (+52s)"
+  })
+}
+
+test "a left-out satellite's rejected sets are logged" with scenarios {
+  (text, details) = each(
+    (beta.replace("100001\n", "100002\n"), `line=2 reason="line 2 fails its checksum"`),
+    (
+      beta_at("28007.00000000"),
+      `satellite="99002" epoch=2028-01-07T00:00:00.000Z reason="its epoch is more than seven days after the clock"`,
+    ),
+  )
+
+  at_noon(() => {
+    process = start_pair()
+    logged = process.stderr().size
+    copy_in("b", text)
+    expect process.stderr()[logged..]
+      == "warn: rejected {details} file=\"b\"\ninfo: read sets=0 rejected=1 file=\"b\"\n"
+  })
+}
+
+test "no good set of a left-out satellite is logged, however odd it is" with scenarios {
+  at_noon(() => {
+    mistyped = redated("28007.00000000", "348.5000", gamma)
+    write_older_catalog(mistyped, mistyped)
+    write_rows(demosat_row)
+    sets = [
+      beta_at("26300.00000000"),  // stale
+      copy beta,
+      redated("27007.00000000", " 39.0000", beta),  // other elements for that epoch
+      beta_at("27006.00000000"),                    // superseded
+      beta_at("27012.00000000"),                    // in the future
+    ]
+
+    process = start_with(sets.join(""), only_wanted)
+    expect process.stderr().lines()
+      == ["info: started stations=2 satellites=1", `info: read sets=5 rejected=0 file="all.tle"`]
+  })
+}
+
+test "a wanted file with no rows leaves out every satellite" with scenarios {
+  at_noon(() => {
+    write_rows("")
+    _process = start_with(pair, only_wanted)
+    expect schedule_names() == [] and bookings() == ["no passes", "no passes"]
+  })
+}
+
+test "--only-wanted needs --wanted, and takes no value" with scenarios {
+  at_noon(() => {
+    write_rows(demosat_row)
+    result = run_command("{arguments} --only-wanted")
+    expect result.exit_code == 2 and result.stderr.contains("--only-wanted needs --wanted")
+    expect run_command("{only_wanted}=yes").exit_code == 2
+  })
+}
+
+test "a satellite that's no longer left out starts afresh" with scenarios {
+  gets_row = each(false, true)
+  at_noon(() => {
+    var process = start_pair(with_rows)
+    restart(edit process, only_wanted)
+    copy_in("b", beta_at("27007.00100000"))
+    expect process.stdout() == ""
+
+    if gets_row { write_rows("{demosat_row}Harbor,99002,30\n") }
+    restart(edit process, if gets_row { only_wanted } else { with_rows })
+    (at_hilltop, _) = schedule(99002).cut_text("Harbor")
+    expect at_hilltop.lines()
+      .any(line => line.starts_with("  rise 2027-01-07T16:37:53Z") and line.ends_with("16:59:55Z"))
+    expect lines_after(process, beta_at("27007.00200000")).has(
+      "shifted: BETA (99002) at Hilltop: rise 2027-01-07T16:39:17Z (+84s), peak 72.3° 2027-01-07T16:50:18Z, set 2027-01-07T17:01:20Z (+85s)"
+    )
+  })
+}

@@ -17,7 +17,16 @@ import ./tle_file { Contents }
 import ./wanted { Wanted }
 import ./wording { satellite_id }
 
-pub data Plan { sites: List<Station>, threshold: Threshold, wanted: Wanted? }
+pub data Plan {
+  sites: List<Station>,
+  threshold: Threshold,
+  wanted: Wanted?,
+  only: Set<CatalogNumber>? = none,  // If this is given, all other satellites are left out.
+}
+
+fn Plan.leaves_out(self, satellite: CatalogNumber) -> Bool {
+  @only is some(satellites) and not satellites.has(satellite)
+}
 
 pub data Stopped {}
 
@@ -67,15 +76,25 @@ pub fn run(edit arrivals: Inbox, state: StateFolder, plan: Plan) {
   ])
 
   now = Clock.now()
-  for _, entry in held.entries {
+  for satellite, entry in held.entries {
+    if plan.leaves_out(satellite) { continue }
     if is_too_far_ahead(entry.newest, now) { warn_of_future(entry.newest) }
   }
 
+  if plan.only is not none { leave_out_unwanted(edit held, state, plan) }
   keep_refreshing(edit held, edit arrivals, state, plan) catch e {
     // Without this, the next run would repeat the reports that this one has just made.
     as_cleanup(() => state.save(held))
     fail e
   }
+}
+
+fn leave_out_unwanted(edit held: Catalog, state: StateFolder, plan: Plan) {
+  for satellite in held.entries.keys() {
+    if plan.leaves_out(satellite) { held.leave_out(satellite) }
+  }
+
+  state.save(held)
 }
 
 fn keep_refreshing(edit held: Catalog, edit arrivals: Inbox, state: StateFolder, plan: Plan) {
@@ -103,7 +122,8 @@ fn keep_refreshing(edit held: Catalog, edit arrivals: Inbox, state: StateFolder,
 
   // The stations may have changed since the last run, and that run may have left work undone.
   var starts = Starts {}
-  refresh(edit held, edit starts, held.entries.keys(), state, plan)
+  followed = held.entries.keys().filter(satellite => not plan.leaves_out(satellite))
+  refresh(edit held, edit starts, followed, state, plan)
 
   spec var on_disk = held
   while not tasks.is_canceled() {
@@ -111,7 +131,7 @@ fn keep_refreshing(edit held: Catalog, edit arrivals: Inbox, state: StateFolder,
     invariant any StateFolder.save(_, saved) returned _ { identical(saved, on_disk) }
 
     spec before = held
-    take_in_arrivals(edit held, edit arrivals, state)
+    take_in_arrivals(edit held, edit arrivals, state, plan)
     proof catalog.no_older_in_turn(held, before, old held)
 
     spec arrived = held
@@ -136,18 +156,18 @@ fn keep_refreshing(edit held: Catalog, edit arrivals: Inbox, state: StateFolder,
   }
 }
 
-fn take_in_arrivals(edit held: Catalog, edit arrivals: Inbox, state: StateFolder) {
+fn take_in_arrivals(edit held: Catalog, edit arrivals: Inbox, state: StateFolder, plan: Plan) {
   claim held.is_no_older_than(old held) and (old held).has_reported_sets_of(held)
   claim before StateFolder.save(_, saved) { saved.is_no_older_than(old held) }
 
-  var has_new_sources = false
+  var needs_save = false
   arrivals.collect((file, contents) => {
     invariant held.is_no_older_than(old held)
 
-    if take_in(edit held, file, contents) { has_new_sources = true }
+    if take_in(edit held, file, contents, plan) { needs_save = true }
   })
 
-  if has_new_sources { state.save(held) }
+  if needs_save { state.save(held) }
 }
 
 fn refresh_pending(edit held: Catalog, edit starts: Starts, state: StateFolder, plan: Plan) {
@@ -170,8 +190,9 @@ fn refresh_pending(edit held: Catalog, edit starts: Starts, state: StateFolder, 
   refresh(edit held, edit starts, pending, state, plan)
 }
 
-// Returns whether this file has become the source of a held set that had none.
-fn take_in(edit held: Catalog, file: Str, contents: Contents) -> Bool {
+// Returns whether the catalog has a change that no report will lead to saving: a left-out
+// satellite's set, or the source of a held set that had none.
+fn take_in(edit held: Catalog, file: Str, contents: Contents, plan: Plan) -> Bool {
   claim held.is_no_older_than(old held)
   claim every satellite, entry in held.entries {
     entry.reported is none
@@ -182,7 +203,7 @@ fn take_in(edit held: Catalog, file: Str, contents: Contents) -> Bool {
   claim last Clock.now returned now
     and every set in contents.sets { set.epoch > now + 168h or held.has_caught_up_with(set) }
 
-  has_new_sources = held.learn_sources(file, contents.sets)
+  var needs_save = held.learn_sources(file, contents.sets)
   now = Clock.now()
   with Log = logging.ExtraFields { fields: [("file", "{file}")] } {
     for rejection in contents.rejections {
@@ -198,8 +219,16 @@ fn take_in(edit held: Catalog, file: Str, contents: Contents) -> Bool {
         reason = "its epoch is more than seven days after the clock"
         logging.warn("rejected", [satellite, epoch, ("reason", "{reason}")])
         too_far_ahead += 1
-      } else {
-        log_verdict(set, held.offer(set, Origin { file, sets: by_satellite[set.satellite] }), now)
+        continue
+      }
+
+      verdict = held.offer(set, Origin { file, sets: by_satellite[set.satellite] })
+      if not plan.leaves_out(set.satellite) {
+        log_verdict(set, verdict, now)
+      } else if verdict is :first | :improves(_) {
+        // The set is kept, so that an older one can't be used once the satellite is wanted.
+        held.leave_out(set.satellite)
+        needs_save = true
       }
     }
 
@@ -209,7 +238,7 @@ fn take_in(edit held: Catalog, file: Str, contents: Contents) -> Bool {
     ])
   }
 
-  has_new_sources
+  needs_save
 }
 
 fn log_fields(set: ElementSet) -> ((LogLine, LogLine), (LogLine, LogLine)) {
