@@ -1505,3 +1505,21 @@ test "a satellite that's no longer left out starts afresh" with scenarios {
     )
   })
 }
+
+test "a left-out satellite's schedule is removed at the start, and isn't renewed" with scenarios {
+  is_in_catalog = each(true, false)
+  at_noon(() => {
+    first = start_pair(with_rows)
+    expect schedule_names() == ["99001.txt", "99002.txt"]
+    stop(first)
+
+    for name in ["12345.txt", "notes.txt"] { write_file("state/passes/{name}", "Ours") }
+    if not is_in_catalog { write_older_catalog(example_older, example_older) }
+    process = start_pair()
+    expect schedule_names() == ["12345.txt", "99001.txt", "notes.txt"]
+
+    wait(2h)
+    expect schedule_names() == ["12345.txt", "99001.txt", "notes.txt"]
+    expect clock() - day_start(schedule(99001)) <= 62m and process.stdout() == ""
+  })
+}

@@ -94,7 +94,9 @@ fn leave_out_unwanted(edit held: Catalog, state: StateFolder, plan: Plan) {
     if plan.leaves_out(satellite) { held.leave_out(satellite) }
   }
 
+  // This comes first, so that no crash leaves told times whose schedule was removed.
   state.save(held)
+  state.remove_schedules(state.list_schedules(held).filter(satellite => plan.leaves_out(satellite)))
 }
 
 fn keep_refreshing(edit held: Catalog, edit arrivals: Inbox, state: StateFolder, plan: Plan) {

@@ -54,6 +54,12 @@ pub fn writes_in(top: Path, folder: Path) -> Bool {
 
 fn schedule_folder(top: Path) -> Path { "{top}/passes" }
 
+fn schedule_name(satellite: CatalogNumber) -> Text { "{wording.satellite_id(satellite)}.txt" }
+
+fn StateFolder.schedule_file(self, satellite: CatalogNumber) -> Path {
+  "{schedule_folder(@top)}/{schedule_name(satellite)}"
+}
+
 fn StateFolder.catalog_file(self) -> Path { "{@top}/catalog.json" }
 
 fn StateFolder.agenda_file(self) -> Path { "{@top}/agenda.txt" }
@@ -137,9 +143,38 @@ pub fn StateFolder.save(self, held: Catalog) {
 
 // A schedule needn't survive a power cut, since every start writes them all again.
 pub fn StateFolder.save_schedule(self, satellite: CatalogNumber, text: Str) {
-  folder = schedule_folder(@top)
-  io.make_folders(folder, durable: false)
-  io.save("{folder}/{wording.satellite_id(satellite)}.txt", text, durable: false)
+  io.make_folders(schedule_folder(@top), durable: false)
+  io.save(@schedule_file(satellite), text, durable: false)
+}
+
+// The satellites that have a schedule.
+pub fn StateFolder.list_schedules(self, held: Catalog) -> List<CatalogNumber> {
+  names = io.list_names(schedule_folder(@top)) catch io.Error { reason: :missing, .. } { return [] }
+  var satellites = List<CatalogNumber>()
+  for name in names {
+    satellite = tle.read_catalog_number(name.trim_suffix(".txt")) else continue
+    if name != schedule_name(satellite) { continue }
+
+    // A file that the program may not read isn't one that it wrote.
+    is_ours = @has_schedule(satellite, held) catch io.Error { reason: :denied, .. } { false }
+    if is_ours { satellites.push(satellite) }
+  }
+
+  satellites
+}
+
+// A power cut can spoil a schedule's text. So that's only asked about if the satellite isn't in the
+// catalog, when the file may just as well be an operator's own.
+fn StateFolder.has_schedule(self, satellite: CatalogNumber, held: Catalog) -> Bool {
+  file = @schedule_file(satellite)
+  io.stat(file) is some(stat)
+    and stat.kind is :file
+    and (held.entries.has(satellite) or wording.begins_as_schedule(io.read(file)))
+}
+
+pub fn StateFolder.remove_schedules(self, satellites: [CatalogNumber]) {
+  for satellite in satellites { io.remove(@schedule_file(satellite), durable: false) }
+  io.sync(schedule_folder(@top))
 }
 
 // Unlike a schedule, it's synced, so that not even a power cut leaves a part of one.

@@ -130,3 +130,22 @@ test "a schedule is named for its satellite" {
   StateFolder.open("state", club).save_schedule(7530, "text")
   expect io.read_text("state/passes/07530.txt") == "text"
 }
+
+test "a schedule is known by its name, and by its text if its satellite isn't in the catalog" {
+  folder = StateFolder.open("state", club)
+  var held = Catalog.new()
+  for satellite in [1, 2] { _ = held.offer(dated(satellite, 5)) }
+  expect folder.list_schedules(held) == []
+
+  heading = "SAT, from the elements of 2027-01-05T00:00:00Z\n"
+  for satellite in [3, 4, 100_001] { folder.save_schedule(satellite, heading) }
+  folder.save_schedule(1, "")
+  Fs.denied.push("state/passes/00004.txt")
+  io.make_folders("state/passes/00002.txt")
+  io.save("state/passes/00005.txt", "My copy:\n{heading}")
+  for name in ["2.txt", "000002.txt", "00002", "00002.txt.bak", "00002.txt.txt", "A0002.txt"] {
+    io.save("state/passes/{name}", heading)
+  }
+
+  expect folder.list_schedules(held) == [1, 3, 100_001]
+}

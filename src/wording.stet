@@ -66,6 +66,10 @@ pub fn schedule(predicted: Forecast) -> Text {
   text
 }
 
+pub fn begins_as_schedule(text: [u8]) -> Bool {
+  text.cut('\n').0.contains(", from the elements of ")
+}
+
 pub fn agenda_text(agenda: Agenda) -> Text {
   var text = "Agenda from {stamp(agenda.day.from)} to {stamp(agenda.day.to)}\n"
   for page in agenda.pages {
