@@ -1523,3 +1523,86 @@ test "a left-out satellite's schedule is removed at the start, and isn't renewed
     expect clock() - day_start(schedule(99001)) <= 62m and process.stdout() == ""
   })
 }
+
+test "told times from before a satellite was left out are forgotten, even with no new set"
+    with scenarios {
+  at_noon(() => {
+    write_rows("")
+    var process = start_with(example_newer, with_rows)
+    expect lines_after(process, creeping[0]) == []
+    restart(edit process, only_wanted)
+    restart(edit process, with_rows)
+    expect afternoon_lines(process, creeping[1]) == []
+    expect afternoon_lines(process, creeping[2])
+      == ["shifted: rise 16:21:58Z (+39s), set 16:43:47Z (+39s)"]
+  })
+}
+
+fn kill(process: HostProcess) {
+  process.signal(:kill)
+  expect process.wait_for_exit(5s) is not none
+}
+
+test "a set that came while its satellite was left out keeps an older one out" with scenarios {
+  at_noon(() => {
+    write_rows("")
+    first = start_with(example_older, only_wanted)
+    copy_in("b", example_newer)
+    remove_file("in/b")
+    kill(first)
+
+    _second = start_with(example_older, with_rows)
+    expect is_scheduled_from_newer()
+  })
+}
+
+test "a report that was still to come is dropped when its satellite is left out" with scenarios {
+  at_noon(() => {
+    write_older_catalog(lowered, example_newer)
+    write_rows("")
+    stop(start_with("", only_wanted))
+    _process = start_booking("")
+    expect schedule(99001).contains("rise 2027-01-07T16:20:36Z")
+  })
+}
+
+// A row for DEMOSAT takes the antenna from BETA, and its lowered set would give it back.
+test "after a signal at any point of a run that leaves a satellite out, it still starts afresh"
+    with scenarios {
+  set_time_limit(120s)
+  operation = each(1..=200)
+  is_kill = each(false, true)
+  at_noon(() => {
+    stop(start_booking("{example_newer}{beta}"))
+    write_rows("Hilltop,99002,60.1\n")
+    write_file("in/all.tle", lowered)
+    signal: unix.SignalKind = if is_kill { :kill } else { stop_signals[operation % 3] }
+    first = start_command(only_wanted)
+    (_, paused) =
+      sim.pause_at_file_operation(operation, 1m, () => wait(3s), _ => first.signal(signal))
+    if operation == 200 { expect paused is none }  // So no operation was left out.
+    if paused is none { first.signal(signal) }
+    expect first.wait_for_exit(5s) is not none and first.stdout() == ""
+
+    _second = start_booking("")
+    expect schedule(99001).contains("rise")
+  })
+}
+
+test "whatever fails as a satellite is left out, it gets no line, and then has no schedule"
+    with scenarios {
+  set_time_limit(120s)
+  at_noon(() => {
+    stop(start_pair(with_rows))
+    write_file("in/all.tle", beta_at("27007.00100000"))
+    first = start_command(only_wanted)
+    simulate(() => wait(3s))
+    first.signal(:kill)
+    _ = first.wait_for_exit(5s)
+
+    var process = start_with(beta_at("27007.00100000"), only_wanted)
+    expect first.stdout() == "" and schedule(99002) == "" and schedule(99001).contains("rise")
+    restart(edit process, with_rows)
+    expect schedule(99002).contains("rise 2027-01-07T16:37:53Z")
+  })
+}
