@@ -1606,3 +1606,91 @@ test "whatever fails as a satellite is left out, it gets no line, and then has n
     expect schedule(99002).contains("rise 2027-01-07T16:37:53Z")
   })
 }
+
+// The rows for DEMOSAT, BETA and GAMMA, and whether the run has --only-wanted.
+data Setup { rows: [RowAt; 3], has_option: Bool }
+type RowAt = nowhere | hilltop | harbor
+type ClubStep = update([Degrees?; 3]) | pause(Hours) | restart(Setup) | crash(Setup)
+
+fn Setup.leaves_out(self, index: Int) -> Bool { @has_option and @rows[index] is :nowhere }
+
+// Starts one copy by this setup, and another on the same folder that never has the option.
+fn Setup.start(self) -> [HostProcess; 2] {
+  var rows = ""
+  for i, row in @rows {
+    if row is :nowhere { continue }
+    rows.add("{if row is :hilltop { "Hilltop" } else { "Harbor" }},{99001 + i},60\n")
+  }
+
+  write_rows(rows)
+  [
+    start_command(if @has_option { only_wanted } else { with_rows }),
+    start_command(with_rows.replace("--state state", "--state plain")),
+  ]
+}
+
+test "whatever the updates and wanted files, the option changes only what it leaves out" (
+  rows: [RowAt; 3],
+  steps: [ClubStep; 8],
+) with scenarios {
+  set_time_limit(120s)
+  at_noon(() => {
+    sets: [Str; 3] = [example_newer, beta, gamma]
+    write_file("in/all.tle", trio)
+    var setup = Setup { rows, has_option: true }, anomalies = [88, 38, 348]
+    var copies = setup.start(), was_left_out = [false; 3]
+    wait(2s)
+
+    for turn, step in steps {
+      var printed = copies.map(process => process.stdout().size)
+      for i in 0..3 {
+        if setup.leaves_out(i) { was_left_out[i] = true }
+      }
+
+      match step {
+        :update(moves) => {
+          var text = ""
+          for i, move in moves {
+            degrees = move else continue
+            anomalies[i] = (anomalies[i] + 2 * degrees) % 360
+            text.add(redated("27007.0001{turn}000", "{anomalies[i].zero_pad(3)}.5000", sets[i]))
+          }
+
+          copy_in("update.tle", text)
+        }
+        :pause(hours) => {
+          move_clock(1h * hours)
+          wait(2m)
+        }
+        :restart(next) | :crash(next) => {
+          for process in copies {
+            if step is :crash(_) { kill(process) } else { stop(process) }
+          }
+
+          setup = next
+          copies = setup.start()
+          printed = [0, 0]
+          wait(2s)
+          expect copies[0].stdout() == ""
+        }
+      }
+
+      expect undated(agenda()) == undated(read_file("plain/agenda.txt") else "")
+      reports = [0, 1].map(k => "{copies[k].stdout()[printed[k]..]}")
+      for i in 0..3 {
+        number = 99001 + i
+        about = reports.map(
+          report => report.lines().filter(line => line.contains("({number})")).join("\n")
+        )
+        if setup.leaves_out(i) {
+          expect about[0] == "" and read_file("state/passes/{number}.txt") is none
+          expect not copies[0].stderr().contains("{number}")
+        } else {
+          expect undated(schedule(number))
+            == undated(read_file("plain/passes/{number}.txt") else "")
+          expect schedule(number).contains("rise") and (was_left_out[i] or about[0] == about[1])
+        }
+      }
+    }
+  })
+}
