@@ -85,6 +85,14 @@ pub spec fn Entry.is_reported(self) -> Bool {
     and set.line2 == @newest.line2
 }
 
+// There's no move to report, and no change of booking.
+pub spec fn Entry.is_settled(self) -> Bool {
+  @reported is some(reported)
+    and identical(reported, @newest)
+    and @booked is some(booked)
+    and identical(booked, @newest)
+}
+
 // The file that gave the held set no longer has it, and has this other one with the same epoch.
 spec fn is_correction(held: Entry, set: ElementSet, origin: Origin?) -> Bool {
   origin is some(read)
@@ -120,6 +128,10 @@ pub fn Catalog.offer(edit self, set: ElementSet, origin: Origin? = none) -> Verd
     identical(@entries[satellite].reported, before.reported)
       and identical(@entries[satellite].told, before.told)
       and identical(@entries[satellite].booked, before.booked)
+  }
+
+  claim every other, after in @entries {
+    other == set.satellite or identical((old @entries).get(other), after)
   }
 
   claim if result is :first {
@@ -225,6 +237,17 @@ pub fn Catalog.mark_booked(edit self) {
 
 // Leaves nothing to report about the satellite, and no told times, so that it can start afresh.
 pub fn Catalog.leave_out(edit self, satellite: CatalogNumber) {
+  require @entries.has(satellite)
+  claim @entries.keys() == (old @entries).keys()
+  claim @entries[satellite].is_settled() and @entries[satellite].told?.size == 0
+  claim every other, before in old @entries {
+    if other == satellite {
+      identical(@entries[other].newest, before.newest) and @entries[other].source == before.source
+    } else {
+      identical(@entries[other], before)
+    }
+  }
+
   edit entry = @entries[satellite]
   entry.reported = entry.newest
   entry.booked = entry.newest

@@ -6,13 +6,14 @@ import sockets
 import system
 import tasks
 import ./booking
+import ./catalog { Catalog }
 import ./forecast { Forecast, Threshold }
 import ./inbox { Inbox }
 import ./rebooking
 import ./refresher { Plan }
 import ./state_folder { StateFolder }
 import ./stations
-import ./wanted { Turnaround, Wanted }
+import ./wanted { Row, Turnaround, Wanted }
 import ./wording
 
 // Watches a folder for element sets, and reports the satellite passes that they move.
@@ -41,6 +42,35 @@ claim before Forecast.new(_, sites, now, threshold) {
     and (any stations.parse(_) returned listed { identical(sites, listed) })
     and last Clock.now returned time
     and time == now
+}
+
+// With --only-wanted, nothing is worked out, written or reported for a satellite that has no row.
+claim before Forecast.new(entry, _, _, _) {
+  any cli.read<Options>(_, _, _, _, _) returned options {
+    not options.only_wanted
+      or any wanted.parse(_, _) returned rows { has_row(rows, entry.newest.satellite) }
+  }
+}
+
+claim before StateFolder.save_schedule(_, satellite, _) {
+  last Forecast.new(entry, _, _, _) returned _ and entry.newest.satellite == satellite
+}
+
+// No other satellite loses its reports, its told times or its schedule.
+claim before Catalog.leave_out(_, satellite) {
+  (any cli.read<Options>(_, _, _, _, _) returned options { options.only_wanted })
+    and any wanted.parse(_, _) returned rows { not has_row(rows, satellite) }
+}
+
+claim before StateFolder.remove_schedules(_, satellites) {
+  (any cli.read<Options>(_, _, _, _, _) returned options { options.only_wanted })
+    and any wanted.parse(_, _) returned rows {
+      every satellite in satellites { not has_row(rows, satellite) }
+    }
+}
+
+spec fn has_row(rows: [Row], satellite: Int) -> Bool {
+  any row in rows { row.satellite == satellite }
 }
 
 // Every booking is by the operators' turnaround.

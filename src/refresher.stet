@@ -28,6 +28,21 @@ fn Plan.leaves_out(self, satellite: CatalogNumber) -> Bool {
   @only is some(satellites) and not satellites.has(satellite)
 }
 
+// A later run would have nothing to report about a satellite that this one leaves out.
+spec fn Plan.has_settled(self, held: Catalog) -> Bool {
+  every satellite, entry in held.entries {
+    if @leaves_out(satellite) { entry.is_settled() }
+  }
+}
+
+spec fn Plan.follows_all(self, satellites: [CatalogNumber]) -> Bool {
+  every satellite in satellites { not @leaves_out(satellite) }
+}
+
+spec fn Plan.follows_all_in(self, starts: Starts) -> Bool {
+  every satellite, _ in starts.schedules { not @leaves_out(satellite) }
+}
+
 pub data Stopped {}
 
 // Renewing a large catalog takes a minute or more, so it stops this often to look for new sets.
@@ -68,6 +83,12 @@ pub fn run(edit arrivals: Inbox, state: StateFolder, plan: Plan) {
     plan.wanted is some(wishes) and turnaround == wishes.turnaround.seconds()
   }
 
+  claim before Forecast.new(entry, _, _, _) { not plan.leaves_out(entry.newest.satellite) }
+  claim before Catalog.leave_out(_, satellite) { plan.leaves_out(satellite) }
+
+  // Wherever this run ends, the next has nothing to report about a satellite that was left out.
+  claim before StateFolder.save(_, saved) { plan.has_settled(saved) }
+
   if plan.wanted is none { state.remove_agenda() }
   var held = state.load()
   logging.info("started", [
@@ -90,7 +111,24 @@ pub fn run(edit arrivals: Inbox, state: StateFolder, plan: Plan) {
 }
 
 fn leave_out_unwanted(edit held: Catalog, state: StateFolder, plan: Plan) {
-  for satellite in held.entries.keys() {
+  claim held.is_no_older_than(old held) and (old held).is_no_older_than(held)
+  claim plan.has_settled(held)
+  claim before StateFolder.save(_, saved) {
+    saved.is_no_older_than(old held) and plan.has_settled(saved)
+  }
+
+  claim if succeeds {
+    any StateFolder.save(_, saved) returned _ { identical(saved, held) }
+  }
+
+  satellites = held.entries.keys()
+  for done, satellite in satellites {
+    invariant held.is_no_older_than(old held) and (old held).is_no_older_than(held)
+    invariant held.entries.keys() == satellites
+    invariant every other in satellites[..done] {
+      if plan.leaves_out(other) { held.entries[other].is_settled() }
+    }
+
     if plan.leaves_out(satellite) { held.leave_out(satellite) }
   }
 
@@ -100,6 +138,9 @@ fn leave_out_unwanted(edit held: Catalog, state: StateFolder, plan: Plan) {
 }
 
 fn keep_refreshing(edit held: Catalog, edit arrivals: Inbox, state: StateFolder, plan: Plan) {
+  proved require plan.has_settled(held)
+  claim plan.has_settled(held)
+
   // A satellite counts as reported, and gets the told times from its report, only once that has
   // been written out.
   claim before Catalog.mark_reported(current, marked, told) {
@@ -131,18 +172,23 @@ fn keep_refreshing(edit held: Catalog, edit arrivals: Inbox, state: StateFolder,
   while not tasks.is_canceled() {
     invariant held.is_no_older_than(old held) and on_disk.is_no_older_than(held)
     invariant any StateFolder.save(_, saved) returned _ { identical(saved, on_disk) }
+    invariant plan.has_settled(held) and plan.follows_all_in(starts)
 
     spec before = held
     take_in_arrivals(edit held, edit arrivals, state, plan)
     proof catalog.no_older_in_turn(held, before, old held)
+
+    // Either no left-out satellite had a new set, or it has just been saved.
+    spec on_disk = if before.has_reported_sets_of(held) { on_disk } else { held }
+    prove any StateFolder.save(_, saved) returned _ { identical(saved, on_disk) }
+    prove on_disk.has_reported_sets_of(held)
 
     spec arrived = held
     refresh_pending(edit held, edit starts, state, plan)
     proof catalog.no_older_in_turn(held, arrived, old held)
 
     // Either no set was pending, or they've all just been saved.
-    prove if identical(held, arrived) { before.is_no_older_than(held) }
-    proof catalog.no_older_in_turn(on_disk, before, held)
+    prove if identical(held, arrived) { on_disk.is_no_older_than(held) }
     spec on_disk = if identical(held, arrived) { on_disk } else { held }
     prove any StateFolder.save(_, saved) returned _ { identical(saved, on_disk) }
     prove on_disk.is_no_older_than(held)
@@ -159,12 +205,21 @@ fn keep_refreshing(edit held: Catalog, edit arrivals: Inbox, state: StateFolder,
 }
 
 fn take_in_arrivals(edit held: Catalog, edit arrivals: Inbox, state: StateFolder, plan: Plan) {
-  claim held.is_no_older_than(old held) and (old held).has_reported_sets_of(held)
-  claim before StateFolder.save(_, saved) { saved.is_no_older_than(old held) }
+  proved require plan.has_settled(held)
+  claim held.is_no_older_than(old held) and plan.has_settled(held)
+  claim if succeeds {
+    (old held).has_reported_sets_of(held)
+      or any StateFolder.save(_, saved) returned _ { identical(saved, held) }
+  }
+
+  claim before StateFolder.save(_, saved) {
+    saved.is_no_older_than(old held) and plan.has_settled(saved)
+  }
 
   var needs_save = false
   arrivals.collect((file, contents) => {
-    invariant held.is_no_older_than(old held)
+    invariant held.is_no_older_than(old held) and plan.has_settled(held)
+    invariant needs_save or (old held).has_reported_sets_of(held)
 
     if take_in(edit held, file, contents, plan) { needs_save = true }
   })
@@ -173,6 +228,8 @@ fn take_in_arrivals(edit held: Catalog, edit arrivals: Inbox, state: StateFolder
 }
 
 fn refresh_pending(edit held: Catalog, edit starts: Starts, state: StateFolder, plan: Plan) {
+  proved require plan.has_settled(held) and plan.follows_all_in(starts)
+  claim plan.has_settled(held) and plan.follows_all_in(starts)
   claim if succeeds { held.is_all_reported() }
   claim held.is_no_older_than(old held)
   claim if succeeds {
@@ -180,7 +237,9 @@ fn refresh_pending(edit held: Catalog, edit starts: Starts, state: StateFolder, 
       or any StateFolder.save(_, saved) returned _ { identical(saved, held) }
   }
 
-  claim before StateFolder.save(_, saved) { saved.is_no_older_than(old held) }
+  claim before StateFolder.save(_, saved) {
+    saved.is_no_older_than(old held) and plan.has_settled(saved)
+  }
 
   pending =
     held.entries.filter_map((satellite, entry) => if entry.is_pending() { satellite } else { none })
@@ -195,9 +254,11 @@ fn refresh_pending(edit held: Catalog, edit starts: Starts, state: StateFolder, 
 // Returns whether the catalog has a change that no report will lead to saving: a left-out
 // satellite's set, or the source of a held set that had none.
 fn take_in(edit held: Catalog, file: Str, contents: Contents, plan: Plan) -> Bool {
-  claim held.is_no_older_than(old held)
+  proved require plan.has_settled(held)
+  claim held.is_no_older_than(old held) and plan.has_settled(held)
   claim every satellite, entry in held.entries {
     entry.reported is none
+      or (plan.leaves_out(satellite) and result)
       or ((old held).entries.get(satellite) is some(before)
         and identical(entry.reported, before.reported))
   }
@@ -216,6 +277,14 @@ fn take_in(edit held: Catalog, file: Str, contents: Contents, plan: Plan) -> Boo
     by_satellite = contents.sets.group_by(set => set.satellite)
     var too_far_ahead = 0
     for set in contents.sets {
+      invariant plan.has_settled(held)
+      invariant every satellite, entry in held.entries {
+        entry.reported is none
+          or (plan.leaves_out(satellite) and needs_save)
+          or ((old held).entries.get(satellite) is some(before)
+            and identical(entry.reported, before.reported))
+      }
+
       if is_too_far_ahead(set, now) {
         (satellite, epoch) = log_fields(set)
         reason = "its epoch is more than seven days after the clock"
@@ -284,10 +353,25 @@ fn refresh(
     entry.is_reported() or satellites.has(satellite)
   }
 
+  proved require plan.has_settled(held) and plan.follows_all_in(starts)
+  proved require plan.follows_all(satellites)
+  claim plan.has_settled(held) and plan.follows_all_in(starts)
   claim held.is_no_older_than(old held)
   claim if succeeds { held.is_all_reported() and held.is_all_booked() }
   claim before Survey.add(_, entry, _, _) { (old held).has_caught_up_with(entry.newest) }
-  claim before StateFolder.save(_, saved) { saved.is_no_older_than(old held) }
+  claim before Forecast.new(entry, sites, start, threshold) {
+    (old held).has_caught_up_with(entry.newest)
+      and not plan.leaves_out(entry.newest.satellite)
+      and identical(sites, plan.sites)
+      and threshold == plan.threshold
+      and last Clock.now returned time
+      and time == start
+  }
+
+  claim before StateFolder.save(_, saved) {
+    saved.is_no_older_than(old held) and plan.has_settled(saved)
+  }
+
   claim if succeeds {
     last StateFolder.save(_, saved) returned _ and identical(saved, held)
   }
@@ -304,6 +388,7 @@ fn refresh(
 
   for done, satellite in satellites {
     invariant held.is_no_older_than(old held) and (old held).is_no_older_than(held)
+    invariant plan.has_settled(held) and plan.follows_all_in(starts)
     invariant every other, entry in held.entries {
       entry.is_reported()
         or (not satellites[..done].has(other) and identical((old held).entries.get(other), entry))
@@ -333,6 +418,7 @@ fn has_update(wishes: Wanted, held: Catalog) -> Bool {
 }
 
 fn take_survey(held: Catalog, wishes: Wanted, sites: [Station]) -> Survey {
+  claim if succeeds { result.wanted.turnaround == wishes.turnaround }
   claim before Survey.add(_, entry, _, _) { held.has_caught_up_with(entry.newest) }
 
   var found = Survey(wishes, Clock.now())
@@ -352,6 +438,7 @@ fn publish_agenda(
   plan: Plan,
 ) {
   claim held.has_same_sets(old held)
+  claim identical(starts.schedules, old starts.schedules)
 
   listed = Agenda(found, plan.sites)
   state.save_agenda(wording.agenda_text(listed))
@@ -391,11 +478,17 @@ fn publish(predicted: Forecast, state: StateFolder) {
 
 // Rewrites the files that are due. Returns false if it had to leave some for the next call.
 fn renew(edit held: Catalog, edit starts: Starts, state: StateFolder, plan: Plan) -> Bool {
+  proved require plan.has_settled(held) and plan.follows_all_in(starts)
+  claim plan.has_settled(held) and plan.follows_all_in(starts)
   claim never uses Stdout
   claim held.has_same_sets(old held)
-  claim before StateFolder.save(_, saved) { saved.is_no_older_than(old held) }
+  claim before StateFolder.save(_, saved) {
+    saved.is_no_older_than(old held) and plan.has_settled(saved)
+  }
+
   claim before Forecast.new(entry, sites, start, threshold) {
     (old held).has_caught_up_with(entry.newest)
+      and not plan.leaves_out(entry.newest.satellite)
       and identical(sites, plan.sites)
       and threshold == plan.threshold
       and last Clock.now returned time
@@ -420,7 +513,7 @@ fn renew(edit held: Catalog, edit starts: Starts, state: StateFolder, plan: Plan
   due = starts.due_schedules(Clock.now())
   deadline = Clock.monotonic() + renewal_slice
   for satellite in due {
-    invariant held.has_same_sets(old held)
+    invariant held.has_same_sets(old held) and plan.follows_all_in(starts)
 
     if not tasks.yield_now() { fail Stopped {} }
     if Clock.monotonic() > deadline { return false }
