@@ -29,10 +29,11 @@ previous set. A pass has one such line at most for each update, and may have one
 | `--stations` | A CSV file of `name,latitude,longitude,altitude_m`, in degrees north and east. It's read at the start |
 | `--threshold` | A whole number of seconds, written as `30s` or `2m` |
 | `--wanted` | An optional CSV file of `station,satellite,least_peak`: a listed station, a catalog number, and degrees from 0 to 90. It's read at the start |
+| `--only-wanted` | Leaves out the satellites that have no row in the wanted file (see below). It takes no value, and needs `--wanted` |
 | `--turnaround` | The time that an antenna needs between passes, written like the threshold, from `0s` (the default) to `30m` |
 | Standard output | A `shifted` line for each pass that moved, and an `added` or `dropped` line for each that appeared or disappeared. Then a `booked` or `unbooked` line for each whose booking changed |
 | Standard error | The log of sets that were accepted, superseded or rejected. It also warns of an epoch that's in the future or over 30 days old, and of a file that's kept open for ten minutes |
-| STATE/passes/NUMBER.txt | A satellite's passes at every station. It's rewritten when the elements improve, at each start, and when it's an hour old |
+| STATE/passes/NUMBER.txt | A satellite's passes at every station. It's rewritten when the elements improve, at each start, and when it's an hour old. A start that leaves the satellite out removes it |
 | STATE/agenda.txt | Each station's wanted passes. It's rewritten when a wanted satellite's elements improve, at each start, and when it's an hour old. A start without `--wanted` removes it |
 | STATE/catalog.json | The newest set for each satellite, with its file's name and its told times. To take back a wrong one, stop the program, delete or mend its file in the watched folder, and remove that satellite's entry here and its schedule. Its next set counts as its first, so no report corrects the wrong one |
 
@@ -65,6 +66,21 @@ booked, or was booked and is now skipped, too low or gone:
 Each agenda is worked out afresh, which takes about 2 ms for each row of the wanted file. New sets wait
 meanwhile.
 
+## Only the wanted satellites
+If a whole catalog is copied in and you work only a few of its satellites, add `--only-wanted`. A
+satellite with a row for any station is treated as usual, at every station. Any other is left out:
+- It gets no schedule and no line on standard output, and its passes aren't worked out.
+- A schedule that an earlier run wrote for it is removed at the start. Other files in STATE/passes stay.
+- The log says nothing of its good sets, though a file's `read` line counts them. Rejected sets are
+  logged as usual.
+
+Its newest set is still kept in the catalog. When a later run has a row for it, or doesn't have the
+option, it starts afresh: it gets a schedule from that set, and no line about how its passes moved
+meanwhile. Its told times begin with that schedule.
+
+With 30 wanted satellites at five stations, a copy of 10,000 or 30,000 sets is dealt with in about two
+seconds, which includes the second's wait for the file to settle.
+
 ## What's proved
 **Which sets are used**
 - A set can only be used if both its lines are complete, pass their checksums and are for the same
@@ -82,7 +98,7 @@ meanwhile.
   that was loaded. A catalog that can't be read stops the program, unless it's missing. That the
   file loads as it was saved, and so that a set lasts across a restart, is only tested.
 
-**What's reported**
+**What's reported**, for a satellite that isn't left out
 - Every pass rises before its peak, and peaks before it sets.
 - Every forecast is for the next 24 hours at each listed station, and compares the passes of the set
   that was last reported with the newest set's, by the value of `--threshold`. Reading the options
@@ -123,6 +139,16 @@ meanwhile.
   keeps the told times of every pass that isn't over. That a renewed agenda keeps them too, and when
   renewal happens, is only tested.
 
+**What's left out**
+- With `--only-wanted`, no schedule is worked out or written for a satellite that has no row, and so it
+  has no `shifted`, `added` or `dropped` line. That it has no line about a booking, and that its old
+  schedule is found and removed, is only tested.
+- A satellite's reports are passed over, or its schedule is picked for removal, only with `--only-wanted`
+  and if it has no row. That the others' schedules and lines are the same as without the option is only
+  tested.
+- Every catalog that a run saves has no move or change of booking left to report for a satellite that
+  the run leaves out. That the next run then starts afresh with it, told times included, is only tested.
+
 ## What's only tested
 - Positions, against SGP4's standard test cases. The model matches them to a centimeter, but the
   expected values were written from memory, and haven't been compared with the paper.
@@ -134,11 +160,14 @@ meanwhile.
   restarts and crashes.
 - The agenda and the changes of booking, against a plain model, with drawn rows, updates and times. That
   time alone doesn't change a booking, and the azimuths.
-- Opening an older catalog, and the log's warnings.
+- `--only-wanted`, against a second copy that runs without it, through drawn rows, updates, pauses,
+  restarts and crashes.
+- Opening an older catalog, the log's warnings, and its silence about left-out satellites.
 - Waiting for a copy to finish, and surviving signals, kills, power cuts and a full disk, on a
   simulated machine. A copy is started at each step of a read, and a signal is sent at each step of
   a refresh and of a change of booking. The scripts in test/ add real files and signals, and need Python 3.
 
 ## What's checked as it runs
-The ranges of `--threshold`, `--turnaround` and the two CSV files' fields are checked at the start.
+The ranges of `--threshold`, `--turnaround` and the two CSV files' fields are checked at the start, and
+so is that `--only-wanted` comes with `--wanted`.
 Nothing is proved about panics: a bad index or an overflow would stop the program, as a crash does.
