@@ -82,72 +82,77 @@ With 30 wanted satellites at five stations, a copy of 10,000 or 30,000 sets is d
 seconds, which includes the second's wait for the file to settle.
 
 ## What's proved
+The proofs are about what the program decides. The steps before and after that are only tested, for
+every rule below:
+- Reading the options, the two CSV files, and the numbers in a set, its epoch among them.
+- Finding a satellite's passes.
+- The text of each line, schedule and agenda.
+- Looking up the told times, and keeping them equal to what was really printed or first listed.
+- What carries over a restart: that the catalog loads as it was saved, and that the next run prints
+  what a stopped one left unprinted.
+
 **Which sets are used**
 - A set can only be used if both its lines are complete, pass their checksums and are for the same
-  satellite. Reading the numbers from those lines, the epoch among them, is only tested.
-- A file isn't read if the kernel has just said that it has a writer. What was read is used only if
-  the file's size and time are then still the ones that were noted. Noting them, and the rest of the
-  wait for a copy, is only tested. An overwrite in place that stops early can pass all of these
-  checks, and NOTES.md says when.
-- While the program runs, a satellite's set is replaced exactly when one with a later epoch is
-  offered, or one with the same epoch from the file that gave it and no longer has it. Passing on the
-  file's name and its sets, and remembering the name across a restart, is only tested.
-- No set is taken from a file if its epoch is more than seven days after the clock. Any other good set
-  that's read leaves its satellite with that epoch or a later one.
-- A set is saved before any pass is worked out from it, and no save holds an older set than the one
-  that was loaded. A catalog that can't be read stops the program, unless it's missing. That the
-  file loads as it was saved, and so that a set lasts across a restart, is only tested.
+  satellite.
+- A file isn't read if the kernel has just said that it's open for writing. What was read is used only
+  if the file still has the size and time that were noted for it. The rest of the wait for a copy is
+  only tested. An overwrite in place that stops early can pass all these checks, and NOTES.md says when.
+- A satellite's set is replaced only by one with a later epoch, or by a correction. That's a set with
+  the same epoch, from the file that gave the old one and no longer has it. Keeping track of which file
+  has which sets is only tested.
+- A set whose epoch is more than seven days after the clock is never taken from a file. After any other
+  good set is read, its satellite has that epoch or a later one.
+- A set is saved before any pass is worked out from it. For a correction, that's only tested.
+- The catalog is never saved with an older set than it had at the start. If it's there but can't be
+  read, the program stops.
 
-**What's reported**, for a satellite that isn't left out
+**What's reported,** for a satellite that isn't left out
 - Every pass rises before its peak, and peaks before it sets.
-- Every forecast is for the next 24 hours at each listed station, and compares the passes of the set
-  that was last reported with the newest set's, by the value of `--threshold`. Reading the options
-  and the stations file is only tested, and so is finding those passes.
-- A shift is reported only if its rise or set moved by more than that threshold, in whole seconds,
-  from the told times that the program holds or from the previous set's. Every pass of the day, old or
-  new, is either reported or is within the threshold of one in the other forecast. A stay in view of
-  several days isn't a pass, so its rise or set can move unreported.
-- Every pass in a schedule gets told times, and after an update none of the day's is more than the
-  threshold from them. That these are the times that were really printed or first listed, from one
-  update to the next and across restarts, is only tested.
-- If an old and a new pass are each the other's nearest, with no tie, and are near enough to be
-  matched, the comparison picks them exactly when one is in the day and they differ by more than the
-  threshold, or the pass isn't over and is more than the threshold from its told times. That's as a
-  shift, and never as added or dropped. Its told times then become the new ones, and otherwise stay.
-  That "near enough" is half an orbit, that the told times come first in counting the moves, and that
-  the forecast keeps this pairing and these told times, is only tested.
-- A pass with told times that isn't over, and is less than a week beyond the day, gets a line unless the
-  new set has one within the threshold of those times.
-- Apart from the help, standard output gets only reports, each with one line for each change. What a
-  line says is only tested.
-- The main loop marks a satellite as reported only after writing its report to standard output, and
-  doesn't wait for more files while any satellite is unreported. That the next run makes the reports
-  that a stopped one left is only tested.
+- An update compares the last reported set with the newest, over the next 24 hours at every station.
+- A shift is reported only if a rise or set moved by more than `--threshold`, from the told times or
+  from the previous set's.
+- Every pass of the day, by either set, is reported unless the other set has one within the threshold
+  of it. A stay in view of over two days may not count as a pass. It can then move unreported, or be
+  reported as `added` or `dropped` when it has only moved.
+- Every pass in a schedule gets told times. After an update, no pass of the day is more than the
+  threshold from them.
+- Apart from the help, standard output gets only reports, with one line for each change.
+- A satellite counts as reported only once its report has been written out. The program doesn't wait
+  for more files until every satellite is reported.
+
+**How old and new passes are compared**
+
+An old and a new pass *match* if each is the other's nearest, with no tie, and they're near enough.
+These rules are proved for the step that compares two lists of passes. That it's given the right passes
+and bookings, that "near enough" is half an orbit, and that its answers are all printed and kept, is
+only tested.
+- A matched pass is never `added` or `dropped`. It's `shifted` in just two cases: it's in the day and
+  moved by more than the threshold, or it isn't over and is more than the threshold from its told times.
+  That the moves are counted from the told times when both apply is only tested.
+- A shifted pass's new times become its told times. Any other matched pass keeps the ones it had.
+- A pass that has told times and isn't over gets a line, unless the new set has one within the threshold
+  of those times. That holds up to a week beyond the day.
+- A matched pass of the day gets a `booked` or `unbooked` line exactly when its booking changed. Any
+  other booked pass of the day gets one too, unless it has only moved to or from a booked one nearby.
 
 **Booking and renewal**
-- No two passes that an agenda shows as booked at a station clash, by the value of `--turnaround`.
-- Each pass that's put up for booking is either booked, or skipped for the highest-ranking booked one that
-  it clashes with, which doesn't rank below it. Choosing the wanted passes, and naming the right satellite
-  in the agenda, is only tested.
-- If an old and a new pass are matched as for a shift, they're picked for a line exactly when one is in the
-  day and just one is booked. A booked pass of the day isn't picked only if the other sets have a booked
-  one near it. Telling this comparison which passes are booked, and turning its picks into lines, is only
-  tested.
-- A wanted satellite's bookings are counted from its new set only after the changes of booking have been
-  written to standard output. That the next run prints those that a stopped one left is only tested.
-- Renewal writes nothing to standard output, and changes no set. The forecast behind a renewed schedule
-  keeps the told times of every pass that isn't over. That a renewed agenda keeps them too, and when
-  renewal happens, is only tested.
+- No two passes that an agenda books at a station clash, by the value of `--turnaround`.
+- Each wanted pass is either booked, or skipped for the highest-ranking booked one that it clashes with,
+  which doesn't rank below it. Choosing the wanted passes, and copying these decisions into the agenda,
+  is only tested.
+- Once the program notices that a wanted satellite has a new set, it writes out the changes of booking
+  before it counts them as reported. Noticing that is only tested.
+- Renewal writes nothing to standard output, and changes no set. A renewed schedule's passes keep their
+  told times until they're over. That a renewed agenda's do too, and when renewal happens, is only tested.
 
 **What's left out**
-- With `--only-wanted`, no schedule is worked out or written for a satellite that has no row, and so it
-  has no `shifted`, `added` or `dropped` line. That it has no line about a booking, and that its old
-  schedule is found and removed, is only tested.
-- A satellite's reports are passed over, or its schedule is picked for removal, only with `--only-wanted`
-  and if it has no row. That the others' schedules and lines are the same as without the option is only
-  tested.
-- Every catalog that a run saves has no move or change of booking left to report for a satellite that
-  the run leaves out. That the next run then starts afresh with it, told times included, is only tested.
+- With `--only-wanted`, a satellite that has no row gets no schedule, and no `shifted`, `added` or
+  `dropped` line. That it gets no line about a booking is only tested.
+- Only such a satellite has its reports passed over, or its schedule removed. That the others' schedules
+  and lines are the same as without the option is only tested. So is finding the old schedules, and a
+  file of your own that has a schedule's name can be removed as one.
+- The catalog is never saved with a move or a change of booking still to report for a left-out
+  satellite. That a later run then starts afresh with it is only tested.
 
 ## What's only tested
 - Positions, against SGP4's standard test cases. The model matches them to a centimeter, but the
