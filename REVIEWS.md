@@ -64,3 +64,52 @@ Each of these was seen. An owner could have wanted it, but it could hurt a user.
    that night. This is settled too.
 6. **A set whose drag has a two-digit exponent,** such as `87000-10`, is rejected with a warning, though
    its checksums hold. If a club's source writes these, that satellite keeps its previous set.
+
+## 2027-01-07, second review, at bdec64f
+No new bug. The code hasn't changed since the review above, so its two bugs and six cases still stand.
+
+**Tried,** on the built program, where that review didn't look:
+- 1,000 drawn orbits of ten kinds at four stations, against a second SGP4 in Python. For 13,000 passes,
+  the rises and sets agreed to the second, and the peaks and azimuths as printed. None was missing. The
+  one exception was a deep-space orbit inclined at exactly 180°, where SGP4's formulas divide by almost 0.
+  The second SGP4 was also written from memory, so a published one still hasn't been compared.
+- 2,000 orbits with heavy drag, of which 280 come down. The agenda and the schedules had the same passes.
+- 40 updates of 300 low, high and eccentric orbits, with restarts, against a reader of the lines, the
+  schedules and the agenda. That included passes that split or merge.
+- An hour in real time with 3,000 satellites. Renewal printed nothing and changed no booking, and small
+  moves added up across it. A file that was held open got its one warning after ten minutes.
+- Output and log that are closed, full or stalled, on pipes, a socket and a terminal, with SIGTERM during
+  the stall. No line was lost, and only a report that was cut off was repeated. Also `nohup` and SIGSTOP.
+- Files written through a mapping or a hard link, or owned by another user; files joined with `cat`;
+  damaged catalogs; README.md's way to take back a set; and extreme thresholds.
+- 30,000 satellites at 25 stations: 164 seconds, 780 MB, and a stop in under two seconds with no repeat.
+
+Not tried: real network shares, a real change of the clock, and running as a user other than root.
+
+### For the owner to decide
+Each of these was seen. An owner could have wanted it, but it could hurt a user.
+1. **A large stray file holds up every update for minutes, and again at each start.** With 8 GB of random
+   bytes in the watched folder as `pass.iq`, standing in for a radio recording, a set that was copied in
+   next was reported after 170 seconds, and the log had 1,896 `rejected` lines. After a restart, the next
+   set waited 166 seconds. Only a line of over 1 MiB makes a file count as not text. Should size count too?
+2. **An operator's own agenda.txt is deleted.** With `--state .` in a folder that had a hand-written
+   agenda.txt, a first run without `--wanted` removed it, and logged nothing. README.md says that such a
+   start removes STATE/agenda.txt, but this one was never the program's. It's akin to bug 1 above.
+3. **A held set that grows old gets no warning.** One that was accepted just short of 30 days old got
+   none once it had passed that age, even at a restart. So if the nightly job dies, the files are still
+   renewed every hour, and only a schedule's first line shows the elements' age. The agenda doesn't.
+4. **An epoch that's mistyped by less than a day gets no warning.** One that was 21 hours ahead was
+   accepted, and the real set that followed was only logged as superseded.
+5. **A set that was rejected as too far ahead stays unused once the clock has caught up,** until its file
+   changes or the program restarts. A machine that starts with its clock over a week slow would go on with
+   its old sets after the clock is put right.
+6. **Any edit of a station's position lets small moves add up unreported.** DEMOSAT moved by 24 seconds,
+   Hilltop's altitude was changed from 35 to 36 m, and DEMOSAT moved by 24 more. Harbor got `shifted` lines
+   and Hilltop got none, though its passes were also about 48 seconds from what it had been told.
+7. **One long pass is enough for time alone to change bookings,** with no line. Hilltop wanted a low
+   satellite, then one at 0.75 orbits a day with a 44-hour pass, and then DEMOSAT. Between two starts a
+   minute apart, a pass of the first came within 48 hours. The long pass went from booked to skipped, and
+   five of DEMOSAT's from skipped to booked.
+8. **STATE/passes and STATE/agenda.txt can't be links out of STATE,** as to a web server's folder. The
+   program exits with 1, and for STATE/passes only when the first set arrives. Its message tells the
+   operator to edit package.stet, and README.md doesn't mention the limit. STATE itself may be a link.
