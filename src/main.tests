@@ -1694,3 +1694,39 @@ test "whatever the updates and wanted files, the option changes only what it lea
     }
   })
 }
+
+test "an operator's agenda.txt is neither removed nor replaced by a start" with scenarios {
+  at_noon(() => {
+    notes = "Agenda from the club meeting"
+    write_file("state/agenda.txt", notes)
+    stop(start_pair(arguments))
+    expect schedule(99001).contains("rise") and agenda() == notes
+
+    refused = start_command(with_rows)
+    expect refused.wait_for_exit(5s) == 1 and agenda() == notes
+    expect refused.stderr()
+      == "pass-refresher: state/agenda.txt isn't an agenda that this program wrote, so move it or empty it\n"
+
+    write_file("state/agenda.txt", "")
+    var process = start_pair(with_rows)
+    expect agenda().contains("booked DEMOSAT")
+    restart(edit process)
+    expect read_file("state/agenda.txt") is none
+  })
+}
+
+test "an operator's file with a schedule's name stays until that schedule is written"
+    with scenarios {
+  at_noon(() => {
+    write_rows(demosat_row)
+    stop(start_with("{example_newer}{beta}", only_wanted))
+    write_file("state/passes/99002.txt", "my own notes")
+    var process = start_with("{example_newer}{beta}", only_wanted)
+    expect schedule(99002) == "my own notes"
+
+    restart(edit process, with_rows)
+    expect schedule(99002).starts_with("BETA (99002), from the elements of ")
+    restart(edit process, only_wanted)
+    expect schedule_names() == ["99001.txt"]
+  })
+}
