@@ -27,6 +27,8 @@
     later run that doesn't leave it out prints nothing about how it moved meanwhile, even after a crash.
 11. For a satellite that's never left out, the schedule and the lines are the same with `--only-wanted`
     as without it.
+12. An operator's file is never removed, and is replaced only within the two limits that README.md gives.
+    That comes before rule 10, so a schedule whose first line was spoiled by a power cut stays.
 
 **The limit on rule 2.** An overwrite in place, which doesn't empty the file first, leaves new bytes
 followed by old ones if it stops early. That mixture is used as a real set whenever it's well-formed
@@ -91,7 +93,10 @@ and both checksums hold, wherever the writer stopped.
 - A satellite that's no longer left out doesn't count as having a first set, so the start prints nothing
   about the bookings that it takes from others, as with any other new row.
 - A file in STATE/passes is removed as a left-out satellite's schedule only if it has exactly that
-  schedule's name, and either the satellite is in the catalog or the file begins as a schedule does.
+  schedule's name, and is empty or has a first line for that same satellite. It needn't be in the catalog.
+- A first line has to have its form exactly, so a note or a carriage return at its end makes the file the
+  operator's. Later lines don't count. A folder, or a file that the program may not read, is the
+  operator's too. A link goes by the file that it leads to. Leaving a file alone isn't logged.
 - Passes more than 24 hours from the day take no part in booking. So time alone can still change a
   booking at the end of an unbroken chain of clashes that's longer than that.
 - The next day includes passes that are under way at its start or its end. They're followed for at
@@ -112,5 +117,5 @@ and both checksums hold, wherever the writer stopped.
   that was printed may not be repeated, and its pass then keeps the told times from before that line.
   Rules 3, 4, 6 and 8 go by those options and times.
 - The exit code is 2 for a mistake in the options, the stations file or the wanted file. It's 1 if the
-  watched folder is missing, another copy has the state folder, the catalog is damaged, or something
-  can't be written.
+  watched folder is missing, another copy has the state folder, the catalog is damaged, an operator's
+  agenda.txt is in the way, or something can't be written.

@@ -37,6 +37,12 @@ previous set. A pass has one such line at most for each update, and may have one
 | STATE/agenda.txt | Each station's wanted passes. It's rewritten when a wanted satellite's elements improve, at each start, and when it's an hour old. A start without `--wanted` removes it |
 | STATE/catalog.json | The newest set for each satellite, with its file's name and its told times. To take back a wrong one, stop the program, delete or mend its file in the watched folder, and remove that satellite's entry here and its schedule. Its next set counts as its first, so no report corrects the wrong one |
 
+A file with the agenda's name or a schedule's counts as the program's only if it's empty, or its first
+line has the form that the program writes there. Any other is yours, even if a power cut made it so, and
+is never removed. With `--wanted`, a start that finds your own agenda.txt exits with 1, and leaves it as
+it is. There are two limits: writing a schedule replaces whatever has its name, and so does writing the
+agenda after the start.
+
 An overwrite in place that stops early can leave a mixture of two sets that passes both checksums.
 Copy the whole file to the same name, and its set replaces the mixture. The mixture is still used
 until it's corrected, and one with a later epoch stays.
@@ -149,10 +155,13 @@ only tested.
 - With `--only-wanted`, a satellite that has no row gets no schedule, and no `shifted`, `added` or
   `dropped` line. That it gets no line about a booking is only tested.
 - Only such a satellite has its reports passed over, or its schedule removed. That the others' schedules
-  and lines are the same as without the option is only tested. So is finding the old schedules, and a
-  file of your own that has a schedule's name can be removed as one.
+  and lines are the same as without the option is only tested. So is finding the old schedules.
 - The catalog is never saved with a move or a change of booking still to report for a left-out
   satellite. That a later run then starts afresh with it is only tested.
+
+**Your own files**
+- A file is removed only if it has just been judged to be the program's, and no run writes an agenda
+  until it has found none of yours in its place. Judging whose a file is, by its first line, is only tested.
 
 ## What's only tested
 - Positions, against SGP4's standard test cases. The model matches them to a centimeter, but the

@@ -69,6 +69,27 @@ claim before StateFolder.remove_schedules(_, satellites) {
     }
 }
 
+// Nothing is removed but a file that has just been found to be the program's own.
+claim before io.remove(removed, _) { last state_folder.author_of(removed, _) returned :program }
+
+// No run writes an agenda until it has found that no operator's file has that name.
+claim before StateFolder.save_agenda(_, _) {
+  any state_folder.author_of(_, document) returned author {
+    document is :agenda and author is not :operator
+  }
+}
+
+// No other call changes a file.
+claim never uses files except [
+  files.read,
+  io.remove,
+  StateFolder.open,
+  StateFolder.save,
+  StateFolder.save_schedule,
+  StateFolder.save_agenda,
+  io.sync,
+]
+
 spec fn has_row(rows: [Row], satellite: Int) -> Bool {
   any row in rows { row.satellite == satellite }
 }
@@ -129,6 +150,8 @@ fn serve(options: Options) -> u8 {
       SameFolder(_) => complain(2, "--state would put files in the folder that's watched")
       inbox.FolderGone(_) => complain(1, "{options.folder} was removed or moved")
       state_folder.InUse(_) => complain(1, "another copy is using {options.state}")
+      state_folder.OperatorsAgenda(found) =>
+        complain(1, "{found.file} isn't an agenda that this program wrote, so move it or empty it")
       state_folder.Damaged(damage) => complain(1, "{damage.file} is damaged: {damage.reason}")
     }
   }

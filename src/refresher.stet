@@ -89,7 +89,7 @@ pub fn run(edit arrivals: Inbox, state: StateFolder, plan: Plan) {
   // Wherever this run ends, the next has nothing to report about a satellite that was left out.
   claim before StateFolder.save(_, saved) { plan.has_settled(saved) }
 
-  if plan.wanted is none { state.remove_agenda() }
+  if plan.wanted is none { state.remove_agenda() } else { state.check_agenda() }
   var held = state.load()
   logging.info("started", [
     ("stations", "{plan.sites.size}"),
@@ -134,7 +134,7 @@ fn leave_out_unwanted(edit held: Catalog, state: StateFolder, plan: Plan) {
 
   // This comes first, so that no crash leaves told times whose schedule was removed.
   state.save(held)
-  state.remove_schedules(state.list_schedules(held).filter(satellite => plan.leaves_out(satellite)))
+  state.remove_schedules(state.list_schedules().filter(satellite => plan.leaves_out(satellite)))
 }
 
 fn keep_refreshing(edit held: Catalog, edit arrivals: Inbox, state: StateFolder, plan: Plan) {

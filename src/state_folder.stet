@@ -6,7 +6,7 @@ import ./catalog { Catalog, Origin }
 import ./stations { Station }
 import ./tle { CatalogNumber, ElementSet }
 import ./told_times { Told }
-import ./wording
+import ./wording { Document }
 
 // Sets are saved as their lines, so that they're checked again when they're loaded.
 data SavedCatalog { satellites: List<SavedEntry>, stations: List<SavedStation> = [] }
@@ -32,7 +32,15 @@ SavedTold is Bytes { is_saved = true }
 
 pub data Damaged { file: Text, reason: Text }
 pub data InUse {}
+pub data OperatorsAgenda { file: Text }
 data UnreadableTimes {}
+
+// Who wrote the file that has the agenda's name, or a schedule's.
+type Author = nobody | program | operator
+
+// No first line that the program writes is longer. A title comes from a line of up to 1 MiB, and
+// each of its bytes may have been replaced by three.
+const max_heading_bytes = 4 << 20
 
 // Only one run at a time can have one of these, since two would overwrite each other's catalogs.
 pub type StateFolder {
@@ -147,40 +155,56 @@ pub fn StateFolder.save_schedule(self, satellite: CatalogNumber, text: Str) {
   io.save(@schedule_file(satellite), text, durable: false)
 }
 
-// The satellites that have a schedule.
-pub fn StateFolder.list_schedules(self, held: Catalog) -> List<CatalogNumber> {
+// The satellites whose schedules' names are taken, whoever wrote the files.
+pub fn StateFolder.list_schedules(self) -> List<CatalogNumber> {
   names = io.list_names(schedule_folder(@top)) catch io.Error { reason: :missing, .. } { return [] }
-  var satellites = List<CatalogNumber>()
-  for name in names {
-    satellite = tle.read_catalog_number(name.trim_suffix(".txt")) else continue
-    if name != schedule_name(satellite) { continue }
-
-    // A file that the program may not read isn't one that it wrote.
-    is_ours = @has_schedule(satellite, held) catch io.Error { reason: :denied, .. } { false }
-    if is_ours { satellites.push(satellite) }
-  }
-
-  satellites
-}
-
-// A power cut can spoil a schedule's text. So that's only asked about if the satellite isn't in the
-// catalog, when the file may just as well be an operator's own.
-fn StateFolder.has_schedule(self, satellite: CatalogNumber, held: Catalog) -> Bool {
-  file = @schedule_file(satellite)
-  io.stat(file) is some(stat)
-    and stat.kind is :file
-    and (held.entries.has(satellite) or wording.begins_as_schedule(io.read(file)))
+  names.filter_map(name => {
+    satellite = try tle.read_catalog_number(name.trim_suffix(".txt"))
+    if name == schedule_name(satellite) { satellite } else { none }
+  })
 }
 
 pub fn StateFolder.remove_schedules(self, satellites: [CatalogNumber]) {
-  for satellite in satellites { io.remove(@schedule_file(satellite), durable: false) }
+  for satellite in satellites {
+    file = @schedule_file(satellite)
+    if author_of(file, :schedule(satellite)) is :program { io.remove(file, durable: false) }
+  }
+
   io.sync(schedule_folder(@top))
 }
 
 // Unlike a schedule, it's synced, so that not even a power cut leaves a part of one.
 pub fn StateFolder.save_agenda(self, text: Str) { io.save(@agenda_file(), text) }
 
-pub fn StateFolder.remove_agenda(self) { io.remove(@agenda_file()) }
+pub fn StateFolder.remove_agenda(self) {
+  file = @agenda_file()
+  if author_of(file, :agenda) is :program { io.remove(file) }
+}
+
+// Fails if writing the agenda would replace an operator's file.
+pub fn StateFolder.check_agenda(self) {
+  file = @agenda_file()
+  if author_of(file, :agenda) is :operator { fail OperatorsAgenda { file: file.display() } }
+}
+
+// A file is the program's only if it's empty, or its first line is one that the program writes.
+fn author_of(file: Path, document: Document) -> Author {
+  start = {
+    stat = io.stat(file) else return :nobody
+    if stat.kind is not :file { return :operator }
+    if stat.size == 0 { return :program }
+    io.open(file).read_exact(0, min(stat.size, max_heading_bytes))
+  } catch e {
+    if e.reason is :missing { return :nobody }
+
+    // The program makes no file that it may not read, and no loop of links.
+    if e.reason is :denied | :invalid { return :operator }
+    fail e
+  }
+
+  line = start?.cut('\n').0.utf8() else return :operator
+  if wording.is_heading(line, document) { :program } else { :operator }
+}
 
 fn SavedStation.new(site: Station) -> SavedStation {
   SavedStation {

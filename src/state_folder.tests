@@ -1,3 +1,4 @@
+import file_details
 import system { FakeDisk }
 import ./samples { pass, club, dated, element_set, iss_line1, iss_line2, patched }
 
@@ -131,21 +132,54 @@ test "a schedule is named for its satellite" {
   expect io.read_text("state/passes/07530.txt") == "text"
 }
 
-test "a schedule is known by its name, and by its text if its satellite isn't in the catalog" {
-  folder = StateFolder.open("state", club)
-  var held = Catalog.new()
-  for satellite in [1, 2] { _ = held.offer(dated(satellite, 5)) }
-  expect folder.list_schedules(held) == []
+fn heading(satellite: Str) -> Text {
+  "SAT ({satellite}), from the elements of 2027-01-05T00:00:00Z\n"
+}
 
-  heading = "SAT, from the elements of 2027-01-05T00:00:00Z\n"
-  for satellite in [3, 4, 100_001] { folder.save_schedule(satellite, heading) }
+test "a schedule is known by its name, and by being empty or having its first line" {
+  folder = StateFolder.open("state", club)
+  expect folder.list_schedules() == []
+
+  for satellite in [3, 4, 100_001] {
+    folder.save_schedule(satellite, heading(satellite.zero_pad(5)))
+  }
+
   folder.save_schedule(1, "")
   Fs.denied.push("state/passes/00004.txt")
   io.make_folders("state/passes/00002.txt")
-  io.save("state/passes/00005.txt", "My copy:\n{heading}")
+  io.save("state/passes/00005.txt", "My copy:\n{heading("00005")}")
+  io.save("state/passes/00006.txt", heading("00003"))
   for name in ["2.txt", "000002.txt", "00002", "00002.txt.bak", "00002.txt.txt", "A0002.txt"] {
-    io.save("state/passes/{name}", heading)
+    io.save("state/passes/{name}", heading("00002"))
   }
 
-  expect folder.list_schedules(held) == [1, 3, 100_001]
+  before = io.list_names("state/passes")
+  folder.remove_schedules(folder.list_schedules())
+  expect before.filter(name => not io.list_names("state/passes").has(name))
+    == ["00001.txt", "00003.txt", "100001.txt"]
+}
+
+test "a schedule with the longest title that a file can give is still known" {
+  folder = StateFolder.open("state", club)
+  folder.save_schedule(1, "\u{fffd}".repeat(1 << 20) + heading("00001"))
+  folder.remove_schedules([1])
+  expect io.list_names("state/passes") == []
+}
+
+type Oddity = folder | unreadable | link_loop | binary
+
+test "an agenda.txt that can't be read as text is the operator's" {
+  folder = StateFolder.open("state", club)
+  match each(Oddity.all) {
+    :folder => io.make_folders("state/agenda.txt")
+    :unreadable => {
+      folder.save_agenda("Agenda from 2027-01-05T00:00:00Z to 2027-01-06T00:00:00Z\n")
+      Fs.denied.push("state/agenda.txt")
+    }
+    :link_loop => file_details.make_symlink("agenda.txt", "state/agenda.txt")
+    :binary => io.save("state/agenda.txt", List.filled(max_heading_bytes + 1, u8(0xff)))
+  }
+
+  folder.remove_agenda()
+  expect folder.check_agenda() fails OperatorsAgenda { file: "state/agenda.txt" }
 }

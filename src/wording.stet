@@ -66,10 +66,6 @@ pub fn schedule(predicted: Forecast) -> Text {
   text
 }
 
-pub fn begins_as_schedule(text: [u8]) -> Bool {
-  text.cut('\n').0.contains(", from the elements of ")
-}
-
 pub fn agenda_text(agenda: Agenda) -> Text {
   var text = "Agenda from {stamp(agenda.day.from)} to {stamp(agenda.day.to)}\n"
   for page in agenda.pages {
@@ -81,6 +77,24 @@ pub fn agenda_text(agenda: Agenda) -> Text {
   }
 
   text
+}
+
+pub type Document = agenda | schedule(CatalogNumber)
+
+// Whether the line has the form of this document's first.
+pub fn is_heading(line: Str, document: Document) -> Bool {
+  match document {
+    :agenda => {
+      times = line.strip_prefix("Agenda from ") else return false
+      times.cut_text(" to ") is (from, some(to)) and is_stamp(from) and is_stamp(to)
+    }
+    :schedule(satellite) => {
+      (before, some(epoch)) = line.cut_last(' ') else return false
+      name = before.strip_suffix(", from the elements of") else return false
+      id = satellite_id(satellite)
+      (name == id or name.ends_with(" ({id})")) and is_stamp(epoch)
+    }
+  }
 }
 
 fn title(satellite: Satellite) -> Text {
@@ -127,4 +141,8 @@ fn moved(seconds: Int) -> Text {
 
 fn stamp(second: Int) -> Text {
   time.format_ms(Moment.from_seconds(second)).replace(".000Z", "Z")
+}
+
+fn is_stamp(text: Str) -> Bool {
+  time.parse(text) is some(moment) and stamp(moment.seconds()) == text
 }

@@ -1,8 +1,9 @@
+import printf
 import ./catalog { Entry }
 import ./forecast { Outlook }
 import ./horizon { Horizon }
 import ./passes { Crossing, Span }
-import ./samples { club, dated, drifting, elevation, moment, oscar, pass }
+import ./samples { club, dated, drifting, element_set, elevation, moment, oscar, pass }
 import ./sgp4 { Model }
 import ./tle { ElementSet }
 
@@ -68,6 +69,15 @@ test "a schedule says if the satellite stays in view, or is lost" {
         in view from 1970-01-01T00:00:00Z to 1970-01-01T00:01:00Z, and for longer still
 
       """
+}
+
+test "the first lines that are written are the ones that are recognized" (name: Text, day: u32) {
+  sample_set = dated(5, 1)
+  set = element_set(sample_set.line1, sample_set.line2, printf.replace_control_chars(name))
+  expect is_heading(schedule(Forecast { ..sample(), set }).cut('\n').0, :schedule(5))
+
+  agenda = Agenda { day: Span { from: day, to: Int(day) + 86_400 }, pages: [] }
+  expect is_heading(agenda_text(agenda).cut('\n').0, :agenda)
 }
 
 const epoch = moment("2027-01-07T00:00:00Z")
