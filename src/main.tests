@@ -1806,3 +1806,59 @@ test "whatever is in the state folder, a start removes only the program's own fi
     }
   })
 }
+
+fn warnings(process: HostProcess) -> List<Text> {
+  process.stderr().lines().filter(line => line.starts_with("warn")).map(line => "{line}")
+}
+
+const too_old = "warn: this epoch is more than 30 days old"
+const too_early = "warn: this epoch is in the future, and outranks all sets until then"
+
+fn wait_until(time: Str) { wait(moment("2027-01-07T{time}:00Z") - clock()) }
+
+test "a held set that passes 30 days gets one warning in each run" with scenarios {
+  at_noon(() => {
+    var process = start_with(redated("26342.60000000"), arguments)
+    wait_until("14:20")
+    expect process.stderr().contains("accepted") and warnings(process) == []
+
+    warning = "{too_old} satellite=\"99001\" epoch=2026-12-08T14:24:00.000Z"
+    for time in ["15:30", "20:00"] {
+      wait_until(time)
+      expect warnings(process) == [warning] and process.stdout() == ""
+    }
+
+    restart(edit process)
+    expect warnings(process) == [warning] and schedule(99001).contains("rise")
+  })
+}
+
+test "a set that's warned of as it's accepted isn't warned of again" with scenarios {
+  at_noon(() => {
+    process = start_with(redated("26341.00000000"), arguments)
+    wait(3h)
+    expect warnings(process)
+      == ["{too_old} satellite=\"99001\" epoch=2026-12-07T00:00:00.000Z file=\"all.tle\""]
+  })
+}
+
+test "an odd epoch gets its warning once its satellite is no longer left out" with scenarios {
+  (epoch, expected): (Str, List<Text>) = each(
+    ("26172.50000000", ["{too_old} satellite=\"99002\" epoch=2026-06-21T12:00:00.000Z"]),
+    ("27013.00000000", ["{too_early} satellite=\"99002\" epoch=2027-01-13T00:00:00.000Z"]),
+    ("27008.00000000", []),
+  )
+
+  at_noon(() => {
+    write_rows(demosat_row)
+    var process = start_with("{example_newer}{beta_at(epoch)}", only_wanted)
+    wait(3h)
+    expect warnings(process) == [] and process.stdout() == ""
+    restart(edit process, only_wanted)
+    expect warnings(process) == []
+
+    write_rows("{demosat_row}Harbor,99002,30\n")
+    restart(edit process, only_wanted)
+    expect warnings(process) == expected and schedule(99002).contains("rise")
+  })
+}
