@@ -1862,3 +1862,66 @@ test "an odd epoch gets its warning once its satellite is no longer left out" wi
     expect warnings(process) == expected and schedule(99002).contains("rise")
   })
 }
+
+// These steps move the clock by six hours at a time, and each epoch passes 30 days between two.
+type Quarters = Int where -2 <= it <= 3
+type Dating = aging(Quarters) | ahead
+type AgeStep = copy_in(Dating, is_corrected: Bool) | pause | restart(is_left_out: Bool)
+
+fn Dating.epoch(self) -> Moment {
+  match self {
+    :aging(quarters) => noon - 720h + 6h * quarters + 3h
+    :ahead => noon + 33h
+  }
+}
+
+// The warnings that one run owes about one satellite. A set is an epoch, and whether it's
+// corrected.
+data Owed { is_left_out: Bool, old_sets: List<(Moment, Bool)> = [], early_sets: Int = 0 }
+
+fn Owed.note(edit self, set: (Moment, Bool), is_new_to_run: Bool) {
+  if @is_left_out { return }
+  if clock() - set.0 > 720h { @old_sets.push_unique(set) }
+  if is_new_to_run and set.0 - clock() > 24h { @early_sets += 1 }
+}
+
+test "however a run comes to use an old set, it warns of that set once" (
+  is_left_out: Bool,
+  steps: [AgeStep; 10],
+) with scenarios {
+  set_time_limit(120s)
+  at_noon(() => {
+    write_rows("")
+    var process = start_with("", if is_left_out { only_wanted } else { arguments })
+    var owed = Owed { is_left_out }, held: (Moment, Bool)? = none, pauses = 0
+    for step in steps {
+      match step {
+        :copy_in(dating, is_corrected) => {
+          set = oscar(dating.epoch())
+          line2 = patched(set.line2, 43, if is_corrected { "261" } else { "260" })
+          copy_in("a", "{set.line1}\n{line2}\n")
+          offered = (set.epoch, is_corrected)
+          if held is not some(was) or (offered != was and set.epoch >= was.0) {
+            held = offered
+            owed.note(offered, is_new_to_run: true)
+          }
+        }
+        :pause => {
+          pauses += 1
+          move_clock(noon + 6h * pauses - clock())
+          wait(65m)
+        }
+        :restart(is_now_left_out) => {
+          restart(edit process, if is_now_left_out { only_wanted } else { arguments })
+          owed = Owed { is_left_out: is_now_left_out }
+        }
+      }
+
+      if held is some(set) { owed.note(set, is_new_to_run: step is :restart(_)) }
+      logged = warnings(process).map(line => "{line.trim_suffix(" file=\"a\"")}")
+      expect logged.filter(line => not line.starts_with(too_early))
+        == owed.old_sets.map(((epoch, _)) => "{too_old} satellite=\"07530\" epoch={epoch}")
+      expect logged.count(line => line.starts_with(too_early)) == owed.early_sets
+    }
+  })
+}
