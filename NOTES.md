@@ -29,6 +29,7 @@
     as without it.
 12. An operator's file is never removed, and is replaced only within the two limits that README.md gives.
     That comes before rule 10, so a schedule whose first line was spoiled by a power cut stays.
+13. No run goes on using a set that's over 30 days old without a warning.
 
 **The limit on rule 2.** An overwrite in place, which doesn't empty the file first, leaves new bytes
 followed by old ones if it stops early. That mixture is used as a real set whenever it's well-formed
@@ -56,8 +57,10 @@ and both checksums hold, wherever the writer stopped.
   So is any other text with five numbers of four or more decimal places on a line.
 - A set whose epoch is more than seven days after the clock is rejected, even as a satellite's first.
   It's judged again when its file is next read, after a change or a start. One that's already in the
-  catalog stays, and each start warns about it. A set that's accepted over a day early gets a warning.
-- An accepted set whose epoch is more than 30 days before the clock gets a warning, and is still used.
+  catalog stays. A set that's over a day ahead gets a warning as it's accepted, and at each start.
+- A set whose epoch is more than 30 days before the clock is still used, and gets one warning in each
+  run: at the start, as it's accepted, or within 65 minutes of passing that age. A correction is another
+  set, and gets its own.
 - A set is also rejected if a field is out of range, or if its ephemeris type is above 3, as
   SGP4-XP's is. Alpha-5 catalog numbers are accepted. Two-digit years run from 1957 to 2056.
 - A file is read once it has been unchanged for a second and nobody has it open for writing. If the

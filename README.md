@@ -32,7 +32,7 @@ previous set. A pass has one such line at most for each update, and may have one
 | `--only-wanted` | Leaves out the satellites that have no row in the wanted file (see below). It takes no value, and needs `--wanted` |
 | `--turnaround` | The time that an antenna needs between passes, written like the threshold, from `0s` (the default) to `30m` |
 | Standard output | A `shifted` line for each pass that moved, and an `added` or `dropped` line for each that appeared or disappeared. Then a `booked` or `unbooked` line for each whose booking changed |
-| Standard error | The log of sets that were accepted, superseded or rejected. It also warns of an epoch that's in the future or over 30 days old, and of a file that's kept open for ten minutes |
+| Standard error | The log of sets that were accepted, superseded or rejected. It also warns of an epoch that's over a day ahead or over 30 days old, even if the set grew old in the catalog, and of a file that's kept open for ten minutes |
 | STATE/passes/NUMBER.txt | A satellite's passes at every station. It's rewritten when the elements improve, at each start, and when it's an hour old. A start that leaves the satellite out removes it |
 | STATE/agenda.txt | Each station's wanted passes. It's rewritten when a wanted satellite's elements improve, at each start, and when it's an hour old. A start without `--wanted` removes it |
 | STATE/catalog.json | The newest set for each satellite, with its file's name and its told times. To take back a wrong one, stop the program, delete or mend its file in the watched folder, and remove that satellite's entry here and its schedule. Its next set counts as its first, so no report corrects the wrong one |
@@ -176,7 +176,8 @@ only tested.
   time alone doesn't change a booking, and the azimuths.
 - `--only-wanted`, against a second copy that runs without it, through drawn rows, updates, pauses,
   restarts and crashes.
-- Opening an older catalog, the log's warnings, and its silence about left-out satellites.
+- Opening an older catalog, the log's warnings, and its silence about left-out satellites. The warnings
+  about epochs are compared with a plain model, through drawn sets, pauses and restarts.
 - Waiting for a copy to finish, and surviving signals, kills, power cuts and a full disk, on a
   simulated machine. A copy is started at each step of a read, and a signal is sent at each step of
   a refresh and of a change of booking. The scripts in test/ add real files and signals, and need Python 3.

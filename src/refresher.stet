@@ -3,6 +3,7 @@ import io
 import logging
 import tasks
 import ./agenda { Agenda }
+import ./aging { AgeWarnings }
 import ./booking
 import ./catalog { Catalog, Origin }
 import ./forecast { Forecast, Threshold }
@@ -51,7 +52,7 @@ const renewal_slice = 1s
 // Such an epoch is probably mistyped, and would outrank every real set until then.
 fn is_too_far_ahead(set: ElementSet, now: Moment) -> Bool { set.epoch > now + 24h * 7 }
 
-fn is_stale(set: ElementSet, now: Moment) -> Bool { set.epoch < now - 24h * 30 }
+fn is_in_future(set: ElementSet, now: Moment) -> Bool { set.epoch > now + forecast.length }
 
 // Works until something fails, or the task is canceled.
 pub fn run(edit arrivals: Inbox, state: StateFolder, plan: Plan) {
@@ -99,7 +100,7 @@ pub fn run(edit arrivals: Inbox, state: StateFolder, plan: Plan) {
   now = Clock.now()
   for satellite, entry in held.entries {
     if plan.leaves_out(satellite) { continue }
-    if is_too_far_ahead(entry.newest, now) { warn_of_future(entry.newest) }
+    if is_in_future(entry.newest, now) { warn_of_future(entry.newest) }
   }
 
   if plan.only is not none { leave_out_unwanted(edit held, state, plan) }
@@ -163,6 +164,9 @@ fn keep_refreshing(edit held: Catalog, edit arrivals: Inbox, state: StateFolder,
   // The catalog's own claims wouldn't stop it from being replaced as a whole.
   claim held.is_no_older_than(old held)
 
+  var aged = AgeWarnings.new()
+  warn_of_aged_sets(edit aged, held, plan)
+
   // The stations may have changed since the last run, and that run may have left work undone.
   var starts = Starts {}
   followed = held.entries.keys().filter(satellite => not plan.leaves_out(satellite))
@@ -174,8 +178,11 @@ fn keep_refreshing(edit held: Catalog, edit arrivals: Inbox, state: StateFolder,
     invariant any StateFolder.save(_, saved) returned _ { identical(saved, on_disk) }
     invariant plan.has_settled(held) and plan.follows_all_in(starts)
 
+    // The inbox never waits for more than a minute.
+    warn_of_aged_sets(edit aged, held, plan)
+
     spec before = held
-    take_in_arrivals(edit held, edit arrivals, state, plan)
+    take_in_arrivals(edit held, edit aged, edit arrivals, state, plan)
     proof catalog.no_older_in_turn(held, before, old held)
 
     // Either no left-out satellite had a new set, or it has just been saved.
@@ -204,7 +211,13 @@ fn keep_refreshing(edit held: Catalog, edit arrivals: Inbox, state: StateFolder,
   }
 }
 
-fn take_in_arrivals(edit held: Catalog, edit arrivals: Inbox, state: StateFolder, plan: Plan) {
+fn take_in_arrivals(
+  edit held: Catalog,
+  edit aged: AgeWarnings,
+  edit arrivals: Inbox,
+  state: StateFolder,
+  plan: Plan,
+) {
   proved require plan.has_settled(held)
   claim held.is_no_older_than(old held) and plan.has_settled(held)
   claim if succeeds {
@@ -221,7 +234,7 @@ fn take_in_arrivals(edit held: Catalog, edit arrivals: Inbox, state: StateFolder
     invariant held.is_no_older_than(old held) and plan.has_settled(held)
     invariant needs_save or (old held).has_reported_sets_of(held)
 
-    if take_in(edit held, file, contents, plan) { needs_save = true }
+    if take_in(edit held, edit aged, file, contents, plan) { needs_save = true }
   })
 
   if needs_save { state.save(held) }
@@ -253,7 +266,13 @@ fn refresh_pending(edit held: Catalog, edit starts: Starts, state: StateFolder, 
 
 // Returns whether the catalog has a change that no report will lead to saving: a left-out
 // satellite's set, or the source of a held set that had none.
-fn take_in(edit held: Catalog, file: Str, contents: Contents, plan: Plan) -> Bool {
+fn take_in(
+  edit held: Catalog,
+  edit aged: AgeWarnings,
+  file: Str,
+  contents: Contents,
+  plan: Plan,
+) -> Bool {
   proved require plan.has_settled(held)
   claim held.is_no_older_than(old held) and plan.has_settled(held)
   claim every satellite, entry in held.entries {
@@ -295,7 +314,7 @@ fn take_in(edit held: Catalog, file: Str, contents: Contents, plan: Plan) -> Boo
 
       verdict = held.offer(set, Origin { file, sets: by_satellite[set.satellite] })
       if not plan.leaves_out(set.satellite) {
-        log_verdict(set, verdict, now)
+        log_verdict(edit aged, set, verdict, now)
       } else if verdict is :first | :improves(_) {
         // The set is kept, so that an older one can't be used once the satellite is wanted.
         held.leave_out(set.satellite)
@@ -316,7 +335,7 @@ fn log_fields(set: ElementSet) -> ((LogLine, LogLine), (LogLine, LogLine)) {
   (("satellite", "{satellite_id(set.satellite)}"), ("epoch", "{set.epoch}"))
 }
 
-fn log_verdict(set: ElementSet, verdict: catalog.Verdict, now: Moment) {
+fn log_verdict(edit aged: AgeWarnings, set: ElementSet, verdict: catalog.Verdict, now: Moment) {
   (satellite, epoch) = log_fields(set)
   match verdict {
     :first => logging.info("accepted", [satellite, epoch])
@@ -330,11 +349,22 @@ fn log_verdict(set: ElementSet, verdict: catalog.Verdict, now: Moment) {
   }
 
   if verdict is :first | :improves(_) {
-    if set.epoch > now + forecast.length { warn_of_future(set) }
-    if is_stale(set, now) {
-      logging.warn("this epoch is more than 30 days old", [satellite, epoch])
-    }
+    if is_in_future(set, now) { warn_of_future(set) }
+    if aged.take_due(set, now) { warn_of_age(set) }
   }
+}
+
+fn warn_of_aged_sets(edit aged: AgeWarnings, held: Catalog, plan: Plan) {
+  now = Clock.now()
+  for satellite, entry in held.entries {
+    if plan.leaves_out(satellite) { continue }
+    if aged.take_due(entry.newest, now) { warn_of_age(entry.newest) }
+  }
+}
+
+fn warn_of_age(set: ElementSet) {
+  (satellite, epoch) = log_fields(set)
+  logging.warn("this epoch is more than 30 days old", [satellite, epoch])
 }
 
 fn warn_of_future(set: ElementSet) {

@@ -7,6 +7,7 @@ test "an epoch exactly seven days ahead isn't too far" {
   expect is_too_far_ahead(oscar(epoch), epoch - 168h - 1us)
 }
 
-test "an epoch exactly 30 days old isn't stale" {
-  expect not is_stale(oscar(epoch), epoch + 720h) and is_stale(oscar(epoch), epoch + 720h + 1us)
+test "an epoch exactly a day ahead isn't in the future" {
+  expect not is_in_future(oscar(epoch), epoch - 24h)
+  expect is_in_future(oscar(epoch), epoch - 24h - 1us)
 }
