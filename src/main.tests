@@ -1925,3 +1925,53 @@ test "however a run comes to use an old set, it warns of that set once" (
     }
   })
 }
+
+// DRIFTER creeps along the geostationary belt, and stays above Hilltop for almost four days.
+fn drifter(epoch: Str, anomaly: Str) -> Text {
+  lines = """
+    DRIFTER
+    1 99003U 27001A   27007.00000000  .00000000  00000+0  00000+0 0  9995
+    2 99003   0.1000   0.0000 0001000   0.0000 203.0000  0.89000000100008
+    """
+  redated(epoch, anomaly, lines)
+}
+
+test "a long stay that only one set has as a pass gets no line" with scenarios {
+  (first, second, before, after) = each(
+    (
+      "203.0000",
+      "209.0000",
+      ("rise 2027-01-07T11:40:24Z, peak", "set 2027-01-11T06:52:54Z"),
+      ("rise 2027-01-07T14:57:37Z, and still in view", "Z"),
+    ),
+    (
+      "209.0000",
+      "203.0000",
+      ("rise 2027-01-07T15:", "Z"),
+      ("rise 2027-01-07T11:29:17Z, peak", "set 2027-01-11T06:41:42Z"),
+    ),
+  )
+
+  starting_at(moment("2027-01-07T20:46:00Z"), () => {
+    process = start_with(drifter("27007.00000000", first), arguments)
+    expect is_at_hilltop(before)
+    expect lines_after(process, drifter("27007.00100000", second)) == []
+    expect is_at_hilltop(after)
+  })
+}
+
+// Whether DRIFTER's schedule has one line for Hilltop, with this beginning and this end.
+fn is_at_hilltop(ends: (Str, Str)) -> Bool {
+  schedule(99003).lines() is [_, _, _, "Hilltop", line, "", ..]
+    and line.trim().starts_with(ends.0)
+    and line.ends_with(ends.1)
+}
+
+test "a long stay that both sets have as a pass is shifted" with scenarios {
+  starting_at(moment("2027-01-07T20:46:00Z"), () => {
+    process = start_with(drifter("27007.00000000", "170.0000"), arguments)
+    expect lines_after(process, drifter("27007.00100000", "176.0000")) == [
+      "shifted: DRIFTER (99003) at Hilltop: rise 2027-01-06T19:25:09Z (+12064s), peak 31.7° 2027-01-08T17:48:29Z, set 2027-01-10T14:33:39Z (+11860s)",
+    ]
+  })
+}
