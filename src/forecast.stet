@@ -71,6 +71,7 @@ spec fn has_right_changes(
               threshold,
             )
             and shifts.misses_no_move(outlook.changes, before.passes, after.passes, day, threshold)
+            and shifts.keeps_long_stays(outlook.changes, before, after)
             and shifts.is_current(outlook.told, day, threshold)
         }
     }

@@ -1,6 +1,6 @@
 // Compares the passes that a new element set predicts for one station with the previous set's, and
 // with the times that the operators were told. Times are in seconds.
-import ./passes { Pass, Span }
+import ./passes { Pass, Sky, Span, Stay }
 import ./told_times { Told, max_lead, times_of }
 
 // A shift's moves are counted from `since`, which is the pass's told times, or else `before`'s.
@@ -36,6 +36,23 @@ pub spec fn has_no_false_shift(
         (since == was.span() or told.has(Told { pass: was.span(), times: since }))
           and not is_within(since, now.span(), threshold)
       }
+  }
+}
+
+// The pass lasts over 48 hours, and overlaps a stay that the other set has only as in view.
+pub spec fn is_long_stay(pass: Pass, stays: [Stay]) -> Bool {
+  pass.set - pass.rise > 48 * 3600
+    and any stay in stays { stay.span.from < pass.set and pass.rise < stay.span.to }
+}
+
+// Nobody hears that a stay of several days has come or gone, when both sets have it.
+pub spec fn keeps_long_stays(changes: [Change], before: Sky, after: Sky) -> Bool {
+  every change in changes {
+    match change {
+      :added(pass) => not is_long_stay(pass, before.long_stays)
+      :dropped(pass) => not is_long_stay(pass, after.long_stays)
+      :shifted(_, _, _) => true
+    }
   }
 }
 
