@@ -30,6 +30,7 @@
 12. An operator's file is never removed, and is replaced only within the two limits that README.md gives.
     That comes before rule 10, so a schedule whose first line was spoiled by a power cut stays.
 13. No run goes on using a set that's over 30 days old without a warning.
+14. A pass of up to 48 hours never loses a line because of a longer stay.
 
 **The limit on rule 2.** An overwrite in place, which doesn't empty the file first, leaves new bytes
 followed by old ones if it stops early. That mixture is used as a real set whenever it's well-formed
@@ -106,6 +107,9 @@ and both checksums hold, wherever the writer stopped.
   least two days beyond it. A satellite that stays up for longer is listed as in view, with no pass,
   and with its rise or its set if one of them is that near. Such a stay gets no line, however it
   moves, and daily passes that merge into one are reported as `dropped`.
+- A pass of over 48 hours isn't `added` or `dropped` if it overlaps such a stay of the other set's. If
+  it's matched with a pass that has a rise and a set, of any length, it's still `shifted`. One that turns
+  into a stay loses its told times, and gets new ones from the next schedule that lists it as a pass.
 - An old and a new pass are the same one if each is the other's nearest, and they're at most half an
   orbit apart (or 12 hours, if that's less).
 - A set that stops giving a position after its epoch, as at reentry, is accepted with a warning, and

@@ -118,8 +118,9 @@ every rule below:
 - A shift is reported only if a rise or set moved by more than `--threshold`, from the told times or
   from the previous set's.
 - Every pass of the day, by either set, is reported unless the other set has one within the threshold
-  of it. A stay in view of over two days may not count as a pass. It can then move unreported, or be
-  reported as `added` or `dropped` when it has only moved.
+  of it, or it's over 48 hours long and overlaps a stay that the other set has only as in view. Such a
+  pass is never `added` or `dropped`. A stay without both a rise and a set isn't a pass, and can move
+  unreported.
 - Every pass in a schedule gets told times. After an update, no pass of the day is more than the
   threshold from them.
 - Apart from the help, standard output gets only reports, with one line for each change.
@@ -137,7 +138,8 @@ only tested.
   That the moves are counted from the told times when both apply is only tested.
 - A shifted pass's new times become its told times. Any other matched pass keeps the ones it had.
 - A pass that has told times and isn't over gets a line, unless the new set has one within the threshold
-  of those times. That holds up to a week beyond the day.
+  of those times, or it's over 48 hours long and overlaps a stay of the new set's. That holds up to a
+  week beyond the day.
 - A matched pass of the day gets a `booked` or `unbooked` line exactly when its booking changed. Any
   other booked pass of the day gets one too, unless it has only moved to or from a booked one nearby.
 
@@ -170,6 +172,7 @@ only tested.
 - Finding passes, against a look at every second of a day, and of the days around a reentry.
 - The schedules, and the wording of the output. Whole reports are compared with ones worked out from
   the schedules, at thresholds a second apart.
+- That a long stay changes no line of a pass of up to 48 hours, with drawn passes and stays.
 - Told times, against a reader who sees only the lines and the schedules, through drawn updates, pauses,
   restarts and crashes.
 - The agenda and the changes of booking, against a plain model, with drawn rows, updates and times. That

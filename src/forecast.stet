@@ -70,7 +70,7 @@ spec fn has_right_changes(
               told_at(entry, site),
               threshold,
             )
-            and shifts.misses_no_move(outlook.changes, before.passes, after.passes, day, threshold)
+            and shifts.misses_no_move(outlook.changes, before, after, day, threshold)
             and shifts.keeps_long_stays(outlook.changes, before, after)
             and shifts.is_current(outlook.told, day, threshold)
         }
@@ -120,11 +120,11 @@ pub fn Forecast.new(entry: Entry, sites: [Station], now: Moment, threshold: Thre
     sky = newest.sky_over(site, span)
     if sky.lost_at is some(time) and time < day.to { forecast.lost_at = time }
     if edit baseline is some(previous) {
-      before = previous.sky_over(site, span).passes
+      before = previous.sky_over(site, span)
 
       // In an older catalog, the told times start from the set that was last reported.
-      if entry.told is none { told_times.add_listed(edit told, during(before, day)) }
-      comparison = shifts.compare(before, sky.passes, told, criteria)
+      if entry.told is none { told_times.add_listed(edit told, during(before.passes, day)) }
+      comparison = shifts.compare(before, sky, told, criteria)
       changes = comparison.changes
       told = comparison.told
     } else {

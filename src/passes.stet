@@ -45,6 +45,12 @@ pub data Sky {
   lost_at: Int? = none,
 }
 
+// Whether a pass by another set is one of these stays. A shorter one would have been followed to
+// its end.
+pub fn Sky.has_as_stay(self, pass: Pass) -> Bool {
+  pass.set - pass.rise > max_overrun and @long_stays.any(stay => stay.span.overlaps(pass.span()))
+}
+
 // What a `look` function fails with if the satellite has no position at that time.
 pub data Lost { time: Int }
 

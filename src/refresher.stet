@@ -282,6 +282,7 @@ fn take_in(
         and identical(entry.reported, before.reported))
   }
 
+  claim before Catalog.offer(_, set, _) { last Clock.now returned now and set.epoch <= now + 168h }
   claim last Clock.now returned now
     and every set in contents.sets { set.epoch > now + 168h or held.has_caught_up_with(set) }
 

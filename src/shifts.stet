@@ -47,6 +47,8 @@ pub spec fn is_long_stay(pass: Pass, stays: [Stay]) -> Bool {
 
 // Nobody hears that a stay of several days has come or gone, when both sets have it.
 pub spec fn keeps_long_stays(changes: [Change], before: Sky, after: Sky) -> Bool {
+  opaque
+
   every change in changes {
     match change {
       :added(pass) => not is_long_stay(pass, before.long_stays)
@@ -66,24 +68,26 @@ pub spec fn is_current(told: [Told], day: Span, threshold: Int) -> Bool {
 }
 
 // Nobody is left waiting for a pass of the day that won't come within the threshold of its times,
-// and no pass of the day comes as a surprise.
+// and no pass of the day comes as a surprise, unless it's a long stay that both sets have.
 pub spec fn misses_no_move(
   changes: [Change],
-  before: [Pass],
-  after: [Pass],
+  before: Sky,
+  after: Sky,
   day: Span,
   threshold: Int,
 ) -> Bool {
-  (every pass in before {
-    if is_during(pass, day) {
+  opaque
+
+  (every pass in before.passes {
+    if is_during(pass, day) and not is_long_stay(pass, after.long_stays) {
       has_before(changes, pass)
-        or any other in after { is_within(pass.span(), other.span(), threshold) }
+        or any other in after.passes { is_within(pass.span(), other.span(), threshold) }
     }
   })
-    and every pass in after {
-      if is_during(pass, day) {
+    and every pass in after.passes {
+      if is_during(pass, day) and not is_long_stay(pass, before.long_stays) {
         has_after(changes, pass)
-          or any other in before { is_within(other.span(), pass.span(), threshold) }
+          or any other in before.passes { is_within(other.span(), pass.span(), threshold) }
       }
     }
 }
@@ -104,16 +108,17 @@ pub spec fn is_same_pass(before: [Pass], i: Int, after: [Pass], j: Int, reach: I
     }
 }
 
-pub fn compare(before: [Pass], after: [Pass], told: [Told], criteria: Criteria) -> Comparison {
-  claim has_no_false_shift(result.changes, before, after, told, criteria.threshold)
+pub fn compare(before: Sky, after: Sky, told: [Told], criteria: Criteria) -> Comparison {
+  claim has_no_false_shift(result.changes, before.passes, after.passes, told, criteria.threshold)
   claim misses_no_move(result.changes, before, after, criteria.day, criteria.threshold)
+  claim keeps_long_stays(result.changes, before, after)
   claim if criteria.threshold >= 0 { is_current(result.told, criteria.day, criteria.threshold) }
 
   // A pass that both sets predict is reported exactly when it has strayed from its told times, or
   // is due and has moved too far, and then as a shift. It's never called added or dropped.
-  claim every i, was in before {
-    every j, now in after {
-      if is_same_pass(before, i, after, j, criteria.reach) {
+  claim every i, was in before.passes {
+    every j, now in after.passes {
+      if is_same_pass(before.passes, i, after.passes, j, criteria.reach) {
         is_due = is_during(was, criteria.day) or is_during(now, criteria.day)
         has_moved = is_due and not is_within(was.span(), now.span(), criteria.threshold)
         has_strayed = times_of(told, was) is some(times)
@@ -126,9 +131,9 @@ pub fn compare(before: [Pass], after: [Pass], told: [Told], criteria: Criteria) 
   }
 
   // That pass's told times become its new times if it gets a line, and otherwise stay as they were.
-  claim every i, was in before {
-    every j, now in after {
-      if is_same_pass(before, i, after, j, criteria.reach) {
+  claim every i, was in before.passes {
+    every j, now in after.passes {
+      if is_same_pass(before.passes, i, after.passes, j, criteria.reach) {
         if has_before(result.changes, was) {
           result.told.has(Told { pass: now.span(), times: now.span() })
         } else if times_of(told, was) is some(times) {
@@ -139,21 +144,45 @@ pub fn compare(before: [Pass], after: [Pass], told: [Told], criteria: Criteria) 
   }
 
   // Nobody is left waiting for a pass that they were told of, up to a week beyond the day.
-  claim every was in before {
+  claim every was in before.passes {
     if times_of(told, was) is some(times)
         and max(times.to, was.set) > criteria.day.from
-        and was.rise < criteria.day.to + 7 * 86_400 {
+        and was.rise < criteria.day.to + 7 * 86_400
+        and not is_long_stay(was, after.long_stays) {
       has_before(result.changes, was)
-        or any now in after { is_within(times, now.span(), criteria.threshold) }
+        or any now in after.passes { is_within(times, now.span(), criteria.threshold) }
     }
   }
 
-  pairs = pair_up(before, after, criteria.reach)
+  // Long stays are paired like any other pass, so that no shorter one gets another partner.
+  pairs = pair_up(before.passes, after.passes, criteria.reach)
+    .filter(pair => not pair.is_moved_stay(before, after))
+  prove keeps_pairs(pairs, before.passes, after.passes, criteria.reach)
+  prove every i, was in before.passes {
+    every j, now in after.passes {
+      if is_same_pass(before.passes, i, after.passes, j, criteria.reach) {
+        any pair in pairs {
+          pair is :shifted(_, _, _) and pair.is_from(was) and pair.is_to(now)
+        }
+      }
+    }
+  }
+
   Comparison {
     changes: pairs
       .filter_map(pair => pair.line(told, criteria))
       .sorted_by(change => change.pass().rise),
     told: pairs.filter_map(pair => pair.told_after(told, criteria)),
+  }
+}
+
+// Whether a pass only seems to have come or gone, since the other set's rise or set is too far off
+// to find.
+fn Change.is_moved_stay(self, before: Sky, after: Sky) -> Bool {
+  match self {
+    :added(pass) => before.has_as_stay(pass)
+    :dropped(pass) => after.has_as_stay(pass)
+    :shifted(_, _, _) => false
   }
 }
 

@@ -3,8 +3,10 @@ import ./samples { pass }
 const criteria = Criteria { day: Span { from: 0, to: 86_400 }, threshold: 30, reach: 2700 }
 
 fn changes(before: [Pass], after: [Pass], by: Criteria) -> List<Change> {
-  compare(before, after, [], by).changes
+  compare(sky(before), sky(after), [], by).changes
 }
+
+fn sky(passes: [Pass]) -> Sky { Sky { passes } }
 
 fn shift(was: Pass, now: Pass) -> Change { :shifted(was, now, was.span()) }
 
@@ -67,7 +69,7 @@ test "when every orbit has a pass, just the ones that moved too far are reported
 
 // The previous set has the pass at `was`, and the operators have it at `times`.
 fn compare_told(times: Pass, was: Pass, now: Pass) -> Comparison {
-  compare([was], [now], [Told { pass: was.span(), times: times.span() }], criteria)
+  compare(sky([was]), sky([now]), [Told { pass: was.span(), times: times.span() }], criteria)
 }
 
 test "a rise or a set that strays from its told times is a shift from them" {
@@ -101,9 +103,77 @@ test "a told pass that disappears is dropped until it's over, up to a week beyon
   (rise, is_dropped) =
     each((-600, false), (-599, true), (86_400, true), (691_199, true), (691_200, false))
   was = pass(rise, rise + 600)
-  expect compare([was], [], [Told(was)], criteria).changes.size == if is_dropped { 1 } else { 0 }
+  expect compare(sky([was]), sky([]), [Told(was)], criteria).changes.size
+    == if is_dropped { 1 } else { 0 }
 }
 
 test "a pass beyond the day that nobody was told of disappears without a line" {
   expect changes([pass(86_400, 87_000)], [], criteria).is_empty()
+}
+
+fn in_view(from: Int, to: Int) -> Stay { Stay { span: Span { from, to }, found: :rise } }
+
+test "only a pass of over 48 hours that overlaps the other set's stay goes without a line" {
+  (length, stay_from, has_line) = each(
+    (172_801, 2000, false),
+    (172_800, 2000, true),
+    (172_801, 173_800, false),
+    (172_801, 173_801, true),
+  )
+  long = pass(1000, 1000 + length)
+  staying = Sky { long_stays: [in_view(stay_from, 500_000)] }
+  told: List<Told> = each([], [Told(long)])
+  expect compare(sky([long]), staying, told, criteria).changes
+    == if has_line { [:dropped(long)] } else { [] }
+  expect compare(staying, sky([long]), [], criteria).changes
+    == if has_line { [:added(long)] } else { [] }
+}
+
+test "daily passes that merge into a stay are dropped" {
+  daily = [pass(1000, 40_000), pass(80_000, 120_000)]
+  expect compare(sky(daily), Sky { long_stays: [in_view(500, 300_000)] }, [], criteria).changes
+    == [:dropped(daily[0]), :dropped(daily[1])]
+}
+
+test "a long pass that's matched with a short one is shifted, though a stay follows" {
+  (long, short) = (pass(1000, 200_000), pass(1000, 40_000))
+  split = Sky { passes: [short], long_stays: [in_view(41_000, 300_000)] }
+  expect compare(sky([long]), split, [], criteria).changes == [shift(long, short)]
+  expect compare(split, sky([long]), [], criteria).changes == [shift(short, long)]
+}
+
+// The hours that a satellite is down and then up, and whether that's only known as a stay.
+type Hours = Int where 1 <= it <= 60
+data Visit { down: Hours, up: Hours, is_stay: Bool }
+
+fn drawn_sky(visits: [Visit]) -> Sky {
+  var drawn = Sky {}, time = -48 * 3600
+  for visit in visits {
+    rise = time + 600 * visit.down
+    time = rise + 3600 * visit.up
+    if visit.is_stay {
+      drawn.long_stays.push(in_view(rise, time))
+    } else {
+      drawn.passes.push(pass(rise, time))
+    }
+  }
+
+  drawn
+}
+
+test "stays change no line but a long pass's added or dropped" (
+  first: [Visit; 4],
+  second: [Visit; 4],
+  is_told: Bool,
+) {
+  (before, after) = (drawn_sky(first), drawn_sky(second))
+  told = before.passes.filter(_ => is_told).map(was => Told(was))
+  slow = Criteria { ..criteria, reach: 43_200 }
+  lines = compare(before, after, told, slow).changes
+  without_stays = compare(sky(before.passes), sky(after.passes), told, slow).changes
+  expect lines == without_stays.filter(line => lines.has(line))
+  for line in without_stays {
+    expect lines.has(line)
+      or (line is :added(long) | :dropped(long) and long.set - long.rise > 172_800)
+  }
 }
