@@ -1975,3 +1975,32 @@ test "a long stay that both sets have as a pass is shifted" with scenarios {
     ]
   })
 }
+
+const largest_file = 67_108_864
+
+// DEMOSAT's set, and then short lines of text.
+fn padded_to(size: Int) -> Text {
+  line = "{"No passes were worked this week. ".repeat(3)}\n"
+  "{example_newer}{line.repeat(size / line.size)}"[..size]
+}
+
+test "a file of over 64 MiB is skipped with one warning, until it's smaller" with scenarios {
+  set_time_limit(120s)
+  at_noon(() => {
+    var process = start_with(padded_to(largest_file + 1), arguments)
+    for _ in 0..2 {
+      wait(5m)
+      expect process.stderr().lines() == [
+        "info: started stations=2 satellites=0",
+        `warn: skipped file="all.tle" reason="it's too large, at over 64 MiB"`,
+      ]
+
+      expect schedule_names() == []
+      restart(edit process)
+    }
+
+    main_host().run_function(() => io.open_to_write("in/all.tle").resize(largest_file))
+    wait(2s)
+    expect is_scheduled_from_newer()
+  })
+}
