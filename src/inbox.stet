@@ -143,6 +143,9 @@ fn Inbox.read_if_finished(self, folder: io.Folder, name: Str, sighting: Sighting
       and answer != true
   }
 
+  // However a file comes to be read, it has just been found to be no larger than 64 MiB.
+  claim before io.File.each_line { last io.File.stat returned stat and stat.size <= 67_108_864 }
+
   file = folder.open(name)
   awaits_close = @unclosed.has(name) and Clock.monotonic() - sighting.since < close_timeout
   if folder.is_open_for_writing(name) else awaits_close { return none }
