@@ -69,6 +69,8 @@ and both checksums hold, wherever the writer stopped.
 - A file that has waited ten minutes because it's open for writing gets one warning for that wait,
   whether or not it's still being written to. The wait ends when the file is found to have no writer, or
   is removed or replaced. A start begins it again.
+- A file's size is judged when it would otherwise be read. So one that's too large gets its `skipped`
+  warning only once its writer has finished.
 - Subfolders, symbolic links, names that begin with `.` or end with `~`, and files with a line of over
   1 MiB aren't read. Nothing in the watched folder is changed, and removing a file removes no set.
   So the watched folder can't be STATE or STATE/passes.

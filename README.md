@@ -43,6 +43,9 @@ is never removed. With `--wanted`, a start that finds your own agenda.txt exits 
 it is. There are two limits: writing a schedule replaces whatever has its name, and so does writing the
 agenda after the start.
 
+A file of over 64 MiB (67,108,864 bytes) in the watched folder isn't read, and none of its sets is used.
+It gets one `skipped` warning, and is judged again after a change or a start.
+
 An overwrite in place that stops early can leave a mixture of two sets that passes both checksums.
 Copy the whole file to the same name, and its set replaces the mixture. The mixture is still used
 until it's corrected, and one with a later epoch stays.
@@ -103,6 +106,8 @@ every rule below:
 - A file isn't read if the kernel has just said that it's open for writing. What was read is used only
   if the file still has the size and time that were noted for it. The rest of the wait for a copy is
   only tested. An overwrite in place that stops early can pass all these checks, and NOTES.md says when.
+- A file is read only if it has just been found to be no larger than 64 MiB. That one of just that size is
+  read, and that a larger one gets its warning, is only tested.
 - A satellite's set is replaced only by one with a later epoch, or by a correction. That's a set with
   the same epoch, from the file that gave the old one and no longer has it. Keeping track of which file
   has which sets is only tested.

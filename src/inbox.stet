@@ -25,7 +25,10 @@ const patience = 10m
 // Events are gathered for this long, so that a burst of them leads to one listing.
 const gather_time = 200ms
 
-// A file with a longer line isn't text. This keeps a stray disk image out of memory.
+// A larger file isn't read, since a stray recording would hold up every update.
+const max_file_bytes = 64 << 20
+
+// A file with a longer line isn't text.
 const max_line_bytes = 1 << 20
 
 pub data FolderGone {}
@@ -116,9 +119,18 @@ fn Inbox.visit(
     if tasks.is_canceled() { fail e }
     if e.reason is :missing { return Clock.monotonic() + settle_time }
 
-    reason: LogLine = if e.reason is :too_large { "it isn't a text file" } else { "{e.reason}" }
+    // Its size settles the matter, even if it couldn't be opened.
+    is_oversized = sighting.stat.size > max_file_bytes
+    reason: LogLine = if is_oversized {
+      "it's too large, at over 64 MiB"
+    } else if e.reason is :too_large {
+      "it isn't a text file"
+    } else {
+      "{e.reason}"
+    }
+
     logging.warn("skipped", [("file", "{name}"), ("reason", reason)])
-    if e.reason is :too_large | :link | :not_file { return none }
+    if is_oversized or e.reason is :too_large | :link | :not_file { return none }
     return Clock.monotonic() + sweep_interval
   }
 
@@ -127,7 +139,7 @@ fn Inbox.visit(
   none
 }
 
-// Returns none if the file is still being written, or changed while it was read.
+// Returns none if the file is still being written, or has changed since it was sighted.
 fn Inbox.read_if_finished(self, folder: io.Folder, name: Str, sighting: Sighting) -> Contents? {
   // Once the last line has been read, the file is found to be as it was when it was sighted.
   claim if succeeds and result is not none {
@@ -143,12 +155,17 @@ fn Inbox.read_if_finished(self, folder: io.Folder, name: Str, sighting: Sighting
       and answer != true
   }
 
-  // However a file comes to be read, it has just been found to be no larger than 64 MiB.
+  // The file has just been found to be no larger than 64 MiB.
   claim before io.File.each_line { last io.File.stat returned stat and stat.size <= 67_108_864 }
 
   file = folder.open(name)
   awaits_close = @unclosed.has(name) and Clock.monotonic() - sighting.since < close_timeout
   if folder.is_open_for_writing(name) else awaits_close { return none }
+
+  // The size is judged once the copy is over, so that a slow one doesn't get a warning at each
+  // pause.
+  if file.stat() != sighting.stat { return none }
+  if sighting.stat.size > max_file_bytes { fail file.error(:too_large) }
 
   var parser = tle_file.Parser.new()
   file.each_line(

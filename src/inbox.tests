@@ -207,6 +207,35 @@ test "a file that can't be read holds up no other, and is tried again" {
   expect inbox.run_for(5m) == ["a"] and Log.lines.size == 2
 }
 
+const size_warning = `warn: skipped file="pass.iq" reason=it's too large, at over 64 MiB`
+
+test "a large file gets one warning, however slowly it's copied, and another after a change" {
+  var inbox = empty_inbox()
+  file = io.open_to_write("in/pass.iq")
+  for extra in 1..=3 {
+    file.resize(max_file_bytes + extra)
+    expect inbox.run_for(5s).is_empty() and Log.lines.is_empty()
+  }
+
+  _ = take file
+  io.save("in/z", titled("Z"))
+  expect inbox.run_for(1.5s) == ["Z"]
+  expect inbox.run_for(5m).is_empty() and Log.lines == [size_warning]
+
+  io.open_to_write("in/pass.iq").write_at(0, titled("A"))
+  expect inbox.run_for(5m).is_empty() and Log.lines == [size_warning, size_warning]
+}
+
+test "a large file that may not be opened gets that one warning too" {
+  var inbox = empty_inbox()
+  file = io.open_to_write("in/pass.iq")
+  file.resize(max_file_bytes + 1)
+  file_details.set_metadata(file, mode: 0)
+  _ = take file
+  expect io.open("in/pass.iq") fails io.Error { reason: :denied, .. }
+  expect inbox.run_for(5m).is_empty() and Log.lines == [size_warning]
+}
+
 test "a listing that fails is tried again" {
   var inbox = empty_inbox()
   io.save("in/a", titled("A"))

@@ -1992,7 +1992,7 @@ test "a file of over 64 MiB is skipped with one warning, until it's smaller" wit
       wait(5m)
       expect process.stderr().lines() == [
         "info: started stations=2 satellites=0",
-        `warn: skipped file="all.tle" reason="it's too large, at over 64 MiB"`,
+        `warn: skipped file="all.tle" reason=it's too large, at over 64 MiB`,
       ]
 
       expect schedule_names() == []
@@ -2000,7 +2000,7 @@ test "a file of over 64 MiB is skipped with one warning, until it's smaller" wit
     }
 
     main_host().run_function(() => io.open_to_write("in/all.tle").resize(largest_file))
-    wait(2s)
+    wait(5s)  // The fake disk takes 2 ms for each 64 KB.
     expect is_scheduled_from_newer()
   })
 }

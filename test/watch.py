@@ -18,8 +18,9 @@ with running() as process:
     # Other things in the folder do no harm.
     os.mkfifo("in/pipe")
     os.symlink("/dev/zero", "in/link")
-    with open("in/disk.img", "wb") as image:
-        image.truncate(1 << 28)
+    for name, size in [("disk.img", 1 << 28), ("small.img", 1 << 25)]:
+        with open(f"in/{name}", "wb") as image:
+            image.truncate(size)
     with open(b"in/caf\xe9\n", "wb") as odd:
         odd.write(b"\xff\xfe1 \n2 \x00")
     for _ in range(3000):
