@@ -2004,3 +2004,28 @@ test "a file of over 64 MiB is skipped with one warning, until it's smaller" wit
     expect is_scheduled_from_newer()
   })
 }
+
+fn with_drag(drag: Str) -> Text {
+  lines = example_newer.lines()
+  "{lines[0]}\n{patched(lines[1], 53, drag)}\n{lines[2]}\n"
+}
+
+test "a set whose drag has a two-digit exponent is accepted, and kept" with scenarios {
+  at_noon(() => {
+    var process = start_with(example_older, arguments)
+    expect lines_after(process, with_drag("87000+10")) == []
+    expect warnings(process)
+      == [`warn: rejected line=2 reason="its drag isn't valid" file="update.tle"`]
+
+    lines = lines_after(process, with_drag("87000-10"))
+    expect lines.size == 17
+    expect lines.count(line => line.starts_with("shifted: DEMOSAT (99001) at Hilltop: ")) == 10
+    expect lines.count(line => line.starts_with("shifted: DEMOSAT (99001) at Harbor: ")) == 7
+    expect lines[2]
+      == "shifted: DEMOSAT (99001) at Hilltop: rise 2027-01-07T16:20:59Z (+48s), peak 60.1° 2027-01-07T16:31:53Z, set 2027-01-07T16:42:48Z (+52s)"
+
+    remove_file("in/update.tle")
+    restart(edit process)
+    expect is_scheduled_from_newer() and held_lines().contains(" 87000-10 0  9990\n")
+  })
+}
