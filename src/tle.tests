@@ -85,3 +85,32 @@ test "no character in any column causes a panic" (column: u8, character: u8) {
   _ = with_line1(Int(column) % 68, text) catch _ {}
   _ = with_line2(Int(column) % 68, text) catch _ {}
 }
+
+// The number that a drag field stands for, written out, going by where its digits and signs are.
+fn spelled_out(field: Str) -> Text? {
+  shape = field.bytes.map(byte => if byte.is_digit() { u8('9') } else { byte }).utf8_lossy()
+  if shape == "99999-99" { return "0.{field[..5]}e{field[5..]}" }
+
+  is_usual =
+    " +-".has(shape[0]) and shape[1..6] == "99999" and " +-".has(shape[6]) and shape[7] == '9'
+  if not is_usual { return none }
+  "{field[..1]}0.{field[1..6]}e{field[6..]}".replace(" ", "")
+}
+
+test "every form of drag is read as the number that it stands for, or refused" {
+  set_time_limit(120s)
+  digits = each("87000010", "12345699", "00001000")
+  for form in 0..4.pow(8) {
+    var field = ""
+    for column in 0..8 {
+      choice = form / 4.pow(column) % 4
+      field.push(if choice == 3 { digits[column] } else { " +-"[choice] })
+    }
+
+    if spelled_out(field) is some(number) {
+      expect with_line1(53, field).elements.drag == number.to_float()
+    } else {
+      expect with_line1(53, field) fails :bad_field(:drag)
+    }
+  }
+}
