@@ -64,6 +64,8 @@ and both checksums hold, wherever the writer stopped.
   set, and gets its own.
 - A set is also rejected if a field is out of range, or if its ephemeris type is above 3, as
   SGP4-XP's is. Alpha-5 catalog numbers are accepted. Two-digit years run from 1957 to 2056.
+- A drag of five digits, a minus and two digits is positive, so `87000-10` is 0.87000 times ten to the
+  power of -10. No other form has a two-digit exponent.
 - A file is read once it has been unchanged for a second and nobody has it open for writing. If the
   kernel won't say, as for another user's file, the program waits up to a minute for the close.
 - A file that has waited ten minutes because it's open for writing gets one warning for that wait,

@@ -172,8 +172,13 @@ fn parse_fixed(field: [u8], places: Int) -> Int? {
   concat([whole, fraction]).parse_digits(10)
 }
 
-// Reads a number such as "-11606-4", which stands for -0.11606e-4.
+// Reads a number such as "-11606-4", which stands for -0.11606e-4. A positive one may give up its
+// sign's column to a second digit of a negative exponent, as in "87000-10".
 fn parse_exponential(field: [u8]) -> F64? {
+  if field[5] == '-' {
+    return F64.from_decimal(try field[..5].parse_digits(10), -5 - try field[6..].parse_digits(10))
+  }
+
   digits = try parse_sign(field[0]) * try field[1..6].parse_digits(10)
   exponent = try parse_sign(field[6]) * try field[7..].parse_digits(10)
   F64.from_decimal(digits, exponent - 5)
