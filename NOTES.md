@@ -1,9 +1,7 @@
 # Notes
 
 ## Open questions
-- **Is a set that was copied in while the program was stopped part of "meanwhile"?** It's taken not to
-  be. A satellite that's no longer left out gets its schedule at the start, from the catalog's set. A
-  newer one that's waiting in the folder is then an update, with lines counted from that schedule.
+None.
 
 ## Rules that always hold
 1. An element set never replaces one with a later epoch for the same satellite, even after a restart,
@@ -98,6 +96,8 @@ and both checksums hold, wherever the writer stopped.
   agenda that next lists it shows the change.
 - A left-out satellite's sets are still judged and kept in the catalog, and the `started` line counts
   it. It gets none of the warnings above about a set that's accepted, ignored or already in the catalog.
+- A satellite that's no longer left out gets its schedule at the start, from the catalog's set. A newer
+  one that was copied in while the program was stopped is then an ordinary update.
 - A satellite that's no longer left out doesn't count as having a first set, so the start prints nothing
   about the bookings that it takes from others, as with any other new row.
 - A file in STATE/passes is removed as a left-out satellite's schedule only if it has exactly that

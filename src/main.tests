@@ -1506,6 +1506,18 @@ test "a satellite that's no longer left out starts afresh" with scenarios {
   })
 }
 
+test "a set that came while the program was stopped is an update, even for a returning satellite"
+    with scenarios {
+  at_noon(() => {
+    stop(start_pair())
+    write_file("in/b", beta_at("27007.00100000"))
+    process = start_command(with_rows)
+    wait(2s)
+    expect process.stdout()
+      .contains("shifted: BETA (99002) at Hilltop: rise 2027-01-07T16:37:53Z (+84s)")
+  })
+}
+
 test "a left-out satellite's schedule is removed at the start, and isn't renewed" with scenarios {
   is_in_catalog = each(true, false)
   at_noon(() => {
