@@ -105,6 +105,7 @@ and both checksums hold, wherever the writer stopped.
 - A first line has to have its form exactly, so a note or a carriage return at its end makes the file the
   operator's. Later lines don't count. A folder, or a file that the program may not read, is the
   operator's too. A link goes by the file that it leads to. Leaving a file alone isn't logged.
+- A start looks at agenda.txt once, before it loads the catalog or writes anything.
 - Passes more than 24 hours from the day take no part in booking. So time alone can still change a
   booking at the end of an unbroken chain of clashes that's longer than that.
 - The next day includes passes that are under way at its start or its end. They're followed for at

@@ -33,8 +33,8 @@ previous set. A pass has one such line at most for each update, and may have one
 | `--turnaround` | The time that an antenna needs between passes, written like the threshold, from `0s` (the default) to `30m` |
 | Standard output | A `shifted` line for each pass that moved, and an `added` or `dropped` line for each that appeared or disappeared. Then a `booked` or `unbooked` line for each whose booking changed |
 | Standard error | The log of sets that were accepted, superseded or rejected. It also warns of an epoch that's over a day ahead or over 30 days old, even if the set grew old in the catalog, and of a file that's kept open for ten minutes |
-| STATE/passes/NUMBER.txt | A satellite's passes at every station. It's rewritten when the elements improve, at each start, and when it's an hour old. A start that leaves the satellite out removes it |
-| STATE/agenda.txt | Each station's wanted passes. It's rewritten when a wanted satellite's elements improve, at each start, and when it's an hour old. A start without `--wanted` removes it |
+| STATE/passes/NUMBER.txt | A satellite's passes at every station. It's rewritten when the elements improve, at each start, and when it's an hour old. A start that leaves the satellite out removes it, unless it's your own file |
+| STATE/agenda.txt | Each station's wanted passes. It's rewritten when a wanted satellite's elements improve, at each start, and when it's an hour old. A start without `--wanted` removes it, unless it's your own file |
 | STATE/catalog.json | The newest set for each satellite, with its file's name and its told times. To take back a wrong one, stop the program, delete or mend its file in the watched folder, and remove that satellite's entry here and its schedule. Its next set counts as its first, so no report corrects the wrong one |
 
 A file with the agenda's name or a schedule's counts as the program's only if it's empty, or its first
@@ -168,7 +168,8 @@ only tested.
 
 **Your own files**
 - A file is removed only if it has just been judged to be the program's, and no run writes an agenda
-  until it has found none of yours in its place. Judging whose a file is, by its first line, is only tested.
+  until it has found none of yours in its place. Looking at the right file, and judging it by its first
+  line, is only tested.
 
 ## What's only tested
 - Positions, against SGP4's standard test cases. The model matches them to a centimeter, but the

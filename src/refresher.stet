@@ -163,6 +163,9 @@ fn keep_refreshing(edit held: Catalog, edit arrivals: Inbox, state: StateFolder,
 
   // The catalog's own claims wouldn't stop it from being replaced as a whole.
   claim held.is_no_older_than(old held)
+  claim before StateFolder.save(_, saved) {
+    saved.is_no_older_than(old held) and plan.has_settled(saved)
+  }
 
   var aged = AgeWarnings.new()
   warn_of_aged_sets(edit aged, held, plan)

@@ -202,6 +202,7 @@ fn author_of(file: Path, document: Document) -> Author {
     fail e
   }
 
+  // If the file has just become shorter, someone else is writing it.
   line = start?.cut('\n').0.utf8() else return :operator
   if wording.is_heading(line, document) { :program } else { :operator }
 }
