@@ -5,7 +5,7 @@ import tasks
 import unix
 import server/scenarios {
   CommandResult, HostProcess, becomes_true, checkpoint, main_host, move_clock, read_file,
-  remove_file, run_command, start_command, wait, write_file,
+  read_file_bytes, remove_file, run_command, start_command, wait, write_file,
 }
 import ./samples { beta, example_newer, example_older, gamma, moment, oscar, patched, plunging }
 
@@ -1612,8 +1612,15 @@ test "whatever fails as a satellite is left out, it gets no line, and then has n
     first.signal(:kill)
     _ = first.wait_for_exit(5s)
 
+    // A schedule whose first line was spoiled by a power cut counts as the operator's.
+    left = read_file_bytes("state/passes/99002.txt")
+    is_spoiled = left is some(bytes)
+      and not bytes.is_empty()
+      and bytes.cut('\n').0 != "BETA (99002), from the elements of 2027-01-07T00:00:00Z".bytes
+
     var process = start_with(beta_at("27007.00100000"), only_wanted)
-    expect first.stdout() == "" and schedule(99002) == "" and schedule(99001).contains("rise")
+    expect read_file_bytes("state/passes/99002.txt") == if is_spoiled { left } else { none }
+    expect first.stdout() == "" and schedule(99001).contains("rise")
     restart(edit process, with_rows)
     expect schedule(99002).contains("rise 2027-01-07T16:37:53Z")
   })
