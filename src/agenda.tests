@@ -87,7 +87,7 @@ data DrawnRow { is_at_harbor: Bool, satellite: Number, least_peak: LeastPeak }
 
 fn placed(satellite: Int, place: Int) -> ElementSet {
   set = oscar(epoch, satellite)
-  element_set(set.line1, patched(set.line2, 43, "{130 + 10 * place}"))
+  element_set(set.line1, patched(set.line2, :mean_anomaly, "{130 + 10 * place}"))
 }
 
 fn History.entry(self, satellite: Int) -> Entry? {

@@ -8,7 +8,7 @@ test "an epoch exactly 30 days old isn't stale" {
 
 test "each set is due one warning, even if a correction brings it back" {
   first = oscar(epoch)
-  corrected = element_set(first.line1, patched(first.line2, 43, "100"))
+  corrected = element_set(first.line1, patched(first.line2, :mean_anomaly, "100"))
   retitled = element_set(first.line1, first.line2, "AO-7")
   var warnings = AgeWarnings.new()
   expect [first, oscar(epoch, 1), corrected, retitled, corrected, oscar(epoch + 1h)].map(

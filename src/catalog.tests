@@ -14,7 +14,8 @@ test "of two sets with the same epoch, the first stays" {
   held = dated(1, 5)
   _ = catalog.offer(held)
   expect catalog.offer(held) == :duplicate
-  expect catalog.offer(element_set(held.line1, patched(held.line2, 43, "100"))) == :same_epoch
+  expect catalog.offer(element_set(held.line1, patched(held.line2, :mean_anomaly, "100")))
+    == :same_epoch
   expect catalog.entries[1].newest == held
 }
 
@@ -24,7 +25,9 @@ test "a file's first other set corrects the one that it gave, and that's still t
   _ = catalog.offer(held, Origin { file: "a", sets: [held] })
   catalog.mark_reported(1, Map())
 
-  sets = ["100", "200"].map(anomaly => element_set(held.line1, patched(held.line2, 43, anomaly)))
+  sets = ["100", "200"].map(
+    anomaly => element_set(held.line1, patched(held.line2, :mean_anomaly, anomaly))
+  )
   expect catalog.offer(sets[0], Origin { file: "b", sets }) == :same_epoch
   expect catalog.offer(sets[0], Origin { file: "a", sets }) == :improves(held.epoch)
   expect catalog.offer(sets[1], Origin { file: "a", sets }) == :same_epoch

@@ -54,7 +54,8 @@ test "a pass that slips into the start of the day has shifted, and isn't added" 
 test "passes are matched over half an orbit, or 12 hours if that's less" {
   (motion, expected) = each(("16.00000000", 45m), (" 2.00000000", 6h), (" 0.25000000", 12h))
   set = oscar(epoch)
-  expect reach(element_set(set.line1, patched(set.line2, 52, motion))) == expected.seconds()
+  expect reach(element_set(set.line1, patched(set.line2, :mean_motion, motion)))
+    == expected.seconds()
 }
 
 test "a satellite that never sets is listed as in view" {
@@ -86,7 +87,7 @@ test "a shift is from the times in the earlier schedule, whenever that was made"
 
 test "a satellite that has come down has its passes dropped" {
   was = oscar(epoch)
-  fallen = element_set(oscar(epoch + 1h).line1, patched(was.line2, 52, "18"))
+  fallen = element_set(oscar(epoch + 1h).line1, patched(was.line2, :mean_motion, "18"))
   forecast = Forecast(Entry { newest: fallen, reported: was }, club, epoch, 30s)
   expect forecast.lost_at is not none
   expect changes(forecast).size >= 12 and changes(forecast).all(change => change is :dropped(_))
@@ -110,7 +111,7 @@ test "a satellite that came down days ago has no passes" {
 
 test "high orbits keep their passes matched" {
   was = each(Published.molniya, Published.transfer).set()
-  now = element_set(patched(was.line1, 27, "99999"), was.line2)
+  now = element_set(patched(was.line1, :epoch_last_digits, "99999"), was.line2)
   found = changes(Forecast(Entry { newest: now, reported: was }, club, was.epoch, 0s))
   expect found.size > 0 and found.all(change => change is :shifted(_, _, _))
 }

@@ -7,7 +7,9 @@ import server/scenarios {
   CommandResult, HostProcess, becomes_true, checkpoint, main_host, move_clock, read_file,
   read_file_bytes, remove_file, run_command, start_command, wait, write_file,
 }
-import ./samples { beta, example_newer, example_older, gamma, moment, oscar, patched, plunging }
+import ./samples {
+  beta, edited, example_newer, example_older, gamma, moment, oscar, patched, plunging,
+}
 
 const arguments = "in --stations stations.csv --state state --threshold 30s"
 
@@ -192,7 +194,7 @@ test "a copy that begins at any point of a read isn't used until it's whole" wit
     wait(1s)
     older = file_text(epoch)
     spliced = file_text(epoch + 2m)  // This has the newer line 1, on the older line 2.
-    line2 = patched(oscar(epoch).line2, 17, " 20.0100")
+    line2 = patched(oscar(epoch).line2, :ascending_node, " 20.0100")
     newer = spliced.replace(oscar(epoch).line2, line2)
 
     write_file("in/a", older)
@@ -568,7 +570,7 @@ type FileStep = write(FileName, [Version?; 3]) | restart
 
 fn Version.lines(self) -> Text {
   set = oscar(if @is_later { noon } else { noon - 1h })
-  "{set.line1}\n{patched(set.line2, 43, "{@anomaly}")}\n"
+  "{set.line1}\n{patched(set.line2, :mean_anomaly, "{@anomaly}")}\n"
 }
 
 test "only a later epoch or a correction in its own file replaces a set" (steps: [FileStep; 8])
@@ -604,8 +606,7 @@ test "only a later epoch or a correction in its own file replaces a set" (steps:
 
 // newer.tle, or the given set, with another epoch and maybe another mean anomaly.
 fn redated(epoch: Str, anomaly: Str = " 88.5000", set: Str = example_newer) -> Text {
-  lines = set.lines()
-  "{lines[0]}\n{patched(lines[1], 18, epoch)}\n{patched(lines[2], 43, anomaly)}\n"
+  edited(edited(set, :epoch, epoch), :mean_anomaly, anomaly)
 }
 
 // Each of these runs 20 s later than the last.
@@ -801,7 +802,7 @@ test "whatever the updates and restarts, no pass is far from the times that were
 
       if step is :update(_) | :nudge {
         set = oscar(noon + 1s * i)
-        copy_in("a", "OSCAR\n{set.line1}\n{patched(set.line2, 43, "{anomaly}")}\n")
+        copy_in("a", "OSCAR\n{set.line1}\n{patched(set.line2, :mean_anomaly, "{anomaly}")}\n")
       } else {
         wait(2s)
         expect process.stdout().size == printed
@@ -1297,8 +1298,7 @@ test "a booked pass that's gone is dropped, and then unbooked with its previous 
     with scenarios {
   at_noon(() => {
     process = start_booking()
-    lines = example_newer.lines()
-    fallen = "{lines[0]}\n{patched(lines[1], 27, "1")}\n{patched(lines[2], 52, "18")}\n"
+    fallen = edited(edited(example_newer, :epoch_last_digits, "1"), :mean_motion, "18")
     gone = "DEMOSAT (99001) at Hilltop: rise 2027-01-07T16:20:59Z, peak 60.1° 2027-01-07T16:31:53Z, set 2027-01-07T16:42:48Z"
     printed = lines_after(process, fallen)
     expect printed.has("dropped: {gone}")
@@ -1917,7 +1917,7 @@ test "however a run comes to use an old set, it warns of that set once" (
       match step {
         :copy_in(dating, is_corrected) => {
           set = oscar(dating.epoch())
-          line2 = patched(set.line2, 43, if is_corrected { "261" } else { "260" })
+          line2 = patched(set.line2, :mean_anomaly, if is_corrected { "261" } else { "260" })
           copy_in("a", "{set.line1}\n{line2}\n")
           offered = (set.epoch, is_corrected)
           if held is not some(was) or (offered != was and set.epoch >= was.0) {
@@ -2024,19 +2024,14 @@ test "a file of over 64 MiB is skipped with one warning, until it's smaller" wit
   })
 }
 
-fn with_drag(drag: Str) -> Text {
-  lines = example_newer.lines()
-  "{lines[0]}\n{patched(lines[1], 53, drag)}\n{lines[2]}\n"
-}
-
 test "a set whose drag has a two-digit exponent is accepted, and kept" with scenarios {
   at_noon(() => {
     var process = start_with(example_older, arguments)
-    expect lines_after(process, with_drag("87000+10")) == []
+    expect lines_after(process, edited(example_newer, :drag, "87000+10")) == []
     expect warnings(process)
       == [`warn: rejected line=2 reason="its drag isn't valid" file="update.tle"`]
 
-    lines = lines_after(process, with_drag("87000-10"))
+    lines = lines_after(process, edited(example_newer, :drag, "87000-10"))
     expect lines.size == 17
     expect lines.count(line => line.starts_with("shifted: DEMOSAT (99001) at Hilltop: ")) == 10
     expect lines.count(line => line.starts_with("shifted: DEMOSAT (99001) at Harbor: ")) == 7

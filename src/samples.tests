@@ -28,10 +28,38 @@ pub const gamma = """
 
   """
 
-// Overwrites part of a line, and corrects its checksum.
-pub fn patched(line: Str, column: Int, text: Str) -> Text {
+pub type Lines = first | second | both
+
+// Where each part of a set begins. Columns count from 0.
+pub table Place              | lines: Lines | column: Int {
+  catalog_number             | :both        | 2
+  blank_after_classification | :first       | 8
+  epoch                      | :first       | 18
+  epoch_last_digits          | :first       | 27
+  drag                       | :first       | 53
+  ephemeris_type             | :first       | 62
+  inclination                | :second      | 8
+  blank_after_inclination    | :second      | 16
+  ascending_node             | :second      | 17
+  eccentricity               | :second      | 26
+  mean_anomaly               | :second      | 43
+  mean_motion                | :second      | 52
+}
+
+// Overwrites a line from this place on, for as long as the text is, and corrects its checksum.
+pub fn patched(line: Str, place: Place, text: Str) -> Text { patched_at(line, place.column, text) }
+
+pub fn patched_at(line: Str, column: Int, text: Str) -> Text {
   body = "{line[..column]}{text}{line[column + text.size..68]}"
   "{body}{Char(tle.checksum(body))}"
+}
+
+// The same as `patched`, for a whole set with its title.
+pub fn edited(set: Str, place: Place, text: Str) -> Text {
+  [title, line1, line2] = set.lines() else panic("a sample has three lines")
+  first: Text = if place.lines is :second { line1 } else { patched(line1, place, text) }
+  second: Text = if place.lines is :first { line2 } else { patched(line2, place, text) }
+  "{title}\n{first}\n{second}\n"
 }
 
 pub fn element_set(line1: Str, line2: Str, name: Str = "") -> ElementSet {
@@ -43,8 +71,9 @@ pub fn moment(text: Str) -> Moment { time.parse(text) else panic("a sample time 
 // The ISS's elements, given to any satellite on any day of 2027.
 pub fn dated(satellite: Int, day: Int) -> ElementSet {
   number = satellite.zero_pad(5)
-  line1 = patched(patched(iss_line1, 2, number), 18, "27{day.zero_pad(3)}.00000000")
-  element_set(line1, patched(iss_line2, 2, number))
+  line1 =
+    patched(patched(iss_line1, :catalog_number, number), :epoch, "27{day.zero_pad(3)}.00000000")
+  element_set(line1, patched(iss_line2, :catalog_number, number))
 }
 
 // Test cases from "Revisiting Spacetrack Report #3", whose positions are published.
@@ -79,7 +108,11 @@ pub fn oscar(epoch: Moment, number: Int = 7530) -> ElementSet {
   line1 = "1 07530U 74089B   27007.00000000  .00000000  00000+0  00000+0 0  9990"
   line2 = "2 07530 101.9900  20.0000 0012000 100.0000 260.0000 12.53690000100000"
   digits = number.zero_pad(5)
-  element_set(patched(patched(line1, 2, digits), 18, stamp), patched(line2, 2, digits), "OSCAR")
+  element_set(
+    patched(patched(line1, :catalog_number, digits), :epoch, stamp),
+    patched(line2, :catalog_number, digits),
+    "OSCAR",
+  )
 }
 
 // A 12-hour orbit whose perigee is underground if the eccentricity is over about 0.7604, so that
@@ -89,7 +122,7 @@ pub fn plunging(epoch: Moment, eccentricity: Str, anomaly: Int) -> ElementSet {
   angles = "270.0000 {anomaly.zero_pad(3)}.0000"
   element_set(
     set.line1,
-    patched(set.line2, 8, " 63.4000 170.0000 {eccentricity} {angles}  2.00600000"),
+    patched(set.line2, :inclination, " 63.4000 170.0000 {eccentricity} {angles}  2.00600000"),
   )
 }
 
@@ -97,7 +130,10 @@ pub fn plunging(epoch: Moment, eccentricity: Str, anomaly: Int) -> ElementSet {
 pub fn drifting(epoch: Moment, anomaly: Int, motion: Str = " 0.99000000") -> ElementSet {
   set = oscar(epoch)
   angles = "000.0000 {anomaly.zero_pad(3)}.0000"
-  element_set(set.line1, patched(set.line2, 8, "  0.0500   0.0000 0001000 {angles} {motion}"))
+  element_set(
+    set.line1,
+    patched(set.line2, :inclination, "  0.0500   0.0000 0001000 {angles} {motion}"),
+  )
 }
 
 pub fn elevation(edit model: Model, local: Horizon, second: Int) -> F64 {

@@ -63,11 +63,15 @@ test "a satellite that has come down stays down" {
 }
 
 test "elements that put the satellite underground give no state" {
-  expect state_after(element_set(iss_line1, patched(iss_line2, 52, "18")), 0s) is none
+  expect state_after(element_set(iss_line1, patched(iss_line2, :mean_motion, "18")), 0s) is none
 }
 
 test "circular and equatorial orbits work, in either direction" {
-  line2 = patched(patched(iss_line2, 8, each("  0.0000", "180.0000")), 26, "0000000")
+  line2 = patched(
+    patched(iss_line2, :inclination, each("  0.0000", "180.0000")),
+    :eccentricity,
+    "0000000",
+  )
   state = state_after(element_set(iss_line1, line2), 24h) else panic("there's no orbit")
   expect 6700.0 < state.position.length() < 6760.0 and state.position.z.abs() < 1e-3
 }

@@ -24,7 +24,7 @@ test "a catalog loads as it was saved, with what's still to report" (steps: List
         _ = held.offer(dated(satellite, day), Origin { file, sets: [] })
       :correct(satellite) => if held.entries.get(satellite) is some(entry)
           and entry.source is some(file) {
-        set = element_set(entry.newest.line1, patched(entry.newest.line2, 43, "100"))
+        set = element_set(entry.newest.line1, patched(entry.newest.line2, :mean_anomaly, "100"))
         name: Text = copy file
         _ = held.offer(set, Origin { file: name, sets: [set] })
       }
@@ -50,7 +50,7 @@ test "the set that bookings are counted from is kept, even if it has since been 
   held.mark_reported(1, Map())
   held.mark_booked()
 
-  next = each(dated(1, 6), element_set(booked.line1, patched(booked.line2, 43, "100")))
+  next = each(dated(1, 6), element_set(booked.line1, patched(booked.line2, :mean_anomaly, "100")))
   _ = held.offer(next, Origin { file: "a", sets: [next] })
   if each(false, true) { held.mark_reported(1, Map()) }
   if each(false, true) { _ = held.offer(dated(1, 7)) }  // This leaves the entry with no source.

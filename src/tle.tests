@@ -1,15 +1,15 @@
-import ./samples { iss_line1, iss_line2, moment, patched }
+import ./samples { Place, iss_line1, iss_line2, moment, patched, patched_at }
 
-fn with_line1(column: Int, text: Str) -> ElementSet {
-  parse("", patched(iss_line1, column, text), iss_line2)
+fn with_line1(place: Place, text: Str) -> ElementSet {
+  parse("", patched(iss_line1, place, text), iss_line2)
 }
 
-fn with_line2(column: Int, text: Str) -> ElementSet {
-  parse("", iss_line1, patched(iss_line2, column, text))
+fn with_line2(place: Place, text: Str) -> ElementSet {
+  parse("", iss_line1, patched(iss_line2, place, text))
 }
 
 fn with_number(text: Str) -> ElementSet {
-  parse("", patched(iss_line1, 2, text), patched(iss_line2, 2, text))
+  parse("", patched(iss_line1, :catalog_number, text), patched(iss_line2, :catalog_number, text))
 }
 
 test "every field of a published set is read" {
@@ -46,30 +46,30 @@ test "changing any one digit fails the checksum" {
 test "lines that are swapped, too long or for different satellites are refused" {
   expect parse("", iss_line2, iss_line1) fails :malformed_line(1)
   expect parse("", iss_line1, "{iss_line2}0") fails :malformed_line(2)
-  expect with_line2(2, "25545") fails :different_satellites
+  expect with_line2(:catalog_number, "25545") fails :different_satellites
 }
 
 test "damage that the checksum can't see is refused" {
-  expect with_line2(26, "O") fails :bad_field(:eccentricity)
-  expect with_line2(8, "51.6416 ") fails :bad_field(:inclination)
-  expect with_line2(16, "0") fails :malformed_line(2)
-  expect with_line1(8, "\0") fails :malformed_line(1)
-  expect with_line1(53, "x") fails :bad_field(:drag)
+  expect with_line2(:eccentricity, "O") fails :bad_field(:eccentricity)
+  expect with_line2(:inclination, "51.6416 ") fails :bad_field(:inclination)
+  expect with_line2(:blank_after_inclination, "0") fails :malformed_line(2)
+  expect with_line1(:blank_after_classification, "\0") fails :malformed_line(1)
+  expect with_line1(:drag, "x") fails :bad_field(:drag)
 }
 
 test "values out of range are refused" {
-  expect with_line2(8, "180.0000").elements.inclination == 180.0
-  expect with_line2(8, "180.0001") fails :bad_field(:inclination)
-  expect with_line2(43, "360.0001") fails :bad_field(:mean_anomaly)
-  expect with_line2(52, " 0.00000000") fails :bad_field(:mean_motion)
-  expect with_line1(62, "4") fails :bad_field(:ephemeris_type)
+  expect with_line2(:inclination, "180.0000").elements.inclination == 180.0
+  expect with_line2(:inclination, "180.0001") fails :bad_field(:inclination)
+  expect with_line2(:mean_anomaly, "360.0001") fails :bad_field(:mean_anomaly)
+  expect with_line2(:mean_motion, " 0.00000000") fails :bad_field(:mean_motion)
+  expect with_line1(:ephemeris_type, "4") fails :bad_field(:ephemeris_type)
 }
 
 test "epochs run from 1957 to 2056, and stay inside their year" {
-  expect with_line1(18, "57001.00000000").epoch == moment("1957-01-01T00:00:00Z")
-  expect with_line1(18, "56366.50000000").epoch == moment("2056-12-31T12:00:00Z")
-  expect with_line1(18, "99365.99999999").epoch < with_line1(18, "00001.00000000").epoch
-  expect with_line1(18, each("27366.00000000", "27000.99999999")) fails :bad_field(:epoch)
+  expect with_line1(:epoch, "57001.00000000").epoch == moment("1957-01-01T00:00:00Z")
+  expect with_line1(:epoch, "56366.50000000").epoch == moment("2056-12-31T12:00:00Z")
+  expect with_line1(:epoch, "99365.99999999").epoch < with_line1(:epoch, "00001.00000000").epoch
+  expect with_line1(:epoch, each("27366.00000000", "27000.99999999")) fails :bad_field(:epoch)
 }
 
 test "catalog numbers may be padded, or begin with a letter" {
@@ -82,8 +82,8 @@ test "catalog numbers may be padded, or begin with a letter" {
 
 test "no character in any column causes a panic" (column: u8, character: u8) {
   text = "{Char(character % 128)}"
-  _ = with_line1(Int(column) % 68, text) catch _ {}
-  _ = with_line2(Int(column) % 68, text) catch _ {}
+  _ = parse("", patched_at(iss_line1, Int(column) % 68, text), iss_line2) catch _ {}
+  _ = parse("", iss_line1, patched_at(iss_line2, Int(column) % 68, text)) catch _ {}
 }
 
 // The number that a drag field stands for, written out, going by where its digits and signs are.
@@ -108,9 +108,9 @@ test "every form of drag is read as the number that it stands for, or refused" {
     }
 
     if spelled_out(field) is some(number) {
-      expect with_line1(53, field).elements.drag == number.to_float()
+      expect with_line1(:drag, field).elements.drag == number.to_float()
     } else {
-      expect with_line1(53, field) fails :bad_field(:drag)
+      expect with_line1(:drag, field) fails :bad_field(:drag)
     }
   }
 }

@@ -45,7 +45,7 @@ test "a set that's missing a line is rejected, and its neighbors are kept" {
 
 test "the halves of two sets don't make one" {
   expect names("A\n{iss_line1}\nB\n{iss_line2}\n").is_empty()
-  expect read("{iss_line1}\n{patched(iss_line2, 2, "07530")}\n").rejections
+  expect read("{iss_line1}\n{patched(iss_line2, :catalog_number, "07530")}\n").rejections
     == [Rejection { line_number: 1, defect: :different_satellites }]
 }
 
@@ -96,8 +96,8 @@ test "an abandoned overwrite is taken for a set wherever both checksums hold" {
 }
 
 test "an overwrite that's abandoned inside line 1 can give a later epoch than either set's" {
-  older = "{patched(iss_line1, 18, "27006.59")}\n{iss_line2}"
-  newer = "{patched(iss_line1, 18, "27007.41")}\n{iss_line2}"
+  older = "{patched(iss_line1, :epoch, "27006.59")}\n{iss_line2}"
+  newer = "{patched(iss_line1, :epoch, "27007.41")}\n{iss_line2}"
   expect read(overwritten(older, newer, 25)).sets[0].epoch > read(newer).sets[0].epoch
 }
 

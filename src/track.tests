@@ -97,10 +97,14 @@ test "whenever a search begins, it finds the passes from the epoch to the reentr
 test "no well-formed set, however odd, breaks the search" {
   set_time_limit(120s)
   sample = Published.low
-  line1 = patched(sample.line1, 53, each("-99999+9", " 00000+0", " 99999-0"))
-  tilted = patched(sample.line2, 8, each("  0.0000", " 63.4349", "180.0000"))
-  stretched = patched(tilted, 26, each("0000000", "7200000", "9999999"))
-  line2 = patched(stretched, 52, each(" 0.00000001", " 1.00000000", " 2.00000000", "99.99999999"))
+  line1 = patched(sample.line1, :drag, each("-99999+9", " 00000+0", " 99999-0"))
+  tilted = patched(sample.line2, :inclination, each("  0.0000", " 63.4349", "180.0000"))
+  stretched = patched(tilted, :eccentricity, each("0000000", "7200000", "9999999"))
+  line2 = patched(
+    stretched,
+    :mean_motion,
+    each(" 0.00000001", " 1.00000000", " 2.00000000", "99.99999999"),
+  )
   set = element_set(line1, line2)
   var track = Track(set)
   for pass in sky(set, station(10.0, 20.0), set.epoch + 24h * each(-3000, 0, 3000)).passes {
