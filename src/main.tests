@@ -50,6 +50,29 @@ fn stop(process: HostProcess) {
   expect process.wait_for_exit(5s) == 143
 }
 
+fn kill(process: HostProcess) {
+  process.signal(:kill)
+  expect process.wait_for_exit(5s) is not none
+}
+
+fn warnings(process: HostProcess) -> List<Text> {
+  process.stderr().lines().filter(line => line.starts_with("warn")).map(line => "{line}")
+}
+
+const stop_signals: [unix.SignalKind; 3] = [:term, :int, :hup]
+
+// Ends the program with a signal. The test runs once for each file operation of the next three
+// seconds, with the signal at that point, and then with the signal after them all.
+fn interrupt_at_any_point(process: HostProcess, most_operations: Int, is_kill: Bool = false) {
+  operation = each(1..=most_operations)
+  signal: unix.SignalKind = if is_kill { :kill } else { stop_signals[operation % 3] }
+  (_, paused) =
+    sim.pause_at_file_operation(operation, 1m, () => wait(3s), _ => process.signal(signal))
+  if operation == most_operations { expect paused is none }  // So no operation was left out.
+  if paused is none { process.signal(signal) }
+  expect process.wait_for_exit(5s) == 128 + signal.number
+}
+
 test "a better set refreshes the schedule, and only a move beyond the threshold is reported"
     with scenarios {
   with_club(epoch => {
@@ -153,7 +176,7 @@ test "a half-copied or damaged set is rejected, and the whole one is then accept
     copy_in("a", better[..better.size - 2])
     copy_in("a", better.replace("101.99", "101.98"))
     expect is_scheduled_from(epoch) and process.stdout() == ""
-    expect process.stderr().lines().filter(line => line.starts_with("warn")) == [
+    expect warnings(process) == [
       `warn: rejected line=2 reason="line 2 is missing" file="a"`,
       `warn: rejected line=2 reason="line 2 is cut short or malformed" file="a"`,
       `warn: rejected line=2 reason="line 2 fails its checksum" file="a"`,
@@ -338,8 +361,7 @@ test "whatever fails, no shift is lost, and no reported set gives way to an olde
     copy_in("a", file_text(epoch))
     write_file("in/a", file_text(epoch + 2m))
     simulate(() => wait(3s))
-    first.signal(:kill)
-    _ = first.wait_for_exit(5s)
+    kill(first)
 
     // The newer set's file is gone now, so the program has only its own records to go by.
     write_file("in/a", file_text(epoch + 1m))
@@ -351,26 +373,15 @@ test "whatever fails, no shift is lost, and no reported set gives way to an olde
   })
 }
 
-const stop_signals: [unix.SignalKind; 3] = [:term, :int, :hup]
-
 test "after a signal at any point of a refresh, each shift is reported exactly once"
     with scenarios {
   set_time_limit(120s)
-  operation = each(1..=120)
   with_club(epoch => {
     satellites = [1, 2, 3]
     first = start_command(arguments)
     copy_in("a", satellites.map(satellite => file_text(epoch, satellite)).join(""))
     write_file("in/a", satellites.map(satellite => file_text(epoch + 2m, satellite)).join(""))
-    (_, paused) = sim.pause_at_file_operation(
-      operation,
-      1m,
-      () => wait(3s),
-      _ => first.signal(stop_signals[operation % 3]),
-    )
-    if operation == 120 { expect paused is none }  // So no operation was left out.
-    if paused is none { stop(first) }
-    expect first.wait_for_exit(5s) is not none
+    interrupt_at_any_point(first, 120)
 
     second = start_command(arguments)
     wait(2s)
@@ -454,11 +465,9 @@ fn restart(edit process: HostProcess, options: Str = arguments) {
   expect process.stdout() == ""
 }
 
-// Copies in a file, and returns what this prints about the afternoon's pass.
+// Copies in demo.tle, and returns what this prints about the afternoon's pass.
 fn afternoon_lines(process: HostProcess, text: Str) -> List<Text> {
-  printed = process.stdout().size
-  copy_in("demo.tle", text)
-  afternoon_times(process.stdout()[printed..])
+  afternoon_times(lines_after(process, text, "demo.tle").join("\n"))
 }
 
 // The rise and the set in each line about the pass that newer.tle has at Hilltop from 16:20:59 to
@@ -531,8 +540,7 @@ test "a set in an older catalog counts as given by the first file that it's read
     first = start_command(arguments)
     copy_in("a", example_newer)
     for name in ["b", "c"] { copy_in(name, mixture) }
-    first.signal(:kill)
-    _ = first.wait_for_exit(5s)
+    kill(first)
 
     second = start_command(arguments)
     copy_in("c", example_newer)
@@ -696,8 +704,7 @@ test "whatever fails during an update, the told times survive" with scenarios {
       write_file("in/demo.tle", text)
       if i == interrupted {
         simulate(() => wait(3s))
-        process.signal(:kill)
-        _ = process.wait_for_exit(5s)
+        kill(process)
         printed = process.stdout()
         write_file("in/demo.tle", text)
         process = start_command(arguments)
@@ -793,8 +800,7 @@ test "whatever the updates and restarts, no pass is far from the times that were
           wait(2m)
         }
         :restart | :crash => {
-          process.signal(if step is :crash { :kill } else { :term })
-          _ = process.wait_for_exit(5s)
+          if step is :crash { kill(process) } else { stop(process) }
           process = start_command(arguments)
           printed = 0
         }
@@ -823,7 +829,7 @@ test "an epoch more than seven days ahead is rejected, and keeps no real set out
 
     expect process.stdout() == "" and is_scheduled_from_newer()
     reason = `reason="its epoch is more than seven days after the clock" file="demo.tle"`
-    expect process.stderr().lines().filter(line => line.starts_with("warn")) == [
+    expect warnings(process) == [
       `warn: rejected satellite="99001" epoch=2028-01-07T00:00:00.000Z ` + reason,
       `warn: rejected satellite="99001" epoch=2027-01-14T14:24:00.000Z ` + reason,
     ]
@@ -876,7 +882,7 @@ test "a far-future set that's in the catalog stays, and each start warns about i
       process = start_command(arguments)
       wait(2s)
       stop(process)
-      expect process.stderr().lines().filter(line => line.starts_with("warn")) == [
+      expect warnings(process) == [
         `warn: this epoch is in the future, and outranks all sets until then satellite="99001" epoch=2028-01-07T00:00:00.000Z`,
       ]
 
@@ -928,9 +934,9 @@ fn start_with(sets: Str, options: Str) -> HostProcess {
 }
 
 // Copies in a file, and returns the lines that this prints.
-fn lines_after(process: HostProcess, text: Str) -> List<Text> {
+fn lines_after(process: HostProcess, text: Str, file: Str = "update.tle") -> List<Text> {
   printed = process.stdout().size
-  copy_in("update.tle", text)
+  copy_in(file, text)
   process.stdout()[printed..].lines().map(line => "{line}")
 }
 
@@ -968,7 +974,7 @@ test "the files are renewed in silence, and the passes that they add have told t
   set_time_limit(120s)
   has_crash = each(false, true)
   has_agenda = each(false, true)
-  options = if has_agenda { with_wanted } else { arguments }
+  options = if has_agenda { with_turnaround } else { arguments }
   at_noon(() => {
     write_file("wanted.csv", wanted_csv)
     var process = start_with(trio, options)
@@ -989,8 +995,7 @@ test "the files are renewed in silence, and the passes that they add have told t
       .any(line => line.starts_with("  rise 2027-01-08T17:13:31Z") and line.ends_with("17:35:45Z"))
 
     if has_crash {
-      process.signal(:kill)
-      _ = process.wait_for_exit(5s)
+      kill(process)
       process = start_with(trio, options)
     }
 
@@ -1068,7 +1073,8 @@ test "a slow renewal goes on to its end, and a set that arrives at any point of 
   })
 }
 
-const with_wanted: Text = "{arguments} --wanted wanted.csv --turnaround 2m"
+const with_wanted_file: Text = "{arguments} --wanted wanted.csv"
+const with_turnaround: Text = "{with_wanted_file} --turnaround 2m"
 
 const wanted_csv = """
   station,satellite,least_peak
@@ -1087,13 +1093,13 @@ test "a mistake in the wanted file is named" with scenarios {
   )
 
   at_noon(() => {
-    expect run_command(with_wanted) == CommandResult {
+    expect run_command(with_turnaround) == CommandResult {
       exit_code: 2,
       stderr: "pass-refresher: wanted.csv: no such file or folder\n",
     }
 
     write_file("wanted.csv", "{wanted_csv}{row}\n")
-    expect run_command(with_wanted)
+    expect run_command(with_turnaround)
       == CommandResult { exit_code: 2, stderr: "pass-refresher: wanted.csv: {reason}\n" }
   })
 }
@@ -1102,11 +1108,13 @@ test "the turnaround is a whole number of seconds, up to 30 minutes" with scenar
   at_noon(() => {
     write_file("wanted.csv", wanted_csv)
     for turnaround in ["31m", "1801s", "1.5s", "-1s", "soon"] {
-      result = run_command(with_wanted.replace("2m", turnaround))
+      result = run_command(with_turnaround.replace("2m", turnaround))
       expect result.exit_code == 2 and result.stderr.contains("--turnaround")
     }
 
-    for turnaround in ["0s", "30m"] { stop(start_with("", with_wanted.replace("2m", turnaround))) }
+    for turnaround in ["0s", "30m"] {
+      stop(start_with("", with_turnaround.replace("2m", turnaround)))
+    }
   })
 }
 
@@ -1115,7 +1123,7 @@ fn agenda() -> Text { read_file("state/agenda.txt") else "" }
 // Starts the program with these sets, and the wanted file above.
 fn start_booking(sets: Str = trio, rows: Str = wanted_csv) -> HostProcess {
   write_file("wanted.csv", rows)
-  start_with(sets, with_wanted)
+  start_with(sets, with_turnaround)
 }
 
 // The agenda's lines, with no times but the hour and minute of each rise.
@@ -1156,13 +1164,13 @@ test "a start writes the agenda by its own options, or removes it, and prints no
     with scenarios {
   at_noon(() => {
     var process = start_booking()
-    restart(edit process, with_wanted.replace("2m", "554s"))
+    restart(edit process, with_turnaround.replace("2m", "554s"))
     expect bookings()[2] == "GAMMA 16:52"
-    restart(edit process, with_wanted.replace("2m", "555s"))
+    restart(edit process, with_turnaround.replace("2m", "555s"))
     expect bookings()[2] == "GAMMA 16:52 for DEMOSAT"
 
     write_file("wanted.csv", wanted_csv.replace("Hilltop,99001,60.1\n", ""))
-    restart(edit process, with_wanted)
+    restart(edit process, with_turnaround)
     expect bookings()[..2] == ["BETA 16:36", "GAMMA 16:52 for BETA"]
 
     // A copy that's refused leaves the working one's agenda alone.
@@ -1215,8 +1223,7 @@ test "an agenda that's the first to list a pass sets its told times" with scenar
     expect lines_after(process, creeping[0]) == []
     expect agenda().contains("T16:36:29Z") and not schedule(99002).contains("T16:36:29Z")
     if has_crash {
-      process.signal(:kill)
-      _ = process.wait_for_exit(5s)
+      kill(process)
       process = start_booking()
     }
 
@@ -1252,7 +1259,7 @@ test "changes of booking are reported whatever the threshold, and set told times
     expect lines_after(process, lowered) == lowered_lines
     expect bookings()[..2] == ["BETA 16:36", "GAMMA 16:52 for BETA"]
 
-    if has_restart { restart(edit process, with_wanted) }
+    if has_restart { restart(edit process, with_turnaround) }
     lines = lines_after(process, redated("27007.00060000", " 93.4000"))
     expect schedule(99001).contains("rise 2027-01-07T16:20:19Z")
     expect lines.size > 0 and afternoon_times(lines.join("\n")) == []
@@ -1309,20 +1316,14 @@ test "a booked pass that's gone is dropped, and then unbooked with its previous 
 test "after a signal at any point of an update, each line is printed once, or again after a kill"
     with scenarios {
   set_time_limit(120s)
-  operation = each(1..=110)
   is_kill = each(false, true)
   is_first_set = each(false, true)
   at_noon(() => {
     first = start_booking(if is_first_set { "{beta}{gamma}" } else { trio })
     write_file("in/update.tle", if is_first_set { example_newer } else { lowered })
-    signal: unix.SignalKind = if is_kill { :kill } else { stop_signals[operation % 3] }
-    (_, paused) =
-      sim.pause_at_file_operation(operation, 1m, () => wait(3s), _ => first.signal(signal))
-    if operation == 110 { expect paused is none }  // So no operation was left out.
-    if paused is none { first.signal(signal) }
-    expect first.wait_for_exit(5s) is not none
+    interrupt_at_any_point(first, 110, is_kill)
 
-    second = start_command(with_wanted)
+    second = start_command(with_turnaround)
     wait(2s)
     report = (if is_first_set { first_set_lines } else { lowered_lines }).join("\n") + "\n"
     printed = first.stdout() + second.stdout()
@@ -1336,12 +1337,11 @@ test "whatever fails, no change of booking is lost, and the agenda is whole" wit
     first = start_booking()
     write_file("in/update.tle", lowered)
     simulate(() => wait(3s))
-    first.signal(:kill)
-    _ = first.wait_for_exit(5s)
+    kill(first)
     expect agenda().starts_with("Agenda from") and agenda().ends_with("Harbor\n  no passes\n")
 
     write_file("in/update.tle", lowered)
-    second = start_command(with_wanted)
+    second = start_command(with_turnaround)
     wait(3s)
     expect [first, second].any(process => process.stdout() == lowered_lines.join("\n") + "\n")
     expect afternoon_lines(second, redated("27007.00060000", " 93.4000")) == []
@@ -1356,10 +1356,10 @@ test "changes of booking that couldn't be written go by the next run's options" 
     copy_in("update.tle", lowered)
     expect first.wait_for_exit(5s) == 1
 
-    var process = start_command(if has_agenda { with_wanted } else { arguments })
+    var process = start_command(if has_agenda { with_turnaround } else { arguments })
     wait(2s)
     expect process.stdout() == if has_agenda { lowered_lines.join("\n") + "\n" } else { "" }
-    restart(edit process, with_wanted)
+    restart(edit process, with_turnaround)
   })
 }
 
@@ -1368,14 +1368,13 @@ test "an older catalog's bookings are counted from its reported set" with scenar
   at_noon(() => {
     write_older_catalog(if is_pending { lowered } else { example_newer }, example_newer)
     write_file("wanted.csv", wanted_csv)
-    process = start_command(with_wanted)
+    process = start_command(with_turnaround)
     wait(2s)
     expect process.stdout() == if is_pending { "{lowered_lines[0]}\n" } else { "" }
   })
 }
 
-const with_rows: Text = "{arguments} --wanted wanted.csv"
-const only_wanted: Text = "{with_rows} --only-wanted"
+const only_wanted: Text = "{with_wanted_file} --only-wanted"
 const pair: Text = "{example_older}{beta}"
 const demosat_row = "Hilltop,99001,30\n"
 
@@ -1414,7 +1413,7 @@ test "a satellite with no row gets no schedule, and isn't named in the log" with
     expect process.stderr().contains("read sets=2 rejected=0")
     expect not process.stderr().contains("99002")
 
-    _plain = start_with(pair, with_rows.replace("--state state", "--state plain"))
+    _plain = start_with(pair, with_wanted_file.replace("--state state", "--state plain"))
     expect undated(schedule(99001)) == undated(read_file("plain/passes/99001.txt") else "")
     expect undated(agenda()) == undated(read_file("plain/agenda.txt") else "")
   })
@@ -1490,13 +1489,13 @@ test "--only-wanted needs --wanted, and takes no value" with scenarios {
 test "a satellite that's no longer left out starts afresh" with scenarios {
   gets_row = each(false, true)
   at_noon(() => {
-    var process = start_pair(with_rows)
+    var process = start_pair(with_wanted_file)
     restart(edit process, only_wanted)
     copy_in("b", beta_at("27007.00100000"))
     expect process.stdout() == ""
 
     if gets_row { write_rows("{demosat_row}Harbor,99002,30\n") }
-    restart(edit process, if gets_row { only_wanted } else { with_rows })
+    restart(edit process, if gets_row { only_wanted } else { with_wanted_file })
     (at_hilltop, _) = schedule(99002).cut_text("Harbor")
     expect at_hilltop.lines()
       .any(line => line.starts_with("  rise 2027-01-07T16:37:53Z") and line.ends_with("16:59:55Z"))
@@ -1511,7 +1510,7 @@ test "a set that came while the program was stopped is an update, even for a ret
   at_noon(() => {
     stop(start_pair())
     write_file("in/b", beta_at("27007.00100000"))
-    process = start_command(with_rows)
+    process = start_command(with_wanted_file)
     wait(2s)
     expect process.stdout()
       .contains("shifted: BETA (99002) at Hilltop: rise 2027-01-07T16:37:53Z (+84s)")
@@ -1521,7 +1520,7 @@ test "a set that came while the program was stopped is an update, even for a ret
 test "a left-out satellite's schedule is removed at the start, and isn't renewed" with scenarios {
   is_in_catalog = each(true, false)
   at_noon(() => {
-    first = start_pair(with_rows)
+    first = start_pair(with_wanted_file)
     expect schedule_names() == ["99001.txt", "99002.txt"]
     stop(first)
 
@@ -1540,19 +1539,14 @@ test "told times from before a satellite was left out are forgotten, even with n
     with scenarios {
   at_noon(() => {
     write_rows("")
-    var process = start_with(example_newer, with_rows)
+    var process = start_with(example_newer, with_wanted_file)
     expect lines_after(process, creeping[0]) == []
     restart(edit process, only_wanted)
-    restart(edit process, with_rows)
+    restart(edit process, with_wanted_file)
     expect afternoon_lines(process, creeping[1]) == []
     expect afternoon_lines(process, creeping[2])
       == ["shifted: rise 16:21:58Z (+39s), set 16:43:47Z (+39s)"]
   })
-}
-
-fn kill(process: HostProcess) {
-  process.signal(:kill)
-  expect process.wait_for_exit(5s) is not none
 }
 
 test "a set that came while its satellite was left out keeps an older one out" with scenarios {
@@ -1563,7 +1557,7 @@ test "a set that came while its satellite was left out keeps an older one out" w
     remove_file("in/b")
     kill(first)
 
-    _second = start_with(example_older, with_rows)
+    _second = start_with(example_older, with_wanted_file)
     expect is_scheduled_from_newer()
   })
 }
@@ -1582,19 +1576,14 @@ test "a report that was still to come is dropped when its satellite is left out"
 test "after a signal at any point of a run that leaves a satellite out, it still starts afresh"
     with scenarios {
   set_time_limit(120s)
-  operation = each(1..=200)
   is_kill = each(false, true)
   at_noon(() => {
     stop(start_booking("{example_newer}{beta}"))
     write_rows("Hilltop,99002,60.1\n")
     write_file("in/all.tle", lowered)
-    signal: unix.SignalKind = if is_kill { :kill } else { stop_signals[operation % 3] }
     first = start_command(only_wanted)
-    (_, paused) =
-      sim.pause_at_file_operation(operation, 1m, () => wait(3s), _ => first.signal(signal))
-    if operation == 200 { expect paused is none }  // So no operation was left out.
-    if paused is none { first.signal(signal) }
-    expect first.wait_for_exit(5s) is not none and first.stdout() == ""
+    interrupt_at_any_point(first, 200, is_kill)
+    expect first.stdout() == ""
 
     _second = start_booking("")
     expect schedule(99001).contains("rise")
@@ -1605,12 +1594,11 @@ test "whatever fails as a satellite is left out, it gets no line, and then has n
     with scenarios {
   set_time_limit(120s)
   at_noon(() => {
-    stop(start_pair(with_rows))
+    stop(start_pair(with_wanted_file))
     write_file("in/all.tle", beta_at("27007.00100000"))
     first = start_command(only_wanted)
     simulate(() => wait(3s))
-    first.signal(:kill)
-    _ = first.wait_for_exit(5s)
+    kill(first)
 
     // A schedule whose first line was spoiled by a power cut counts as the operator's.
     left = read_file_bytes("state/passes/99002.txt")
@@ -1621,7 +1609,7 @@ test "whatever fails as a satellite is left out, it gets no line, and then has n
     var process = start_with(beta_at("27007.00100000"), only_wanted)
     expect read_file_bytes("state/passes/99002.txt") == if is_spoiled { left } else { none }
     expect first.stdout() == "" and schedule(99001).contains("rise")
-    restart(edit process, with_rows)
+    restart(edit process, with_wanted_file)
     expect schedule(99002).contains("rise 2027-01-07T16:37:53Z")
   })
 }
@@ -1643,8 +1631,8 @@ fn Setup.start(self) -> [HostProcess; 2] {
 
   write_rows(rows)
   [
-    start_command(if @has_option { only_wanted } else { with_rows }),
-    start_command(with_rows.replace("--state state", "--state plain")),
+    start_command(if @has_option { only_wanted } else { with_wanted_file }),
+    start_command(with_wanted_file.replace("--state state", "--state plain")),
   ]
 }
 
@@ -1721,13 +1709,13 @@ test "an operator's agenda.txt is neither removed nor replaced by a start" with 
     stop(start_pair(arguments))
     expect schedule(99001).contains("rise") and agenda() == notes
 
-    refused = start_command(with_rows)
+    refused = start_command(with_wanted_file)
     expect refused.wait_for_exit(5s) == 1 and agenda() == notes
     expect refused.stderr()
       == "pass-refresher: state/agenda.txt isn't an agenda that this program wrote, so move it or empty it\n"
 
     write_file("state/agenda.txt", "")
-    var process = start_pair(with_rows)
+    var process = start_pair(with_wanted_file)
     expect agenda().contains("booked DEMOSAT")
     restart(edit process)
     expect read_file("state/agenda.txt") is none
@@ -1743,7 +1731,7 @@ test "an operator's file with a schedule's name stays until that schedule is wri
     var process = start_with("{example_newer}{beta}", only_wanted)
     expect schedule(99002) == "my own notes"
 
-    restart(edit process, with_rows)
+    restart(edit process, with_wanted_file)
     expect schedule(99002).starts_with("BETA (99002), from the elements of ")
     restart(edit process, only_wanted)
     expect schedule_names() == ["99001.txt"]
@@ -1799,7 +1787,7 @@ test "whatever is in the state folder, a start removes only the program's own fi
     for i, (name, _) in files { write_file("state/{name}", before[i]) }
     options: Str = match run {
       :plain => arguments
-      :booking => with_rows
+      :booking => with_wanted_file
       :leaving_out => only_wanted
     }
 
@@ -1824,10 +1812,6 @@ test "whatever is in the state folder, a start removes only the program's own fi
       }
     }
   })
-}
-
-fn warnings(process: HostProcess) -> List<Text> {
-  process.stderr().lines().filter(line => line.starts_with("warn")).map(line => "{line}")
 }
 
 const too_old = "warn: this epoch is more than 30 days old"
