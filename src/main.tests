@@ -1,23 +1,32 @@
 // These tests run the real main on a simulated machine.
-import json
+import io
 import sim
 import tasks
-import unix
 import server/scenarios {
   CommandResult, HostProcess, becomes_true, checkpoint, main_host, move_clock, read_file,
   read_file_bytes, remove_file, run_command, start_command, wait, write_file,
 }
+import ./end_to_end/club {
+  Degrees, Hours, afternoon_lines, arguments, at_noon, clock, copy_in, demosat_row,
+  interrupt_at_any_point, kill, lines_after, noon, only_wanted, restart, start_booking, start_pair,
+  start_with, starting_at, stop, wanted_csv, with_turnaround, with_wanted_file, write_older_catalog,
+  write_rows,
+}
+import ./end_to_end/output {
+  Listed, afternoon_times, agenda, bookings, day_start, first_agenda, held_lines, is_scheduled_from,
+  is_scheduled_from_newer, listed_passes, schedule, schedule_names, warnings,
+}
+import ./end_to_end/sets { beta_at, creeping, file_text, lowered, pair, redated, trio }
 import ./samples {
   beta, edited, example_newer, example_older, gamma, moment, oscar, patched, plunging,
 }
 
-const arguments = "in --stations stations.csv --state state --threshold 30s"
-
 const stations_csv =
   "name,latitude,longitude,altitude_m\nHilltop,51.5,-0.1,35\nHarbor,-33.9,151.2,5\n"
 
-// The scene gets an epoch for its first set.
-fn with_club(scene: fn(Moment)) {
+// Runs a scene on a simulated machine that has the real main, a stations file and an empty folder
+// to watch. The scene gets an epoch for its first set.
+pub fn with_club(scene: fn(Moment)) {
   files: [(Str, [u8]); 2] = [("stations.csv", stations_csv), ("in/.keep", "")]
   scenarios.run(
     main,
@@ -25,52 +34,6 @@ fn with_club(scene: fn(Moment)) {
     files: files,
     () => scene(Moment.from_ms(checkpoint().at).round_down(24h)),
   )
-}
-
-fn file_text(epoch: Moment, satellite: Int = 7530) -> Text {
-  set = oscar(epoch, satellite)
-  "{set.name}\n{set.line1}\n{set.line2}\n"
-}
-
-fn copy_in(name: Str, text: Str) {
-  write_file("in/{name}", text)
-  wait(2s)
-}
-
-fn schedule(satellite: Int = 7530) -> Text {
-  read_file("state/passes/{satellite.zero_pad(5)}.txt") else ""
-}
-
-fn is_scheduled_from(epoch: Moment, satellite: Int = 7530) -> Bool {
-  schedule(satellite).contains("elements of {"{oscar(epoch).epoch}"[..19]}Z")
-}
-
-fn stop(process: HostProcess) {
-  process.signal(:term)
-  expect process.wait_for_exit(5s) == 143
-}
-
-fn kill(process: HostProcess) {
-  process.signal(:kill)
-  expect process.wait_for_exit(5s) is not none
-}
-
-fn warnings(process: HostProcess) -> List<Text> {
-  process.stderr().lines().filter(line => line.starts_with("warn")).map(line => "{line}")
-}
-
-const stop_signals: [unix.SignalKind; 3] = [:term, :int, :hup]
-
-// Ends the program with a signal. The test runs once for each file operation of the next three
-// seconds, with the signal at that point, and then with the signal after them all.
-fn interrupt_at_any_point(process: HostProcess, most_operations: Int, is_kill: Bool = false) {
-  operation = each(1..=most_operations)
-  signal: unix.SignalKind = if is_kill { :kill } else { stop_signals[operation % 3] }
-  (_, paused) =
-    sim.pause_at_file_operation(operation, 1m, () => wait(3s), _ => process.signal(signal))
-  if operation == most_operations { expect paused is none }  // So no operation was left out.
-  if paused is none { process.signal(signal) }
-  expect process.wait_for_exit(5s) == 128 + signal.number
 }
 
 test "a better set refreshes the schedule, and only a move beyond the threshold is reported"
@@ -93,28 +56,6 @@ test "a better set refreshes the schedule, and only a move beyond the threshold 
     stop(process)
     expect process.stdout() == report
   })
-}
-
-// A line of a schedule, such as "rise TIME, peak 45.0° TIME, set TIME".
-data Listed { station: Text, rise: Moment, peak: Moment, set: Moment, elevation: Text }
-
-fn listed_passes() -> List<Listed> {
-  var found = List<Listed>(), station = ""
-  for line in schedule().lines() {
-    if line.replace(",", "").words().list() is ["rise", rise, "peak", elevation, peak, "set", set] {
-      found.push(Listed {
-        station,
-        rise: moment(rise),
-        peak: moment(peak),
-        set: moment(set),
-        elevation,
-      })
-    } else {
-      station = line
-    }
-  }
-
-  found
 }
 
 // The report as someone would work it out from two schedules that list the same passes.
@@ -445,45 +386,6 @@ test "an epoch a few days in the future is accepted with a warning" with scenari
   })
 }
 
-// The tests below use the sets in examples/, with the clock starting at this time.
-const noon = moment("2027-01-07T12:00:00Z")
-
-fn at_noon(scene: fn()) { starting_at(noon, scene) }
-
-fn starting_at(time: Moment, scene: fn()) {
-  with_club(_ => {
-    move_clock(time - Moment.from_ms(checkpoint().at))
-    scene()
-  })
-}
-
-// Stops the program and starts it again, which has to print nothing.
-fn restart(edit process: HostProcess, options: Str = arguments) {
-  stop(process)
-  process = start_command(options)
-  wait(2s)
-  expect process.stdout() == ""
-}
-
-// Copies in demo.tle, and returns what this prints about the afternoon's pass.
-fn afternoon_lines(process: HostProcess, text: Str) -> List<Text> {
-  afternoon_times(lines_after(process, text, "demo.tle").join("\n"))
-}
-
-// The rise and the set in each line about the pass that newer.tle has at Hilltop from 16:20:59 to
-// 16:42:48.
-fn afternoon_times(report: Str) -> List<Text> {
-  report.lines().filter(line => line.contains("at Hilltop: rise 2027-01-07T16:")).map(line => {
-    parts = line.replace("2027-01-07T", "").split(',').list()
-    "{parts[0].replace(" DEMOSAT (99001) at Hilltop:", "")},{parts[2]}"
-  })
-}
-
-fn is_scheduled_from_newer() -> Bool {
-  schedule(99001).contains("elements of 2027-01-07T00:00:00Z")
-    and schedule(99001).contains("rise 2027-01-07T16:20:59Z")
-}
-
 // What's left by writing the first 90 bytes of newer.tle over older.tle.
 const mixture: Text = "{example_newer[..90]}{example_older[90..]}"
 
@@ -520,19 +422,6 @@ test "a set with the same epoch is ignored while the held set's file still has i
   })
 }
 
-// Writes a catalog of one satellite, as it was saved before it had anything but the sets.
-fn write_older_catalog(newest: Str, reported: Str) {
-  sets = [newest, reported].map(text => {
-    lines = text.lines()
-    json.object().put("name", lines[0]).put("line1", lines[1]).put("line2", lines[2]).finish()
-  })
-
-  write_file(
-    "state/catalog.json",
-    "\{\"satellites\":[\{\"newest\":{sets[0]},\"reported\":{sets[1]}}]}",
-  )
-}
-
 test "a set in an older catalog counts as given by the first file that it's read from"
     with scenarios {
   at_noon(() => {
@@ -548,14 +437,6 @@ test "a set in an older catalog counts as given by the first file that it's read
     copy_in("b", example_newer)
     expect is_scheduled_from_newer()
   })
-}
-
-// The two lines of the catalog's set, if it has one.
-fn held_lines() -> Text {
-  saved = json.parse(read_file("state/catalog.json") else return "")
-  newest = saved.at("satellites").item(0).at("newest")
-  line1 = newest.at("line1").as_text() else return ""
-  "{line1}\n{newest.at("line2").text()}\n"
 }
 
 test "wherever an overwrite stops, the finished copy's set is the one that's used" with scenarios {
@@ -611,16 +492,6 @@ test "only a later epoch or a correction in its own file replaces a set" (steps:
     expect (held_lines(), process.stdout()) == before
   })
 }
-
-// newer.tle, or the given set, with another epoch and maybe another mean anomaly.
-fn redated(epoch: Str, anomaly: Str = " 88.5000", set: Str = example_newer) -> Text {
-  edited(edited(set, :epoch, epoch), :mean_anomaly, anomaly)
-}
-
-// Each of these runs 20 s later than the last.
-const creeping: List<Text> = [
-  "27007.00023148", "27007.00046296", "27007.00069444", "27007.00092593",
-].map(epoch => redated(epoch))
 
 test "small moves are reported once they add up to more than the threshold" with scenarios {
   has_restarts = each(false, true)
@@ -777,9 +648,6 @@ fn Operator.read_schedule(edit self) {
   }
 }
 
-// A degree of anomaly moves OSCAR's passes by about 19 s.
-type Degrees = Int where -3 <= it <= 3
-type Hours = Int where 1 <= it <= 30
 type DayStep = update(Degrees) | nudge | pause(Hours) | restart | crash
 
 test "whatever the updates and restarts, no pass is far from the times that were told" (
@@ -922,24 +790,6 @@ test "a file that's kept open gets one warning, and its set is accepted once it'
   })
 }
 
-const trio: Text = "{example_newer}{beta}{gamma}"
-
-// Starts the program with these sets in the watched folder.
-fn start_with(sets: Str, options: Str) -> HostProcess {
-  write_file("in/all.tle", sets)
-  process = start_command(options)
-  wait(2s)
-  expect process.stdout() == ""
-  process
-}
-
-// Copies in a file, and returns the lines that this prints.
-fn lines_after(process: HostProcess, text: Str, file: Str = "update.tle") -> List<Text> {
-  printed = process.stdout().size
-  copy_in(file, text)
-  process.stdout()[printed..].lines().map(line => "{line}")
-}
-
 test "a told pass that has moved beyond the day is dropped when it disappears" with scenarios {
   starting_at(moment("2027-01-06T20:50:00Z"), () => {
     process = start_with(trio, arguments)
@@ -954,14 +804,6 @@ test "a told pass that has moved beyond the day is dropped when it disappears" w
       "dropped: GAMMA (99003) at Hilltop: rise 2027-01-07T20:54:28Z, peak 1.4° 2027-01-07T20:57:54Z, set 2027-01-07T21:01:21Z"
     )
   })
-}
-
-fn clock() -> Moment { Moment.from_ms(checkpoint().at) }
-
-// The start of the day that a schedule or an agenda is for.
-fn day_start(text: Str) -> Moment {
-  line = text.lines().first_where(line => line.contains(" to ")) else panic("it names no day")
-  moment(line.words().list()[2])
 }
 
 // Copies in a file, and returns what this prints about DEMOSAT's pass on the second evening.
@@ -1073,18 +915,6 @@ test "a slow renewal goes on to its end, and a set that arrives at any point of 
   })
 }
 
-const with_wanted_file: Text = "{arguments} --wanted wanted.csv"
-const with_turnaround: Text = "{with_wanted_file} --turnaround 2m"
-
-const wanted_csv = """
-  station,satellite,least_peak
-  Hilltop,99001,60.1
-  Hilltop,99002,60.1
-  Hilltop,99003,60.1
-  Hilltop,7,0
-
-  """
-
 test "a mistake in the wanted file is named" with scenarios {
   (row, reason) = each(
     ("Hilltop,99002,10", "99002 is listed twice for Hilltop"),
@@ -1117,38 +947,6 @@ test "the turnaround is a whole number of seconds, up to 30 minutes" with scenar
     }
   })
 }
-
-fn agenda() -> Text { read_file("state/agenda.txt") else "" }
-
-// Starts the program with these sets, and the wanted file above.
-fn start_booking(sets: Str = trio, rows: Str = wanted_csv) -> HostProcess {
-  write_file("wanted.csv", rows)
-  start_with(sets, with_turnaround)
-}
-
-// The agenda's lines, with no times but the hour and minute of each rise.
-fn bookings() -> List<Text> {
-  agenda().lines().filter(line => line.starts_with("  ")).map(line => {
-    match line.words().list() {
-      ["booked", name, _, _, rise, ..] => "{name} {rise[11..16]}"
-      ["skipped", name, _, _, rise, .., rival, _] => "{name} {rise[11..16]} for {rival}"
-      else => "{line.trim()}"
-    }
-  })
-}
-
-const first_agenda = """
-  Hilltop
-    booked DEMOSAT (99001): rise 2027-01-07T16:20:59Z, peak 60.1° 2027-01-07T16:31:53Z, set 2027-01-07T16:42:48Z, azimuth 139° to 341°
-    skipped BETA (99002): rise 2027-01-07T16:36:29Z, peak 70.3° 2027-01-07T16:47:29Z, set 2027-01-07T16:58:30Z, azimuth 146° to 341°, for DEMOSAT (99001)
-    booked GAMMA (99003): rise 2027-01-07T16:52:02Z, peak 81.8° 2027-01-07T17:03:06Z, set 2027-01-07T17:14:12Z, azimuth 152° to 341°
-    booked GAMMA (99003): rise 2027-01-08T06:40:07Z, peak 70.0° 2027-01-08T06:51:14Z, set 2027-01-08T07:02:18Z, azimuth 20° to 194°
-    no elements for 00007
-
-  Harbor
-    no passes
-
-  """
 
 test "the agenda has each station's wanted passes, booked by rank" with scenarios {
   at_noon(() => {
@@ -1242,9 +1040,6 @@ test "an agenda leaves the told times that a pass has" with scenarios {
       == ["shifted: rise 16:21:38Z (+39s), set 16:43:27Z (+39s)"]
   })
 }
-
-// With this set, DEMOSAT's afternoon pass is too low.
-const lowered: Text = redated("27007.00050000", " 92.0000")
 
 const lowered_lines: List<Text> = [
   "unbooked: DEMOSAT (99001) at Hilltop: rise 2027-01-07T16:20:36Z, peak 59.8° 2027-01-07T16:31:30Z, set 2027-01-07T16:42:25Z",
@@ -1371,28 +1166,6 @@ test "an older catalog's bookings are counted from its reported set" with scenar
     process = start_command(with_turnaround)
     wait(2s)
     expect process.stdout() == if is_pending { "{lowered_lines[0]}\n" } else { "" }
-  })
-}
-
-const only_wanted: Text = "{with_wanted_file} --only-wanted"
-const pair: Text = "{example_older}{beta}"
-const demosat_row = "Hilltop,99001,30\n"
-
-fn write_rows(rows: Str) {
-  write_file("wanted.csv", "station,satellite,least_peak\n{rows}")
-}
-
-// Starts the program with DEMOSAT and BETA, and a row for DEMOSAT alone.
-fn start_pair(options: Str = only_wanted) -> HostProcess {
-  write_rows(demosat_row)
-  start_with(pair, options)
-}
-
-fn beta_at(epoch: Str) -> Text { redated(epoch, " 38.5000", beta) }
-
-fn schedule_names() -> List<Text> {
-  main_host().run_function(() => {
-    io.list_names("state/passes") catch io.Error { reason: :missing, .. } { [] }
   })
 }
 
