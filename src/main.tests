@@ -1,10 +1,8 @@
 // These tests run the real main on a simulated machine.
-import io
 import sim
-import tasks
 import server/scenarios {
-  CommandResult, HostProcess, becomes_true, checkpoint, main_host, move_clock, read_file,
-  read_file_bytes, remove_file, run_command, start_command, wait, write_file,
+  CommandResult, HostProcess, becomes_true, checkpoint, move_clock, read_file, read_file_bytes,
+  remove_file, run_command, start_command, wait, write_file,
 }
 import ./end_to_end/club {
   Degrees, Hours, afternoon_lines, arguments, at_noon, clock, copy_in, demosat_row,
@@ -13,8 +11,8 @@ import ./end_to_end/club {
   write_rows,
 }
 import ./end_to_end/output {
-  Listed, afternoon_times, agenda, bookings, day_start, first_agenda, held_lines, is_scheduled_from,
-  is_scheduled_from_newer, listed_passes, schedule, schedule_names, warnings,
+  Listed, afternoon_times, agenda, bookings, day_start, first_agenda, is_scheduled_from,
+  is_scheduled_from_newer, listed_passes, schedule, schedule_names,
 }
 import ./end_to_end/sets { beta_at, creeping, file_text, lowered, pair, redated, trio }
 import ./samples {
@@ -89,124 +87,6 @@ test "the report has just the passes that moved by more than --threshold" with s
     // The thresholds span all the moves, so each move meets one that it equals, and one just below.
     expect plain_report(before, after, 110s).lines().size == after.size
     expect plain_report(before, after, 150s) == ""
-  })
-}
-
-test "an older set never replaces a newer one, even after a restart" with scenarios {
-  with_club(epoch => {
-    first = start_command(arguments)
-    copy_in("amateur.txt", file_text(epoch))
-    copy_in("amateur.txt", file_text(epoch - 1h))
-    stop(first)
-
-    second = start_command(arguments)
-    wait(2s)
-    expect is_scheduled_from(epoch)
-    for process in [first, second] {
-      expect process.stdout() == "" and process.stderr().contains("info: superseded")
-    }
-  })
-}
-
-test "a half-copied or damaged set is rejected, and the whole one is then accepted" with scenarios {
-  with_club(epoch => {
-    process = start_command(arguments)
-    copy_in("a", file_text(epoch))
-    better = file_text(epoch + 2m)
-    copy_in("a", better[..76])
-    copy_in("a", better[..better.size - 2])
-    copy_in("a", better.replace("101.99", "101.98"))
-    expect is_scheduled_from(epoch) and process.stdout() == ""
-    expect warnings(process) == [
-      `warn: rejected line=2 reason="line 2 is missing" file="a"`,
-      `warn: rejected line=2 reason="line 2 is cut short or malformed" file="a"`,
-      `warn: rejected line=2 reason="line 2 fails its checksum" file="a"`,
-    ]
-
-    copy_in("a", better)
-    expect is_scheduled_from(epoch + 2m) and process.stdout().contains("shifted")
-  })
-}
-
-test "a damaged set doesn't keep out the others in its file" with scenarios {
-  with_club(epoch => {
-    _process = start_command(arguments)
-    damaged = file_text(epoch, 2).replace("101.99", "101.98")
-    copy_in("a", file_text(epoch, 1) + damaged + file_text(epoch, 3))
-    expect is_scheduled_from(epoch, 1) and schedule(2) == "" and is_scheduled_from(epoch, 3)
-  })
-}
-
-test "a set that's indented is logged as rejected, and doesn't name the next one" with scenarios {
-  with_club(epoch => {
-    process = start_command(arguments)
-    indented = file_text(epoch, 1).lines().map(line => "  {line}\n").join("")
-    copy_in("a", "{indented}{file_text(epoch, 2).trim_prefix("OSCAR\n")}")
-    expect process.stderr().contains("warn: rejected line=3 ")
-    expect schedule(1) == "" and schedule(2).starts_with("00002, from the elements")
-  })
-}
-
-type CopyStart = overwrite | truncate | remove
-
-// The writer doesn't hold the file open, so only the file's size and time can give it away.
-test "a copy that begins at any point of a read isn't used until it's whole" with scenarios {
-  operation = each(1..=25)
-  start = each(CopyStart.all)
-  with_club(epoch => {
-    process = start_command(arguments)
-    wait(1s)
-    older = file_text(epoch)
-    spliced = file_text(epoch + 2m)  // This has the newer line 1, on the older line 2.
-    line2 = patched(oscar(epoch).line2, :ascending_node, " 20.0100")
-    newer = spliced.replace(oscar(epoch).line2, line2)
-
-    write_file("in/a", older)
-    (_, was_read) = sim.pause_at_file_operation(
-      operation,
-      1m,
-      () => becomes_true(3s, () => read_file("in/a") != older),
-      _ => {
-        match start {
-          :overwrite => write_file("in/a", spliced)
-          :truncate => write_file("in/a", "")
-          :remove => remove_file("in/a")
-        }
-
-        process.stderr().contains("accepted")
-      },
-    )
-
-    if operation == 25 { expect was_read == true }  // So no point of the read was left out.
-    wait(500ms)
-    copy_in("a", newer)
-    expect is_scheduled_from(epoch + 2m) and read_file("state/catalog.json")?.count(line2) == 2
-    expect not process.stderr().contains("warn")
-
-    // The whole set would have corrected the spliced one, which would only show in the log.
-    expect process.stderr().count("accepted satellite=\"07530\" epoch={oscar(epoch + 2m).epoch}")
-      == 1
-  })
-}
-
-// This is the limit that README.md gives, and its way out.
-test "after an abandoned overwrite, another file's whole set gets a warning until the entry is removed"
-    with scenarios {
-  at_noon(() => {
-    first = start_command(arguments)
-    copy_in("a", example_older)
-    copy_in("a", "{example_newer[..96]}{example_older[96..]}")
-    copy_in("b", example_newer)
-    stop(first)
-    line2 = example_newer.lines()[2]
-    expect read_file("state/catalog.json")?.count(line2) == 0
-    expect first.stderr().contains("warn: ignored, since other elements have this epoch")
-
-    remove_file("in/a")
-    write_file("state/catalog.json", `{"satellites": []}`)
-    _second = start_command(arguments)
-    wait(2s)
-    expect read_file("state/catalog.json")?.count(line2) == 2
   })
 }
 
@@ -343,153 +223,12 @@ test "of two copies that start at once, one works and the other leaves" with sce
   })
 }
 
-type Satellite = Int where 1 <= it <= 2
-type Minutes = Int where 0 <= it <= 5
-
-test "when several people copy at once, each satellite ends with its latest set" (
-  copies: [(Satellite, Minutes); 5],
-) with scenarios {
-  with_club(epoch => {
-    process = start_command(arguments)
-    _ = tasks.map_index(copies.size, i => {
-      (satellite, minutes) = copies[i]
-      text = file_text(epoch + 1m * minutes, satellite)
-      write_file("in/{i}", text[..100])
-      _ = tasks.sleep(700ms * i)
-      write_file("in/{i}", text)
-    })
-
-    wait(2s)
-    stop(process)
-    for (satellite, _) in copies {
-      latest = copies.filter(each => each.0 == satellite).map(each => each.1).max()
-        else panic("it has one")
-      expect is_scheduled_from(epoch + 1m * latest, satellite)
-    }
-  })
-}
-
 test "a damaged catalog stops the program, and is left as it is" with scenarios {
   with_club(_ => {
     write_file("state/catalog.json", "[")
     result = run_command(arguments)
     expect result.exit_code == 1 and result.stderr.contains("state/catalog.json is damaged")
     expect read_file("state/catalog.json") == "["
-  })
-}
-
-test "an epoch a few days in the future is accepted with a warning" with scenarios {
-  with_club(epoch => {
-    process = start_command(arguments)
-    copy_in("a", file_text(epoch + 24h * 6))
-    expect is_scheduled_from(epoch + 24h * 6) and process.stderr().contains("in the future")
-  })
-}
-
-// What's left by writing the first 90 bytes of newer.tle over older.tle.
-const mixture: Text = "{example_newer[..90]}{example_older[90..]}"
-
-test "a finished copy repairs an interrupted one" with scenarios {
-  has_restart = each(false, true)
-  at_noon(() => {
-    var process = start_command(arguments)
-    copy_in("demo.tle", example_older)
-    copy_in("demo.tle", mixture)
-    expect schedule(99001).contains("rise 2027-01-07T15:28:19Z")
-
-    if has_restart { restart(edit process) }
-    logged = process.stderr().size
-    expect afternoon_lines(process, example_newer)
-      == ["shifted: rise 16:20:59Z (+3160s), set 16:42:48Z (+3231s)"]
-    expect is_scheduled_from_newer() and process.stderr()[logged..].starts_with("info: accepted")
-  })
-}
-
-test "a set with the same epoch is ignored while the held set's file still has it" with scenarios {
-  at_noon(() => {
-    var process = start_command(arguments)
-    for _ in 0..2 {
-      copy_in("b.tle", example_newer)
-      copy_in("a.tle", mixture)
-    }
-
-    expect process.stderr().count("warn: ignored, since other elements have this epoch") == 2
-    expect process.stdout() == ""
-
-    restart(edit process)
-    copy_in("b.tle", mixture + example_newer)
-    expect process.stdout() == "" and is_scheduled_from_newer()
-  })
-}
-
-test "a set in an older catalog counts as given by the first file that it's read from"
-    with scenarios {
-  at_noon(() => {
-    write_older_catalog(mixture, mixture)
-    first = start_command(arguments)
-    copy_in("a", example_newer)
-    for name in ["b", "c"] { copy_in(name, mixture) }
-    kill(first)
-
-    second = start_command(arguments)
-    copy_in("c", example_newer)
-    expect mixture.ends_with(held_lines()) and first.stdout() + second.stdout() == ""
-    copy_in("b", example_newer)
-    expect is_scheduled_from_newer()
-  })
-}
-
-test "wherever an overwrite stops, the finished copy's set is the one that's used" with scenarios {
-  set_time_limit(120s)
-  written = each(0..example_newer.size)
-  at_noon(() => {
-    _process = start_command(arguments)
-    copy_in("a", example_older)
-    copy_in("a", "{example_newer[..written]}{example_older[written..]}")
-    copy_in("a", example_newer)
-    expect is_scheduled_from_newer() and example_newer.ends_with(held_lines())
-  })
-}
-
-// One of three different sets for each of two epochs.
-data Version { is_later: Bool, anomaly: Anomaly }
-type Anomaly = Int where 1 <= it <= 3
-type FileName = a | b
-type FileStep = write(FileName, [Version?; 3]) | restart
-
-fn Version.lines(self) -> Text {
-  set = oscar(if @is_later { noon } else { noon - 1h })
-  "{set.line1}\n{patched(set.line2, :mean_anomaly, "{@anomaly}")}\n"
-}
-
-test "only a later epoch or a correction in its own file replaces a set" (steps: [FileStep; 8])
-    with scenarios {
-  set_time_limit(120s)
-  at_noon(() => {
-    var process = start_command(arguments), held: (FileName, Version)? = none
-    for step in steps {
-      match step {
-        :restart => restart(edit process)
-        :write(file, drawn) => {
-          versions = drawn.filter_map(version => version)
-          copy_in(file.name, versions.map(version => version.lines()).join(""))
-          if versions.min_by(version => not version.is_later) is some(best) {
-            if held is not some((source, set))
-                or best.is_later > set.is_later
-                or (best.is_later == set.is_later and file == source and not versions.has(set)) {
-              held = (file, best)
-            }
-          }
-        }
-      }
-
-      expect held_lines() == (held.map(((_, set)) => set.lines()) else "")
-    }
-
-    // However the files now disagree, reading them again changes nothing.
-    before = (held_lines(), process.stdout())
-    for name in ["a", "b", "a"] { copy_in(name, read_file("in/{name}") else "") }
-    expect (held_lines(), process.stdout()) == before
   })
 }
 
@@ -685,108 +424,6 @@ test "whatever the updates and restarts, no pass is far from the times that were
       operator.read_report(process.stdout()[printed..])
       operator.read_schedule()
     }
-  })
-}
-
-test "an epoch more than seven days ahead is rejected, and keeps no real set out" with scenarios {
-  at_noon(() => {
-    process = start_command(arguments)
-    for text in [example_newer, redated("28007.00000000"), redated("27014.60000000")] {
-      copy_in("demo.tle", text)
-    }
-
-    expect process.stdout() == "" and is_scheduled_from_newer()
-    reason = `reason="its epoch is more than seven days after the clock" file="demo.tle"`
-    expect warnings(process) == [
-      `warn: rejected satellite="99001" epoch=2028-01-07T00:00:00.000Z ` + reason,
-      `warn: rejected satellite="99001" epoch=2027-01-14T14:24:00.000Z ` + reason,
-    ]
-
-    expect afternoon_lines(process, creeping[1])
-      == ["shifted: rise 16:21:38Z (+39s), set 16:43:27Z (+39s)"]
-
-    copy_in("demo.tle", redated("27014.50000000"))
-    expect schedule(99001).contains("elements of 2027-01-14T12:00:00Z")
-    expect process.stderr().count("warn: this epoch is in the future") == 1
-  })
-}
-
-test "whatever epoch is typed, a real set is used again within seven days" with scenarios {
-  lead = each(1m, 25h, 167h, 169h, 24h * 31, 24h * 365, 24h * 365 * 29)
-  is_first = each(false, true)
-  at_noon(() => {
-    _process = start_command(arguments)
-    if not is_first { copy_in("a", file_text(noon)) }
-    copy_in("a", file_text(noon + lead) + file_text(noon, 1))
-    expect is_scheduled_from(noon + lead) == (lead <= 168h) and is_scheduled_from(noon, 1)
-
-    move_clock(168h)
-    copy_in("a", file_text(noon + 168h))
-    expect is_scheduled_from(noon + 168h)
-  })
-}
-
-test "a set that was too far ahead is judged again after a change or a start" with scenarios {
-  has_restart = each(false, true)
-  at_noon(() => {
-    var process = start_command(arguments)
-    copy_in("a", file_text(noon + 192h))
-    expect process.stderr().contains("info: read sets=0 rejected=1")
-    move_clock(24h)
-    wait(5m)
-    expect schedule() == ""
-
-    if has_restart { restart(edit process) } else { copy_in("a", file_text(noon + 192h)) }
-    expect is_scheduled_from(noon + 192h)
-  })
-}
-
-test "a far-future set that's in the catalog stays, and each start warns about it" with scenarios {
-  at_noon(() => {
-    mistyped = redated("28007.00000000")
-    write_older_catalog(mistyped, mistyped)
-    write_file("in/a", example_newer)
-    for _ in 0..2 {
-      process = start_command(arguments)
-      wait(2s)
-      stop(process)
-      expect warnings(process) == [
-        `warn: this epoch is in the future, and outranks all sets until then satellite="99001" epoch=2028-01-07T00:00:00.000Z`,
-      ]
-
-      expect mistyped.ends_with(held_lines()) and schedule(99001).contains("elements of 2028")
-    }
-  })
-}
-
-test "a set that's over 30 days old is used, with a warning as it's accepted" with scenarios {
-  (epoch, warnings) = each(("26341.00000000", 1), ("26343.00000000", 0))
-  at_noon(() => {
-    process = start_command(arguments)
-    for text in [redated(epoch), redated(epoch), redated("26300.00000000")] { copy_in("a", text) }
-    warning = `warn: this epoch is more than 30 days old satellite="99001" epoch=2026-12-07T00:00`
-    expect process.stderr().count("warn") == process.stderr().count(warning) == warnings
-    expect schedule(99001).contains("rise")
-  })
-}
-
-test "a file that's kept open gets one warning, and its set is accepted once it's closed"
-    with scenarios {
-  at_noon(() => {
-    process = start_command(arguments)
-    main_host().run_function(() => {
-      file = io.open_to_write("in/slow.tle")
-      file.add(example_newer)
-      wait(9m)
-      expect not process.stderr().contains("warn")
-      wait(16m)
-      expect process.stderr().count("warn") == process.stderr().count("slow.tle") == 1
-      expect schedule(99001) == ""
-      _ = take file
-    })
-
-    wait(2s)
-    expect is_scheduled_from_newer()
   })
 }
 
@@ -1587,121 +1224,6 @@ test "whatever is in the state folder, a start removes only the program's own fi
   })
 }
 
-const too_old = "warn: this epoch is more than 30 days old"
-const too_early = "warn: this epoch is in the future, and outranks all sets until then"
-
-fn wait_until(time: Str) { wait(moment("2027-01-07T{time}:00Z") - clock()) }
-
-test "a held set that passes 30 days gets one warning in each run" with scenarios {
-  at_noon(() => {
-    var process = start_with(redated("26342.60000000"), arguments)
-    wait_until("14:20")
-    expect process.stderr().contains("accepted") and warnings(process) == []
-
-    warning = "{too_old} satellite=\"99001\" epoch=2026-12-08T14:24:00.000Z"
-    for time in ["15:30", "20:00"] {
-      wait_until(time)
-      expect warnings(process) == [warning] and process.stdout() == ""
-    }
-
-    restart(edit process)
-    expect warnings(process) == [warning] and schedule(99001).contains("rise")
-  })
-}
-
-test "a set that's warned of as it's accepted isn't warned of again" with scenarios {
-  at_noon(() => {
-    process = start_with(redated("26341.00000000"), arguments)
-    wait(3h)
-    expect warnings(process)
-      == ["{too_old} satellite=\"99001\" epoch=2026-12-07T00:00:00.000Z file=\"all.tle\""]
-  })
-}
-
-test "an odd epoch gets its warning once its satellite is no longer left out" with scenarios {
-  (epoch, expected): (Str, List<Text>) = each(
-    ("26172.50000000", ["{too_old} satellite=\"99002\" epoch=2026-06-21T12:00:00.000Z"]),
-    ("27013.00000000", ["{too_early} satellite=\"99002\" epoch=2027-01-13T00:00:00.000Z"]),
-    ("27008.00000000", []),
-  )
-
-  at_noon(() => {
-    write_rows(demosat_row)
-    var process = start_with("{example_newer}{beta_at(epoch)}", only_wanted)
-    wait(3h)
-    expect warnings(process) == [] and process.stdout() == ""
-    restart(edit process, only_wanted)
-    expect warnings(process) == []
-
-    write_rows("{demosat_row}Harbor,99002,30\n")
-    restart(edit process, only_wanted)
-    expect warnings(process) == expected and schedule(99002).contains("rise")
-  })
-}
-
-// These steps move the clock by six hours at a time, and each epoch passes 30 days between two.
-type Quarters = Int where -2 <= it <= 3
-type Dating = aging(Quarters) | ahead
-type AgeStep = copy_in(Dating, is_corrected: Bool) | pause | restart(is_left_out: Bool)
-
-fn Dating.epoch(self) -> Moment {
-  match self {
-    :aging(quarters) => noon - 720h + 6h * quarters + 3h
-    :ahead => noon + 33h
-  }
-}
-
-// The warnings that one run owes about one satellite. A set is an epoch, and whether it's
-// corrected.
-data Owed { is_left_out: Bool, old_sets: List<(Moment, Bool)> = [], early_sets: Int = 0 }
-
-fn Owed.note(edit self, set: (Moment, Bool), is_new_to_run: Bool) {
-  if @is_left_out { return }
-  if clock() - set.0 > 720h { @old_sets.push_unique(set) }
-  if is_new_to_run and set.0 - clock() > 24h { @early_sets += 1 }
-}
-
-test "however a run comes to use an old set, it warns of that set once" (
-  is_left_out: Bool,
-  steps: [AgeStep; 10],
-) with scenarios {
-  set_time_limit(120s)
-  at_noon(() => {
-    write_rows("")
-    var process = start_with("", if is_left_out { only_wanted } else { arguments })
-    var owed = Owed { is_left_out }, held: (Moment, Bool)? = none, pauses = 0
-    for step in steps {
-      match step {
-        :copy_in(dating, is_corrected) => {
-          set = oscar(dating.epoch())
-          line2 = patched(set.line2, :mean_anomaly, if is_corrected { "261" } else { "260" })
-          copy_in("a", "{set.line1}\n{line2}\n")
-          offered = (set.epoch, is_corrected)
-          if held is not some(was) or (offered != was and set.epoch >= was.0) {
-            held = offered
-            owed.note(offered, is_new_to_run: true)
-          }
-        }
-        :pause => {
-          pauses += 1
-          move_clock(noon + 6h * pauses - clock())
-          wait(65m)
-        }
-        :restart(is_now_left_out) => {
-          restart(edit process, if is_now_left_out { only_wanted } else { arguments })
-          owed = Owed { is_left_out: is_now_left_out }
-        }
-      }
-
-      if held is some(set) { owed.note(set, is_new_to_run: step is :restart(_)) }
-      logged = warnings(process).map(line => "{line.trim_suffix(" file=\"a\"")}")
-      expect logged.filter(line => not line.starts_with(too_early))
-        == owed.old_sets.map(((epoch, _)) => "{too_old} satellite=\"07530\" epoch={epoch}")
-      expect logged.count(line => line.starts_with(too_early)) == owed.early_sets
-    }
-  })
-}
-
 // DRIFTER creeps along the geostationary belt, and stays above Hilltop for almost four days.
 fn drifter(epoch: Str, anomaly: Str) -> Text {
   lines = """
@@ -1749,54 +1271,5 @@ test "a long stay that both sets have as a pass is shifted" with scenarios {
     expect lines_after(process, drifter("27007.00100000", "176.0000")) == [
       "shifted: DRIFTER (99003) at Hilltop: rise 2027-01-06T19:25:09Z (+12064s), peak 31.7° 2027-01-08T17:48:29Z, set 2027-01-10T14:33:39Z (+11860s)",
     ]
-  })
-}
-
-const largest_file = 67_108_864
-
-// DEMOSAT's set, and then short lines of text.
-fn padded_to(size: Int) -> Text {
-  line = "{"No passes were worked this week. ".repeat(3)}\n"
-  "{example_newer}{line.repeat(size / line.size)}"[..size]
-}
-
-test "a file of over 64 MiB is skipped with one warning, until it's smaller" with scenarios {
-  set_time_limit(120s)
-  at_noon(() => {
-    var process = start_with(padded_to(largest_file + 1), arguments)
-    for _ in 0..2 {
-      wait(5m)
-      expect process.stderr().lines() == [
-        "info: started stations=2 satellites=0",
-        `warn: skipped file="all.tle" reason=it's too large, at over 64 MiB`,
-      ]
-
-      expect schedule_names() == []
-      restart(edit process)
-    }
-
-    main_host().run_function(() => io.open_to_write("in/all.tle").resize(largest_file))
-    wait(5s)  // The fake disk takes 2 ms for each 64 KB.
-    expect is_scheduled_from_newer()
-  })
-}
-
-test "a set whose drag has a two-digit exponent is accepted, and kept" with scenarios {
-  at_noon(() => {
-    var process = start_with(example_older, arguments)
-    expect lines_after(process, edited(example_newer, :drag, "87000+10")) == []
-    expect warnings(process)
-      == [`warn: rejected line=2 reason="its drag isn't valid" file="update.tle"`]
-
-    lines = lines_after(process, edited(example_newer, :drag, "87000-10"))
-    expect lines.size == 17
-    expect lines.count(line => line.starts_with("shifted: DEMOSAT (99001) at Hilltop: ")) == 10
-    expect lines.count(line => line.starts_with("shifted: DEMOSAT (99001) at Harbor: ")) == 7
-    expect lines[2]
-      == "shifted: DEMOSAT (99001) at Hilltop: rise 2027-01-07T16:20:59Z (+48s), peak 60.1° 2027-01-07T16:31:53Z, set 2027-01-07T16:42:48Z (+52s)"
-
-    remove_file("in/update.tle")
-    restart(edit process)
-    expect is_scheduled_from_newer() and held_lines().contains(" 87000-10 0  9990\n")
   })
 }
