@@ -1,8 +1,7 @@
 // These tests run the real main on a simulated machine.
-import sim
 import server/scenarios {
-  CommandResult, HostProcess, becomes_true, checkpoint, move_clock, read_file, read_file_bytes,
-  remove_file, run_command, start_command, wait, write_file,
+  CommandResult, HostProcess, checkpoint, move_clock, read_file, read_file_bytes, remove_file,
+  run_command, start_command, wait, write_file,
 }
 import ./end_to_end/club {
   Degrees, Hours, afternoon_lines, arguments, at_noon, clock, copy_in, demosat_row,
@@ -11,15 +10,13 @@ import ./end_to_end/club {
   write_rows,
 }
 import ./end_to_end/output {
-  Listed, afternoon_times, agenda, bookings, day_start, first_agenda, is_scheduled_from,
-  is_scheduled_from_newer, listed_passes, schedule, schedule_names,
+  afternoon_times, agenda, bookings, day_start, first_agenda, is_scheduled_from,
+  is_scheduled_from_newer, schedule, schedule_names,
 }
 import ./end_to_end/sets { beta_at, creeping, file_text, lowered, pair, redated, trio }
-import ./samples {
-  beta, edited, example_newer, example_older, gamma, moment, oscar, patched, plunging,
-}
+import ./samples { beta, edited, example_newer, example_older, gamma, moment }
 
-const stations_csv =
+pub const stations_csv =
   "name,latitude,longitude,altitude_m\nHilltop,51.5,-0.1,35\nHarbor,-33.9,151.2,5\n"
 
 // Runs a scene on a simulated machine that has the real main, a stations file and an empty folder
@@ -32,62 +29,6 @@ pub fn with_club(scene: fn(Moment)) {
     files: files,
     () => scene(Moment.from_ms(checkpoint().at).round_down(24h)),
   )
-}
-
-test "a better set refreshes the schedule, and only a move beyond the threshold is reported"
-    with scenarios {
-  with_club(epoch => {
-    process = start_command(arguments)
-    copy_in("amateur.txt", file_text(epoch))
-    expect is_scheduled_from(epoch) and process.stderr().contains("accepted")
-
-    copy_in("amateur.txt", file_text(epoch + 5s))
-    expect is_scheduled_from(epoch + 5s) and process.stdout() == ""
-
-    copy_in("amateur.txt", file_text(epoch + 125s))
-    report = process.stdout()
-    shifted = report.lines().filter(line => line.starts_with("shifted: OSCAR (07530) at "))
-    expect shifted.size == schedule().count("rise") and shifted.size >= 12
-    expect report.contains(" at Hilltop: ") and report.contains(" at Harbor: ")
-
-    wait(5m)
-    stop(process)
-    expect process.stdout() == report
-  })
-}
-
-// The report as someone would work it out from two schedules that list the same passes.
-fn plain_report(before: [Listed], after: [Listed], threshold: Duration) -> Text {
-  expect before.size == after.size >= 12
-  var report = ""
-  for i, now in after {
-    expect now.rise < now.peak < now.set
-    moves = [now.rise - before[i].rise, now.set - before[i].set]
-    if moves.all(move => -threshold <= move <= threshold) { continue }
-
-    notes = moves.map(move => "({if move < 0s { "" } else { "+" }}{move.seconds()}s)")
-    rise = "rise {now.rise} {notes[0]}"
-    rest = "peak {now.elevation} {now.peak}, set {now.set} {notes[1]}"
-    report.add("shifted: OSCAR (07530) at {now.station}: {rise}, {rest}\n")
-  }
-
-  report.replace(".000Z", "Z")
-}
-
-test "the report has just the passes that moved by more than --threshold" with scenarios {
-  threshold = 1s * each(110..=150)
-  with_club(epoch => {
-    process = start_command(arguments.replace("30s", "{threshold}"))
-    copy_in("a", file_text(epoch))
-    before = listed_passes()
-    copy_in("a", file_text(epoch + 2m))
-    after = listed_passes()
-    expect process.stdout() == plain_report(before, after, threshold)
-
-    // The thresholds span all the moves, so each move meets one that it equals, and one just below.
-    expect plain_report(before, after, 110s).lines().size == after.size
-    expect plain_report(before, after, 150s) == ""
-  })
 }
 
 test "a mistake in the setup is named" with scenarios {
@@ -139,79 +80,6 @@ test "however the two folders are nested, no file is written in the watched one"
   })
 }
 
-test "a set that arrives while the program is stopped is reported at the next start"
-    with scenarios {
-  with_club(epoch => {
-    first = start_command(arguments)
-    copy_in("a", file_text(epoch))
-    stop(first)
-
-    // The satellite goes from the reported set straight to the newest.
-    for delay in [2m, 4m] { write_file("in/{delay}", file_text(epoch + delay)) }
-    second = start_command(arguments)
-    wait(2s)
-    expect is_scheduled_from(epoch + 4m)
-    expect second.stdout().count("shifted") == schedule().count("rise")
-    stop(second)
-
-    third = start_command(arguments)
-    wait(2s)
-    expect third.stdout() == ""
-  })
-}
-
-test "a report that couldn't be written is made by the next run" with scenarios {
-  with_club(epoch => {
-    first = start_command(arguments)
-    copy_in("a", file_text(epoch))
-    first.close_output()
-    copy_in("a", file_text(epoch + 2m))
-    expect first.wait_for_exit(5s) == 1
-
-    write_file("in/a", file_text(epoch - 1h))
-    second = start_command(arguments)
-    wait(2s)
-    expect is_scheduled_from(epoch + 2m) and second.stdout().contains("shifted")
-  })
-}
-
-test "whatever fails, no shift is lost, and no reported set gives way to an older one"
-    with scenarios {
-  with_club(epoch => {
-    first = start_command(arguments)
-    copy_in("a", file_text(epoch))
-    write_file("in/a", file_text(epoch + 2m))
-    simulate(() => wait(3s))
-    kill(first)
-
-    // The newer set's file is gone now, so the program has only its own records to go by.
-    write_file("in/a", file_text(epoch + 1m))
-    second = start_command(arguments)
-    wait(5s)
-    expect is_scheduled_from(epoch + 2m) or (first.stdout() == "" and is_scheduled_from(epoch + 1m))
-    expect max(first.stdout().count("shifted"), second.stdout().count("shifted"))
-      == schedule().count("rise")
-  })
-}
-
-test "after a signal at any point of a refresh, each shift is reported exactly once"
-    with scenarios {
-  set_time_limit(120s)
-  with_club(epoch => {
-    satellites = [1, 2, 3]
-    first = start_command(arguments)
-    copy_in("a", satellites.map(satellite => file_text(epoch, satellite)).join(""))
-    write_file("in/a", satellites.map(satellite => file_text(epoch + 2m, satellite)).join(""))
-    interrupt_at_any_point(first, 120)
-
-    second = start_command(arguments)
-    wait(2s)
-    lines = (first.stdout() + second.stdout()).lines()
-    expect lines.size == satellites.sum(satellite => schedule(satellite).count("rise")) >= 36
-    expect Set.of(lines.map(line => "{line}")).size == lines.size
-  })
-}
-
 test "of two copies that start at once, one works and the other leaves" with scenarios {
   with_club(epoch => {
     copies = [start_command(arguments), start_command(arguments)]
@@ -229,326 +97,6 @@ test "a damaged catalog stops the program, and is left as it is" with scenarios 
     result = run_command(arguments)
     expect result.exit_code == 1 and result.stderr.contains("state/catalog.json is damaged")
     expect read_file("state/catalog.json") == "["
-  })
-}
-
-test "small moves are reported once they add up to more than the threshold" with scenarios {
-  has_restarts = each(false, true)
-  at_noon(() => {
-    var process = start_command(arguments), lines = List<List<Text>>()
-    copy_in("demo.tle", example_newer)
-    for text in creeping {
-      if has_restarts { restart(edit process) }
-      lines.push(afternoon_lines(process, text))
-    }
-
-    expect lines == [
-      [],
-      ["shifted: rise 16:21:38Z (+39s), set 16:43:27Z (+39s)"],
-      [],
-      ["shifted: rise 16:22:17Z (+39s), set 16:44:07Z (+40s)"],
-    ]
-  })
-}
-
-test "small moves that add up to exactly the threshold aren't reported" with scenarios {
-  at_noon(() => {
-    process = start_command(arguments.replace("30s", "39s"))
-    copy_in("demo.tle", example_newer)
-    expect creeping[..3].map(text => afternoon_lines(process, text))
-      == [[], [], ["shifted: rise 16:21:58Z (+59s), set 16:43:47Z (+59s)"]]
-  })
-}
-
-test "a pass that's near its told times is still compared with the previous set" with scenarios {
-  at_noon(() => {
-    process = start_command(arguments)
-    for text in [example_newer, creeping[0]] { copy_in("demo.tle", text) }
-    expect afternoon_lines(process, redated("27007.00050000", " 92.0000"))
-      == ["shifted: rise 16:20:36Z (-43s), set 16:42:25Z (-43s)"]
-  })
-}
-
-test "a start prints nothing with a lower threshold, and the next update does" with scenarios {
-  at_noon(() => {
-    var process = start_command(arguments.replace("30s", "2m"))
-    for text in [example_newer, creeping[2]] { copy_in("demo.tle", text) }
-    restart(edit process)
-    expect afternoon_lines(process, creeping[3])
-      == ["shifted: rise 16:22:17Z (+78s), set 16:44:07Z (+79s)"]
-  })
-}
-
-test "a station that has moved starts from its next schedule, and the others go on" with scenarios {
-  at_noon(() => {
-    var process = start_command(arguments)
-    for text in [example_newer, creeping[0]] { copy_in("demo.tle", text) }
-    write_file("stations.csv", stations_csv.replace("-0.1,35", "-0.1,36"))
-    restart(edit process)
-    expect afternoon_lines(process, creeping[1]) == [] and process.stdout().contains("at Harbor")
-    expect afternoon_lines(process, creeping[2])
-      == ["shifted: rise 16:21:58Z (+39s), set 16:43:47Z (+39s)"]
-  })
-}
-
-test "an older catalog's told times are its reported set's, even if a report was still to come"
-    with scenarios {
-  newest = each(copy example_newer, creeping[0])
-  at_noon(() => {
-    write_older_catalog(newest, example_newer)
-    process = start_command(arguments)
-    wait(2s)
-    expect process.stdout() == ""
-    expect afternoon_lines(process, creeping[1])
-      == ["shifted: rise 16:21:38Z (+39s), set 16:43:27Z (+39s)"]
-  })
-}
-
-test "whatever fails during an update, the told times survive" with scenarios {
-  set_time_limit(120s)
-  interrupted = each(0, 1)  // The first of these updates has no line, and the second has one.
-  at_noon(() => {
-    var process = start_command(arguments), printed = ""
-    copy_in("demo.tle", example_newer)
-    for i, text in creeping {
-      write_file("in/demo.tle", text)
-      if i == interrupted {
-        simulate(() => wait(3s))
-        kill(process)
-        printed = process.stdout()
-        write_file("in/demo.tle", text)
-        process = start_command(arguments)
-      }
-
-      wait(3s)
-    }
-
-    // A crash may repeat a line.
-    var lines = afternoon_times(printed + process.stdout())
-    lines.dedup()
-    expect lines == [
-      "shifted: rise 16:21:38Z (+39s), set 16:43:27Z (+39s)",
-      "shifted: rise 16:22:17Z (+39s), set 16:44:07Z (+40s)",
-    ]
-  })
-}
-
-// What someone knows who reads every line and every schedule, and nothing else.
-data Operator { told: List<Listed> = [], last_schedule: List<Listed> = [] }
-
-// No pass moves nearly this far in these tests, and they're almost two hours apart.
-fn Listed.is_same_pass(self, other: Listed) -> Bool {
-  @station == other.station and -30m < @rise - other.rise < 30m
-}
-
-fn Listed.is_within_30s(self, other: Listed) -> Bool {
-  -30s <= @rise - other.rise <= 30s and -30s <= @set - other.set <= 30s
-}
-
-fn Operator.read_report(edit self, report: Str) {
-  var mentioned = List<Listed>()
-  for line in report.lines() {
-    words = line.replace(",", "").words().list()
-    moves = words.filter_map(word => word.strip_prefix("(")?.strip_suffix("s)")?.to_int())
-    [kind, _, _, _, station, _, rise, _, elevation, peak, _, set] =
-      words.filter(word => not word.ends_with("s)")) else panic("a line has another form")
-    now = Listed {
-      station: station.trim_suffix(":"),
-      rise: moment(rise),
-      peak: moment(peak),
-      set: moment(set),
-      elevation,
-    }
-
-    expect not mentioned.any(other => other.is_same_pass(now))
-    mentioned.push(now)
-
-    if kind == "shifted:" {
-      from = Listed { ..now, rise: now.rise - 1s * moves[0], set: now.set - 1s * moves[1] }
-      expect not from.is_within_30s(now)
-      known = @told.first_where(pass => pass.is_same_pass(now) and not pass.is_within_30s(now))
-        else @last_schedule.first_where(pass => pass.is_same_pass(now))
-      if known is some(was) { expect (from.rise, from.set) == (was.rise, was.set) }
-    }
-
-    @told.retain(pass => not pass.is_same_pass(now))
-    if kind != "dropped:" { @told.push(now) }
-  }
-}
-
-fn Operator.read_schedule(edit self) {
-  @last_schedule = listed_passes()
-  for now in @last_schedule {
-    if @told.first_where(pass => pass.is_same_pass(now)) is some(told) {
-      expect told.is_within_30s(now)
-    } else {
-      @told.push(now)
-    }
-  }
-}
-
-type DayStep = update(Degrees) | nudge | pause(Hours) | restart | crash
-
-test "whatever the updates and restarts, no pass is far from the times that were told" (
-  steps: [DayStep; 10],
-) with scenarios {
-  set_time_limit(120s)
-  at_noon(() => {
-    var process = start_command(arguments), operator = Operator {}, anomaly = 260
-    for i, step in [DayStep.update(0)] + copy steps[..] {
-      var printed = process.stdout().size
-      match step {
-        :update(degrees) => anomaly += degrees
-        :nudge => anomaly -= 1
-        :pause(hours) => {
-          move_clock(1h * hours)
-
-          // The operator has to see the renewed schedule before the next step replaces it.
-          wait(2m)
-        }
-        :restart | :crash => {
-          if step is :crash { kill(process) } else { stop(process) }
-          process = start_command(arguments)
-          printed = 0
-        }
-      }
-
-      if step is :update(_) | :nudge {
-        set = oscar(noon + 1s * i)
-        copy_in("a", "OSCAR\n{set.line1}\n{patched(set.line2, :mean_anomaly, "{anomaly}")}\n")
-      } else {
-        wait(2s)
-        expect process.stdout().size == printed
-      }
-
-      operator.read_report(process.stdout()[printed..])
-      operator.read_schedule()
-    }
-  })
-}
-
-test "a told pass that has moved beyond the day is dropped when it disappears" with scenarios {
-  starting_at(moment("2027-01-06T20:50:00Z"), () => {
-    process = start_with(trio, arguments)
-    expect schedule(99003).contains("rise 2027-01-07T20:48:33Z")
-    expect lines_after(process, redated("27007.00350000", "348.5000", gamma)).any(
-      line => line.starts_with(
-        "shifted: GAMMA (99003) at Hilltop: rise 2027-01-07T20:54:28Z (+355s)"
-      ) and line.ends_with("set 2027-01-07T21:01:21Z (+264s)")
-    )
-
-    expect lines_after(process, redated("27007.00360000", "288.5000", gamma)).has(
-      "dropped: GAMMA (99003) at Hilltop: rise 2027-01-07T20:54:28Z, peak 1.4° 2027-01-07T20:57:54Z, set 2027-01-07T21:01:21Z"
-    )
-  })
-}
-
-// Copies in a file, and returns what this prints about DEMOSAT's pass on the second evening.
-fn second_evening_lines(process: HostProcess, text: Str) -> List<Text> {
-  lines_after(process, text).filter(line => line.contains("at Hilltop: rise 2027-01-08T17:"))
-}
-
-test "the files are renewed in silence, and the passes that they add have told times"
-    with scenarios {
-  set_time_limit(120s)
-  has_crash = each(false, true)
-  has_agenda = each(false, true)
-  options = if has_agenda { with_turnaround } else { arguments }
-  at_noon(() => {
-    write_file("wanted.csv", wanted_csv)
-    var process = start_with(trio, options)
-    logged = process.stderr()
-    while clock() < noon + 25h {
-      wait(1m)
-      for satellite in 99001..=99003 { expect clock() - day_start(schedule(satellite)) <= 62m }
-      if has_agenda { expect clock() - day_start(agenda()) <= 62m }
-    }
-
-    if has_agenda {
-      expect agenda().contains("DEMOSAT (99001): rise 2027-01-08T17:13:31Z")
-    }
-
-    expect process.stdout() == "" and process.stderr() == logged
-    expect schedule(99001)
-      .lines()
-      .any(line => line.starts_with("  rise 2027-01-08T17:13:31Z") and line.ends_with("17:35:45Z"))
-
-    if has_crash {
-      kill(process)
-      process = start_with(trio, options)
-    }
-
-    expect second_evening_lines(process, creeping[0]) == []
-    expect second_evening_lines(process, creeping[1]) is [line]
-      and line.starts_with("shifted: DEMOSAT (99001) at Hilltop: rise 2027-01-08T17:14:10Z (+39s)")
-      and line.ends_with("set 2027-01-08T17:36:24Z (+39s)")
-  })
-}
-
-test "a schedule is left alone for its first hour" with scenarios {
-  at_noon(() => {
-    _process = start_with(trio, arguments)
-    first = schedule(99001)
-    wait(59m)
-    expect schedule(99001) == first
-  })
-}
-
-test "renewal follows a clock that jumps away and back, and the told times stay" with scenarios {
-  jump = each(2h, -2h, 72h, -72h)
-  at_noon(() => {
-    process = start_with(example_newer, arguments)
-    expect lines_after(process, creeping[0]) == []
-    for step in [jump, -jump] {
-      move_clock(step)
-      wait(2m)
-      expect 0s <= clock() - day_start(schedule(99001)) <= 2m and process.stdout() == ""
-    }
-
-    expect afternoon_lines(process, creeping[1])
-      == ["shifted: rise 16:21:38Z (+39s), set 16:43:27Z (+39s)"]
-  })
-}
-
-test "renewal doesn't repeat the warning about a satellite that has come down" with scenarios {
-  at_noon(() => {
-    set = plunging(noon, "7650000", 60)
-    process = start_with("{set.line1}\n{set.line2}\n", arguments)
-    wait(3h)
-    expect process.stderr().count("warn") == 1 and clock() - day_start(schedule()) <= 62m
-  })
-}
-
-// The pause makes the renewal outlast its slice.
-test "a slow renewal goes on to its end, and a set that arrives at any point of it is reported"
-    with scenarios {
-  set_time_limit(120s)
-  operation = each(1..=60)
-  has_update = each(false, true)
-  at_noon(() => {
-    process = start_with(trio, arguments)
-    expect lines_after(process, creeping[0]) == []
-    move_clock(1h)
-    (_, paused) = sim.pause_at_file_operation(
-      operation,
-      1m,
-      () => becomes_true(70s, () => read_file("paused") is not none),
-      _ => {
-        write_file("paused", "")
-        if has_update { write_file("in/update.tle", creeping[1]) }
-        wait(2s)
-      },
-    )
-
-    if operation == 60 { expect paused is none }  // So no operation was left out.
-    wait(2s)
-    for satellite in 99001..=99003 { expect day_start(schedule(satellite)) > noon + 1h }
-    expect afternoon_times(process.stdout())
-      == if has_update and paused is not none {
-        ["shifted: rise 16:21:38Z (+39s), set 16:43:27Z (+39s)"]
-      } else {
-        []
-      }
   })
 }
 
@@ -647,34 +195,6 @@ test "only a wanted satellite's update rewrites the agenda" with scenarios {
     expect agenda() == first
     copy_in("other.tle", file_text(noon, 7))
     expect agenda().contains("booked OSCAR (00007)") and not agenda().contains("no elements")
-  })
-}
-
-test "an agenda that's the first to list a pass sets its told times" with scenarios {
-  has_crash = each(false, true)
-  starting_at(moment("2027-01-06T16:25:00Z"), () => {
-    var process = start_booking()
-    wait(15m)
-    expect lines_after(process, creeping[0]) == []
-    expect agenda().contains("T16:36:29Z") and not schedule(99002).contains("T16:36:29Z")
-    if has_crash {
-      kill(process)
-      process = start_booking()
-    }
-
-    expect afternoon_lines(process, redated("27007.00023148", " 38.5000", beta)) == []
-    expect afternoon_lines(process, redated("27007.00046296", " 38.5000", beta))
-      == ["shifted: BETA (99002) at Hilltop: rise 16:37:07Z (+38s), set 16:59:09Z (+39s)"]
-  })
-}
-
-test "an agenda leaves the told times that a pass has" with scenarios {
-  at_noon(() => {
-    process = start_booking()
-    expect lines_after(process, creeping[0]) == []
-    wait(2h)
-    expect afternoon_lines(process, creeping[1])
-      == ["shifted: rise 16:21:38Z (+39s), set 16:43:27Z (+39s)"]
   })
 }
 
@@ -1221,55 +741,5 @@ test "whatever is in the state folder, a start removes only the program's own fi
         expect after[i] == before[i]
       }
     }
-  })
-}
-
-// DRIFTER creeps along the geostationary belt, and stays above Hilltop for almost four days.
-fn drifter(epoch: Str, anomaly: Str) -> Text {
-  lines = """
-    DRIFTER
-    1 99003U 27001A   27007.00000000  .00000000  00000+0  00000+0 0  9995
-    2 99003   0.1000   0.0000 0001000   0.0000 203.0000  0.89000000100008
-    """
-  redated(epoch, anomaly, lines)
-}
-
-test "a long stay that only one set has as a pass gets no line" with scenarios {
-  (first, second, before, after) = each(
-    (
-      "203.0000",
-      "209.0000",
-      ("rise 2027-01-07T11:40:24Z, peak", "set 2027-01-11T06:52:54Z"),
-      ("rise 2027-01-07T14:57:37Z, and still in view", "Z"),
-    ),
-    (
-      "209.0000",
-      "203.0000",
-      ("rise 2027-01-07T15:", "Z"),
-      ("rise 2027-01-07T11:29:17Z, peak", "set 2027-01-11T06:41:42Z"),
-    ),
-  )
-
-  starting_at(moment("2027-01-07T20:46:00Z"), () => {
-    process = start_with(drifter("27007.00000000", first), arguments)
-    expect is_at_hilltop(before)
-    expect lines_after(process, drifter("27007.00100000", second)) == []
-    expect is_at_hilltop(after)
-  })
-}
-
-// Whether DRIFTER's schedule has one line for Hilltop, with this beginning and this end.
-fn is_at_hilltop(ends: (Str, Str)) -> Bool {
-  schedule(99003).lines() is [_, _, _, "Hilltop", line, "", ..]
-    and line.trim().starts_with(ends.0)
-    and line.ends_with(ends.1)
-}
-
-test "a long stay that both sets have as a pass is shifted" with scenarios {
-  starting_at(moment("2027-01-07T20:46:00Z"), () => {
-    process = start_with(drifter("27007.00000000", "170.0000"), arguments)
-    expect lines_after(process, drifter("27007.00100000", "176.0000")) == [
-      "shifted: DRIFTER (99003) at Hilltop: rise 2027-01-06T19:25:09Z (+12064s), peak 31.7° 2027-01-08T17:48:29Z, set 2027-01-10T14:33:39Z (+11860s)",
-    ]
   })
 }
