@@ -1,18 +1,14 @@
-// These tests run the real main on a simulated machine.
+// These tests start the real main with a setup that's wrong. Those in end_to_end/ run it for each
+// of its rules.
 import server/scenarios {
-  CommandResult, HostProcess, checkpoint, move_clock, read_file, read_file_bytes, remove_file,
-  run_command, start_command, wait, write_file,
+  CommandResult, checkpoint, read_file, run_command, start_command, wait, write_file,
 }
 import ./end_to_end/club {
-  Degrees, Hours, afternoon_lines, arguments, at_noon, clock, copy_in, demosat_row,
-  interrupt_at_any_point, kill, lines_after, only_wanted, restart, start_booking, start_pair,
-  start_with, stop, wanted_csv, with_turnaround, with_wanted_file, write_older_catalog, write_rows,
+  arguments, at_noon, copy_in, demosat_row, only_wanted, start_with, stop, wanted_csv,
+  with_turnaround, write_rows,
 }
-import ./end_to_end/output {
-  agenda, bookings, day_start, is_scheduled_from, is_scheduled_from_newer, schedule, schedule_names,
-}
-import ./end_to_end/sets { beta_at, creeping, file_text, lowered, pair, redated, trio }
-import ./samples { beta, example_newer, example_older, gamma }
+import ./end_to_end/output { is_scheduled_from }
+import ./end_to_end/sets { file_text }
 
 pub const stations_csv =
   "name,latitude,longitude,altitude_m\nHilltop,51.5,-0.1,35\nHarbor,-33.9,151.2,5\n"
@@ -47,6 +43,48 @@ test "a mistake in the setup is named" with scenarios {
       exit_code: 2,
       stderr: "pass-refresher: stations.csv: Harbor is listed twice\n",
     }
+  })
+}
+
+test "a mistake in the wanted file is named" with scenarios {
+  (row, reason) = each(
+    ("Hilltop,99002,10", "99002 is listed twice for Hilltop"),
+    ("Moor,99001,10", `"Moor" isn't in the stations file`),
+    ("Harbor,99001,91", "least_peak: must be from 0 to 90, on line 6"),
+  )
+
+  at_noon(() => {
+    expect run_command(with_turnaround) == CommandResult {
+      exit_code: 2,
+      stderr: "pass-refresher: wanted.csv: no such file or folder\n",
+    }
+
+    write_file("wanted.csv", "{wanted_csv}{row}\n")
+    expect run_command(with_turnaround)
+      == CommandResult { exit_code: 2, stderr: "pass-refresher: wanted.csv: {reason}\n" }
+  })
+}
+
+test "the turnaround is a whole number of seconds, up to 30 minutes" with scenarios {
+  at_noon(() => {
+    write_file("wanted.csv", wanted_csv)
+    for turnaround in ["31m", "1801s", "1.5s", "-1s", "soon"] {
+      result = run_command(with_turnaround.replace("2m", turnaround))
+      expect result.exit_code == 2 and result.stderr.contains("--turnaround")
+    }
+
+    for turnaround in ["0s", "30m"] {
+      stop(start_with("", with_turnaround.replace("2m", turnaround)))
+    }
+  })
+}
+
+test "--only-wanted needs --wanted, and takes no value" with scenarios {
+  at_noon(() => {
+    write_rows(demosat_row)
+    result = run_command("{arguments} --only-wanted")
+    expect result.exit_code == 2 and result.stderr.contains("--only-wanted needs --wanted")
+    expect run_command("{only_wanted}=yes").exit_code == 2
   })
 }
 
@@ -95,456 +133,5 @@ test "a damaged catalog stops the program, and is left as it is" with scenarios 
     result = run_command(arguments)
     expect result.exit_code == 1 and result.stderr.contains("state/catalog.json is damaged")
     expect read_file("state/catalog.json") == "["
-  })
-}
-
-test "a mistake in the wanted file is named" with scenarios {
-  (row, reason) = each(
-    ("Hilltop,99002,10", "99002 is listed twice for Hilltop"),
-    ("Moor,99001,10", `"Moor" isn't in the stations file`),
-    ("Harbor,99001,91", "least_peak: must be from 0 to 90, on line 6"),
-  )
-
-  at_noon(() => {
-    expect run_command(with_turnaround) == CommandResult {
-      exit_code: 2,
-      stderr: "pass-refresher: wanted.csv: no such file or folder\n",
-    }
-
-    write_file("wanted.csv", "{wanted_csv}{row}\n")
-    expect run_command(with_turnaround)
-      == CommandResult { exit_code: 2, stderr: "pass-refresher: wanted.csv: {reason}\n" }
-  })
-}
-
-test "the turnaround is a whole number of seconds, up to 30 minutes" with scenarios {
-  at_noon(() => {
-    write_file("wanted.csv", wanted_csv)
-    for turnaround in ["31m", "1801s", "1.5s", "-1s", "soon"] {
-      result = run_command(with_turnaround.replace("2m", turnaround))
-      expect result.exit_code == 2 and result.stderr.contains("--turnaround")
-    }
-
-    for turnaround in ["0s", "30m"] {
-      stop(start_with("", with_turnaround.replace("2m", turnaround)))
-    }
-  })
-}
-
-// A schedule or an agenda, without the second at which it was written.
-fn undated(text: Str) -> List<Text> {
-  text.lines()
-    .filter(line => not line.starts_with("Passes from") and not line.starts_with("Agenda from"))
-    .map(line => "{line}")
-}
-
-test "a satellite with no row gets no schedule, and isn't named in the log" with scenarios {
-  at_noon(() => {
-    process = start_pair()
-    expect schedule_names() == ["99001.txt"]
-    expect schedule(99001).contains("\nHilltop\n  rise")
-      and schedule(99001).contains("\nHarbor\n  rise")
-    expect process.stderr().contains(`accepted satellite="99001"`)
-    expect process.stderr().contains("read sets=2 rejected=0")
-    expect not process.stderr().contains("99002")
-
-    _plain = start_with(pair, with_wanted_file.replace("--state state", "--state plain"))
-    expect undated(schedule(99001)) == undated(read_file("plain/passes/99001.txt") else "")
-    expect undated(agenda()) == undated(read_file("plain/agenda.txt") else "")
-  })
-}
-
-test "an update has lines for a wanted satellite at every station, and none for another"
-    with scenarios {
-  at_noon(() => {
-    process = start_pair()
-    lines = lines_after(process, example_newer + beta_at("27007.00100000"))
-    expect lines.size == 17 and schedule_names() == ["99001.txt"]
-    expect lines.count(line => line.starts_with("shifted: DEMOSAT (99001) at Hilltop: ")) == 10
-    expect lines.count(line => line.starts_with("shifted: DEMOSAT (99001) at Harbor: ")) == 7
-    expect lines[2]
-      == "shifted: DEMOSAT (99001) at Hilltop: rise 2027-01-07T16:20:59Z (+48s), peak 60.1° 2027-01-07T16:31:53Z, set 2027-01-07T16:42:48Z (+52s)"
-  })
-}
-
-test "a left-out satellite's rejected sets are logged" with scenarios {
-  (text, details) = each(
-    (beta.replace("100001\n", "100002\n"), `line=2 reason="line 2 fails its checksum"`),
-    (
-      beta_at("28007.00000000"),
-      `satellite="99002" epoch=2028-01-07T00:00:00.000Z reason="its epoch is more than seven days after the clock"`,
-    ),
-  )
-
-  at_noon(() => {
-    process = start_pair()
-    logged = process.stderr().size
-    copy_in("b", text)
-    expect process.stderr()[logged..]
-      == "warn: rejected {details} file=\"b\"\ninfo: read sets=0 rejected=1 file=\"b\"\n"
-  })
-}
-
-test "no good set of a left-out satellite is logged, however odd it is" with scenarios {
-  at_noon(() => {
-    mistyped = redated("28007.00000000", "348.5000", gamma)
-    write_older_catalog(mistyped, mistyped)
-    write_rows(demosat_row)
-    sets = [
-      beta_at("26300.00000000"),  // stale
-      copy beta,
-      redated("27007.00000000", " 39.0000", beta),  // other elements for that epoch
-      beta_at("27006.00000000"),                    // superseded
-      beta_at("27012.00000000"),                    // in the future
-    ]
-
-    process = start_with(sets.join(""), only_wanted)
-    expect process.stderr().lines()
-      == ["info: started stations=2 satellites=1", `info: read sets=5 rejected=0 file="all.tle"`]
-  })
-}
-
-test "a wanted file with no rows leaves out every satellite" with scenarios {
-  at_noon(() => {
-    write_rows("")
-    _process = start_with(pair, only_wanted)
-    expect schedule_names() == [] and bookings() == ["no passes", "no passes"]
-  })
-}
-
-test "--only-wanted needs --wanted, and takes no value" with scenarios {
-  at_noon(() => {
-    write_rows(demosat_row)
-    result = run_command("{arguments} --only-wanted")
-    expect result.exit_code == 2 and result.stderr.contains("--only-wanted needs --wanted")
-    expect run_command("{only_wanted}=yes").exit_code == 2
-  })
-}
-
-test "a satellite that's no longer left out starts afresh" with scenarios {
-  gets_row = each(false, true)
-  at_noon(() => {
-    var process = start_pair(with_wanted_file)
-    restart(edit process, only_wanted)
-    copy_in("b", beta_at("27007.00100000"))
-    expect process.stdout() == ""
-
-    if gets_row { write_rows("{demosat_row}Harbor,99002,30\n") }
-    restart(edit process, if gets_row { only_wanted } else { with_wanted_file })
-    (at_hilltop, _) = schedule(99002).cut_text("Harbor")
-    expect at_hilltop.lines()
-      .any(line => line.starts_with("  rise 2027-01-07T16:37:53Z") and line.ends_with("16:59:55Z"))
-    expect lines_after(process, beta_at("27007.00200000")).has(
-      "shifted: BETA (99002) at Hilltop: rise 2027-01-07T16:39:17Z (+84s), peak 72.3° 2027-01-07T16:50:18Z, set 2027-01-07T17:01:20Z (+85s)"
-    )
-  })
-}
-
-test "a set that came while the program was stopped is an update, even for a returning satellite"
-    with scenarios {
-  at_noon(() => {
-    stop(start_pair())
-    write_file("in/b", beta_at("27007.00100000"))
-    process = start_command(with_wanted_file)
-    wait(2s)
-    expect process.stdout()
-      .contains("shifted: BETA (99002) at Hilltop: rise 2027-01-07T16:37:53Z (+84s)")
-  })
-}
-
-test "a left-out satellite's schedule is removed at the start, and isn't renewed" with scenarios {
-  is_in_catalog = each(true, false)
-  at_noon(() => {
-    first = start_pair(with_wanted_file)
-    expect schedule_names() == ["99001.txt", "99002.txt"]
-    stop(first)
-
-    for name in ["12345.txt", "notes.txt"] { write_file("state/passes/{name}", "Ours") }
-    if not is_in_catalog { write_older_catalog(example_older, example_older) }
-    process = start_pair()
-    expect schedule_names() == ["12345.txt", "99001.txt", "notes.txt"]
-
-    wait(2h)
-    expect schedule_names() == ["12345.txt", "99001.txt", "notes.txt"]
-    expect clock() - day_start(schedule(99001)) <= 62m and process.stdout() == ""
-  })
-}
-
-test "told times from before a satellite was left out are forgotten, even with no new set"
-    with scenarios {
-  at_noon(() => {
-    write_rows("")
-    var process = start_with(example_newer, with_wanted_file)
-    expect lines_after(process, creeping[0]) == []
-    restart(edit process, only_wanted)
-    restart(edit process, with_wanted_file)
-    expect afternoon_lines(process, creeping[1]) == []
-    expect afternoon_lines(process, creeping[2])
-      == ["shifted: rise 16:21:58Z (+39s), set 16:43:47Z (+39s)"]
-  })
-}
-
-test "a set that came while its satellite was left out keeps an older one out" with scenarios {
-  at_noon(() => {
-    write_rows("")
-    first = start_with(example_older, only_wanted)
-    copy_in("b", example_newer)
-    remove_file("in/b")
-    kill(first)
-
-    _second = start_with(example_older, with_wanted_file)
-    expect is_scheduled_from_newer()
-  })
-}
-
-test "a report that was still to come is dropped when its satellite is left out" with scenarios {
-  at_noon(() => {
-    write_older_catalog(lowered, example_newer)
-    write_rows("")
-    stop(start_with("", only_wanted))
-    _process = start_booking("")
-    expect schedule(99001).contains("rise 2027-01-07T16:20:36Z")
-  })
-}
-
-// A row for DEMOSAT takes the antenna from BETA, and its lowered set would give it back.
-test "after a signal at any point of a run that leaves a satellite out, it still starts afresh"
-    with scenarios {
-  set_time_limit(120s)
-  is_kill = each(false, true)
-  at_noon(() => {
-    stop(start_booking("{example_newer}{beta}"))
-    write_rows("Hilltop,99002,60.1\n")
-    write_file("in/all.tle", lowered)
-    first = start_command(only_wanted)
-    interrupt_at_any_point(first, 200, is_kill)
-    expect first.stdout() == ""
-
-    _second = start_booking("")
-    expect schedule(99001).contains("rise")
-  })
-}
-
-test "whatever fails as a satellite is left out, it gets no line, and then has no schedule"
-    with scenarios {
-  set_time_limit(120s)
-  at_noon(() => {
-    stop(start_pair(with_wanted_file))
-    write_file("in/all.tle", beta_at("27007.00100000"))
-    first = start_command(only_wanted)
-    simulate(() => wait(3s))
-    kill(first)
-
-    // A schedule whose first line was spoiled by a power cut counts as the operator's.
-    left = read_file_bytes("state/passes/99002.txt")
-    is_spoiled = left is some(bytes)
-      and not bytes.is_empty()
-      and bytes.cut('\n').0 != "BETA (99002), from the elements of 2027-01-07T00:00:00Z".bytes
-
-    var process = start_with(beta_at("27007.00100000"), only_wanted)
-    expect read_file_bytes("state/passes/99002.txt") == if is_spoiled { left } else { none }
-    expect first.stdout() == "" and schedule(99001).contains("rise")
-    restart(edit process, with_wanted_file)
-    expect schedule(99002).contains("rise 2027-01-07T16:37:53Z")
-  })
-}
-
-// The rows for DEMOSAT, BETA and GAMMA, and whether the run has --only-wanted.
-data Setup { rows: [RowAt; 3], has_option: Bool }
-type RowAt = nowhere | hilltop | harbor
-type ClubStep = update([Degrees?; 3]) | pause(Hours) | restart(Setup) | crash(Setup)
-
-fn Setup.leaves_out(self, index: Int) -> Bool { @has_option and @rows[index] is :nowhere }
-
-// Starts one copy by this setup, and another on the same folder that never has the option.
-fn Setup.start(self) -> [HostProcess; 2] {
-  var rows = ""
-  for i, row in @rows {
-    if row is :nowhere { continue }
-    rows.add("{if row is :hilltop { "Hilltop" } else { "Harbor" }},{99001 + i},60\n")
-  }
-
-  write_rows(rows)
-  [
-    start_command(if @has_option { only_wanted } else { with_wanted_file }),
-    start_command(with_wanted_file.replace("--state state", "--state plain")),
-  ]
-}
-
-test "whatever the updates and wanted files, the option changes only what it leaves out" (
-  rows: [RowAt; 3],
-  steps: [ClubStep; 8],
-) with scenarios {
-  set_time_limit(120s)
-  at_noon(() => {
-    sets: [Str; 3] = [example_newer, beta, gamma]
-    write_file("in/all.tle", trio)
-    var setup = Setup { rows, has_option: true }, anomalies = [88, 38, 348]
-    var copies = setup.start(), was_left_out = [false; 3]
-    wait(2s)
-
-    for turn, step in steps {
-      var printed = copies.map(process => process.stdout().size)
-      for i in 0..3 {
-        if setup.leaves_out(i) { was_left_out[i] = true }
-      }
-
-      match step {
-        :update(moves) => {
-          var text = ""
-          for i, move in moves {
-            degrees = move else continue
-            anomalies[i] = (anomalies[i] + 2 * degrees) % 360
-            text.add(redated("27007.0001{turn}000", "{anomalies[i].zero_pad(3)}.5000", sets[i]))
-          }
-
-          copy_in("update.tle", text)
-        }
-        :pause(hours) => {
-          move_clock(1h * hours)
-          wait(2m)
-        }
-        :restart(next) | :crash(next) => {
-          for process in copies {
-            if step is :crash(_) { kill(process) } else { stop(process) }
-          }
-
-          setup = next
-          copies = setup.start()
-          printed = [0, 0]
-          wait(2s)
-          expect copies[0].stdout() == ""
-        }
-      }
-
-      expect undated(agenda()) == undated(read_file("plain/agenda.txt") else "")
-      reports = [0, 1].map(k => "{copies[k].stdout()[printed[k]..]}")
-      for i in 0..3 {
-        number = 99001 + i
-        about = reports.map(
-          report => report.lines().filter(line => line.contains("({number})")).join("\n")
-        )
-        if setup.leaves_out(i) {
-          expect about[0] == "" and read_file("state/passes/{number}.txt") is none
-          expect not copies[0].stderr().contains("{number}")
-        } else {
-          expect undated(schedule(number))
-            == undated(read_file("plain/passes/{number}.txt") else "")
-          expect schedule(number).contains("rise") and (was_left_out[i] or about[0] == about[1])
-        }
-      }
-    }
-  })
-}
-
-test "an operator's agenda.txt is neither removed nor replaced by a start" with scenarios {
-  at_noon(() => {
-    notes = "Agenda from the club meeting"
-    write_file("state/agenda.txt", notes)
-    stop(start_pair(arguments))
-    expect schedule(99001).contains("rise") and agenda() == notes
-
-    refused = start_command(with_wanted_file)
-    expect refused.wait_for_exit(5s) == 1 and agenda() == notes
-    expect refused.stderr()
-      == "pass-refresher: state/agenda.txt isn't an agenda that this program wrote, so move it or empty it\n"
-
-    write_file("state/agenda.txt", "")
-    var process = start_pair(with_wanted_file)
-    expect agenda().contains("booked DEMOSAT")
-    restart(edit process)
-    expect read_file("state/agenda.txt") is none
-  })
-}
-
-test "an operator's file with a schedule's name stays until that schedule is written"
-    with scenarios {
-  at_noon(() => {
-    write_rows(demosat_row)
-    stop(start_with("{example_newer}{beta}", only_wanted))
-    write_file("state/passes/99002.txt", "my own notes")
-    var process = start_with("{example_newer}{beta}", only_wanted)
-    expect schedule(99002) == "my own notes"
-
-    restart(edit process, with_wanted_file)
-    expect schedule(99002).starts_with("BETA (99002), from the elements of ")
-    restart(edit process, only_wanted)
-    expect schedule_names() == ["99001.txt"]
-  })
-}
-
-// What a file in the state folder may hold, given the first line that the program writes there.
-type FileText =
-  | empty
-  | headed(rest: Text)
-  | cut_short(Lost)
-  | zeroed
-  | heading_second
-  | annotated(note: Text)
-  | misplaced
-  | own(Text)
-
-type Lost = Int where 1 <= it <= 40
-
-fn FileText.under(self, heading: Str) -> Text {
-  match self {
-    :empty => ""
-    :headed(rest) => "{heading}\n{rest}"
-    :cut_short(lost) => heading[..heading.size - lost]
-    :zeroed => "\0".repeat(heading.size)
-    :heading_second => "\n{heading}\n"
-    :annotated(note) => "{heading} {note}\n"
-    :misplaced => "GAMMA (99003), from the elements of 2027-01-01T00:00:00Z\n"
-    :own(text) => "{text.replace("\n", " ")}.\n{heading}\n"
-  }
-}
-
-fn FileText.is_programs(self) -> Bool { self is :empty | :headed(_) }
-
-type Run = plain | booking | leaving_out
-
-// DEMOSAT has a row, BETA is only in the catalog, and 12345 is in neither.
-test "whatever is in the state folder, a start removes only the program's own files" (
-  texts: [FileText; 4],
-  run: Run,
-) with scenarios {
-  set_time_limit(120s)
-  at_noon(() => {
-    stop(start_pair())
-    files: [(Str, Str); 4] = [
-      ("agenda.txt", "Agenda from 2027-01-01T00:00:00Z to 2027-01-02T00:00:00Z"),
-      ("passes/99001.txt", "DEMOSAT (99001), from the elements of 2027-01-01T00:00:00Z"),
-      ("passes/99002.txt", "BETA (99002), from the elements of 2027-01-01T00:00:00Z"),
-      ("passes/12345.txt", "12345, from the elements of 2027-01-01T00:00:00Z"),
-    ]
-
-    before = List.filled_by(4, i => texts[i].under(files[i].1))
-    for i, (name, _) in files { write_file("state/{name}", before[i]) }
-    options: Str = match run {
-      :plain => arguments
-      :booking => with_wanted_file
-      :leaving_out => only_wanted
-    }
-
-    process = start_pair(options)
-    after = files.map(((name, _)) => read_file("state/{name}"))
-    if run is not :plain and not texts[0].is_programs() {
-      expect process.exit_code() == 1 and process.stderr().contains("agenda.txt")
-      for i in 0..4 { expect after[i] == before[i] }
-      return
-    }
-
-    expect process.exit_code() is none
-    is_written = [run is not :plain, true, run is not :leaving_out, false]
-    is_unwanted = [run is :plain, false, run is :leaving_out, run is :leaving_out]
-    for i in 0..4 {
-      if is_written[i] {
-        expect after[i]?.contains("rise 2027-01-07T") == true
-      } else if is_unwanted[i] and texts[i].is_programs() {
-        expect after[i] is none
-      } else {
-        expect after[i] == before[i]
-      }
-    }
   })
 }
