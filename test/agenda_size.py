@@ -6,34 +6,20 @@ The arguments are the numbers of satellites and stations.
 import re
 import signal
 import sys
-import time
 from datetime import datetime
 from pathlib import Path
 
-from harness import element_set, is_reported, read, running, set_up, wait_for
+from harness import deliver, low_orbit, read, running, set_up, wait_for
 
 satellites, stations = map(int, sys.argv[1:] or [500, 5])
 time_limit = 60 + satellites * stations / 50
 options = "--wanted wanted.csv --turnaround 2m".split()
 
 
-def one(number, delay):
-    node = number * 7 % 360
-    return element_set(number, delay, 50 + number % 50, node, 0.001, 13 + number % 250 / 100)
-
-
-def is_agenda_whole():
-    """Whether it has every station, down to the last one's last line."""
+def check_agenda_whole():
+    """It has every station, down to the last one's last line."""
     text = read("state/agenda.txt")
-    return text.count("\n\nS") == stations and text.endswith("\n")
-
-
-def deliver(name, text):
-    began = time.monotonic()
-    Path("in", name).write_text(text)
-    wait_for(lambda: not is_agenda_whole() or is_reported(text), time_limit)
-    assert is_reported(text), "a reader saw part of an agenda"
-    print(f"{name}: {time.monotonic() - began:.1f} s")
+    assert text.count("\n\nS") == stations and text.endswith("\n"), "a reader saw part of an agenda"
 
 
 def check_no_clash():
@@ -47,14 +33,15 @@ def check_no_clash():
 set_up(stations)
 rows = [f"S{i},{number},10\n" for number in range(1, satellites + 1) for i in range(stations)]
 Path("wanted.csv").write_text("station,satellite,least_peak\n" + "".join(rows))
-late = one(1, 1200)
+late = low_orbit(1, 1200)
 with running(*options) as process:
     wait_for(lambda: read("state/catalog.json"))
-    deliver("all", "".join(one(number, 0) for number in range(1, satellites + 1)))
+    sets = "".join(low_orbit(number, 0) for number in range(1, satellites + 1))
+    deliver("all", sets, time_limit, check_agenda_whole)
     assert read("out") == ""
     check_no_clash()
 
-    deliver("one", one(1, 600))
+    deliver("one", low_orbit(1, 600), time_limit, check_agenda_whole)
     assert "\nunbooked: " in read("out") and "\nbooked: " in read("out")
     print(re.search(r"VmHWM.*", read(f"/proc/{process.pid}/status"))[0])
     earlier = len(read("out"))

@@ -7,10 +7,9 @@ needs, and `30000 5` is about the whole public catalog.
 import re
 import signal
 import sys
-import time
 from pathlib import Path
 
-from harness import element_set, is_reported, read, running, set_up, wait_for
+from harness import deliver, element_set, is_reported, low_orbit, read, running, set_up, wait_for
 
 satellites, stations = map(int, sys.argv[1:] or [1000, 10])
 time_limit = 60 + satellites * stations / 100
@@ -24,16 +23,8 @@ def catalog(delay):
             return element_set(number, delay, 0.05, node, 0.0001, 1.0027)
         if number % 50 == 25:
             return element_set(number, delay, 63.4, node, 0.7, 2.006)
-        return element_set(number, delay, 50 + number % 50, node, 0.001, 13 + number % 250 / 100)
+        return low_orbit(number, delay)
     return "".join(map(one, range(1, satellites + 1)))
-
-
-def refresh(delay):
-    text = catalog(delay)
-    began = time.monotonic()
-    Path("in/all").write_text(text)
-    wait_for(lambda: is_reported(text), time_limit)
-    print(f"{satellites} satellites at {stations} stations: {time.monotonic() - began:.1f} s")
 
 
 def shifted_in(report):
@@ -43,8 +34,8 @@ def shifted_in(report):
 set_up(stations)
 late = catalog(120)
 with running() as process:
-    refresh(0)
-    refresh(1)
+    for delay in [0, 1]:
+        deliver("all", catalog(delay), time_limit)
     print(re.search(r"VmHWM.*", read(f"/proc/{process.pid}/status"))[0])
     earlier = len(read("out"))
 

@@ -4,16 +4,9 @@ import os
 import time
 from pathlib import Path
 
-from harness import element_set, is_reported, read, running, set_up, wait_for
+from harness import deliver, element_set, is_reported, read, running, set_up, wait_for
 
 LIMIT = 64 << 20
-
-
-def deliver(number):
-    began = time.monotonic()
-    Path(f"in/set{number}").write_text(element_set(number, 0))
-    wait_for(lambda: is_reported(element_set(number, 0)))
-    print(f"a set: {time.monotonic() - began:.1f} s")
 
 
 def logged(name):
@@ -33,7 +26,7 @@ os.truncate("in/pass.iq", 1 << 30)
 
 for number in [2, 3]:
     with running():
-        deliver(number)
+        deliver(f"set{number}", element_set(number, 0))
         assert logged("pass.iq") == skipped("pass.iq") and logged("padded") == skipped("padded")
         assert not os.path.exists("state/passes/00001.txt")
 

@@ -24,6 +24,12 @@ def element_set(number, delay, inclination=101.99, node=20.0, eccentricity=0.001
     return f"SAT\n{with_checksum(line1)}\n{with_checksum(line2)}\n"
 
 
+def low_orbit(number, delay):
+    """A set as above, in a low orbit that differs from one number to the next."""
+    node = number * 7 % 360
+    return element_set(number, delay, 50 + number % 50, node, 0.001, 13 + number % 250 / 100)
+
+
 def set_up(stations):
     rows = [f"S{i},{51.5 - 6 * i},{9 * i},35\n" for i in range(stations)]
     Path("stations.csv").write_text("name,latitude,longitude,altitude_m\n" + "".join(rows))
@@ -58,3 +64,18 @@ def wait_for(condition, seconds=30):
     while not condition():
         assert time.monotonic() < deadline, f"timed out, and the log ends: {read('log')[-1000:]}"
         time.sleep(0.05)
+
+
+def deliver(name, text, seconds=30, meanwhile=lambda: None):
+    """Copies in a file, waits until it's reported, and prints how long that took.
+
+    `meanwhile` is called over and over during the wait.
+    """
+    def is_done():
+        meanwhile()
+        return is_reported(text)
+
+    began = time.monotonic()
+    Path("in", name).write_text(text)
+    wait_for(is_done, seconds)
+    print(f"{name}, with {len(text.splitlines()) // 3} sets: {time.monotonic() - began:.1f} s")

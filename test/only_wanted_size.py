@@ -9,24 +9,15 @@ import sys
 import time
 from pathlib import Path
 
-from harness import element_set, is_reported, read, running, set_up, wait_for
+from harness import deliver, low_orbit, read, running, set_up, wait_for
 
 satellites, stations = map(int, sys.argv[1:] or [10_000, 5])
 wanted = [satellites * i // 30 for i in range(1, 31)]
 options = "--wanted wanted.csv --only-wanted".split()
 
 
-def one(number, delay):
-    node = number * 7 % 360
-    return element_set(number, delay, 50 + number % 50, node, 0.001, 13 + number % 250 / 100)
-
-
-def deliver(numbers, delay):
-    text = "".join(one(number, delay) for number in numbers)
-    began = time.monotonic()
-    Path("in/all").write_text(text)
-    wait_for(lambda: is_reported(text), 120)
-    print(f"{len(numbers)} sets: {time.monotonic() - began:.1f} s")
+def catalog(size, delay):
+    return "".join(low_orbit(number, delay) for number in range(1, size + 1))
 
 
 def numbers_in(pattern, text):
@@ -37,12 +28,12 @@ set_up(stations)
 rows = [f"S{i},{number},10\n" for number in wanted for i in range(stations)]
 Path("wanted.csv").write_text("station,satellite,least_peak\n" + "".join(rows))
 with running():
-    deliver(range(1, 101), 0)
+    deliver("all", catalog(100, 0), 120)
 
 Path("state/passes/notes.txt").write_text("Ours")
 with running(*options) as process:
     for delay in [0, 120]:
-        deliver(range(1, satellites + 1), delay)
+        deliver("all", catalog(satellites, delay), 120)
     print(re.search(r"VmHWM.*", read(f"/proc/{process.pid}/status"))[0])
 
     assert numbers_in(r"\((\d+)\) at ", read("out")) == wanted

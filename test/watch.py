@@ -5,12 +5,7 @@ import signal
 import time
 from pathlib import Path
 
-from harness import element_set, is_reported, read, running, set_up, wait_for
-
-
-def deliver(path, text):
-    Path(path).write_text(text)
-    wait_for(lambda: is_reported(text))
+from harness import deliver, element_set, is_reported, read, running, set_up, wait_for
 
 
 set_up(stations=2)
@@ -27,8 +22,8 @@ with running() as process:
         Path("in/brief").touch()
         os.remove("in/brief")
 
-    deliver("in/a", element_set(7530, 0))
-    deliver("in/a", element_set(7530, 5))
+    deliver("a", element_set(7530, 0))
+    deliver("a", element_set(7530, 5))
     assert read("out") == "" and "rise" in read("state/passes/07530.txt")
 
     # An overwrite in place stalls with its line 1 on the old line 2. Both pass their checksums.
