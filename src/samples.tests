@@ -28,6 +28,14 @@ pub const gamma = """
 
   """
 
+// This takes 32 hours for a turn, so its passes last almost two days.
+pub const slow = """
+  SLOW
+  1 99004U 27001A   27007.00000000  .00000000  00000+0  00000+0 0  9996
+  2 99004   0.1000   0.0000 0001000   0.0000 207.0000  0.75000000100008
+
+  """
+
 pub type Lines = first | second | both
 
 // Where each part of a set begins. Columns count from 0.

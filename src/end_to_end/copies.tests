@@ -5,7 +5,7 @@ import server/scenarios {
   becomes_true, main_host, read_file, remove_file, start_command, wait, write_file,
 }
 import /src/main { with_club }
-import /src/samples { edited, example_newer, example_older, oscar, patched }
+import /src/samples { beta, edited, example_newer, example_older, oscar, patched }
 import ./club { arguments, at_noon, copy_in, lines_after, restart, start_with }
 import ./output {
   held_lines, is_scheduled_from, is_scheduled_from_newer, schedule, schedule_names, warnings,
@@ -139,6 +139,20 @@ test "a file of over 64 MiB is skipped with one warning, until it's smaller" wit
     main_host().run_function(() => io.open_to_write("in/all.tle").resize(largest_file))
     wait(5s)  // The fake disk takes 2 ms for each 64 KB.
     expect is_scheduled_from_newer()
+  })
+}
+
+test "a file with a very long line is skipped as not text, and none of its sets is used"
+    with scenarios {
+  at_noon(() => {
+    process = start_command(arguments)
+    copy_in("big.txt", "{beta}{"x".repeat(2_000_000)}\n")
+    wait(5m)
+    expect schedule_names() == []
+    expect process.stderr().lines() == [
+      "info: started stations=2 satellites=0",
+      `warn: skipped file="big.txt" reason=it isn't a text file`,
+    ]
   })
 }
 

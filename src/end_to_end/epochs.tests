@@ -151,6 +151,19 @@ test "an odd epoch gets its warning once its satellite is no longer left out" wi
   })
 }
 
+test "a file's warnings come in its order, and a start's come with the future epochs first"
+    with scenarios {
+  at_noon(() => {
+    var process = start_with(redated("26341.00000000") + beta_at("27013.00000000"), arguments)
+    of_age = "{too_old} satellite=\"99001\" epoch=2026-12-07T00:00:00.000Z"
+    of_future = "{too_early} satellite=\"99002\" epoch=2027-01-13T00:00:00.000Z"
+    expect warnings(process) == ["{of_age} file=\"all.tle\"", "{of_future} file=\"all.tle\""]
+
+    restart(edit process)
+    expect warnings(process) == [of_future, of_age]
+  })
+}
+
 // These steps move the clock by six hours at a time, and each epoch passes 30 days between two.
 type Quarters = Int where -2 <= it <= 3
 type Dating = aging(Quarters) | ahead

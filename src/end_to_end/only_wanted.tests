@@ -2,13 +2,15 @@
 import server/scenarios {
   HostProcess, move_clock, read_file, read_file_bytes, remove_file, start_command, wait, write_file,
 }
-import /src/samples { beta, example_newer, example_older, gamma }
+import /src/samples { beta, edited, example_newer, example_older, gamma }
 import ./club {
   Degrees, Hours, afternoon_lines, at_noon, clock, copy_in, demosat_row, interrupt_at_any_point,
   kill, lines_after, only_wanted, restart, start_booking, start_pair, start_with, stop,
   with_wanted_file, write_older_catalog, write_rows,
 }
-import ./output { agenda, bookings, day_start, is_scheduled_from_newer, schedule, schedule_names }
+import ./output {
+  agenda, bookings, day_start, is_scheduled_from_newer, lines_at, schedule, schedule_names,
+}
 import ./sets { beta_at, creeping, lowered, pair, redated, trio }
 
 // A schedule or an agenda, without the second at which it was written.
@@ -107,6 +109,22 @@ test "a left-out satellite's schedule is removed at the start, and isn't renewed
     wait(2h)
     expect schedule_names() == ["12345.txt", "99001.txt", "notes.txt"]
     expect clock() - day_start(schedule(99001)) <= 62m and process.stdout() == ""
+  })
+}
+
+test "a satellite whose number has a letter is wanted by it, and left out without it"
+    with scenarios {
+  at_noon(() => {
+    write_rows("Hilltop,A0001,60.1\n")
+    var process = start_with(edited(example_newer, :catalog_number, "A0001"), only_wanted)
+    expect schedule_names() == ["100001.txt"]
+    expect lines_at("Hilltop", agenda()) == [
+      "booked DEMOSAT (100001): rise 2027-01-07T16:20:59Z, peak 60.1° 2027-01-07T16:31:53Z, set 2027-01-07T16:42:48Z, azimuth 139° to 341°",
+    ]
+
+    write_rows("")
+    restart(edit process, only_wanted)
+    expect schedule_names() == []
   })
 }
 

@@ -66,6 +66,13 @@ pub fn day_start(text: Str) -> Moment {
   moment(line.words().list()[2])
 }
 
+// What a schedule or an agenda has for one station.
+pub fn lines_at(station: Str, text: Str) -> List<Text> {
+  page = text.split_text("\n\n").first_where(page => page.starts_with("{station}\n"))
+    else panic("it has no such station")
+  page.lines()[1..].map(line => "{line.trim()}")
+}
+
 pub fn agenda() -> Text { read_file("state/agenda.txt") else "" }
 
 // The agenda's lines, with no times but the hour and minute of each rise.

@@ -2,9 +2,10 @@
 import tasks
 import server/scenarios { read_file, remove_file, start_command, wait, write_file }
 import /src/main { with_club }
-import /src/samples { example_newer, example_older, oscar, patched }
+import /src/samples { edited, example_newer, example_older, oscar, patched }
 import ./club {
-  afternoon_lines, arguments, at_noon, copy_in, kill, noon, restart, stop, write_older_catalog,
+  afternoon_lines, arguments, at_noon, copy_in, kill, lines_after, noon, restart, stop,
+  write_older_catalog,
 }
 import ./output { held_lines, is_scheduled_from, is_scheduled_from_newer, schedule }
 import ./sets { file_text }
@@ -22,6 +23,40 @@ test "an older set never replaces a newer one, even after a restart" with scenar
     for process in [first, second] {
       expect process.stdout() == "" and process.stderr().contains("info: superseded")
     }
+  })
+}
+
+test "a correction is logged in the same way as a later set" with scenarios {
+  at_noon(() => {
+    process = start_command(arguments)
+    for text in [example_older, example_newer] { copy_in("demo.tle", text) }
+    expect lines_after(process, edited(example_newer, :mean_anomaly, " 88.6000"), "demo.tle") == []
+    expect process.stderr().lines() == [
+      "info: started stations=2 satellites=0",
+      `info: accepted satellite="99001" epoch=2027-01-06T00:00:00.000Z file="demo.tle"`,
+      `info: read sets=1 rejected=0 file="demo.tle"`,
+      `info: accepted satellite="99001" epoch=2027-01-07T00:00:00.000Z file="demo.tle"`,
+      `info: superseded satellite="99001" epoch=2027-01-06T00:00:00.000Z by=2027-01-07T00:00:00.000Z file="demo.tle"`,
+      `info: read sets=1 rejected=0 file="demo.tle"`,
+      `info: accepted satellite="99001" epoch=2027-01-07T00:00:00.000Z file="demo.tle"`,
+      `info: superseded satellite="99001" epoch=2027-01-07T00:00:00.000Z by=2027-01-07T00:00:00.000Z file="demo.tle"`,
+      `info: read sets=1 rejected=0 file="demo.tle"`,
+    ]
+  })
+}
+
+test "a set with no title loses the satellite's name, and a title alone doesn't bring it back"
+    with scenarios {
+  at_noon(() => {
+    process = start_command(arguments)
+    copy_in("demo.tle", example_older)
+    lines = lines_after(process, example_newer.trim_prefix("DEMOSAT\n"), "demo.tle")
+    expect lines.size == 17
+    expect lines[2]
+      == "shifted: 99001 at Hilltop: rise 2027-01-07T16:20:59Z (+48s), peak 60.1° 2027-01-07T16:31:53Z, set 2027-01-07T16:42:48Z (+52s)"
+
+    expect lines_after(process, example_newer, "demo.tle") == []
+    expect schedule(99001).starts_with("99001, from the elements of 2027-01-07T00:00:00Z\n")
   })
 }
 
