@@ -99,7 +99,11 @@ fn History.entry(self, satellite: Int) -> Entry? {
   }
 
   set = placed(satellite, newest)
-  Entry { newest: set, reported: set, booked: booked.map(place => placed(satellite, place)) }
+  Entry {
+    newest: set,
+    reported: set,
+    booking_baseline: booked.map(place => placed(satellite, place)),
+  }
 }
 
 test "the agenda and the changes of booking are the plain model's" (
@@ -133,7 +137,7 @@ test "the agenda and the changes of booking are the plain model's" (
         (rows[plain.row].satellite, plain.pass, plain.skipped_for.map(row => rows[row].satellite))
       })
 
-    before = plain_bookings(entries.filter_map(entry => entry.booked), wishes, site, now)
+    before = plain_bookings(entries.filter_map(entry => entry.booking_baseline), wishes, site, now)
     for (line, is_booked) in plain_changes(before, after, now) {
       satellite = rows[line.row].satellite
       if histories[satellite - 1] is :first(_) { continue }
@@ -151,7 +155,7 @@ fn at_hilltop(satellites: [CatalogNumber], turnaround: Turnaround) -> Wanted {
   Wanted { rows, turnaround }
 }
 
-fn settled(set: ElementSet) -> Entry { Entry { newest: set, reported: set, booked: set } }
+fn settled(set: ElementSet) -> Entry { Entry { newest: set, reported: set, booking_baseline: set } }
 
 test "time alone doesn't change a booking, even in a chain of clashes" {
   set_time_limit(120s)

@@ -14,7 +14,7 @@ pub data Entry {
   told: Map<Text, List<Told>>? = none,
   // The set that changes of booking are counted from. Their lines come after the reports on all the
   // sets that arrived together, so a stop can leave this behind `reported`.
-  booked: ElementSet? = none,
+  booking_baseline: ElementSet? = none,
 }
 
 // Where a set was read: the file's name, and all of its sets for that satellite.
@@ -73,9 +73,11 @@ pub spec fn Catalog.is_all_reported(self) -> Bool {
   every _, entry in @entries { entry.is_reported() }
 }
 
-// They've also had every change of booking that those sets make.
-pub spec fn Catalog.is_all_booked(self) -> Bool {
-  every _, entry in @entries { entry.booked is some(set) and identical(set, entry.newest) }
+// They've also had a line for every change of booking that those sets make.
+pub spec fn Catalog.are_rebookings_reported(self) -> Bool {
+  every _, entry in @entries {
+    entry.booking_baseline is some(set) and identical(set, entry.newest)
+  }
 }
 
 pub spec fn Entry.is_reported(self) -> Bool {
@@ -89,8 +91,8 @@ pub spec fn Entry.is_reported(self) -> Bool {
 pub spec fn Entry.is_settled(self) -> Bool {
   @reported is some(reported)
     and identical(reported, @newest)
-    and @booked is some(booked)
-    and identical(booked, @newest)
+    and @booking_baseline is some(baseline)
+    and identical(baseline, @newest)
 }
 
 // The file that gave the held set no longer has it, and has this other one with the same epoch.
@@ -127,7 +129,7 @@ pub fn Catalog.offer(edit self, set: ElementSet, origin: Origin? = none) -> Verd
   claim every satellite, before in old @entries {
     identical(@entries[satellite].reported, before.reported)
       and identical(@entries[satellite].told, before.told)
-      and identical(@entries[satellite].booked, before.booked)
+      and identical(@entries[satellite].booking_baseline, before.booking_baseline)
   }
 
   claim every other, after in @entries {
@@ -135,7 +137,7 @@ pub fn Catalog.offer(edit self, set: ElementSet, origin: Origin? = none) -> Verd
   }
 
   claim if result is :first {
-    @entries[set.satellite].reported is none and @entries[set.satellite].booked is none
+    @entries[set.satellite].reported is none and @entries[set.satellite].booking_baseline is none
   }
 
   source: Text? = origin?.file
@@ -194,7 +196,7 @@ pub fn Entry.is_pending(self) -> Bool { @reported is not some(set) or not @has_l
 
 // Whether they've improved since the last changes of booking were reported.
 pub fn Entry.may_change_bookings(self) -> Bool {
-  @booked is not some(set) or not @has_lines_of(set)
+  @booking_baseline is not some(set) or not @has_lines_of(set)
 }
 
 // The lines settle the epoch too, but the proofs don't know that.
@@ -226,13 +228,13 @@ pub fn Catalog.mark_reported(
 }
 
 // From now on, changes of booking are counted from each satellite's newest set.
-pub fn Catalog.mark_booked(edit self) {
+pub fn Catalog.mark_rebookings_reported(edit self) {
   claim @entries.keys() == (old @entries).keys()
   claim every satellite, before in old @entries {
-    identical(@entries[satellite], Entry { ..before, booked: before.newest })
+    identical(@entries[satellite], Entry { ..before, booking_baseline: before.newest })
   }
 
-  for _, edit entry in @entries { entry.booked = entry.newest }
+  for _, edit entry in @entries { entry.booking_baseline = entry.newest }
 }
 
 // Leaves nothing to report about the satellite, and no told times, so that it can start afresh.
@@ -250,13 +252,17 @@ pub fn Catalog.leave_out(edit self, satellite: CatalogNumber) {
 
   edit entry = @entries[satellite]
   entry.reported = entry.newest
-  entry.booked = entry.newest
+  entry.booking_baseline = entry.newest
   entry.told = Map()
 }
 
 // For a catalog that's being loaded.
-pub fn Catalog.restore_booked(edit self, satellite: CatalogNumber, take set: ElementSet?) {
-  @entries[satellite].booked = set
+pub fn Catalog.restore_booking_baseline(
+  edit self,
+  satellite: CatalogNumber,
+  take set: ElementSet?,
+) {
+  @entries[satellite].booking_baseline = set
 }
 
 // For a schedule that's been renewed.

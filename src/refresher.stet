@@ -135,7 +135,9 @@ fn leave_out_unwanted(edit held: Catalog, state: StateFolder, plan: Plan) {
 
   // This comes first, so that no crash leaves told times whose schedule was removed.
   state.save(held)
-  state.remove_schedules(state.list_schedules().filter(satellite => plan.leaves_out(satellite)))
+  state.remove_schedules(
+    state.list_numbered_files().filter(satellite => plan.leaves_out(satellite))
+  )
 }
 
 fn keep_refreshing(edit held: Catalog, edit arrivals: Inbox, state: StateFolder, plan: Plan) {
@@ -391,7 +393,7 @@ fn refresh(
   proved require plan.follows_all(satellites)
   claim plan.has_settled(held) and plan.follows_all_in(starts)
   claim held.is_no_older_than(old held)
-  claim if succeeds { held.is_all_reported() and held.is_all_booked() }
+  claim if succeeds { held.is_all_reported() and held.are_rebookings_reported() }
   claim before Survey.add(_, entry, _, _) { (old held).has_caught_up_with(entry.newest) }
   claim before Forecast.new(entry, sites, start, threshold) {
     (old held).has_caught_up_with(entry.newest)
@@ -412,7 +414,7 @@ fn refresh(
 
   // No wanted satellite's bookings are counted from its new set until their changes are written
   // out.
-  claim before Catalog.mark_booked(current) {
+  claim before Catalog.mark_rebookings_reported(current) {
     if plan.wanted is some(wishes) and has_update(wishes, current) {
       last rebooking.find returned changes
         and last io.write_stdout(written) returned _
@@ -441,7 +443,7 @@ fn refresh(
     report_bookings(edit held, found, plan.sites)
   }
 
-  held.mark_booked()
+  held.mark_rebookings_reported()
   state.save(held)
 }
 

@@ -19,7 +19,8 @@ data SavedEntry {
   booked: SavedBooked = :as_reported,
 }
 
-// Only a stop in the middle of an update leaves this different from the set that was reported.
+// An entry's `booking_baseline`. Only a stop in the middle of an update leaves it different from
+// the set that was reported.
 type SavedBooked = as_reported | earlier(SavedSet?)
 
 data SavedSet { name: Text, line1: Text, line2: Text }
@@ -112,13 +113,13 @@ fn restore(saved: SavedCatalog, current: [SavedStation]) -> Catalog {
 
     newest = entry.newest.parse()
     _ = restored.offer(newest, origin)
-    booked: ElementSet? = match entry.booked {
+    baseline: ElementSet? = match entry.booked {
       :as_reported => restored.entries[newest.satellite].reported
       :earlier(some(lines)) => lines.parse()
       :earlier(none) => none
     }
 
-    restored.restore_booked(newest.satellite, booked)
+    restored.restore_booking_baseline(newest.satellite, baseline)
   }
 
   restored
@@ -136,10 +137,10 @@ pub fn StateFolder.save(self, held: Catalog) {
     reported: entry.reported.map(set => SavedSet(set)),
     source: entry.source,
     told: entry.told.map(by_station => bytes.encode(SavedTold { by_station })),
-    booked: if entry.booked == entry.reported {
+    booked: if entry.booking_baseline == entry.reported {
       :as_reported
     } else {
-      :earlier(entry.booked.map(set => SavedSet(set)))
+      :earlier(entry.booking_baseline.map(set => SavedSet(set)))
     },
   })
 
@@ -155,8 +156,8 @@ pub fn StateFolder.save_schedule(self, satellite: CatalogNumber, text: Str) {
   io.save(@schedule_file(satellite), text, durable: false)
 }
 
-// The satellites whose schedules' names are taken, whoever wrote the files.
-pub fn StateFolder.list_schedules(self) -> List<CatalogNumber> {
+// The number of each file that has a schedule's name, whether the program or an operator wrote it.
+pub fn StateFolder.list_numbered_files(self) -> List<CatalogNumber> {
   names = io.list_names(schedule_folder(@top)) catch io.Error { reason: :missing, .. } { return [] }
   names.filter_map(name => {
     satellite = try tle.read_catalog_number(name.trim_suffix(".txt"))
@@ -164,6 +165,7 @@ pub fn StateFolder.list_schedules(self) -> List<CatalogNumber> {
   })
 }
 
+// An operator's file with one of these names stays.
 pub fn StateFolder.remove_schedules(self, satellites: [CatalogNumber]) {
   for satellite in satellites {
     file = @schedule_file(satellite)

@@ -34,7 +34,9 @@ test "a catalog loads as it was saved, with what's still to report" (steps: List
           told.map(known => Map.of(club, site => ("{site.name}", known))),
         )
       }
-      :book => if not held.entries.any((_, entry) => entry.is_pending()) { held.mark_booked() }
+      :book => if not held.entries.any((_, entry) => entry.is_pending()) {
+        held.mark_rebookings_reported()
+      }
     }
   }
 
@@ -45,17 +47,18 @@ test "a catalog loads as it was saved, with what's still to report" (steps: List
 test "the set that bookings are counted from is kept, even if it has since been corrected" {
   folder = StateFolder.open("state", club)
   var held = Catalog.new()
-  booked = dated(1, 5)
-  _ = held.offer(booked, Origin { file: "a", sets: [booked] })
+  baseline = dated(1, 5)
+  _ = held.offer(baseline, Origin { file: "a", sets: [baseline] })
   held.mark_reported(1, Map())
-  held.mark_booked()
+  held.mark_rebookings_reported()
 
-  next = each(dated(1, 6), element_set(booked.line1, patched(booked.line2, :mean_anomaly, "100")))
+  next =
+    each(dated(1, 6), element_set(baseline.line1, patched(baseline.line2, :mean_anomaly, "100")))
   _ = held.offer(next, Origin { file: "a", sets: [next] })
   if each(false, true) { held.mark_reported(1, Map()) }
   if each(false, true) { _ = held.offer(dated(1, 7)) }  // This leaves the entry with no source.
   folder.save(held)
-  expect folder.load().entries == held.entries and held.entries[1].booked == booked
+  expect folder.load().entries == held.entries and held.entries[1].booking_baseline == baseline
 }
 
 test "a damaged catalog isn't taken for an empty one" {
@@ -138,7 +141,7 @@ fn heading(satellite: Str) -> Text {
 
 test "a schedule is known by its name, and by being empty or having its first line" {
   folder = StateFolder.open("state", club)
-  expect folder.list_schedules() == []
+  expect folder.list_numbered_files() == []
 
   for satellite in [3, 4, 100_001] {
     folder.save_schedule(satellite, heading(satellite.zero_pad(5)))
@@ -154,7 +157,7 @@ test "a schedule is known by its name, and by being empty or having its first li
   }
 
   before = io.list_names("state/passes")
-  folder.remove_schedules(folder.list_schedules())
+  folder.remove_schedules(folder.list_numbered_files())
   expect before.filter(name => not io.list_names("state/passes").has(name))
     == ["00001.txt", "00003.txt", "100001.txt"]
 }

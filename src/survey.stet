@@ -44,7 +44,11 @@ pub fn Survey.new(take wanted: Wanted, now: Moment) -> Survey {
 pub fn Survey.add(edit self, entry: Entry, rows: [Int], sites: [Station]) {
   span = @day.widened(margin)
   var newest = Track(entry.newest)
-  var earlier = if entry.may_change_bookings() { entry.booked.map(set => Track(set)) } else { none }
+  var earlier = if entry.may_change_bookings() {
+    entry.booking_baseline.map(set => Track(set))
+  } else {
+    none
+  }
 
   for index in rows {
     row = @wanted.rows[index]
@@ -54,7 +58,7 @@ pub fn Survey.add(edit self, entry: Entry, rows: [Int], sites: [Station]) {
     previous: List<Pass>? = if edit earlier is some(track) {
       track.sky_over(site, span).passes
     } else {
-      entry.booked.map(_ => found)
+      entry.booking_baseline.map(_ => found)
     }
 
     @prospects[index] = Prospect {
