@@ -108,18 +108,29 @@ spec fn is_correction(held: Entry, set: ElementSet, origin: Origin?) -> Bool {
 }
 
 // What became of a set that was offered. Each Moment is the epoch of the set that was held before.
-pub type Verdict = first | improves(Moment) | superseded(Moment) | same_epoch | duplicate
+pub type Verdict =
+  | first
+  | improves(Moment)    // It has a later epoch.
+  | corrects            // It has the same epoch, and the held set's file now has it instead.
+  | superseded(Moment)  // It has an earlier epoch.
+  | same_epoch          // It has other elements, but isn't a correction.
+  | duplicate
+
+// Whether the set is now the one that's held.
+pub fn Verdict.is_taken(self) -> Bool { self is :first | :improves(_) | :corrects }
 
 pub fn Catalog.new() -> Catalog { Catalog { entries: Map() } }
 
 pub fn Catalog.offer(edit self, set: ElementSet, origin: Origin? = none) -> Verdict {
   // A set is taken exactly when it's the satellite's first, is later than the one that's held, or
   // corrects it.
-  claim (result is :first | :improves(_))
+  claim result.is_taken()
     == ((old @entries).get(set.satellite) is not some(held)
       or set.epoch > held.newest.epoch
       or is_correction(held, set, origin))
-  claim if result is :first | :improves(_) {
+  claim (result is :corrects)
+    == ((old @entries).get(set.satellite) is some(held) and is_correction(held, set, origin))
+  claim if result.is_taken() {
     identical(@entries[set.satellite].newest, set)
       and if origin is some(read) { @entries[set.satellite].source == read.file }
   } else {
@@ -153,7 +164,7 @@ pub fn Catalog.offer(edit self, set: ElementSet, origin: Origin? = none) -> Verd
 
   entry.newest = set
   entry.source = source
-  :improves(held_epoch)
+  if set.epoch == held_epoch { :corrects } else { :improves(held_epoch) }
 }
 
 fn Entry.is_repeated_by(self, set: ElementSet) -> Bool {

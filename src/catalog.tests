@@ -29,7 +29,7 @@ test "a file's first other set corrects the one that it gave, and that's still t
     anomaly => element_set(held.line1, patched(held.line2, :mean_anomaly, anomaly))
   )
   expect catalog.offer(sets[0], Origin { file: "b", sets }) == :same_epoch
-  expect catalog.offer(sets[0], Origin { file: "a", sets }) == :improves(held.epoch)
+  expect catalog.offer(sets[0], Origin { file: "a", sets }) == :corrects
   expect catalog.offer(sets[1], Origin { file: "a", sets }) == :same_epoch
   expect catalog.entries[1].newest == sets[0] and catalog.entries[1].is_pending()
 }

@@ -321,7 +321,7 @@ fn take_in(
       verdict = held.offer(set, Origin { file, sets: by_satellite[set.satellite] })
       if not plan.leaves_out(set.satellite) {
         log_verdict(edit aged, set, verdict, now)
-      } else if verdict is :first | :improves(_) {
+      } else if verdict.is_taken() {
         // The set is kept, so that an older one can't be used once the satellite is wanted.
         held.leave_out(set.satellite)
         needs_save = true
@@ -343,21 +343,24 @@ fn log_fields(set: ElementSet) -> ((LogLine, LogLine), (LogLine, LogLine)) {
 
 fn log_verdict(edit aged: AgeWarnings, set: ElementSet, verdict: catalog.Verdict, now: Moment) {
   (satellite, epoch) = log_fields(set)
+  if verdict.is_taken() { logging.info("accepted", [satellite, epoch]) }
   match verdict {
-    :first => logging.info("accepted", [satellite, epoch])
-    :improves(earlier) => {
-      logging.info("accepted", [satellite, epoch])
-      logging.info("superseded", [satellite, ("epoch", "{earlier}"), ("by", "{set.epoch}")])
-    }
-    :superseded(later) => logging.info("superseded", [satellite, epoch, ("by", "{later}")])
+    :first => {}
+    :improves(earlier) => log_superseded(satellite, earlier, by: set.epoch)
+    :corrects => log_superseded(satellite, set.epoch, by: set.epoch)
+    :superseded(later) => log_superseded(satellite, set.epoch, by: later)
     :same_epoch => logging.warn("ignored, since other elements have this epoch", [satellite, epoch])
     :duplicate => {}  // A nightly copy has many of these.
   }
 
-  if verdict is :first | :improves(_) {
+  if verdict.is_taken() {
     if is_in_future(set, now) { warn_of_future(set) }
     if aged.take_due(set, now) { warn_of_age(set) }
   }
+}
+
+fn log_superseded(satellite: (LogLine, LogLine), epoch: Moment, by: Moment) {
+  logging.info("superseded", [satellite, ("epoch", "{epoch}"), ("by", "{by}")])
 }
 
 fn warn_of_aged_sets(edit aged: AgeWarnings, held: Catalog, plan: Plan) {

@@ -101,10 +101,9 @@ fn restore(saved: SavedCatalog, current: [SavedStation]) -> Catalog {
   unchanged = Set.of(saved.stations.filter(site => current.has(site)).map(site => site.name))
   var restored = Catalog.new()
   for entry in saved.satellites {
-    origin: Origin? = if entry.source is some(file) { Origin { file, sets: [] } } else { none }
     if entry.reported is some(lines) {
       reported = lines.parse()
-      _ = restored.offer(reported, origin)
+      offer_again(edit restored, reported, entry.source)
       restored.mark_reported(
         reported.satellite,
         entry.told.map(packed => unpack(packed, unchanged)),
@@ -112,7 +111,7 @@ fn restore(saved: SavedCatalog, current: [SavedStation]) -> Catalog {
     }
 
     newest = entry.newest.parse()
-    _ = restored.offer(newest, origin)
+    offer_again(edit restored, newest, entry.source)
     baseline: ElementSet? = match entry.booked {
       :as_reported => restored.entries[newest.satellite].reported
       :earlier(some(lines)) => lines.parse()
@@ -123,6 +122,13 @@ fn restore(saved: SavedCatalog, current: [SavedStation]) -> Catalog {
   }
 
   restored
+}
+
+// Offers a saved set as the only one in its file. That's how a correction that's still to be
+// reported loads: the file no longer has the reported set, so the newest one corrects it again.
+fn offer_again(edit restored: Catalog, set: ElementSet, source: Text?) {
+  sets = [set]
+  _ = restored.offer(set, if source is some(file) { Origin { file, sets } } else { none })
 }
 
 fn unpack(packed: [u8], station_names: Set<Text>) -> Map<Text, List<Told>> {
