@@ -9,6 +9,9 @@ import ./track { Track }
 
 pub const length = 24h
 
+// The day that a schedule or an agenda is for.
+pub fn day_from(now: Moment) -> Span { Span { from: now.seconds(), to: (now + length).seconds() } }
+
 // Rise and set times are whole seconds. A threshold with a fraction could therefore be crossed by
 // rounding alone, where a whole one can't.
 pub type Threshold = Duration
@@ -25,7 +28,7 @@ pub data Forecast {
 pub data Outlook {
   station: Text,
   passes: List<Pass>,
-  long_stays: List<Stay>,
+  stays: List<Stay>,
   changes: List<Change>,
   told: List<Told> = [],  // The told times, once the changes and the schedule are out.
 }
@@ -71,7 +74,7 @@ spec fn has_right_changes(
               threshold,
             )
             and shifts.misses_no_move(outlook.changes, before, after, day, threshold)
-            and shifts.keeps_long_stays(outlook.changes, before, after)
+            and shifts.keeps_stays(outlook.changes, before, after)
             and shifts.is_current(outlook.told, day, threshold)
         }
     }
@@ -102,7 +105,7 @@ pub fn Forecast.new(entry: Entry, sites: [Station], now: Moment, threshold: Thre
     }
   }
 
-  day = Span { from: now.seconds(), to: (now + length).seconds() }
+  day = day_from(now)
   criteria = Criteria { day, threshold: threshold.seconds(), reach: reach(entry.newest) }
   var forecast = Forecast { set: entry.newest, day }
   var newest = Track(entry.newest)
@@ -138,7 +141,7 @@ pub fn Forecast.new(entry: Entry, sites: [Station], now: Moment, threshold: Thre
     forecast.outlooks.push(Outlook {
       station: site.name,
       passes: listed,
-      long_stays: sky.long_stays.filter(stay => stay.span.overlaps(day)),
+      stays: sky.stays.filter(stay => stay.span.overlaps(day)),
       changes,
       told,
     })

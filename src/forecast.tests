@@ -62,7 +62,7 @@ test "a satellite that never sets is listed as in view" {
   set = Published.geostationary.set()
   below = Station { name: "Below", latitude: 40.0, longitude: -85.0, altitude_m: 0.0 }
   forecast = Forecast(Entry { newest: set, reported: none }, [below], set.epoch, 0s)
-  expect forecast.outlooks[0].passes.is_empty() and forecast.outlooks[0].long_stays.size == 1
+  expect forecast.outlooks[0].passes.is_empty() and forecast.outlooks[0].stays.size == 1
 }
 
 type Delay = Int where 1 <= it <= 600

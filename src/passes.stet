@@ -5,9 +5,12 @@ import ./horizon { Look }
 // even a pass that falls between two samples is found, by its peak.
 const step = 60
 
+// A pass that lasts for longer than this is a long pass.
+const max_short_pass = 48 * 3600
+
 // How far a pass that's under way at either end of the span is followed. Some limit is needed,
-// since a geostationary satellite never sets.
-pub const max_overrun = 2 * 86_400
+// since a geostationary satellite never sets, and this one finds every pass that isn't long.
+const max_overrun = max_short_pass
 
 pub data Span { from: Int, to: Int }
 
@@ -31,6 +34,9 @@ pub fn Pass.span(self) -> Span {
   Span { from: @rise, to: @set }
 }
 
+// Such a pass may outlast the search, so at another hour or by another set it may only be a stay.
+pub fn Pass.is_long(self) -> Bool { @set - @rise > max_short_pass }
+
 pub fn Pass.printed_peak(self) -> Text { @peak_elevation.to_fixed(1) }
 
 // A time in view whose rise or set is too far off to find. The span begins with its rise or ends
@@ -40,15 +46,14 @@ pub type Crossing = rise | set | neither
 
 pub data Sky {
   passes: List<Pass> = [],
-  long_stays: List<Stay> = [],
+  stays: List<Stay> = [],
   // When the search ended because the satellite had no position, if it did.
   lost_at: Int? = none,
 }
 
-// Whether a pass by another set is one of these stays. A shorter one would have been followed to
-// its end.
+// Whether a pass by another set is one of these stays.
 pub fn Sky.has_as_stay(self, pass: Pass) -> Bool {
-  pass.set - pass.rise > max_overrun and @long_stays.any(stay => stay.span.overlaps(pass.span()))
+  pass.is_long() and @stays.any(stay => stay.span.overlaps(pass.span()))
 }
 
 // What a `look` function fails with if the satellite has no position at that time.
@@ -77,7 +82,7 @@ pub fn find(span: Span, look: fn(Int) -> Look fails Lost) -> Sky {
   }
 
   if search.last.is_up() {
-    search.sky.long_stays.push(Stay {
+    search.sky.stays.push(Stay {
       span: Span { from: search.rise else search.started, to: search.last.time },
       found: if search.rise is none { :neither } else { :rise },
     })
@@ -125,7 +130,7 @@ fn Search.advance(edit self, next: Sample, look: fn(Int) -> Look fails Lost) {
       peak_elevation = @highest.look.elevation
       @sky.passes.push(Pass { rise, peak: @highest.time, set: after.time, peak_elevation })
     } else {
-      @sky.long_stays.push(Stay { span: Span { from: @started, to: after.time }, found: :set })
+      @sky.stays.push(Stay { span: Span { from: @started, to: after.time }, found: :set })
     }
   } else if next.look.elevation > @highest.look.elevation {
     @highest = next

@@ -40,7 +40,7 @@ test "a stay with no rise or no set in reach isn't a pass" {
     (500, 999_999, Crossing.rise),
   )
   stay = Stay { span: Span { from: max(rise, -172_800), to: min(set, 259_200) }, found }
-  expect find(day, time => hump(rise, set, time)) == Sky { long_stays: [stay] }
+  expect find(day, time => hump(rise, set, time)) == Sky { stays: [stay] }
 }
 
 test "the passes before a satellite is lost are kept" {

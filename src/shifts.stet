@@ -40,19 +40,19 @@ pub spec fn has_no_false_shift(
 }
 
 // The pass lasts over 48 hours, and overlaps a stay that the other set has only as in view.
-pub spec fn is_long_stay(pass: Pass, stays: [Stay]) -> Bool {
+pub spec fn is_long_and_overlaps(pass: Pass, stays: [Stay]) -> Bool {
   pass.set - pass.rise > 48 * 3600
     and any stay in stays { stay.span.from < pass.set and pass.rise < stay.span.to }
 }
 
-// Nobody hears that a stay of several days has come or gone, when both sets have it.
-pub spec fn keeps_long_stays(changes: [Change], before: Sky, after: Sky) -> Bool {
+// Nobody hears that a long pass has come or gone, when the other set has it as a stay.
+pub spec fn keeps_stays(changes: [Change], before: Sky, after: Sky) -> Bool {
   opaque
 
   every change in changes {
     match change {
-      :added(pass) => not is_long_stay(pass, before.long_stays)
-      :dropped(pass) => not is_long_stay(pass, after.long_stays)
+      :added(pass) => not is_long_and_overlaps(pass, before.stays)
+      :dropped(pass) => not is_long_and_overlaps(pass, after.stays)
       :shifted(_, _, _) => true
     }
   }
@@ -68,7 +68,7 @@ pub spec fn is_current(told: [Told], day: Span, threshold: Int) -> Bool {
 }
 
 // Nobody is left waiting for a pass of the day that won't come within the threshold of its times,
-// and no pass of the day comes as a surprise, unless it's a long stay that both sets have.
+// and no pass of the day comes as a surprise, unless it's long and the other set has it as a stay.
 pub spec fn misses_no_move(
   changes: [Change],
   before: Sky,
@@ -79,13 +79,13 @@ pub spec fn misses_no_move(
   opaque
 
   (every pass in before.passes {
-    if is_during(pass, day) and not is_long_stay(pass, after.long_stays) {
+    if is_during(pass, day) and not is_long_and_overlaps(pass, after.stays) {
       has_before(changes, pass)
         or any other in after.passes { is_within(pass.span(), other.span(), threshold) }
     }
   })
     and every pass in after.passes {
-      if is_during(pass, day) and not is_long_stay(pass, before.long_stays) {
+      if is_during(pass, day) and not is_long_and_overlaps(pass, before.stays) {
         has_after(changes, pass)
           or any other in before.passes { is_within(other.span(), pass.span(), threshold) }
       }
@@ -111,7 +111,7 @@ pub spec fn is_same_pass(before: [Pass], i: Int, after: [Pass], j: Int, reach: I
 pub fn compare(before: Sky, after: Sky, told: [Told], criteria: Criteria) -> Comparison {
   claim has_no_false_shift(result.changes, before.passes, after.passes, told, criteria.threshold)
   claim misses_no_move(result.changes, before, after, criteria.day, criteria.threshold)
-  claim keeps_long_stays(result.changes, before, after)
+  claim keeps_stays(result.changes, before, after)
   claim if criteria.threshold >= 0 { is_current(result.told, criteria.day, criteria.threshold) }
 
   // A pass that both sets predict is reported exactly when it has strayed from its told times, or
@@ -148,15 +148,15 @@ pub fn compare(before: Sky, after: Sky, told: [Told], criteria: Criteria) -> Com
     if times_of(told, was) is some(times)
         and max(times.to, was.set) > criteria.day.from
         and was.rise < criteria.day.to + 7 * 86_400
-        and not is_long_stay(was, after.long_stays) {
+        and not is_long_and_overlaps(was, after.stays) {
       has_before(result.changes, was)
         or any now in after.passes { is_within(times, now.span(), criteria.threshold) }
     }
   }
 
-  // Long stays are paired like any other pass, so that no shorter one gets another partner.
+  // Long passes are paired like any other, so that no shorter one gets another partner.
   pairs = pair_up(before.passes, after.passes, criteria.reach)
-    .filter(pair => not pair.is_moved_stay(before, after))
+    .filter(pair => not pair.is_stay_by_other_set(before, after))
   prove keeps_pairs(pairs, before.passes, after.passes, criteria.reach)
   prove every i, was in before.passes {
     every j, now in after.passes {
@@ -178,7 +178,7 @@ pub fn compare(before: Sky, after: Sky, told: [Told], criteria: Criteria) -> Com
 
 // Whether a pass only seems to have come or gone, since the other set's rise or set is too far off
 // to find.
-fn Change.is_moved_stay(self, before: Sky, after: Sky) -> Bool {
+fn Change.is_stay_by_other_set(self, before: Sky, after: Sky) -> Bool {
   match self {
     :added(pass) => before.has_as_stay(pass)
     :dropped(pass) => after.has_as_stay(pass)

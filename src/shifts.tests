@@ -121,7 +121,7 @@ test "only a pass of over 48 hours that overlaps the other set's stay goes witho
     (172_801, 173_801, true),
   )
   long = pass(1000, 1000 + length)
-  staying = Sky { long_stays: [in_view(stay_from, 500_000)] }
+  staying = Sky { stays: [in_view(stay_from, 500_000)] }
   told: List<Told> = each([], [Told(long)])
   expect compare(sky([long]), staying, told, criteria).changes
     == if has_line { [:dropped(long)] } else { [] }
@@ -131,13 +131,13 @@ test "only a pass of over 48 hours that overlaps the other set's stay goes witho
 
 test "daily passes that merge into a stay are dropped" {
   daily = [pass(1000, 40_000), pass(80_000, 120_000)]
-  expect compare(sky(daily), Sky { long_stays: [in_view(500, 300_000)] }, [], criteria).changes
+  expect compare(sky(daily), Sky { stays: [in_view(500, 300_000)] }, [], criteria).changes
     == [:dropped(daily[0]), :dropped(daily[1])]
 }
 
 test "a long pass that's matched with a short one is shifted, though a stay follows" {
   (long, short) = (pass(1000, 200_000), pass(1000, 40_000))
-  split = Sky { passes: [short], long_stays: [in_view(41_000, 300_000)] }
+  split = Sky { passes: [short], stays: [in_view(41_000, 300_000)] }
   expect compare(sky([long]), split, [], criteria).changes == [shift(long, short)]
   expect compare(split, sky([long]), [], criteria).changes == [shift(short, long)]
 }
@@ -152,7 +152,7 @@ fn drawn_sky(visits: [Visit]) -> Sky {
     rise = time + 600 * visit.down
     time = rise + 3600 * visit.up
     if visit.is_stay {
-      drawn.long_stays.push(in_view(rise, time))
+      drawn.stays.push(in_view(rise, time))
     } else {
       drawn.passes.push(pass(rise, time))
     }

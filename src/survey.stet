@@ -37,7 +37,7 @@ fn Prospect.passes_by(self, sets: Sets) -> [Pass] {
 }
 
 pub fn Survey.new(take wanted: Wanted, now: Moment) -> Survey {
-  Survey { wanted, day: Span { from: now.seconds(), to: (now + forecast.length).seconds() } }
+  Survey { wanted, day: forecast.day_from(now) }
 }
 
 // Finds the passes for these rows, which all want the entry's satellite.

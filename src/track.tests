@@ -29,7 +29,7 @@ test "a geostationary satellite is always in view or never, and has no passes" {
   set = Published.geostationary.set()
   expect sky(set, station(40.0, 95.0), set.epoch) == Sky {}
   below = sky(set, station(40.0, -85.0), set.epoch)
-  expect below.passes.is_empty() and below.long_stays.size == 1
+  expect below.passes.is_empty() and below.stays.size == 1
 }
 
 test "a satellite that has come down is lost" {

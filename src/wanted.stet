@@ -20,11 +20,11 @@ Cells is csv.Csv
 
 pub data InvalidRows { reason: Text }
 
-// The peak counts as it's printed. A longer stay than a search is sure to follow is never wanted,
-// since it would be a pass at some hours and not at others.
+// The peak counts as it's printed. A long pass is never wanted, since it would be a pass at some
+// hours and only a stay at others.
 pub fn Row.wants(self, pass: Pass) -> Bool {
   peak = pass.printed_peak().to_float() else panic("an elevation prints as a number")
-  peak >= @least_peak and pass.set - pass.rise <= passes.max_overrun
+  peak >= @least_peak and not pass.is_long()
 }
 
 // The positions of each satellite's rows.

@@ -58,9 +58,9 @@ pub fn schedule(predicted: Forecast) -> Text {
   for outlook in predicted.outlooks {
     text.add("\n{outlook.station}\n")
     for pass in outlook.passes { text.add("  {describe(pass)}\n") }
-    for stay in outlook.long_stays { text.add("  {describe_stay(stay)}\n") }
+    for stay in outlook.stays { text.add("  {describe_stay(stay)}\n") }
 
-    if outlook.passes.is_empty() and outlook.long_stays.is_empty() { text.add("  no passes\n") }
+    if outlook.passes.is_empty() and outlook.stays.is_empty() { text.add("  no passes\n") }
   }
 
   text

@@ -7,13 +7,13 @@ import ./samples { club, dated, drifting, element_set, elevation, moment, oscar,
 import ./sgp4 { Model }
 import ./tle { ElementSet }
 
-const quiet = Outlook { station: "Harbor", passes: [], long_stays: [], changes: [] }
+const quiet = Outlook { station: "Harbor", passes: [], stays: [], changes: [] }
 
 fn sample() -> Forecast {
   hilltop = Outlook {
     station: "Hilltop",
     passes: [pass(100, 700), pass(6000, 6002)],
-    long_stays: [],
+    stays: [],
     changes: [
       :shifted(pass(50, 710), pass(100, 700), Span { from: 60, to: 705 }),
       :added(pass(6000, 6002)),
@@ -55,8 +55,8 @@ test "a schedule lists each station's passes" {
 }
 
 test "a schedule says if the satellite stays in view, or is lost" {
-  long_stays = Crossing.all.map(found => Stay { span: Span { from: 0, to: 60 }, found })
-  outlook = Outlook { ..quiet, long_stays }
+  stays = Crossing.all.map(found => Stay { span: Span { from: 0, to: 60 }, found })
+  outlook = Outlook { ..quiet, stays }
   expect schedule(Forecast { ..sample(), set: dated(5, 1), outlooks: [outlook], lost_at: 120 })
     == """
       00005, from the elements of 2027-01-01T00:00:00Z

@@ -154,7 +154,7 @@ fn is_at_hilltop(ends: (Str, Str)) -> Bool {
     and line.ends_with(ends.1)
 }
 
-test "a long stay that only one set has as a pass gets no line" with scenarios {
+test "a long pass that the other set has as a stay gets no line" with scenarios {
   (first, second, before, after) = each(
     (
       "203.0000",
@@ -178,7 +178,7 @@ test "a long stay that only one set has as a pass gets no line" with scenarios {
   })
 }
 
-test "a long stay that both sets have as a pass is shifted" with scenarios {
+test "a long pass that both sets have as a pass is shifted" with scenarios {
   starting_at(moment("2027-01-07T20:46:00Z"), () => {
     process = start_with(drifter("27007.00000000", "170.0000"), arguments)
     expect lines_after(process, drifter("27007.00100000", "176.0000")) == [
