@@ -146,7 +146,7 @@ test "the agenda and the changes of booking are the plain model's" (
   }
 
   expect rebooking.find(found, club)
-      .map(line => (line.station, Int(line.satellite.number), line.change.pass(), line.is_booked))
+      .map(line => (line.station, Int(line.satellite.number), line.pair.pass(), line.is_booked))
     == expected
 }
 

@@ -1,18 +1,12 @@
 // The passes that an update gives the antenna to, or takes it from.
 import ./forecast { during }
+import ./pairing { Pairing, has_after, has_before, is_during, is_same_pass, time_between }
 import ./passes { Pass, Span }
-import ./shifts { Change, has_after, has_before, is_during, is_same_pass, time_between }
 import ./stations { Station }
 import ./survey { Sets, Survey }
 import ./tle { Satellite }
 
-pub data Rebooking {
-  station: Text,
-  satellite: Satellite,
-  row: Int,
-  change: Change,
-  is_booked: Bool,
-}
+pub data Rebooking { station: Text, satellite: Satellite, row: Int, pair: Pairing, is_booked: Bool }
 
 // The rises of the passes that are booked for one row, by the previous sets and by the newest.
 data Booked { before: List<Int>, after: List<Int> }
@@ -36,13 +30,13 @@ fn find_at(found: Survey, station: Str) -> List<Rebooking> {
     // Shifts are matched among the same passes.
     near = found.day.widened(prospect.reach)
     (was, now) = (during(previous, near), during(prospect.passes, near))
-    for change in compare(was, now, booked, found.day, prospect.reach) {
-      is_booked = booked.has_now(change)
-      rebookings.push(Rebooking { station, satellite: prospect.satellite, row, change, is_booked })
+    for pair in compare(was, now, booked, found.day, prospect.reach) {
+      is_booked = booked.has_now(pair)
+      rebookings.push(Rebooking { station, satellite: prospect.satellite, row, pair, is_booked })
     }
   }
 
-  rebookings.sort_by(rebooking => (rebooking.change.pass().rise, rebooking.row))
+  rebookings.sort_by(rebooking => (rebooking.pair.pass().rise, rebooking.row))
   rebookings
 }
 
@@ -59,7 +53,7 @@ fn booked_rises(found: Survey, station: Str, sets: Sets) -> Map<Int, List<Int>> 
 }
 
 // Picks one row's passes of the day whose bookings differ.
-fn compare(before: [Pass], after: [Pass], booked: Booked, day: Span, reach: Int) -> List<Change> {
+fn compare(before: [Pass], after: [Pass], booked: Booked, day: Span, reach: Int) -> List<Pairing> {
   claim every i, was in before {
     every j, now in after {
       if is_same_pass(before, i, after, j, reach) {
@@ -87,14 +81,14 @@ fn compare(before: [Pass], after: [Pass], booked: Booked, day: Span, reach: Int)
     }
   }
 
-  shifts.pair_up(before, after, reach)
-    .filter(change => change.is_due(day) and booked.had(change) != booked.has_now(change))
+  pairing.pair_up(before, after, reach)
+    .filter(pair => pair.is_due(day) and booked.had(pair) != booked.has_now(pair))
 }
 
-fn Booked.had(self, change: Change) -> Bool {
-  change is :shifted(was, _, _) | :dropped(was) and @before.has(was.rise)
+fn Booked.had(self, pair: Pairing) -> Bool {
+  pair is :matched(was, _) | :vanished(was) and @before.has(was.rise)
 }
 
-fn Booked.has_now(self, change: Change) -> Bool {
-  change is :shifted(_, now, _) | :added(now) and @after.has(now.rise)
+fn Booked.has_now(self, pair: Pairing) -> Bool {
+  pair is :matched(_, now) | :appeared(now) and @after.has(now.rise)
 }

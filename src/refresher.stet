@@ -495,7 +495,7 @@ fn report_bookings(edit held: Catalog, found: Survey, sites: [Station]) {
   rebookings = rebooking.find(found, sites)
   io.write_stdout(wording.booking_report(rebookings))
   for line in rebookings {
-    if line.change is :shifted(_, pass, _) | :added(pass) {
+    if line.pair is :matched(_, pass) | :appeared(pass) {
       held.retell(line.satellite.number, line.station, pass)
     }
   }

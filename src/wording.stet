@@ -42,7 +42,7 @@ pub fn booking_report(rebookings: [Rebooking]) -> Text {
 
 fn booking_line(rebooking: Rebooking) -> Text {
   word = if rebooking.is_booked { "booked" } else { "unbooked" }
-  details = describe(rebooking.change.pass())
+  details = describe(rebooking.pair.pass())
   "{word}: {title(rebooking.satellite)} at {rebooking.station}: {details}\n"
 }
 
