@@ -47,6 +47,9 @@ data Sighting { stat: io.Stat, since: MonotonicTime, due: MonotonicTime? }
 // A file's wait for its writer. Unlike a Sighting, it goes on when the file changes.
 data Holdup { since: MonotonicTime, is_logged: Bool = false }
 
+// What came of trying to read a file.
+type Reading = finished(Contents) | unfinished | too_large | not_text
+
 // The watch begins before the first listing, so that no file can arrive unseen between the two.
 pub fn Inbox.open(path: Path) -> Inbox {
   Inbox { path, watch: file_watch.watch_tree_filtered(path, [], is_ignored) }
@@ -115,34 +118,31 @@ fn Inbox.visit(
   sighting: Sighting,
   deliver: fn(Str, Contents),
 ) -> MonotonicTime? {
-  finished = @read_if_finished(folder, name, sighting) catch e {
+  reading = @read_if_finished(folder, name, sighting) catch e {
     if tasks.is_canceled() { fail e }
     if e.reason is :missing { return Clock.monotonic() + settle_time }
 
-    // Its size settles the matter, even if it couldn't be opened.
-    is_oversized = sighting.stat.size > max_file_bytes
-    reason: LogLine = if is_oversized {
-      "it's too large, at over 64 MiB"
-    } else if e.reason is :too_large {
-      "it isn't a text file"
-    } else {
-      "{e.reason}"
-    }
-
-    logging.warn("skipped", [("file", "{name}"), ("reason", reason)])
-    if is_oversized or e.reason is :too_large | :link | :not_file { return none }
-    return Clock.monotonic() + sweep_interval
+    warn_of_skipping(name, "{e.reason}")
+    return if e.reason is :link | :not_file { none } else { Clock.monotonic() + sweep_interval }
   }
 
-  contents = finished else return Clock.monotonic() + settle_time
-  deliver(name, contents)
+  match reading {
+    :unfinished => return Clock.monotonic() + settle_time
+    :finished(contents) => deliver(name, contents)
+    :too_large => warn_of_skipping(name, "it's too large, at over 64 MiB")
+    :not_text => warn_of_skipping(name, "it isn't a text file")
+  }
+
   none
 }
 
-// Returns none if the file is still being written, or has changed since it was sighted.
-fn Inbox.read_if_finished(self, folder: io.Folder, name: Str, sighting: Sighting) -> Contents? {
+fn warn_of_skipping(name: Str, reason: LogLine) {
+  logging.warn("skipped", [("file", "{name}"), ("reason", reason)])
+}
+
+fn Inbox.read_if_finished(self, folder: io.Folder, name: Str, sighting: Sighting) -> Reading {
   // Once the last line has been read, the file is found to be as it was when it was sighted.
-  claim if succeeds and result is not none {
+  claim if succeeds and result is :finished(_) {
     io.File.each_line returned _ and after io.File.each_line returned _ {
       any io.File.stat returned stat { stat == sighting.stat }
     }
@@ -158,24 +158,34 @@ fn Inbox.read_if_finished(self, folder: io.Folder, name: Str, sighting: Sighting
   // The file has just been found to be no larger than 64 MiB.
   claim before io.File.each_line { last io.File.stat returned stat and stat.size <= 67_108_864 }
 
+  if sighting.stat.size > max_file_bytes {
+    // The verdict waits until the copy is over, so that a slow one doesn't get a warning at each
+    // pause. A file that can't be opened gets it at once.
+    is_finished = (@open_if_finished(folder, name, sighting) is not none) catch e {
+      if tasks.is_canceled() or e.reason is :missing { fail e }
+      true
+    }
+
+    return if is_finished { :too_large } else { :unfinished }
+  }
+
+  file = @open_if_finished(folder, name, sighting) else return :unfinished
+  var parser = tle_file.Parser.new()
+  file.each_line(max_line_bytes, line => parser.add_line(line)) catch e {
+    if e.reason is :busy { return :unfinished }
+    if e.reason is :too_large { return :not_text }
+    fail e
+  }
+
+  if file.stat() == sighting.stat { :finished(parser.finish()) } else { :unfinished }
+}
+
+// Returns none if the file is still being written, or has changed since it was sighted.
+fn Inbox.open_if_finished(self, folder: io.Folder, name: Str, sighting: Sighting) -> io.File? {
   file = folder.open(name)
   awaits_close = @unclosed.has(name) and Clock.monotonic() - sighting.since < close_timeout
   if folder.is_open_for_writing(name) else awaits_close { return none }
-
-  // The size is judged once the copy is over, so that a slow one doesn't get a warning at each
-  // pause.
-  if file.stat() != sighting.stat { return none }
-  if sighting.stat.size > max_file_bytes { fail file.error(:too_large) }
-
-  var parser = tle_file.Parser.new()
-  file.each_line(
-    max_line_bytes,
-    line => parser.add_line(line),
-  ) catch io.Error { reason: :busy, .. } {
-    return none
-  }
-
-  if file.stat() == sighting.stat { parser.finish() } else { none }
+  if file.stat() == sighting.stat { file } else { none }
 }
 
 // Returns when it's time to collect again, or the task is canceled. A caller that's busy with other
