@@ -33,19 +33,39 @@ const max_line_bytes = 1 << 20
 
 pub data FolderGone {}
 
-pub type Inbox {
-  path: Path,
-  watch: TreeWatch,
-  files: Map<Text, Sighting> = Map(),
-  unclosed: Set<Text> = Set(),  // The files that have been written to since they were last closed.
-  held_open: Map<Text, Holdup> = Map(),
+pub type Inbox { path: Path, watch: TreeWatch, files: Map<Text, Watched> = Map() }
+
+// All that's known of the file with one name.
+data Watched {
+  sighting: Sighting? = none,
+  is_unclosed: Bool = false,  // It has been written to since it was last closed.
+  holdup: Holdup? = none,
 }
 
 // A file as it has been since some time. `due` is when to try reading it, or none once that's done.
 data Sighting { stat: io.Stat, since: MonotonicTime, due: MonotonicTime? }
 
-// A file's wait for its writer. Unlike a Sighting, it goes on when the file changes.
+// A file's wait for its writer. It goes on when the file changes, and ends once no writer is found.
 data Holdup { since: MonotonicTime, is_logged: Bool = false }
+
+type Event =
+  | written
+  | closed
+  | replaced  // It was created, removed or moved, so the name is another file's or nobody's.
+  | unlisted  // The latest listing doesn't have it.
+  | doubted   // Its metadata changed, or the folder may have changed unseen.
+
+fn Watched.note(edit self, event: Event) {
+  // Its size and time may be what they were, as after `cp -p`, so the file counts as a new one.
+  @sighting = none
+  match event {
+    :written => @is_unclosed = true
+    :closed => @is_unclosed = false  // The holdup goes on, since it may have another writer.
+    :replaced => self = Watched {}
+    :unlisted => @holdup = none
+    :doubted => {}
+  }
+}
 
 // What came of trying to read a file.
 type Reading = finished(Contents) | unfinished | too_large | not_text
@@ -67,51 +87,66 @@ pub fn Inbox.collect(edit self, deliver: fn(Str, Contents)) {
 
     // A network share may come back, and then every file is read afresh.
     logging.warn("can't list the folder", [("reason", "{e.reason}")])
-    @files.clear()
+    @doubt_all()
   }
+
+  // A name that nothing is known of needs no record.
+  @files.retain((_, file) => file != Watched {})
+}
+
+fn Inbox.doubt_all(edit self) {
+  for _, edit file in @files { file.note(:doubted) }
 }
 
 fn Inbox.visit_all(edit self, deliver: fn(Str, Contents)) {
   folder = io.Folder.open_to_read(@path)
   entries = folder.list().filter(entry => not is_ignored(entry.name, entry.stat.kind is :folder))
   now = Clock.monotonic()
-  earlier = replace(edit @files, Map())
   for entry in entries {
+    edit file = @files.get_or_insert(entry.name, Watched {})
     var sighting = Sighting { stat: entry.stat, since: now, due: now + settle_time }
-    if earlier.get(entry.name) is some(known) and known.stat == entry.stat { sighting = known }
+    if file.sighting is some(known) and known.stat == entry.stat { sighting = known }
     is_due = sighting.due is some(due) and due <= now
-    if is_due { sighting.due = @visit(folder, entry.name, sighting, deliver) }
-    @files[entry.name] = sighting
+    if is_due {
+      sighting.due = file.visit(folder, entry.name, sighting, deliver)
+    }
+
+    file.sighting = sighting
 
     // A file that's written to all the time is never due, so it has to be asked about too.
-    may_be_open = is_due or @unclosed.has(entry.name) or @held_open.has(entry.name)
-    if sighting.due is not none and may_be_open and @has_writer(folder, entry.name) {
-      @note_holdup(entry.name)
+    may_be_open = is_due or file.is_unclosed or file.holdup is not none
+    if sighting.due is not none and may_be_open and file.has_writer(folder, entry.name) {
+      file.note_holdup(entry.name)
     } else {
-      @held_open.swap_remove(entry.name)
+      file.holdup = none
     }
   }
 
-  @held_open.retain((name, _) => @files.has(name))
+  listed = Set.of(entries.map(entry => entry.name))
+  for name, edit file in @files {
+    if not listed.has(name) { file.note(:unlisted) }
+  }
 }
 
 // If the file can't be opened, that's for `visit` to report.
-fn Inbox.has_writer(self, folder: io.Folder, name: Str) -> Bool {
+fn Watched.has_writer(self, folder: io.Folder, name: Str) -> Bool {
   answer = folder.is_open_for_writing(name) catch _ { none }
-  answer else @unclosed.has(name)
+  answer else @is_unclosed
 }
 
-fn Inbox.note_holdup(edit self, name: Str) {
+fn Watched.note_holdup(edit self, name: Str) {
   now = Clock.monotonic()
-  edit holdup = @held_open.get_or_insert(name, Holdup { since: now })
+  var holdup = @holdup else Holdup { since: now }
   if not holdup.is_logged and now - holdup.since >= patience {
     logging.warn("not read for ten minutes, since it's open for writing", [("file", "{name}")])
     holdup.is_logged = true
   }
+
+  @holdup = holdup
 }
 
 // Tries to deliver one file. Returns when to try again, if there's a need to.
-fn Inbox.visit(
+fn Watched.visit(
   self,
   folder: io.Folder,
   name: Str,
@@ -140,7 +175,7 @@ fn warn_of_skipping(name: Str, reason: LogLine) {
   logging.warn("skipped", [("file", "{name}"), ("reason", reason)])
 }
 
-fn Inbox.read_if_finished(self, folder: io.Folder, name: Str, sighting: Sighting) -> Reading {
+fn Watched.read_if_finished(self, folder: io.Folder, name: Str, sighting: Sighting) -> Reading {
   // Once the last line has been read, the file is found to be as it was when it was sighted.
   claim if succeeds and result is :finished(_) {
     io.File.each_line returned _ and after io.File.each_line returned _ {
@@ -181,9 +216,9 @@ fn Inbox.read_if_finished(self, folder: io.Folder, name: Str, sighting: Sighting
 }
 
 // Returns none if the file is still being written, or has changed since it was sighted.
-fn Inbox.open_if_finished(self, folder: io.Folder, name: Str, sighting: Sighting) -> io.File? {
+fn Watched.open_if_finished(self, folder: io.Folder, name: Str, sighting: Sighting) -> io.File? {
   file = folder.open(name)
-  awaits_close = @unclosed.has(name) and Clock.monotonic() - sighting.since < close_timeout
+  awaits_close = @is_unclosed and Clock.monotonic() - sighting.since < close_timeout
   if folder.is_open_for_writing(name) else awaits_close { return none }
   if file.stat() == sighting.stat { file } else { none }
 }
@@ -192,8 +227,8 @@ fn Inbox.open_if_finished(self, folder: io.Folder, name: Str, sighting: Sighting
 // work only waits to hear of the latest events.
 pub fn Inbox.wait(edit self, is_busy: Bool = false) {
   var deadline = Clock.monotonic() + if is_busy { 0s } else { sweep_interval }
-  for _, sighting in @files {
-    if sighting.due is some(due) { deadline = min(deadline, due) }
+  for _, file in @files {
+    if file.sighting?.due is some(due) { deadline = min(deadline, due) }
   }
 
   // Even when a file is overdue, the events that have queued up need to be heard first.
@@ -207,18 +242,14 @@ pub fn Inbox.wait(edit self, is_busy: Bool = false) {
 }
 
 fn Inbox.notice(edit self, change: unix.Change) {
-  // Its size and time may be what they were, as after `cp -p`, so the file counts as a new one.
-  name = system.decode_file_name(change.name)
-  @files.swap_remove(name)
-  match change.kind {
-    :written => @unclosed.add(name)
-    :closed_after_write => _ = @unclosed.swap_remove(name)  // It may have another writer.
-    :created | :moved_here | :moved_away | :removed => {
-      @unclosed.swap_remove(name)
-      @held_open.swap_remove(name)
-    }
-    :events_lost => @files.clear()
+  event: Event = match change.kind {
+    :written => :written
+    :closed_after_write => :closed
+    :created | :moved_here | :moved_away | :removed => :replaced
+    :metadata_changed | :unreadable => :doubted
+    :events_lost => return @doubt_all()
     :watch_ended => fail FolderGone {}
-    :metadata_changed | :unreadable => {}
   }
+
+  @files.get_or_insert(system.decode_file_name(change.name), Watched {}).note(event)
 }
