@@ -9,8 +9,9 @@ import ./booking
 import ./catalog { Catalog }
 import ./forecast { Forecast, Threshold }
 import ./inbox { Inbox }
+import ./plan { Plan }
 import ./rebooking
-import ./refresher { Plan }
+import ./refresher
 import ./state_folder { StateFolder }
 import ./stations
 import ./wanted { Row, Turnaround, Wanted }

@@ -6,43 +6,19 @@ import ./agenda { Agenda }
 import ./aging { AgeWarnings }
 import ./booking
 import ./catalog { Catalog, Origin }
-import ./forecast { Forecast, Threshold }
+import ./forecast { Forecast }
 import ./inbox { Inbox }
+import ./plan { Plan }
 import ./rebooking
 import ./renewal { Starts }
+import ./set_log
 import ./state_folder { StateFolder }
 import ./stations { Station }
 import ./survey { Survey }
 import ./tle { CatalogNumber, ElementSet }
 import ./tle_file { Contents }
 import ./wanted { Wanted }
-import ./wording { satellite_id }
-
-pub data Plan {
-  sites: List<Station>,
-  threshold: Threshold,
-  wanted: Wanted?,
-  only: Set<CatalogNumber>? = none,  // If this is given, all other satellites are left out.
-}
-
-fn Plan.leaves_out(self, satellite: CatalogNumber) -> Bool {
-  @only is some(satellites) and not satellites.has(satellite)
-}
-
-// A later run would have nothing to report about a satellite that this one leaves out.
-spec fn Plan.has_settled(self, held: Catalog) -> Bool {
-  every satellite, entry in held.entries {
-    if @leaves_out(satellite) { entry.is_settled() }
-  }
-}
-
-spec fn Plan.follows_all(self, satellites: [CatalogNumber]) -> Bool {
-  every satellite in satellites { not @leaves_out(satellite) }
-}
-
-spec fn Plan.follows_all_in(self, starts: Starts) -> Bool {
-  every satellite, _ in starts.schedules { not @leaves_out(satellite) }
-}
+import ./wording
 
 pub data Stopped {}
 
@@ -100,7 +76,7 @@ pub fn run(edit arrivals: Inbox, state: StateFolder, plan: Plan) {
   now = Clock.now()
   for satellite, entry in held.entries {
     if plan.leaves_out(satellite) { continue }
-    if is_in_future(entry.newest, now) { warn_of_future(entry.newest) }
+    if is_in_future(entry.newest, now) { set_log.in_future(entry.newest) }
   }
 
   if plan.only is not none { leave_out_unwanted(edit held, state, plan) }
@@ -294,10 +270,7 @@ fn take_in(
   var needs_save = held.learn_sources(file, contents.sets)
   now = Clock.now()
   with Log = logging.ExtraFields { fields: [("file", "{file}")] } {
-    for rejection in contents.rejections {
-      reason = rejection.defect.message()
-      logging.warn("rejected", [("line", "{rejection.line_number}"), ("reason", "{reason}")])
-    }
+    for rejection in contents.rejections { set_log.damaged(rejection) }
 
     by_satellite = contents.sets.group_by(set => set.satellite)
     var too_far_ahead = 0
@@ -311,16 +284,18 @@ fn take_in(
       }
 
       if is_too_far_ahead(set, now) {
-        (satellite, epoch) = log_fields(set)
-        reason = "its epoch is more than seven days after the clock"
-        logging.warn("rejected", [satellite, epoch, ("reason", "{reason}")])
+        set_log.too_far_ahead(set)
         too_far_ahead += 1
         continue
       }
 
       verdict = held.offer(set, Origin { file, sets: by_satellite[set.satellite] })
       if not plan.leaves_out(set.satellite) {
-        log_verdict(edit aged, set, verdict, now)
+        set_log.verdict(set, verdict)
+        if verdict.is_taken() {
+          if is_in_future(set, now) { set_log.in_future(set) }
+          if aged.take_due(set, now) { set_log.stale(set) }
+        }
       } else if verdict.is_taken() {
         // The set is kept, so that an older one can't be used once the satellite is wanted.
         held.leave_out(set.satellite)
@@ -328,57 +303,21 @@ fn take_in(
       }
     }
 
-    logging.info("read", [
-      ("sets", "{contents.sets.size - too_far_ahead}"),
-      ("rejected", "{contents.rejections.size + too_far_ahead}"),
-    ])
+    set_log.file_totals(
+      contents.sets.size - too_far_ahead,
+      contents.rejections.size + too_far_ahead,
+    )
   }
 
   needs_save
-}
-
-fn log_fields(set: ElementSet) -> ((LogLine, LogLine), (LogLine, LogLine)) {
-  (("satellite", "{satellite_id(set.satellite)}"), ("epoch", "{set.epoch}"))
-}
-
-fn log_verdict(edit aged: AgeWarnings, set: ElementSet, verdict: catalog.Verdict, now: Moment) {
-  (satellite, epoch) = log_fields(set)
-  if verdict.is_taken() { logging.info("accepted", [satellite, epoch]) }
-  match verdict {
-    :first => {}
-    :improves(earlier) => log_superseded(satellite, earlier, by: set.epoch)
-    :corrects => log_superseded(satellite, set.epoch, by: set.epoch)
-    :superseded(later) => log_superseded(satellite, set.epoch, by: later)
-    :same_epoch => logging.warn("ignored, since other elements have this epoch", [satellite, epoch])
-    :duplicate => {}  // A nightly copy has many of these.
-  }
-
-  if verdict.is_taken() {
-    if is_in_future(set, now) { warn_of_future(set) }
-    if aged.take_due(set, now) { warn_of_age(set) }
-  }
-}
-
-fn log_superseded(satellite: (LogLine, LogLine), epoch: Moment, by: Moment) {
-  logging.info("superseded", [satellite, ("epoch", "{epoch}"), ("by", "{by}")])
 }
 
 fn warn_of_aged_sets(edit aged: AgeWarnings, held: Catalog, plan: Plan) {
   now = Clock.now()
   for satellite, entry in held.entries {
     if plan.leaves_out(satellite) { continue }
-    if aged.take_due(entry.newest, now) { warn_of_age(entry.newest) }
+    if aged.take_due(entry.newest, now) { set_log.stale(entry.newest) }
   }
-}
-
-fn warn_of_age(set: ElementSet) {
-  (satellite, epoch) = log_fields(set)
-  logging.warn("this epoch is more than 30 days old", [satellite, epoch])
-}
-
-fn warn_of_future(set: ElementSet) {
-  (satellite, epoch) = log_fields(set)
-  logging.warn("this epoch is in the future, and outranks all sets until then", [satellite, epoch])
 }
 
 fn refresh(
@@ -506,11 +445,7 @@ fn publish(predicted: Forecast, state: StateFolder) {
     last io.write_stdout(written) returned _ and written == wording.report(predicted).bytes
   }
 
-  if predicted.lost_at is not none {
-    id = satellite_id(predicted.set.satellite)
-    logging.warn("the elements give no position, so it may have come down", [("satellite", "{id}")])
-  }
-
+  if predicted.lost_at is not none { set_log.no_position(predicted.set) }
   state.save_schedule(predicted.set.satellite, wording.schedule(predicted))
   io.write_stdout(wording.report(predicted))
 }
