@@ -7,7 +7,7 @@ import ./tle { ElementSet }
 import ./told_times { Told, max_lead }
 import ./track { Track }
 
-pub const length = 24h
+const length = 24h
 
 // The day that a schedule or an agenda is for.
 pub fn day_from(now: Moment) -> Span { Span { from: now.seconds(), to: (now + length).seconds() } }

@@ -3,9 +3,9 @@ import io
 import logging
 import tasks
 import ./agenda { Agenda }
-import ./aging { AgeWarnings }
 import ./booking
 import ./catalog { Catalog, Origin }
+import ./epochs { Warnings }
 import ./forecast { Forecast }
 import ./inbox { Inbox }
 import ./plan { Plan }
@@ -24,11 +24,6 @@ pub data Stopped {}
 
 // Renewing a large catalog takes a minute or more, so it stops this often to look for new sets.
 const renewal_slice = 1s
-
-// Such an epoch is probably mistyped, and would outrank every real set until then.
-fn is_too_far_ahead(set: ElementSet, now: Moment) -> Bool { set.epoch > now + 24h * 7 }
-
-fn is_in_future(set: ElementSet, now: Moment) -> Bool { set.epoch > now + forecast.length }
 
 // Works until something fails, or the task is canceled.
 pub fn run(edit arrivals: Inbox, state: StateFolder, plan: Plan) {
@@ -73,14 +68,13 @@ pub fn run(edit arrivals: Inbox, state: StateFolder, plan: Plan) {
     ("satellites", "{held.entries.size}"),
   ])
 
-  now = Clock.now()
-  for satellite, entry in held.entries {
-    if plan.leaves_out(satellite) { continue }
-    if is_in_future(entry.newest, now) { set_log.in_future(entry.newest) }
-  }
-
+  var warnings = Warnings.new()
+  warnings.check_held(:in_future, held, plan)
   if plan.only is not none { leave_out_unwanted(edit held, state, plan) }
-  keep_refreshing(edit held, edit arrivals, state, plan) catch e {
+
+  // The main loop checks this too, but only after its first refresh, which may take minutes.
+  warnings.check_held(:stale, held, plan)
+  keep_refreshing(edit held, edit warnings, edit arrivals, state, plan) catch e {
     // Without this, the next run would repeat the reports that this one has just made.
     as_cleanup(() => state.save(held))
     fail e
@@ -116,7 +110,13 @@ fn leave_out_unwanted(edit held: Catalog, state: StateFolder, plan: Plan) {
   )
 }
 
-fn keep_refreshing(edit held: Catalog, edit arrivals: Inbox, state: StateFolder, plan: Plan) {
+fn keep_refreshing(
+  edit held: Catalog,
+  edit warnings: Warnings,
+  edit arrivals: Inbox,
+  state: StateFolder,
+  plan: Plan,
+) {
   proved require plan.has_settled(held)
   claim plan.has_settled(held)
 
@@ -145,9 +145,6 @@ fn keep_refreshing(edit held: Catalog, edit arrivals: Inbox, state: StateFolder,
     saved.is_no_older_than(old held) and plan.has_settled(saved)
   }
 
-  var aged = AgeWarnings.new()
-  warn_of_aged_sets(edit aged, held, plan)
-
   // The stations may have changed since the last run, and that run may have left work undone.
   var starts = Starts {}
   followed = held.entries.keys().filter(satellite => not plan.leaves_out(satellite))
@@ -159,11 +156,11 @@ fn keep_refreshing(edit held: Catalog, edit arrivals: Inbox, state: StateFolder,
     invariant any StateFolder.save(_, saved) returned _ { identical(saved, on_disk) }
     invariant plan.has_settled(held) and plan.follows_all_in(starts)
 
-    // The inbox never waits for more than a minute.
-    warn_of_aged_sets(edit aged, held, plan)
+    // A set goes stale as time passes, and the inbox never waits for more than a minute.
+    warnings.check_held(:stale, held, plan)
 
     spec before = held
-    take_in_arrivals(edit held, edit aged, edit arrivals, state, plan)
+    take_in_arrivals(edit held, edit warnings, edit arrivals, state, plan)
     proof catalog.no_older_in_turn(held, before, old held)
 
     // Either no left-out satellite had a new set, or it has just been saved.
@@ -194,7 +191,7 @@ fn keep_refreshing(edit held: Catalog, edit arrivals: Inbox, state: StateFolder,
 
 fn take_in_arrivals(
   edit held: Catalog,
-  edit aged: AgeWarnings,
+  edit warnings: Warnings,
   edit arrivals: Inbox,
   state: StateFolder,
   plan: Plan,
@@ -215,7 +212,7 @@ fn take_in_arrivals(
     invariant held.is_no_older_than(old held) and plan.has_settled(held)
     invariant needs_save or (old held).has_reported_sets_of(held)
 
-    if take_in(edit held, edit aged, file, contents, plan) { needs_save = true }
+    if take_in(edit held, edit warnings, file, contents, plan) { needs_save = true }
   })
 
   if needs_save { state.save(held) }
@@ -249,7 +246,7 @@ fn refresh_pending(edit held: Catalog, edit starts: Starts, state: StateFolder, 
 // satellite's set, or the source of a held set that had none.
 fn take_in(
   edit held: Catalog,
-  edit aged: AgeWarnings,
+  edit warnings: Warnings,
   file: Str,
   contents: Contents,
   plan: Plan,
@@ -283,7 +280,7 @@ fn take_in(
             and identical(entry.reported, before.reported))
       }
 
-      if is_too_far_ahead(set, now) {
+      if epochs.is_too_far_ahead(set, now) {
         set_log.too_far_ahead(set)
         too_far_ahead += 1
         continue
@@ -292,10 +289,7 @@ fn take_in(
       verdict = held.offer(set, Origin { file, sets: by_satellite[set.satellite] })
       if not plan.leaves_out(set.satellite) {
         set_log.verdict(set, verdict)
-        if verdict.is_taken() {
-          if is_in_future(set, now) { set_log.in_future(set) }
-          if aged.take_due(set, now) { set_log.stale(set) }
-        }
+        if verdict.is_taken() { warnings.check_new(set, now) }
       } else if verdict.is_taken() {
         // The set is kept, so that an older one can't be used once the satellite is wanted.
         held.leave_out(set.satellite)
@@ -310,14 +304,6 @@ fn take_in(
   }
 
   needs_save
-}
-
-fn warn_of_aged_sets(edit aged: AgeWarnings, held: Catalog, plan: Plan) {
-  now = Clock.now()
-  for satellite, entry in held.entries {
-    if plan.leaves_out(satellite) { continue }
-    if aged.take_due(entry.newest, now) { set_log.stale(entry.newest) }
-  }
 }
 
 fn refresh(
