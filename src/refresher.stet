@@ -4,10 +4,12 @@ import logging
 import tasks
 import ./agenda { Agenda }
 import ./booking
-import ./catalog { Catalog, Origin }
+import ./catalog { Catalog }
 import ./epochs { Warnings }
 import ./forecast { Forecast }
 import ./inbox { Inbox }
+import ./intake
+import ./leaving_out
 import ./plan { Plan }
 import ./rebooking
 import ./renewal { Starts }
@@ -16,7 +18,6 @@ import ./state_folder { StateFolder }
 import ./stations { Station }
 import ./survey { Survey }
 import ./tle { CatalogNumber, ElementSet }
-import ./tle_file { Contents }
 import ./wanted { Wanted }
 import ./wording
 
@@ -70,7 +71,7 @@ pub fn run(edit arrivals: Inbox, state: StateFolder, plan: Plan) {
 
   var warnings = Warnings.new()
   warnings.check_held(:in_future, held, plan)
-  if plan.only is not none { leave_out_unwanted(edit held, state, plan) }
+  if plan.only is not none { leaving_out.leave_out_unwanted(edit held, state, plan) }
 
   // The main loop checks this too, but only after its first refresh, which may take minutes.
   warnings.check_held(:stale, held, plan)
@@ -79,35 +80,6 @@ pub fn run(edit arrivals: Inbox, state: StateFolder, plan: Plan) {
     as_cleanup(() => state.save(held))
     fail e
   }
-}
-
-fn leave_out_unwanted(edit held: Catalog, state: StateFolder, plan: Plan) {
-  claim held.is_no_older_than(old held) and (old held).is_no_older_than(held)
-  claim plan.has_settled(held)
-  claim before StateFolder.save(_, saved) {
-    saved.is_no_older_than(old held) and plan.has_settled(saved)
-  }
-
-  claim if succeeds {
-    any StateFolder.save(_, saved) returned _ { identical(saved, held) }
-  }
-
-  satellites = held.entries.keys()
-  for done, satellite in satellites {
-    invariant held.is_no_older_than(old held) and (old held).is_no_older_than(held)
-    invariant held.entries.keys() == satellites
-    invariant every other in satellites[..done] {
-      if plan.leaves_out(other) { held.entries[other].is_settled() }
-    }
-
-    if plan.leaves_out(satellite) { held.leave_out(satellite) }
-  }
-
-  // This comes first, so that no crash leaves told times whose schedule was removed.
-  state.save(held)
-  state.remove_schedules(
-    state.list_numbered_files().filter(satellite => plan.leaves_out(satellite))
-  )
 }
 
 fn keep_refreshing(
@@ -160,7 +132,7 @@ fn keep_refreshing(
     warnings.check_held(:stale, held, plan)
 
     spec before = held
-    take_in_arrivals(edit held, edit warnings, edit arrivals, state, plan)
+    intake.take_in_arrivals(edit held, edit warnings, edit arrivals, state, plan)
     proof catalog.no_older_in_turn(held, before, old held)
 
     // Either no left-out satellite had a new set, or it has just been saved.
@@ -189,35 +161,6 @@ fn keep_refreshing(
   }
 }
 
-fn take_in_arrivals(
-  edit held: Catalog,
-  edit warnings: Warnings,
-  edit arrivals: Inbox,
-  state: StateFolder,
-  plan: Plan,
-) {
-  proved require plan.has_settled(held)
-  claim held.is_no_older_than(old held) and plan.has_settled(held)
-  claim if succeeds {
-    (old held).has_reported_sets_of(held)
-      or any StateFolder.save(_, saved) returned _ { identical(saved, held) }
-  }
-
-  claim before StateFolder.save(_, saved) {
-    saved.is_no_older_than(old held) and plan.has_settled(saved)
-  }
-
-  var needs_save = false
-  arrivals.collect((file, contents) => {
-    invariant held.is_no_older_than(old held) and plan.has_settled(held)
-    invariant needs_save or (old held).has_reported_sets_of(held)
-
-    if take_in(edit held, edit warnings, file, contents, plan) { needs_save = true }
-  })
-
-  if needs_save { state.save(held) }
-}
-
 fn refresh_pending(edit held: Catalog, edit starts: Starts, state: StateFolder, plan: Plan) {
   proved require plan.has_settled(held) and plan.follows_all_in(starts)
   claim plan.has_settled(held) and plan.follows_all_in(starts)
@@ -240,70 +183,6 @@ fn refresh_pending(edit held: Catalog, edit starts: Starts, state: StateFolder, 
   // This comes first, so that no crash can forget a set that the operators have heard of.
   state.save(held)
   refresh(edit held, edit starts, pending, state, plan)
-}
-
-// Returns whether the catalog has a change that no report will lead to saving: a left-out
-// satellite's set, or the source of a held set that had none.
-fn take_in(
-  edit held: Catalog,
-  edit warnings: Warnings,
-  file: Str,
-  contents: Contents,
-  plan: Plan,
-) -> Bool {
-  proved require plan.has_settled(held)
-  claim held.is_no_older_than(old held) and plan.has_settled(held)
-  claim every satellite, entry in held.entries {
-    entry.reported is none
-      or (plan.leaves_out(satellite) and result)
-      or ((old held).entries.get(satellite) is some(before)
-        and identical(entry.reported, before.reported))
-  }
-
-  claim before Catalog.offer(_, set, _) { last Clock.now returned now and set.epoch <= now + 168h }
-  claim last Clock.now returned now
-    and every set in contents.sets { set.epoch > now + 168h or held.has_caught_up_with(set) }
-
-  var needs_save = held.learn_sources(file, contents.sets)
-  now = Clock.now()
-  with Log = logging.ExtraFields { fields: [("file", "{file}")] } {
-    for rejection in contents.rejections { set_log.damaged(rejection) }
-
-    by_satellite = contents.sets.group_by(set => set.satellite)
-    var too_far_ahead = 0
-    for set in contents.sets {
-      invariant plan.has_settled(held)
-      invariant every satellite, entry in held.entries {
-        entry.reported is none
-          or (plan.leaves_out(satellite) and needs_save)
-          or ((old held).entries.get(satellite) is some(before)
-            and identical(entry.reported, before.reported))
-      }
-
-      if epochs.is_too_far_ahead(set, now) {
-        set_log.too_far_ahead(set)
-        too_far_ahead += 1
-        continue
-      }
-
-      verdict = held.offer(set, Origin { file, sets: by_satellite[set.satellite] })
-      if not plan.leaves_out(set.satellite) {
-        set_log.verdict(set, verdict)
-        if verdict.is_taken() { warnings.check_new(set, now) }
-      } else if verdict.is_taken() {
-        // The set is kept, so that an older one can't be used once the satellite is wanted.
-        held.leave_out(set.satellite)
-        needs_save = true
-      }
-    }
-
-    set_log.file_totals(
-      contents.sets.size - too_far_ahead,
-      contents.rejections.size + too_far_ahead,
-    )
-  }
-
-  needs_save
 }
 
 fn refresh(
