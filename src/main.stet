@@ -14,6 +14,7 @@ import ./rebooking
 import ./refresher
 import ./state_folder { StateFolder }
 import ./stations
+import ./stopping
 import ./wanted { Row, Turnaround, Wanted }
 import ./wording
 
@@ -147,7 +148,7 @@ fn serve(options: Options) -> u8 {
       } else {
         complain(1, failure.unquoted())
       }
-      refresher.Stopped(_) => 0
+      stopping.Stopped(_) => 0
       SameFolder(_) => complain(2, "--state would put files in the folder that's watched")
       inbox.FolderGone(_) => complain(1, "{options.folder} was removed or moved")
       state_folder.InUse(_) => complain(1, "another copy is using {options.state}")
