@@ -12,6 +12,8 @@ import ./wording
 
 pub fn take_survey(held: Catalog, wishes: Wanted, sites: [Station]) -> Survey {
   claim if succeeds { result.wanted.turnaround == wishes.turnaround }
+
+  // This only helps to prove the rule on `refresher.run`.
   claim before Survey.add(_, entry, _, _) { held.has_caught_up_with(entry.newest) }
 
   var found = Survey(wishes, Clock.now())

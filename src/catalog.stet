@@ -37,12 +37,8 @@ pub type Catalog { pub readonly entries: Map<CatalogNumber, Entry> }
 
 // It has each of the other catalog's sets, or a later one for that satellite.
 pub spec fn Catalog.is_no_older_than(self, other: Catalog) -> Bool {
-  every _, entry in other.entries { @has_caught_up_with(entry.newest) }
-}
-
-pub proof fn no_older_in_turn(latest: Catalog, middle: Catalog, first: Catalog) {
-  claim if latest.is_no_older_than(middle) and middle.is_no_older_than(first) {
-    latest.is_no_older_than(first)
+  every satellite, entry in other.entries {
+    @entries.get(satellite) is some(own) and own.newest.epoch >= entry.newest.epoch
   }
 }
 
@@ -51,9 +47,9 @@ pub spec fn Catalog.has_caught_up_with(self, set: ElementSet) -> Bool {
 }
 
 pub spec fn Catalog.has_reported_sets_of(self, other: Catalog) -> Bool {
-  every _, entry in other.entries {
+  every satellite, entry in other.entries {
     if entry.reported is some(set) {
-      @entries.get(entry.newest.satellite) is some(own) and own.newest.epoch >= set.epoch
+      @entries.get(satellite) is some(own) and own.newest.epoch >= set.epoch
     }
   }
 }

@@ -4,6 +4,7 @@ import ./catalog { Catalog, Origin }
 import ./epochs { Warnings }
 import ./inbox { Inbox }
 import ./plan { Plan }
+import ./proof_aids
 import ./set_log
 import ./state_folder { StateFolder }
 import ./tle_file { Contents }
@@ -26,9 +27,7 @@ pub fn take_in_arrivals(
       or any StateFolder.save(_, saved) returned _ { identical(saved, held) }
   }
 
-  claim before StateFolder.save(_, saved) {
-    saved.is_no_older_than(old held) and plan.has_settled(saved)
-  }
+  claim before StateFolder.save(_, saved) { proof_aids.may_save(saved, old held, plan) }
 
   var needs_save = false
   arrivals.collect((file, contents) => {
@@ -57,7 +56,10 @@ fn take_in(
         and identical(entry.reported, before.reported))
   }
 
+  // This only helps to prove the same rule on `refresher.keep_refreshing`.
   claim before Catalog.offer(_, set, _) { last Clock.now returned now and set.epoch <= now + 168h }
+
+  // Every other good set is taken, unless its satellite has that epoch or a later one.
   claim last Clock.now returned now
     and every set in contents.sets { set.epoch > now + 168h or held.has_caught_up_with(set) }
 

@@ -1,14 +1,13 @@
 // Clears away what earlier runs kept for the satellites that this one leaves out.
 import ./catalog { Catalog }
 import ./plan { Plan }
+import ./proof_aids
 import ./state_folder { StateFolder }
 
 pub fn leave_out_unwanted(edit held: Catalog, state: StateFolder, plan: Plan) {
   claim held.is_no_older_than(old held) and (old held).is_no_older_than(held)
   claim plan.has_settled(held)
-  claim before StateFolder.save(_, saved) {
-    saved.is_no_older_than(old held) and plan.has_settled(saved)
-  }
+  claim before StateFolder.save(_, saved) { proof_aids.may_save(saved, old held, plan) }
 
   claim if succeeds {
     any StateFolder.save(_, saved) returned _ { identical(saved, held) }

@@ -10,14 +10,15 @@ import ./inbox { Inbox }
 import ./intake
 import ./leaving_out
 import ./plan { Plan }
+import ./proof_aids
 import ./renewal { Starts }
 import ./reporting
 import ./state_folder { StateFolder }
 import ./survey { Survey }
-import ./tle { ElementSet }
 import ./wording
 
-// Works until something fails, or the task is canceled.
+// Works until something fails, or the task is canceled. The claims here are the rules of a whole
+// run, and cover all that it calls.
 pub fn run(edit arrivals: Inbox, state: StateFolder, plan: Plan) {
   // What's saved is never behind what was loaded.
   claim before StateFolder.save(_, saved) {
@@ -73,6 +74,7 @@ pub fn run(edit arrivals: Inbox, state: StateFolder, plan: Plan) {
   }
 }
 
+// These rules are for what follows the start, since loading a catalog offers and marks sets too.
 fn keep_refreshing(
   edit held: Catalog,
   edit warnings: Warnings,
@@ -81,7 +83,6 @@ fn keep_refreshing(
   plan: Plan,
 ) {
   proved require plan.has_settled(held)
-  claim plan.has_settled(held)
 
   // A satellite counts as reported, and gets the told times from its report, only once that has
   // been written out.
@@ -105,50 +106,49 @@ fn keep_refreshing(
 
   // The catalog's own claims wouldn't stop it from being replaced as a whole.
   claim held.is_no_older_than(old held)
-  claim before StateFolder.save(_, saved) {
-    saved.is_no_older_than(old held) and plan.has_settled(saved)
-  }
+
+  // These only help to prove the rules on `run`.
+  claim plan.has_settled(held)
+  claim before StateFolder.save(_, saved) { proof_aids.may_save(saved, old held, plan) }
 
   // The stations may have changed since the last run, and that run may have left work undone.
   var starts = Starts {}
   followed = held.entries.keys().filter(satellite => not plan.leaves_out(satellite))
   reporting.refresh(edit held, edit starts, followed, state, plan)
 
-  spec var on_disk = held
   while not tasks.is_canceled() {
-    invariant held.is_no_older_than(old held) and on_disk.is_no_older_than(held)
-    invariant any StateFolder.save(_, saved) returned _ { identical(saved, on_disk) }
+    invariant held.is_no_older_than(old held) and proof_aids.has_saved(held)
     invariant plan.has_settled(held) and plan.follows_all_in(starts)
 
     // A set goes stale as time passes, and the inbox never waits for more than a minute.
     warnings.check_held(:stale, held, plan)
+    catch_up(edit held, edit starts, edit warnings, edit arrivals, state, plan)
 
-    spec before = held
-    intake.take_in_arrivals(edit held, edit warnings, edit arrivals, state, plan)
-    proof catalog.no_older_in_turn(held, before, old held)
-
-    // Either no left-out satellite had a new set, or it has just been saved.
-    spec on_disk = if before.has_reported_sets_of(held) { on_disk } else { held }
-    prove any StateFolder.save(_, saved) returned _ { identical(saved, on_disk) }
-    prove on_disk.has_reported_sets_of(held)
-
-    spec arrived = held
-    reporting.refresh_pending(edit held, edit starts, state, plan)
-    proof catalog.no_older_in_turn(held, arrived, old held)
-
-    // Either no set was pending, or they've all just been saved.
-    prove if identical(held, arrived) { on_disk.is_no_older_than(held) }
-    spec on_disk = if identical(held, arrived) { on_disk } else { held }
-    prove any StateFolder.save(_, saved) returned _ { identical(saved, on_disk) }
-    prove on_disk.is_no_older_than(held)
-    prove every set: ElementSet {
-      if held.has_caught_up_with(set) { on_disk.has_caught_up_with(set) }
-    }
-
-    spec refreshed = held
+    // Renewal may forecast without saving first, since every set is on the disk by now.
+    prove proof_aids.has_saved(held)
     progress = renewal.renew(edit held, edit starts, state, plan)
-    proof catalog.no_older_in_turn(held, refreshed, old held)
-    proof catalog.no_older_in_turn(on_disk, refreshed, held)
     arrivals.wait(is_busy: progress is :more_to_do)
   }
+}
+
+// Takes in the sets that have arrived, and reports them.
+fn catch_up(
+  edit held: Catalog,
+  edit starts: Starts,
+  edit warnings: Warnings,
+  edit arrivals: Inbox,
+  state: StateFolder,
+  plan: Plan,
+) {
+  proved require plan.has_settled(held) and plan.follows_all_in(starts)
+  claim plan.has_settled(held) and plan.follows_all_in(starts)
+  claim held.is_no_older_than(old held)
+  claim if succeeds {
+    (old held).is_no_older_than(held) or proof_aids.has_saved(held)
+  }
+
+  claim before StateFolder.save(_, saved) { proof_aids.may_save(saved, old held, plan) }
+
+  intake.take_in_arrivals(edit held, edit warnings, edit arrivals, state, plan)
+  reporting.refresh_pending(edit held, edit starts, state, plan)
 }

@@ -3,6 +3,7 @@ import ./agenda_file { publish_agenda, take_survey }
 import ./catalog { Catalog }
 import ./forecast { Forecast }
 import ./plan { Plan }
+import ./proof_aids
 import ./state_folder { StateFolder }
 import ./stopping { stop_if_asked }
 import ./survey { Survey }
@@ -31,13 +32,20 @@ pub type Progress = done | more_to_do
 // Rewrites the files that are due, for as long as one slice allows.
 pub fn renew(edit held: Catalog, edit starts: Starts, state: StateFolder, plan: Plan) -> Progress {
   proved require plan.has_settled(held) and plan.follows_all_in(starts)
-  claim plan.has_settled(held) and plan.follows_all_in(starts)
   claim never uses Stdout
   claim held.has_same_sets(old held)
-  claim before StateFolder.save(_, saved) {
-    saved.is_no_older_than(old held) and plan.has_settled(saved)
+  claim before Catalog.set_told(current, renewed, told) {
+    last Forecast.new(entry, _, _, _) returned predicted
+      and identical(entry, current.entries[renewed])
+      and identical(told, predicted.told())
   }
 
+  claim Catalog.retell never called
+
+  // These only help to prove the rules on `refresher.run`.
+  claim plan.has_settled(held) and plan.follows_all_in(starts)
+  claim before StateFolder.save(_, saved) { proof_aids.may_save(saved, old held, plan) }
+  claim before Survey.add(_, entry, _, _) { (old held).has_caught_up_with(entry.newest) }
   claim before Forecast.new(entry, sites, start, threshold) {
     (old held).has_caught_up_with(entry.newest)
       and not plan.leaves_out(entry.newest.satellite)
@@ -46,15 +54,6 @@ pub fn renew(edit held: Catalog, edit starts: Starts, state: StateFolder, plan: 
       and last Clock.now returned time
       and time == start
   }
-
-  claim before Survey.add(_, entry, _, _) { (old held).has_caught_up_with(entry.newest) }
-  claim before Catalog.set_told(current, renewed, told) {
-    last Forecast.new(entry, _, _, _) returned predicted
-      and identical(entry, current.entries[renewed])
-      and identical(told, predicted.told())
-  }
-
-  claim Catalog.retell never called
 
   is_agenda_due = starts.is_agenda_due(Clock.now())
   if is_agenda_due and plan.wanted is some(wishes) {
@@ -69,6 +68,10 @@ pub fn renew(edit held: Catalog, edit starts: Starts, state: StateFolder, plan: 
 
     stop_if_asked()
     if Clock.monotonic() > deadline { return :more_to_do }
+
+    // This is for the rule on `refresher.run` about what's forecast.
+    prove not plan.leaves_out(satellite)
+
     predicted = Forecast(held.entries[satellite], plan.sites, Clock.now(), plan.threshold)
     state.save_schedule(satellite, wording.schedule(predicted))
     held.set_told(satellite, predicted.told())

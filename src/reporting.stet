@@ -5,6 +5,7 @@ import ./agenda_file { publish_agenda, take_survey }
 import ./catalog { Catalog }
 import ./forecast { Forecast }
 import ./plan { Plan }
+import ./proof_aids
 import ./rebooking
 import ./renewal { Starts }
 import ./set_log
@@ -26,9 +27,7 @@ pub fn refresh_pending(edit held: Catalog, edit starts: Starts, state: StateFold
       or any StateFolder.save(_, saved) returned _ { identical(saved, held) }
   }
 
-  claim before StateFolder.save(_, saved) {
-    saved.is_no_older_than(old held) and plan.has_settled(saved)
-  }
+  claim before StateFolder.save(_, saved) { proof_aids.may_save(saved, old held, plan) }
 
   pending =
     held.entries.filter_map((satellite, entry) => if entry.is_pending() { satellite } else { none })
@@ -56,19 +55,7 @@ pub fn refresh(
   claim plan.has_settled(held) and plan.follows_all_in(starts)
   claim held.is_no_older_than(old held)
   claim if succeeds { held.is_all_reported() and held.are_rebookings_reported() }
-  claim before Survey.add(_, entry, _, _) { (old held).has_caught_up_with(entry.newest) }
-  claim before Forecast.new(entry, sites, start, threshold) {
-    (old held).has_caught_up_with(entry.newest)
-      and not plan.leaves_out(entry.newest.satellite)
-      and identical(sites, plan.sites)
-      and threshold == plan.threshold
-      and last Clock.now returned time
-      and time == start
-  }
-
-  claim before StateFolder.save(_, saved) {
-    saved.is_no_older_than(old held) and plan.has_settled(saved)
-  }
+  claim before StateFolder.save(_, saved) { proof_aids.may_save(saved, old held, plan) }
 
   claim if succeeds {
     last StateFolder.save(_, saved) returned _ and identical(saved, held)
@@ -93,6 +80,10 @@ pub fn refresh(
     }
 
     stop_if_asked()
+
+    // This is for the rule on `refresher.run` about what's forecast.
+    prove not plan.leaves_out(satellite)
+
     predicted = Forecast(held.entries[satellite], plan.sites, Clock.now(), plan.threshold)
     publish(predicted, state)
     held.mark_reported(satellite, predicted.told())
