@@ -1,12 +1,15 @@
 # Pass Forecast Refresher
-Watches a folder where two-line element sets (TLEs) land. When a satellite's elements improve, it
-recomputes the next 24 hours of passes for each ground station, and prints the passes whose rise or
-set moved by more than your threshold. It can also keep an agenda that books each station's antenna.
-It runs on Linux until it's stopped.
+This program is for a club of amateur ground stations that plans its antenna work around satellite
+passes. It watches a folder where two-line element sets (TLEs) land. When a satellite gets a newer set,
+it works out the next 24 hours of passes at each station, and prints the passes whose rise or set moved
+by more than your threshold. It can also keep an agenda that books each station's antenna. It runs on
+Linux until you stop it.
 
 ## Try it
-`stet build` writes the program to tmp/main. The satellite in examples/ is made up.
+Run these commands in the project's folder. They build the program, start it, and copy in two sets for a
+made-up satellite.
 
+    stet build
     mkdir -p tmp/incoming
     tmp/main tmp/incoming --stations examples/stations.csv --state tmp/state --threshold 30s \
       --wanted examples/wanted.csv --turnaround 2m &
@@ -15,44 +18,59 @@ It runs on Linux until it's stopped.
     cat tmp/state/passes/99001.txt tmp/state/agenda.txt
     kill $!
 
-The second copy prints a line like this for each pass that moved, with its new times in UTC:
+The first copy gives the satellite a schedule. The second prints a line like this one for each pass that
+moved. All times are in UTC, and yours will be for the day on which you run it.
 
     shifted: DEMOSAT (99001) at Hilltop: rise 2027-01-07T16:20:59Z (+48s), peak 60.1° 2027-01-07T16:31:53Z, set 2027-01-07T16:42:48Z (+52s)
 
-A pass's *told times* are those in the last line about it or, before any line, in the first schedule
-or agenda that listed it. At an update, a pass that's more than the threshold from them gets a line with
-both moves counted from them, so small moves can't add up unnoticed. Any other pass is compared with the
-previous set. A pass has one such line at most for each update, and may have one about its booking too.
+The two sets are from January 2027, so later the log also warns of their age. To run the example again,
+remove tmp/incoming and tmp/state first.
 
-| Where | What |
+## Options
+The first argument is the folder to watch, and the first three options are required. Both CSV files are
+read once, at the start.
+
+| Option | Meaning |
 |-|-|
-| `--stations` | A CSV file of `name,latitude,longitude,altitude_m`, in degrees north and east. It's read at the start |
-| `--threshold` | A whole number of seconds, written as `30s` or `2m` |
-| `--wanted` | An optional CSV file of `station,satellite,least_peak`: a listed station, a catalog number, and degrees from 0 to 90. It's read at the start |
-| `--only-wanted` | Leaves out the satellites that have no row in the wanted file (see below). It takes no value, and needs `--wanted` |
-| `--turnaround` | The time that an antenna needs between passes, written like the threshold, from `0s` (the default) to `30m` |
-| Standard output | A `shifted` line for each pass that moved, and an `added` or `dropped` line for each that appeared or disappeared. Then a `booked` or `unbooked` line for each whose booking changed |
-| Standard error | The log of sets that were accepted, superseded or rejected. It also warns of an epoch that's over a day ahead or over 30 days old, even if the set grew old in the catalog, and of a file that's kept open for ten minutes |
-| STATE/passes/NUMBER.txt | A satellite's passes at every station. It's rewritten when the elements improve, at each start, and when it's an hour old. A start that leaves the satellite out removes it, unless it's your own file |
-| STATE/agenda.txt | Each station's wanted passes. It's rewritten when a wanted satellite's elements improve, at each start, and when it's an hour old. A start without `--wanted` removes it, unless it's your own file |
-| STATE/catalog.json | The newest set for each satellite, with its file's name and its told times. To take back a wrong one, stop the program, delete or mend its file in the watched folder, and remove that satellite's entry here and its schedule. Its next set counts as its first, so no report corrects the wrong one |
+| `--stations FILE` | This CSV file lists the stations as `name,latitude,longitude,altitude_m`, in degrees north and east. |
+| `--state FOLDER` | The program keeps its own files here. This page calls the folder STATE. |
+| `--threshold DURATION` | A move is reported if it's larger than this. Give a whole number of seconds, such as `30s` or `2m`. |
+| `--wanted FILE` | This turns the agenda on. Each row of the CSV file is `station,satellite,least_peak`, with a listed station, a catalog number, and degrees from 0 to 90. |
+| `--turnaround DURATION` | An antenna needs this long between passes. Give whole seconds from `0s`, the default, to `30m`. |
+| `--only-wanted` | This leaves out the satellites that have no row in the wanted file, so it needs `--wanted`. |
+
+## What it prints
+Standard output gets a `shifted` line for each pass that moved. A pass that appears or disappears gets an
+`added` or `dropped` line, whatever the threshold. A satellite's first set gives no lines for its own
+passes. Orbits follow SGP4, and rise and set are at the geometric horizon, to the second.
+
+Small moves can't add up unnoticed. A pass's *told times* are those in the last line about it or, before
+any line, in the first schedule or agenda that listed it. At an update, a pass that's more than the
+threshold from its told times gets a line, with both moves counted from them. Any other pass is compared
+with the previous set. A pass gets at most one such line for each update.
+
+Standard error is the log of the sets that were accepted, superseded or rejected. It also warns of an
+epoch that's over a day ahead or over 30 days old, and of a file that's kept open for ten minutes.
+
+A satellite's name comes from the title line of the set in use. So a newer set with no title loses the
+name, and the satellite goes by its number. Copying that same set in again with its title changes nothing.
+
+## The files in STATE
+- **passes/NUMBER.txt** is a satellite's schedule, with its passes at every station. It's rewritten when
+  the satellite gets a new set, at each start, and when it's an hour old.
+- **agenda.txt** has each station's wanted passes. It's rewritten when a wanted satellite gets a new set,
+  at each start, and when it's an hour old. A start without `--wanted` removes it.
+- **catalog.json** holds each satellite's newest set and told times. To take back a wrong set, stop the
+  program, delete or mend its file in the watched folder, and remove that satellite's entry here and its
+  schedule. Its next set counts as its first, so no report corrects the wrong one.
+
+STATE itself may be a link, but STATE/passes and STATE/agenda.txt can't be links out of STATE, as to a
+web server's folder. A start that needs such a link exits with 1.
 
 A file with the agenda's name or a schedule's counts as the program's only if it's empty, or its first
-line has the form that the program writes there. Any other is yours, even if a power cut made it so, and
-is never removed. With `--wanted`, a start that finds your own agenda.txt exits with 1, and leaves it as
-it is. There are two limits: writing a schedule replaces whatever has its name, and so does writing the
-agenda after the start.
-
-A file of over 64 MiB (67,108,864 bytes) in the watched folder isn't read, and none of its sets is used.
-It gets one `skipped` warning, and is judged again after a change or a start.
-
-An overwrite in place that stops early can leave a mixture of two sets that passes both checksums.
-Copy the whole file to the same name, and its set replaces the mixture. The mixture is still used
-until it's corrected, and one with a later epoch stays.
-
-Orbits follow SGP4, with its deep-space terms. Rise and set are at the geometric horizon, to the
-second. A thousand satellites at ten stations take under ten seconds, and 30,000 at five take about
-two and a half minutes, with 250 MB of memory and a catalog of 57 MB.
+line has the form that the program writes there. Any other is yours, and is never removed. With
+`--wanted`, a start that finds your own agenda.txt leaves it alone and exits with 1. There are two limits:
+writing a schedule replaces whatever has its name, and so does writing the agenda after the start.
 
 ## The agenda
 A pass is wanted if its peak, as printed, is at least its row's `least_peak`. Two passes at a station
@@ -66,132 +84,73 @@ then skipped for the highest-ranking such one. Passes within 24 hours of the day
       no elements for 00007
 
 Azimuths are at the rise and the set, clockwise from north. One satellite's update can take the antenna
-from another, so whatever the threshold, its output ends with a line for each pass of the day that's newly
-booked, or was booked and is now skipped, too low or gone:
+from another. So whatever the threshold, an update's output ends with a line for each pass of the day
+that's newly booked, or that was booked and is now skipped, too low or gone:
 
     unbooked: DEMOSAT (99001) at Hilltop: rise 2027-01-07T16:20:36Z, peak 59.8° 2027-01-07T16:31:30Z, set 2027-01-07T16:42:25Z
     booked: BETA (99002) at Hilltop: rise 2027-01-07T16:36:29Z, peak 70.3° 2027-01-07T16:47:29Z, set 2027-01-07T16:58:30Z
 
-Each agenda is worked out afresh, which takes about 2 ms for each row of the wanted file. New sets wait
-meanwhile.
-
 ## Only the wanted satellites
 If a whole catalog is copied in and you work only a few of its satellites, add `--only-wanted`. A
-satellite with a row for any station is treated as usual, at every station. Any other is left out:
-- It gets no schedule and no line on standard output, and its passes aren't worked out.
-- A schedule that an earlier run wrote for it is removed at the start. Other files in STATE/passes stay.
-- The log says nothing of its good sets, though a file's `read` line counts them. Rejected sets are
-  logged as usual.
+satellite with a row for any station is treated as usual, at every station. Any other is left out. It
+gets no schedule and no line on standard output, and the start removes a schedule that an earlier run
+wrote for it. The log names only its rejected sets, though a file's `read` line counts the good ones too.
 
-Its newest set is still kept in the catalog. When a later run has a row for it, or doesn't have the
-option, it starts afresh: it gets a schedule from that set, and no line about how its passes moved
-meanwhile. Its told times begin with that schedule.
+Its newest set is still kept in the catalog. When a later run no longer leaves it out, it starts afresh.
+It gets a schedule from that set, with new told times, and no line about how its passes moved meanwhile.
 
-With 30 wanted satellites at five stations, a copy of 10,000 or 30,000 sets is dealt with in about two
-seconds, which includes the second's wait for the file to settle.
+## Limits
+**A satellite that stays in view for days may have no pass.** Where its rise or its set is too far off to
+find, the schedule lists a *stay*. A stay is never booked, and it can move with no line. So a wanted
+geostationary satellite shows as `no passes` in the agenda, even at a station that always sees it. Its
+schedule there has a line like this, whose times are only where the search gave up:
 
-## What's proved
-The proofs are about what the program decides. The steps before and after that are only tested, for
-every rule below:
-- Reading the options, the two CSV files, and the numbers in a set, its epoch among them.
-- Finding a satellite's passes.
-- The text of each line, schedule and agenda.
-- Looking up the told times, and keeping them equal to what was really printed or first listed.
-- What carries over a restart: that the catalog loads as it was saved, and that the next run prints
-  what a stopped one left unprinted.
+    in view from 2027-01-05T00:01:00Z to 2027-01-10T23:59:00Z, and for longer still
 
-**Which sets are used**
-- A set can only be used if both its lines are complete, pass their checksums and are for the same
-  satellite.
-- A file isn't read if the kernel has just said that it's open for writing. What was read is used only
-  if the file still has the size and time that were noted for it. The rest of the wait for a copy is
-  only tested. An overwrite in place that stops early can pass all these checks, and NOTES.md says when.
-- A file is read only if it has just been found to be no larger than 64 MiB. That one of just that size is
-  read, and that a larger one gets its warning, is only tested.
-- A satellite's set is replaced only by one with a later epoch, or by a correction. That's a set with
-  the same epoch, from the file that gave the old one and no longer has it. Keeping track of which file
-  has which sets is only tested.
-- A set whose epoch is more than seven days after the clock is never taken from a file. After any other
-  good set is read, its satellite has that epoch or a later one.
-- A set is saved before any pass is worked out from it. For a correction, that's only tested.
-- The catalog is never saved with an older set than it had at the start. If it's there but can't be
-  read, the program stops.
+**An overwrite in place that stops early can leave a mixture of two sets** that passes both checksums,
+and the mixture is used. Copy the whole file to the same name, and its set replaces the mixture, unless
+the mixture's epoch is the later one. A copy by `cp`, or a rename into place, leaves no mixture.
 
-**What's reported,** for a satellite that isn't left out
+**A file of over 64 MiB (67,108,864 bytes) isn't read.** It gets one `skipped` warning, and is judged again
+after a change or a start.
+
+**A large catalog takes time.** A thousand satellites at ten stations take under ten seconds, and 30,000
+at five take about two and a half minutes and 250 MB of memory. If only 30 of those are wanted,
+`--only-wanted` makes that two seconds. An agenda takes about 2 ms for each row of the wanted file, and new
+sets wait meanwhile.
+
+[NOTES.md](NOTES.md) has the finer rules, and the other limits.
+
+## What's proved, and what's only tested
+`stet prove` checks these rules for every input:
+- A set is used only if both its lines are complete, pass their checksums and are for the same satellite.
+  A file isn't read if it's too large or the kernel says that it has a writer, and isn't used if its size
+  or time changes during the read. The rest of the wait for a copy is only tested.
+- A set is replaced only by one with a later epoch, or by a correction from its own file. No set that's
+  over seven days ahead is taken from a file, and after any other is read, its satellite has that epoch or
+  a later one. Keeping track of which file has which sets is only tested.
+- A new epoch is saved before any pass is worked out from it, and the catalog is never saved with an older
+  set than it had at the start.
 - Every pass rises before its peak, and peaks before it sets.
-- An update compares the last reported set with the newest, over the next 24 hours at every station.
-- A shift is reported only if a rise or set moved by more than `--threshold`, from the told times or
-  from the previous set's.
-- Every pass of the day, by either set, is reported unless the other set has one within the threshold
-  of it, or it's over 48 hours long and overlaps a stay that the other set has only as in view. Such a
-  pass is never `added` or `dropped`. A stay without both a rise and a set isn't a pass, and can move
-  unreported.
-- Every pass in a schedule gets told times. After an update, no pass of the day is more than the
-  threshold from them.
-- Apart from the help, standard output gets only reports, with one line for each change.
-- A satellite counts as reported only once its report has been written out. The program doesn't wait
-  for more files until every satellite is reported.
+- A shift is reported only if a rise or set moved by more than the threshold. When a satellite that
+  isn't left out is updated, every pass of the day, by either set, is reported unless the other set has
+  one within the threshold of it, or it's over 48 hours long and overlaps a stay of the other set's.
+- Every pass in a schedule gets told times, and after an update no pass of the day is more than the
+  threshold from them. Looking them up, and keeping them equal to what was printed, is only tested.
+- A satellite counts as reported only once its lines are written out. Nothing but reports and the help is
+  printed, and the hourly rewriting prints nothing.
+- No two booked passes at a station clash, and a pass is skipped only for a booked one that clashes with
+  it and doesn't rank below it. Choosing the wanted passes, copying those decisions into the agenda, and
+  that every change of booking reaches the output, are only tested.
+- With `--only-wanted`, a satellite with no row gets no schedule and no `shifted`, `added` or `dropped`
+  line, and no other satellite's schedule is removed. That the others' lines stay the same, and that a
+  returning satellite starts afresh, is only tested.
+- A file is removed only if it has just been judged to be the program's. The judging is only tested.
 
-**How old and new passes are compared**
-
-An old and a new pass *match* if each is the other's nearest, with no tie, and they're near enough.
-These rules are proved for the step that compares two lists of passes. That it's given the right passes
-and bookings, that "near enough" is half an orbit, and that its answers are all printed and kept, is
-only tested.
-- A matched pass is never `added` or `dropped`. It's `shifted` in just two cases: it's in the day and
-  moved by more than the threshold, or it isn't over and is more than the threshold from its told times.
-  That the moves are counted from the told times when both apply is only tested.
-- A shifted pass's new times become its told times. Any other matched pass keeps the ones it had.
-- A pass that has told times and isn't over gets a line, unless the new set has one within the threshold
-  of those times, or it's over 48 hours long and overlaps a stay of the new set's. That holds up to a
-  week beyond the day.
-- A matched pass of the day gets a `booked` or `unbooked` line exactly when its booking changed. Any
-  other booked pass of the day gets one too, unless it has only moved to or from a booked one nearby.
-
-**Booking and renewal**
-- No two passes that an agenda books at a station clash, by the value of `--turnaround`.
-- Each wanted pass is either booked, or skipped for the highest-ranking booked one that it clashes with,
-  which doesn't rank below it. Choosing the wanted passes, and copying these decisions into the agenda,
-  is only tested.
-- Once the program notices that a wanted satellite has a new set, it writes out the changes of booking
-  before it counts them as reported. Noticing that is only tested.
-- Renewal writes nothing to standard output, and changes no set. A renewed schedule's passes keep their
-  told times until they're over. That a renewed agenda's do too, and when renewal happens, is only tested.
-
-**What's left out**
-- With `--only-wanted`, a satellite that has no row gets no schedule, and no `shifted`, `added` or
-  `dropped` line. That it gets no line about a booking is only tested.
-- Only such a satellite has its reports passed over, or its schedule removed. That the others' schedules
-  and lines are the same as without the option is only tested. So is finding the old schedules.
-- The catalog is never saved with a move or a change of booking still to report for a left-out
-  satellite. That a later run then starts afresh with it is only tested.
-
-**Your own files**
-- A file is removed only if it has just been judged to be the program's, and no run writes an agenda
-  until it has found none of yours in its place. Looking at the right file, and judging it by its first
-  line, is only tested.
-
-## What's only tested
-- Positions, against SGP4's standard test cases. The model matches them to a centimeter, but the
-  expected values were written from memory, and haven't been compared with the paper.
-- Finding the sets in a file, and logging the damaged ones as rejected.
-- Finding passes, against a look at every second of a day, and of the days around a reentry.
-- The schedules, and the wording of the output. Whole reports are compared with ones worked out from
-  the schedules, at thresholds a second apart.
-- That a long stay changes no line of a pass of up to 48 hours, with drawn passes and stays.
-- Told times, against a reader who sees only the lines and the schedules, through drawn updates, pauses,
-  restarts and crashes.
-- The agenda and the changes of booking, against a plain model, with drawn rows, updates and times. That
-  time alone doesn't change a booking, and the azimuths.
-- `--only-wanted`, against a second copy that runs without it, through drawn rows, updates, pauses,
-  restarts and crashes.
-- Opening an older catalog, the log's warnings, and its silence about left-out satellites. The warnings
-  about epochs are compared with a plain model, through drawn sets, pauses and restarts.
-- Waiting for a copy to finish, and surviving signals, kills, power cuts and a full disk, on a
-  simulated machine. A copy is started at each step of a read, and a signal is sent at each step of
-  a refresh and of a change of booking. The scripts in test/ add real files and signals, and need Python 3.
-
-## What's checked as it runs
-The ranges of `--threshold`, `--turnaround` and the two CSV files' fields are checked at the start, and
-so is that `--only-wanted` comes with `--wanted`.
-Nothing is proved about panics: a bad index or an overflow would stop the program, as a crash does.
+The steps before and after those decisions are only tested, by `stet test --scripts`, which needs Python
+3. They are reading the options and files, finding the passes, the wording of the output and the log,
+when the files are rewritten, and all that carries over a restart. Most of these tests run the whole
+program on a simulated machine, with signals, crashes and a full disk. Positions match SGP4's standard
+test cases to a centimeter, but the expected values were written from memory, and haven't been compared
+with the paper. Nothing is proved about panics, so a bad index or an overflow would stop the program as
+a crash does.
