@@ -154,7 +154,7 @@ pub fn compare(before: Sky, after: Sky, told: [Told], criteria: Criteria) -> Com
 
   changes = pairs
     .filter_map(pair => change_for(pair, told, criteria))
-    .sorted_by(change => change.subject().pass().rise)
+    .sorted_by(change => change.pass().rise)
   prove every pair in pairs {
     if change_for(pair, told, criteria) is not none {
       any change in changes { identical(change.subject(), pair) }
@@ -219,8 +219,15 @@ fn movement(since: Span, now: Pass) -> Int {
   max((now.rise - since.from).abs(), (now.set - since.to).abs())
 }
 
+// The pass with its newest times, or its previous ones if it's gone.
+fn Change.pass(self) -> Pass {
+  match self {
+    :shifted(_, pass, _) | :added(pass) | :dropped(pass) => pass
+  }
+}
+
 // The pass or passes that a line is about.
-fn Change.subject(self) -> Pairing {
+spec fn Change.subject(self) -> Pairing {
   match self {
     :shifted(was, now, _) => :matched(was, now)
     :added(now) => :appeared(now)
