@@ -14,13 +14,14 @@ def with_checksum(body):
     return body + str(sum(int(c) if c.isdigit() else c == "-" for c in body) % 10)
 
 
-def element_set(number, delay, inclination=101.99, node=20.0, eccentricity=0.0012, motion=12.5369):
+def element_set(number, delay, inclination=101.99, node=20.0, eccentricity=0.0012, motion=12.5369,
+                anomaly=260.0):
     """A set whose epoch is `delay` seconds after midnight, so its satellite runs that much late."""
     epoch = TODAY + timedelta(seconds=delay)
     day = 1 + (epoch - datetime(epoch.year, 1, 1, tzinfo=timezone.utc)) / timedelta(days=1)
     line1 = f"1 {number:05}U 74089B   {epoch:%y}{day:012.8f}  .00000000  00000+0  00000+0 0  999"
     line2 = (f"2 {number:05} {inclination:8.4f} {node:8.4f} {round(eccentricity * 1e7):07}"
-             f" 100.0000 260.0000 {motion:11.8f}10000")
+             f" 100.0000 {anomaly:8.4f} {motion:11.8f}10000")
     return f"SAT\n{with_checksum(line1)}\n{with_checksum(line2)}\n"
 
 

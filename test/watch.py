@@ -37,9 +37,10 @@ with running() as process:
     assert better.splitlines()[2] in read("state/catalog.json")
     assert read("out").count("shifted: SAT (07530)") >= 10
 
-    # A file corrects its own set, whatever its name.
-    for node in [20.0, 21.0]:
-        corrected = element_set(3, 0, node=node)
+    # A file corrects its own set, whatever its name. Ten degrees of anomaly move the passes by about
+    # three minutes, on any day.
+    for anomaly in [260.0, 270.0]:
+        corrected = element_set(3, 0, anomaly=anomaly)
         with open(b"in/caf\xe9\n", "w") as odd:
             odd.write(corrected)
         wait_for(lambda: read("state/catalog.json").count(corrected.splitlines()[2]) == 2)
@@ -62,7 +63,7 @@ with running() as process:
 
     # The catalog still knows which file gave the set.
     with open(b"in/caf\xe9\n", "w") as odd:
-        odd.write(element_set(3, 0, node=22.0))
+        odd.write(element_set(3, 0, anomaly=280.0))
     wait_for(lambda: "shifted: SAT (00003)" in read("out"))
 
     os.rename("in", "gone")
